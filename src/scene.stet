@@ -1,0 +1,99 @@
+// What the designer describes, as it's read from JSON.
+//
+// Lengths are in meters and angles in degrees. x runs east and y north from the basin's southwest
+// corner, and depth runs down from the still surface. Bearings go clockwise from north.
+import json { Json }
+
+// These ranges are far wider than any pool. They keep the geometry clear of overflow and rounding.
+pub type Length = F64 where 0.001 <= it <= 1000.0, "must be 0.001 to 1000 meters"
+pub type Position = F64 where 0.0 <= it <= 1000.0, "must be 0 to 1000 meters"
+pub type Seconds = F64 where 0.001 <= it <= 86_400.0, "must be 0.001 to 86400 seconds"
+pub type Frames = Int where 1 <= it <= 1_000_000
+
+pub type Angle = F64 where -360.0 <= it <= 360.0, "must be -360 to 360 degrees"
+pub type Elevation = F64 where 0.1 <= it <= 90.0, "must be 0.1 to 90 degrees above the horizon"
+pub type Name = Text where is_name(it), "must be one line of text, and not blank"
+
+// Where something begins and ends along one axis.
+pub type Span = [F64; 2]
+
+pub data Basin { length: Length, width: Length, depth: Length }
+
+// A step is solid from its top, at `depth`, down to the floor.
+pub data Step { name: Name, x: Span, y: Span, depth: Position }
+
+// A ledge is a slab with its top at `depth`, and water below it.
+pub data Ledge { name: Name, x: Span, y: Span, depth: Position, thickness: Length }
+
+// The guide line hangs straight down, and ends `length` below the surface.
+pub data Line { x: Position, y: Position, length: Length, thickness: Length = 0.02 }
+
+pub data Sun { elevation: Elevation, azimuth: Angle }
+
+// `height` is from trough to crest, and `heading` is the bearing that the ripple travels toward.
+pub data Ripple { wavelength: Length, height: Position, heading: Angle, phase: Angle = 0.0 }
+  where height * 7.0 <= wavelength, "would break: its height is over a seventh of its wavelength"
+
+pub data Timing { seconds: Seconds = 4.0, frames: Frames = 48 }
+
+pub data Scene {
+  basin: Basin,
+  steps: List<Step> = [],
+  ledges: List<Ledge> = [],
+  line: Line? = none,
+  sun: Sun,
+  ripples: List<Ripple>,
+  timing: Timing = Timing {},
+}
+
+pub Scene is Json { timing as "loop" }
+
+// A part of the scene that doesn't fit with the rest.
+pub data Misfit { name: Text, problem: Problem }
+
+pub table Problem | message: Str {
+  backward        | "must have x and y that each run from a lower number to a higher one"
+  outside         | "reaches outside the basin"
+  too_deep        | "doesn't fit above the floor"
+}
+
+pub fn Scene.read(source: [u8]) -> Scene {
+  scene = json.decode_strict<Scene>(source)
+  basin = scene.basin
+  for step in scene.steps {
+    basin.check_footprint(step.name, step.x, step.y)
+    if step.depth >= basin.depth { fail Misfit { name: step.name, problem: :too_deep } }
+  }
+
+  for ledge in scene.ledges {
+    basin.check_footprint(ledge.name, ledge.x, ledge.y)
+    if ledge.depth + ledge.thickness >= basin.depth {
+      fail Misfit { name: ledge.name, problem: :too_deep }
+    }
+  }
+
+  if scene.line is some(line) {
+    basin.check_footprint(line_name, line.span(line.x), line.span(line.y))
+    if line.length > basin.depth { fail Misfit { name: line_name, problem: :too_deep } }
+  }
+
+  scene
+}
+
+pub const line_name: Str = "guide line"
+
+// Returns where the line begins and ends along an axis on which its middle is at `middle`.
+pub fn Line.span(self, middle: F64) -> Span {
+  [middle - @thickness / 2.0, middle + @thickness / 2.0]
+}
+
+fn Basin.check_footprint(self, name: Str, x: Span, y: Span) {
+  if not (x[0] < x[1] and y[0] < y[1]) { fail Misfit { name, problem: :backward } }
+  if x[0] < 0.0 or y[0] < 0.0 or x[1] > @length or y[1] > @width {
+    fail Misfit { name, problem: :outside }
+  }
+}
+
+fn is_name(text: Str) -> Bool {
+  not text.is_blank() and not text.chars.any(char => char.is_unsafe_to_print())
+}
