@@ -1,0 +1,62 @@
+type Few = Int where 1 <= it <= 40
+
+fn ripple_of(wavelength: F64, heading: F64) -> Ripple {
+  Ripple { wavelength, height: wavelength / 10.0, heading }
+}
+
+fn choppy(frames: Frames) -> Water {
+  ripples = [ripple_of(1.0, 10.0), ripple_of(0.37, 130.0), ripple_of(0.11, 250.0)]
+  Water { waves: ripples.map(ripple => tune(ripple, 5.0, 3.0)), frames }
+}
+
+test "a ripple makes the whole number of cycles that's nearest to its natural speed" {
+  // In deep water, a wave of 1.56 m has a period of one second.
+  swell = ripple_of(1.56, 0.0)
+  expect (tune(swell, 10.0, 4.0).natural_period - 1.0).abs() < 0.001
+  expect tune(swell, 10.0, 4.4).cycles == 4
+  expect tune(swell, 10.0, 4.6).cycles == 5
+  expect tune(swell, 10.0, 0.1).cycles == 1
+  expect tune(ripple_of(0.001, 0.0), 1000.0, 86_400.0).cycles < 60_000_000
+}
+
+test "a ripple travels toward its heading" {
+  water = Water { waves: [tune(ripple_of(1.56, 90.0), 10.0, 1.0)], frames: 4 }
+  frame = each(0..4)
+  crest = vec(1.56 / 4.0 * F64(frame + 1), 7.0, 0.0)
+  expect (water.surface(frame).shape(crest).0 - 0.078).abs() < 1e-9
+}
+
+test "a float bobs once for each of the ripple's cycles" {
+  water = Water { waves: [tune(ripple_of(each(0.3, 1.0, 2.5), 40.0), 5.0, 4.0)], frames: 97 }
+  heights = List.filled_by(97, frame => water.surface(frame).shape(vec(0.3, 0.2, 0.0)).0)
+  var rises = 0
+  for frame in 0..97 {
+    if heights[frame] < 0.0 <= heights[(frame + 1) % 97] { rises += 1 }
+  }
+
+  expect rises == water.waves[0].cycles
+}
+
+test "the normal is square to the surface" (x: u8, y: u8) {
+  surface = choppy(10).surface(3)
+  point = vec(F64(x) / 50.0, F64(y) / 50.0, 0.0)
+  (height, slope) = surface.shape(point)
+  for step in [vec(1e-7, 0.0, 0.0), vec(0.0, 1e-7, 0.0)] {
+    along = step - vec(0.0, 0.0, surface.shape(point + step).0 - height)
+    expect downward_normal(slope).dot(unit(along)).abs() < 1e-5
+  }
+}
+
+test "a ray meets the first crest in its way, even from a low sun" (x: u8, elevation: Few) {
+  water = choppy(10)
+  surface = water.surface(0)
+  direction = unit(vec(0.6, 0.8, F64(elevation).to_radians().tan()))
+  ray = Ray { origin: vec(F64(x) / 50.0, 0.0, -water.highest_crest()), direction }
+  contact = surface.meet(ray)
+  for part in 0..=200 {
+    point = ray.at(contact.distance * F64(part) / 200.0)
+    gap = -surface.shape(point).0 - point.z
+    expect gap > -1e-12
+    if part == 200 { expect gap < 1e-4 }
+  }
+}
