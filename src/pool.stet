@@ -1,0 +1,121 @@
+// The pool's shape, and what a ray runs into. Every part is a box: the basin is seen from inside,
+// and the others from outside.
+import vectors { Axis }
+import ./scene { Scene, Span, line_name }
+import ./space { Ray, Vec, vec }
+
+pub type Kind = basin | step | ledge | line
+
+pub data Part { name: Text, kind: Kind, low: Vec, high: Vec }
+
+// The way that a face looks out into the water, so the underside of a ledge faces down. `across`
+// and `along` are the axes that lie in the face.
+pub table Facing | across: Axis | along: Axis | of_basin: Str | of_solid: Str {
+  up             | 0            | 1           | "floor"       | "top"
+  down           | 0            | 1           | "open top"    | "underside"
+  north          | 0            | 2           | "south wall"  | "north side"
+  east           | 1            | 2           | "west wall"   | "east side"
+  south          | 0            | 2           | "north wall"  | "south side"
+  west           | 1            | 2           | "east wall"   | "west side"
+}
+
+// The first part is the basin.
+pub type Pool { pub readonly parts: List<Part> } where parts.size >= 1
+
+pub data Hit { part: Size, facing: Facing, distance: F64 }
+
+// The basin's walls rise `rim` above the still surface, to hold the crests.
+pub fn Pool.of(scene: Scene, rim: F64) -> Pool {
+  floor = scene.basin.depth
+  var parts: List<Part> = [
+    box("basin", :basin, [0.0, scene.basin.length], [0.0, scene.basin.width], [-rim, floor]),
+  ]
+  for step in scene.steps {
+    parts.push(box(step.name, :step, step.x, step.y, [step.depth, floor]))
+  }
+
+  for ledge in scene.ledges {
+    depths = [ledge.depth, ledge.depth + ledge.thickness]
+    parts.push(box(ledge.name, :ledge, ledge.x, ledge.y, depths))
+  }
+
+  if scene.line is some(line) {
+    parts.push(box(line_name, :line, line.span(line.x), line.span(line.y), [-rim, line.length]))
+  }
+
+  Pool { parts }
+}
+
+fn box(name: Str, kind: Kind, x: Span, y: Span, z: Span) -> Part {
+  Part { name, kind, low: vec(x[0], y[0], z[0]), high: vec(x[1], y[1], z[1]) }
+}
+
+pub fn Pool.basin(self) -> read Part { @parts[0] }
+
+// Returns the first face that a ray from inside the basin meets. There always is one, since the
+// basin's open top counts as a face.
+pub fn Pool.first_hit(self, ray: Ray) -> Hit {
+  claim result.part < @parts.size
+
+  // Only a ray that's rising can meet an underside.
+  claim if result.facing == :down { ray.direction.z < 0.0 }
+
+  exit = @basin().exit(ray)
+  var nearest = Hit { part: 0, facing: exit.facing, distance: exit.distance }
+  for part in 1..@parts.size {
+    if @parts[part].entry(ray) is some(entry) and entry.distance < nearest.distance {
+      nearest = Hit { part, facing: entry.facing, distance: entry.distance }
+    }
+  }
+
+  nearest
+}
+
+data Crossing { facing: Facing, distance: F64 }
+
+// The stretch of a ray that lies between two opposite sides of a box. `facing` looks back at the
+// ray.
+data Stretch { from: F64, to: F64, facing: Facing }
+
+fn Part.stretches(self, ray: Ray) -> (Stretch, Stretch, Stretch) {
+  low = @low - ray.origin
+  high = @high - ray.origin
+  speed = ray.direction
+  (
+    stretch(low.x, high.x, speed.x, if speed.x < 0.0 { :east } else { :west }),
+    stretch(low.y, high.y, speed.y, if speed.y < 0.0 { :north } else { :south }),
+    stretch(low.z, high.z, speed.z, if speed.z < 0.0 { :down } else { :up }),
+  )
+}
+
+fn stretch(low: F64, high: F64, speed: F64, facing: Facing) -> Stretch {
+  if speed > 0.0 {
+    return Stretch { from: low / speed, to: high / speed, facing }
+  }
+
+  if speed < 0.0 {
+    return Stretch { from: high / speed, to: low / speed, facing }
+  }
+
+  // A ray that runs beside the two sides is always between them, or never.
+  to = if low <= 0.0 <= high { F64.infinity() } else { -F64.infinity() }
+  Stretch { from: -to, to, facing }
+}
+
+// Returns where a ray from inside the box leaves it.
+fn Part.exit(self, ray: Ray) -> Crossing {
+  (x, y, z) = @stretches(ray)
+  wall = if x.to < y.to { x } else { y }
+  first = if wall.to < z.to { wall } else { z }
+  Crossing { facing: first.facing, distance: first.to }
+}
+
+// Returns where a ray enters the box. One that starts inside it is stopped at once.
+fn Part.entry(self, ray: Ray) -> Crossing? {
+  (x, y, z) = @stretches(ray)
+  side = if x.from > y.from { x } else { y }
+  last = if side.from > z.from { side } else { z }
+  distance = if last.from > 0.0 { last.from } else { 0.0 }
+  if distance > x.to or distance > y.to or distance > z.to { return none }
+  Crossing { facing: last.facing, distance }
+}

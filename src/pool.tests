@@ -1,0 +1,44 @@
+import ./samples { Block, Tenths }
+import ./scene { Ledge }
+import ./space { unit }
+
+type Lean = Int where -3 <= it <= 3
+
+fn with_ledge() -> Pool {
+  ledge = Ledge { name: "shelf", x: [1.0, 3.0], y: [1.0, 3.0], depth: 1.0, thickness: 2.0 }
+  Pool.of(Scene { ..samples.still(4.0, 4.0, 4.0), ledges: [ledge] }, 0.0)
+}
+
+test "each face is met by a ray that comes toward it" {
+  (facing, direction) = each(
+    (Facing.up, vec(0.0, 0.0, 1.0)),
+    (Facing.down, vec(0.0, 0.0, -1.0)),
+    (Facing.north, vec(0.0, -1.0, 0.0)),
+    (Facing.east, vec(-1.0, 0.0, 0.0)),
+    (Facing.south, vec(0.0, 1.0, 0.0)),
+    (Facing.west, vec(1.0, 0.0, 0.0)),
+  )
+  middle = vec(2.0, 2.0, 2.0)
+  expect with_ledge().first_hit(Ray { origin: middle - direction * 1.5, direction })
+    == Hit { part: 1, facing, distance: 0.5 }
+  expect with_ledge().first_hit(Ray { origin: middle + direction * 1.25, direction })
+    == Hit { part: 0, facing, distance: 0.75 }
+}
+
+test "a ray crosses only water, and stops at something solid or at the open top" (
+  blocks: List<Block>,
+  start: (Tenths, Tenths, Tenths),
+  lean: (Lean, Lean, Lean),
+) {
+  scene = samples.cluttered(blocks)
+  origin = vec(F64(start.0), F64(start.1), F64(start.2)) / 10.0
+  if lean == (0, 0, 0) or samples.is_solid(scene, origin, 1e-9) { return }
+  ray = Ray { origin, direction: unit(vec(F64(lean.0), F64(lean.1), F64(lean.2))) }
+  hit = Pool.of(scene, 0.0).first_hit(ray)
+  for part in 0..=100 {
+    expect not samples.is_solid(scene, ray.at(hit.distance * F64(part) / 100.0), 1e-9)
+  }
+
+  end = ray.at(hit.distance)
+  expect samples.is_solid(scene, end, -1e-9) or end.z.abs() < 1e-9
+}
