@@ -50,6 +50,12 @@ fn box(name: Str, kind: Kind, x: Span, y: Span, z: Span) -> Part {
   Part { name, kind, low: vec(x[0], y[0], z[0]), high: vec(x[1], y[1], z[1]) }
 }
 
+// Returns how far a point is from the first corner of one of the part's faces, across and along it.
+pub fn Part.on_face(self, facing: Facing, point: Vec) -> (F64, F64) {
+  offset = point - @low
+  (offset.component(facing.across), offset.component(facing.along))
+}
+
 pub fn Pool.basin(self) -> read Part { @parts[0] }
 
 // Returns the first face that a ray from inside the basin meets. There always is one, since the

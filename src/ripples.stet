@@ -98,6 +98,8 @@ fn downward_normal(slope: Vec) -> Vec { unit(vec(slope.x, slope.y, 1.0)) }
 pub fn Surface.meet(self, ray: Ray) -> Contact {
   require ray.direction.z > 0.0
 
+  claim not (result.normal.z < 0.0)
+
   most_curvature = @sines.sum(sine => sine.amplitude * sine.wave_vector.dot(ray.direction).powi(2))
   var distance = 0.0
   loop {

@@ -15,6 +15,7 @@ pub fn still(length: F64, width: F64, depth: F64) -> Scene {
     sun: Sun { elevation: 90.0, azimuth: 0.0 },
     ripples: [],
     timing: Timing { seconds: 1.0, frames: 1 },
+    grain: 0.05,
   }
 }
 

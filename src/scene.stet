@@ -44,6 +44,7 @@ pub data Scene {
   sun: Sun,
   ripples: List<Ripple>,
   timing: Timing = Timing {},
+  grain: Length = 0.025,  // the size of the cells that gather light
 }
 
 pub Scene is Json { timing as "loop" }

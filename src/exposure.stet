@@ -1,0 +1,86 @@
+// What became of all the sunlight at one moment.
+import ./optics { Color }
+import ./pool { Facing, Pool }
+import ./ripples { Surface }
+import ./sheet { Sheet }
+import ./sunlight { Fate, Sunlight }
+
+const colors = Color.all.size
+const facings = Facing.all.size
+
+// `sheets` has a sheet for each part, color and facing.
+pub type Exposure {
+  pub readonly bundles: Int = 0,
+  pub readonly reflected: Int = 0,
+  pub readonly absorbed: Int = 0,
+  pub readonly landed: Int = 0,
+  sheets: List<Sheet>,
+}
+  // Every bundle is counted exactly once, and each that landed is on just one sheet.
+  claim @bundles == @reflected + @absorbed + @landed
+  claim @landed == @sheets.sum(sheet => sheet.bundles)
+  // No direct light is on any underside.
+  claim every at in 0..@sheets.size {
+    if at % facings == Int(Facing.down) { @sheets[at].bundles == 0 }
+  }
+
+pub fn Exposure.of(pool: Pool, sunlight: Sunlight, surface: Surface) -> Exposure {
+  claim result.bundles == sunlight.spots.size * colors
+
+  var exposure = Exposure.dark(pool, sunlight.grain)
+  for spot in sunlight.spots {
+    arrival = sunlight.arrive(pool, surface, spot)
+    for color in Color.all {
+      exposure.record(pool, color, sunlight.fate(pool, arrival, spot, color))
+    }
+  }
+
+  exposure
+}
+
+fn Exposure.dark(pool: Pool, grain: F64) -> Exposure {
+  claim result.bundles == 0
+
+  var sheets = List<Sheet>()
+  for part in pool.parts {
+    for _ in Color.all {
+      for facing in Facing.all {
+        (width, height) = part.on_face(facing, part.high)
+        sheets.push(Sheet(width, height, grain))
+      }
+    }
+  }
+
+  Exposure { sheets }
+}
+
+fn Exposure.record(edit self, pool: Pool, color: Color, fate: Fate) {
+  proved require if fate is :landed(landing) { landing.facing != :down }
+
+  claim @bundles == old @bundles + 1
+  claim @reflected == old @reflected + if fate is :reflected { 1 } else { 0 }
+  claim @absorbed == old @absorbed + if fate is :absorbed { 1 } else { 0 }
+
+  @bundles += 1
+  match fate {
+    :reflected => @reflected += 1
+    :absorbed => @absorbed += 1
+    :landed(landing) => {
+      (x, y) = pool.parts[landing.part].on_face(landing.facing, landing.point)
+      @sheets[sheet_index(landing.part, color, landing.facing)].gather(x, y)
+      @landed += 1
+    }
+  }
+}
+
+fn sheet_index(part: Size, color: Color, facing: Facing) -> Int {
+  (part * colors + Int(color)) * facings + Int(facing)
+}
+
+pub fn Exposure.sheet(self, part: Size, color: Color, facing: Facing) -> read Sheet {
+  claim if facing == :down {
+    result.bundles == 0 and every cell in result.cells { cell == 0 }
+  }
+
+  @sheets[sheet_index(part, color, facing)]
+}

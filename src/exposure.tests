@@ -1,0 +1,91 @@
+import ./ripples { Water }
+import ./samples { Block }
+import ./scene { Ledge, Line, Ripple, Scene, Sun }
+
+type Degrees = Int where 1 <= it <= 90
+
+// At the samples' grain, this many bundles of each color fall on a square meter.
+const deck = 3600.0
+
+fn expose(scene: Scene) -> Exposure {
+  water = Water.of(scene)
+  pool = Pool.of(scene, water.highest_crest())
+  Exposure.of(pool, Sunlight.over(pool, scene), water.surface(0))
+}
+
+fn Exposure.floor_light(self, x: F64, y: F64) -> F64 {
+  @sheet(0, :blue, :up).density_at(x, y) / deck
+}
+
+test "still water reflects and absorbs the shares that physics gives" {
+  exposure = expose(samples.still(3.0, 2.0, 4.0))
+  total = F64(exposure.bundles)
+  expect (total / (3.0 * 6.0 * deck) - 1.0).abs() < 0.001
+  expect (F64(exposure.reflected) / total - 0.0205).abs() < 0.001
+  for (color, left) in [(Color.red, 0.3396), (Color.green, 0.7866), (Color.blue, 0.9048)] {
+    expect (F64(exposure.sheet(0, color, :up).bundles) / (total / 3.0) - 0.9795 * left).abs()
+      < 0.002
+  }
+}
+
+test "shadows fall where the bent light puts them" {
+  // From 30 degrees up in the west, light moves 0.85 m east for each meter that it sinks.
+  exposure = expose(Scene {
+    ..samples.still(5.0, 2.0, 2.0),
+    sun: Sun { elevation: 30.0, azimuth: 270.0 },
+    ledges: [Ledge { name: "shelf", x: [2.0, 3.0], y: [0.0, 1.0], depth: 0.9, thickness: 0.1 }],
+    line: Line { x: 2.0, y: 1.5, length: 1.0, thickness: 0.2 },
+  })
+
+  for (x, y) in [(1.6, 0.5), (2.95, 0.5), (3.85, 0.5), (2.9, 1.5), (3.7, 1.5)] {
+    expect exposure.floor_light(x, y) == 0.0
+  }
+
+  for (x, y) in [(1.8, 0.5), (2.75, 0.5), (4.05, 0.5), (2.6, 1.5), (3.9, 1.5), (3.3, 1.3)] {
+    expect (exposure.floor_light(x, y) - 0.88).abs() < 0.1
+  }
+
+  // The east wall is lit, and the west wall isn't.
+  expect exposure.sheet(0, :blue, :west).density_at(1.0, 1.0) / deck > 0.65
+  expect exposure.sheet(0, :blue, :east).bundles == 0
+}
+
+test "light gathers below a crest, and thins below a trough" {
+  ripple = Ripple { wavelength: 1.0, height: 0.1, heading: 90.0 }
+  exposure = expose(Scene { ..samples.still(3.0, 1.0, 2.0), ripples: [ripple] })
+  expect exposure.floor_light(1.25, 0.5) > 3.0
+  expect exposure.floor_light(1.75, 0.5) < 0.6
+}
+
+test "in any pool, the counts add up and no light is under or inside anything" (
+  blocks: [Block; 3],
+  elevation: Degrees,
+  azimuth: Degrees,
+) {
+  sun = Sun { elevation: F64(elevation), azimuth: F64(azimuth * 4) }
+  scene = Scene { ..samples.cluttered(blocks), sun, grain: 0.2 }
+  water = Water.of(scene)
+  surface = water.surface(0)
+  pool = Pool.of(scene, water.highest_crest())
+  sunlight = Sunlight.over(pool, scene)
+  var fates = List<Fate>()
+  for spot in sunlight.spots {
+    arrival = sunlight.arrive(pool, surface, spot)
+    for color in Color.all {
+      fate = sunlight.fate(pool, arrival, spot, color)
+      fates.push(fate)
+      if arrival is :wet(entry, _) and fate is :landed(landing) {
+        expect landing.point.z >= entry.z
+        for part in 0..=25 {
+          expect not samples.is_solid(scene, entry.mix(landing.point, F64(part) / 25.0), 1e-9)
+        }
+      }
+    }
+  }
+
+  exposure = Exposure.of(pool, sunlight, surface)
+  expect exposure.reflected == fates.count(fate => fate is :reflected)
+  expect exposure.absorbed == fates.count(fate => fate is :absorbed)
+  expect exposure.landed == fates.count(fate => fate is :landed(_))
+  for part in 0..pool.parts.size { expect exposure.sheet(part, :blue, :down).bundles == 0 }
+}

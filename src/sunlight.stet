@@ -1,0 +1,113 @@
+// Divides the sunlight into bundles, and follows each one to its end.
+//
+// A bundle is never split. It draws a lot between 0 and 1, which is compared with its chances of
+// being reflected and absorbed, so that over many bundles each fate gets its physical share.
+import ./optics { Color }
+import ./pool { Facing, Hit, Pool }
+import ./ripples { Surface }
+import ./scene { Scene }
+import ./space { Ray, Vec, vec }
+
+pub type Fate = reflected | absorbed | landed(Landing)
+
+pub data Landing { part: Size, facing: Facing, point: Vec }
+
+// A place where a bundle of each color sets out, on a square lattice at the height of the rim.
+pub data Spot { column: i32, row: i32 }
+
+pub type Sunlight {
+  pub readonly beam: Vec,
+  pub readonly spots: List<Spot>,
+  pub readonly grain: F64,
+  spacing: F64,
+  rim_depth: F64,
+}
+
+const spots_per_grain = 3.0
+
+// The lattice is turned so that its slope is the golden ratio. If its rows ran parallel to a wall,
+// they would show there as stripes.
+const lattice_cosine = 0.85065080835204
+const lattice_sine = 0.5257311121191336
+
+pub fn Sunlight.over(pool: Pool, scene: Scene) -> Sunlight {
+  spacing = scene.grain / spots_per_grain
+  (length, width) = (scene.basin.length / spacing, scene.basin.width / spacing)
+  var spots = List<Spot>()
+  for row in whole(-length * lattice_sine)..=whole(width * lattice_cosine) {
+    for column in 0..=whole(length * lattice_cosine + width * lattice_sine) {
+      spot = Spot { column: i32(column), row: i32(row) }
+      (x, y) = spot.position()
+      if 0.0 < x < length and 0.0 < y < width { spots.push(spot) }
+    }
+  }
+
+  Sunlight {
+    beam: optics.sunbeam(scene.sun),
+    spots,
+    grain: scene.grain,
+    spacing,
+    rim_depth: pool.basin().low.z,
+  }
+}
+
+fn whole(number: F64) -> Int { number.floor().to_int() else panic("lengths are finite") }
+
+// This is measured in the lattice's spacings.
+fn Spot.position(self) -> (F64, F64) {
+  (column, row) = (F64(@column), F64(@row))
+  (column * lattice_cosine - row * lattice_sine, column * lattice_sine + row * lattice_cosine)
+}
+
+// Neighboring spots draw lots that are far apart (Roberts's R2 sequence), which leaves much less
+// speckle than random lots would.
+fn Spot.lot(self, color: Color) -> F64 {
+  turns = F64(@column) * 0.7548776662466927 + F64(@row) * 0.5698402909980532 + F64(Int(color)) / 3.0
+  turns - turns.floor()
+}
+
+// Returns how many bundles of one color would land on a square meter of the deck.
+pub fn Sunlight.deck_density(self) -> F64 { 1.0 / (@spacing * @spacing) }
+
+// How a spot's light ends its way through the air: on something dry, or at the water.
+pub type Arrival = dry(Landing) | wet(point: Vec, normal: Vec)
+
+pub spec fn Sunlight.is_from_above(self, arrival: Arrival) -> Bool {
+  match arrival {
+    :dry(place) => place.facing != :down
+    :wet(_, normal) => @beam.z > 0.0 and not (normal.z < 0.0)
+  }
+}
+
+pub fn Sunlight.arrive(self, pool: Pool, surface: Surface, spot: Spot) -> Arrival {
+  claim @is_from_above(result)
+
+  (x, y) = spot.position()
+  ray = Ray { origin: vec(x * @spacing, y * @spacing, @rim_depth), direction: @beam }
+  contact = surface.meet(ray)
+  hit = pool.first_hit(ray)
+  if hit.distance <= contact.distance { return :dry(landing(ray, hit)) }
+  :wet(ray.at(contact.distance), contact.normal)
+}
+
+pub fn Sunlight.fate(self, pool: Pool, arrival: Arrival, spot: Spot, color: Color) -> Fate {
+  // No bundle lands on an underside.
+  claim if @is_from_above(arrival) and result is :landed(place) { place.facing != :down }
+
+  match arrival {
+    :dry(place) => :landed(place)
+    :wet(point, normal) => {
+      lot = spot.lot(color)
+      entering = 1.0 - color.reflectance(@beam, normal)
+      if lot >= entering { return :reflected }
+      ray = Ray { origin: point, direction: color.refract(@beam, normal) }
+      hit = pool.first_hit(ray)
+      if lot >= entering * color.survival(hit.distance) { return :absorbed }
+      :landed(landing(ray, hit))
+    }
+  }
+}
+
+fn landing(ray: Ray, hit: Hit) -> Landing {
+  Landing { part: hit.part, facing: hit.facing, point: ray.at(hit.distance) }
+}
