@@ -1,17 +1,13 @@
-import ./ripples { Water }
 import ./samples { Block }
 import ./scene { Ledge, Line, Ripple, Scene, Sun }
+import ./study { Study }
 
 type Degrees = Int where 1 <= it <= 90
 
 // At the samples' grain, this many bundles of each color fall on a square meter.
 const deck = 3600.0
 
-fn expose(scene: Scene) -> Exposure {
-  water = Water.of(scene)
-  pool = Pool.of(scene, water.highest_crest())
-  Exposure.of(pool, Sunlight.over(pool, scene), water.surface(0))
-}
+fn expose(scene: Scene) -> Exposure { Study.of(scene).expose(0) }
 
 fn Exposure.floor_light(self, x: F64, y: F64) -> F64 {
   @sheet(0, :blue, :up).density_at(x, y) / deck
@@ -64,10 +60,8 @@ test "in any pool, the counts add up and no light is under or inside anything" (
 ) {
   sun = Sun { elevation: F64(elevation), azimuth: F64(azimuth * 4) }
   scene = Scene { ..samples.cluttered(blocks), sun, grain: 0.2 }
-  water = Water.of(scene)
+  Study { water, pool, sunlight, .. } = Study.of(scene)
   surface = water.surface(0)
-  pool = Pool.of(scene, water.highest_crest())
-  sunlight = Sunlight.over(pool, scene)
   var fates = List<Fate>()
   for spot in sunlight.spots {
     arrival = sunlight.arrive(pool, surface, spot)

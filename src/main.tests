@@ -26,3 +26,31 @@ test "a scene that can't be used is refused with the reason" with scenarios {
       == CommandResult { exit_code: 2, stderr: "poollight: \"step\" reaches outside the basin\n" }
   })
 }
+
+// Returns the words after `label` in the report's row that begins with it.
+fn row_of(printed: Str, label: Str) -> List<Text> {
+  lines = printed.lines()
+  line = lines.first_where(each => each.starts_with("{label}  ")) else panic("no such row")
+  line.trim_prefix(label).words().map(word => word.replace(",", ""))
+}
+
+fn count_of(printed: Str, label: Str) -> Int {
+  row_of(printed, label)[0].to_int() else panic("not a count")
+}
+
+test "the report accounts for every bundle of every frame" with scenarios {
+  frames = each(1, 4, 5)
+  with_tool(() => {
+    write_file("pool.json", small_scene.replace(`"frames": 3`, "\"frames\": {frames}"))
+    printed = run_command("pool.json").stdout
+    sent = Study.of(Scene.read(small_scene)).sunlight.spots.size * 3 * frames
+    expect count_of(printed, "all") == sent
+    expect ["reflected", "absorbed", "landed"].sum(fate => count_of(printed, fate)) == sent
+    expect count_of(printed, "reflected")
+      < count_of(printed, "absorbed")
+      < count_of(printed, "landed")
+    expect count_of(printed, "shelf, top") > 0
+    expect row_of(printed, "shelf, underside") == ["0", "0.00", "m²", "0.0×"]
+    expect row_of(printed, "0.7 m") == ["1", "0.700", "s", "0.669", "s"]
+  })
+}

@@ -5,5 +5,6 @@
   "line": { "x": 1, "y": 0.5, "length": 2 },
   "sun": { "elevation": 50, "azimuth": 200 },
   "ripples": [{ "wavelength": 0.7, "height": 0.05, "heading": 80 }],
-  "loop": { "seconds": 0.7, "frames": 3 }
+  "loop": { "seconds": 0.7, "frames": 3 },
+  "grain": 0.05
 }

@@ -1,0 +1,68 @@
+// What became of the sunlight over the whole loop, and where it played.
+import ./exposure { Exposure }
+import ./optics { Color }
+import ./pool { Facing, Pool }
+
+// A place counts as sunlit if it gets at least this share of the light on the deck.
+const sunlit_share = 0.05
+
+// `sunlit_area` is summed over the frames. `peak` is a multiple of the light on the deck.
+pub data FaceLight {
+  part: Size,
+  facing: Facing,
+  landed: Int = 0,
+  sunlit_area: F64 = 0.0,
+  peak: F64 = 0.0,
+}
+
+pub type Account {
+  pub readonly frames: Int = 0,
+  pub readonly bundles: Int = 0,
+  pub readonly reflected: Int = 0,
+  pub readonly absorbed: Int = 0,
+  pub readonly landed: Int = 0,
+  pub readonly faces: List<FaceLight>,
+}
+  claim @bundles == @reflected + @absorbed + @landed
+
+pub fn Account.new(pool: Pool) -> Account {
+  claim result.bundles == 0
+
+  var faces = List<FaceLight>()
+  for part in 0..pool.parts.size {
+    for facing in Facing.all { faces.push(FaceLight { part, facing }) }
+  }
+
+  Account { faces }
+}
+
+pub fn Account.add(edit self, exposure: Exposure, deck_density: F64) {
+  claim @bundles == old @bundles + exposure.bundles
+  claim @reflected == old @reflected + exposure.reflected
+  claim @absorbed == old @absorbed + exposure.absorbed
+
+  @frames += 1
+  @bundles += exposure.bundles
+  @reflected += exposure.reflected
+  @absorbed += exposure.absorbed
+  @landed += exposure.landed
+  for edit face in @faces { face.add(exposure, deck_density) }
+}
+
+fn FaceLight.add(edit self, exposure: Exposure, deck_density: F64) {
+  red = exposure.sheet(@part, :red, @facing)
+  green = exposure.sheet(@part, :green, @facing)
+  blue = exposure.sheet(@part, :blue, @facing)
+  @landed += red.bundles + green.bundles + blue.bundles
+
+  share_per_unit = red.density(1) / (F64(Color.all.size) * deck_density)
+  var sunlit_cells = 0, brightest = 0
+  for at in 0..red.cells.size {
+    light = red.cells[at] + green.cells[at] + blue.cells[at]
+    if F64(light) * share_per_unit >= sunlit_share { sunlit_cells += 1 }
+    brightest = max(brightest, light)
+  }
+
+  @sunlit_area += F64(sunlit_cells) * red.cell_area()
+  @peak = max(@peak, F64(brightest) * share_per_unit)
+}

@@ -1,0 +1,72 @@
+// The results, in words and tables for the designer.
+import unicode
+import ./account { Account }
+import ./pool { Pool }
+import ./study { Study }
+
+pub fn text(study: Study, account: Account) -> Text {
+  [ripples(study), fates(account), faces(study.pool, account)].join("\n")
+}
+
+fn ripples(study: Study) -> Text {
+  timing = study.scene.timing
+  title =
+    "Ripples, in a loop of {timing.seconds} s and {timing.frames.with_noun("frame", "frames")}"
+  var rows: List<List<Text>> = [["wavelength", "cycles", "period", "natural period"]]
+  for wave in study.water.waves {
+    rows.push([
+      "{wave.ripple.wavelength} m",
+      "{wave.cycles}",
+      "{(timing.seconds / F64(wave.cycles)).to_fixed(3)} s",
+      "{wave.natural_period.to_fixed(3)} s",
+    ])
+  }
+
+  section(title, rows)
+}
+
+fn fates(account: Account) -> Text {
+  var rows: List<List<Text>> = [["fate", "bundles", "share"]]
+  for (name, count) in [
+    ("reflected", account.reflected),
+    ("absorbed", account.absorbed),
+    ("landed", account.landed),
+    ("all", account.bundles),
+  ] {
+    rows.push([name, count.with_commas(), percent(count, account.bundles)])
+  }
+
+  section("Bundles of light", rows)
+}
+
+// Lists each face that light reaches. A ledge's top and underside are listed even when they're
+// dark.
+fn faces(pool: Pool, account: Account) -> Text {
+  var rows: List<List<Text>> = [["surface", "bundles", "sunlit area", "peak"]]
+  for face in account.faces {
+    part = pool.parts[face.part]
+    if face.landed == 0 and not (part.kind == :ledge and face.facing is :up | :down) { continue }
+    name: Text = if part.kind == :basin {
+      face.facing.of_basin
+    } else {
+      "{part.name}, {face.facing.of_solid}"
+    }
+
+    rows.push([
+      name,
+      face.landed.with_commas(),
+      "{(face.sunlit_area / F64(account.frames)).to_fixed(2)} m²",
+      "{face.peak.to_fixed(1)}×",
+    ])
+  }
+
+  section("Where the light lands (the peak is compared with sunlight on the deck)", rows)
+}
+
+fn percent(count: Int, total: Int) -> Text {
+  if total == 0 { "-" } else { "{(100.0 * F64(count) / F64(total)).to_fixed(1)}%" }
+}
+
+fn section(title: Str, rows: [List<Text>]) -> Text {
+  "{title}\n{unicode.format_table(rows, [:left, :right, :right, :right])}"
+}
