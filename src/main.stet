@@ -5,6 +5,7 @@ import json
 import parallel
 import system
 import ./account { Account }
+import ./contrast
 import ./report
 import ./scene { Misfit, Scene }
 import ./study { Study }
@@ -45,6 +46,6 @@ fn main() -> u8 {
   }
 
   study = Study.of(scene)
-  Console.print(report.text(study, trace_loop(study)).trim_end())
+  Console.print(report.text(study, trace_loop(study), contrast.measure(study)).trim_end())
   0
 }

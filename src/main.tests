@@ -54,3 +54,28 @@ test "the report accounts for every bundle of every frame" with scenarios {
     expect row_of(printed, "0.7 m") == ["1", "0.700", "s", "0.669", "s"]
   })
 }
+
+test "the depth that's named has the highest contrast in the report" with scenarios {
+  with_tool(() => {
+    printed = run_command("pool.json").stdout
+    rows = printed.split_text("\n\n").get(3) else panic("there's a table of contrasts")
+    lines = rows.lines()
+    readings = lines[2..].map(line => line.words().list())
+    expect readings.size == 12
+    best = readings.max_by(words => words[2].to_float() else panic("not a number"))
+      else panic("there are readings")
+    expect printed.ends_with("\nSharpest at {best[0]} m, where the contrast is {best[2]}.\n")
+    expect readings.filter(words => words.has("sharpest")) == [best]
+  })
+}
+
+test "the verdict says so if the water is still, or the focus is below the floor" with scenarios {
+  (height, ending) = each(
+    ("0", "No depth is sharpest: the light is even at all of them.\n"),
+    ("0.002", "That's the floor, so the light may come to a focus deeper still.\n"),
+  )
+  with_tool(() => {
+    write_file("pool.json", small_scene.replace(`"height": 0.05`, "\"height\": {height}"))
+    expect run_command("pool.json").stdout.ends_with(ending)
+  })
+}

@@ -1,11 +1,18 @@
 // The results, in words and tables for the designer.
 import unicode
 import ./account { Account }
+import ./contrast { Survey }
 import ./pool { Pool }
 import ./study { Study }
 
-pub fn text(study: Study, account: Account) -> Text {
-  [ripples(study), fates(account), faces(study.pool, account)].join("\n")
+pub fn text(study: Study, account: Account, survey: Survey) -> Text {
+  [
+    ripples(study),
+    fates(account),
+    faces(study.pool, account),
+    contrasts(survey),
+    "{verdict(survey)}\n",
+  ].join("\n")
 }
 
 fn ripples(study: Study) -> Text {
@@ -62,6 +69,31 @@ fn faces(pool: Pool, account: Account) -> Text {
 
   section("Where the light lands (the peak is compared with sunlight on the deck)", rows)
 }
+
+fn contrasts(survey: Survey) -> Text {
+  var rows: List<List<Text>> = [["depth", "contrast"]]
+  for at, reading in survey.readings {
+    var row: List<Text> = [meters(reading.depth), reading.contrast().to_fixed(3)]
+    if survey.sharpest == at { row.push("sharpest") }
+    rows.push(row)
+  }
+
+  section("Contrast in open water", rows)
+}
+
+pub fn verdict(survey: Survey) -> Text {
+  at = survey.sharpest else return "No depth is sharpest: the light is even at all of them."
+  reading = survey.readings[at]
+  found =
+    "Sharpest at {meters(reading.depth)}, where the contrast is {reading.contrast().to_fixed(3)}."
+  if at + 1 < survey.readings.size { return found }
+  "{found} That's the floor, so the light may come to a focus deeper still."
+}
+
+// Gives a depth to the centimeter, or to the millimeter if it has any.
+pub fn meters(depth: F64) -> Text { "{depth.to_fixed(3).trim_suffix("0")} m" }
+
+expect [meters(2.0), meters(0.25), meters(0.125)] == ["2.00 m", "0.25 m", "0.125 m"]
 
 fn percent(count: Int, total: Int) -> Text {
   if total == 0 { "-" } else { "{(100.0 * F64(count) / F64(total)).to_fixed(1)}%" }

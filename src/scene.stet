@@ -36,6 +36,9 @@ pub data Ripple { wavelength: Length, height: Position, heading: Angle, phase: A
 
 pub data Timing { seconds: Seconds = 4.0, frames: Frames = 48 }
 
+// Contrast is measured every `spacing` meters of depth, on a square that's `patch` meters each way.
+pub data Gauging { spacing: Length = 0.25, patch: Length = 4.0 }
+
 pub data Scene {
   basin: Basin,
   steps: List<Step> = [],
@@ -44,6 +47,7 @@ pub data Scene {
   sun: Sun,
   ripples: List<Ripple>,
   timing: Timing = Timing {},
+  gauge: Gauging = Gauging {},
   grain: Length = 0.025,  // the size of the cells that gather light
 }
 

@@ -33,7 +33,7 @@ pub fn Sheet.new(width: F64, height: F64, grain: F64) -> Sheet {
   }
 }
 
-fn cells_in(length: F64, grain: F64) -> Int {
+pub fn cells_in(length: F64, grain: F64) -> Int {
   max((length / grain).round().to_int() else panic("lengths are finite"), 1)
 }
 

@@ -1,0 +1,143 @@
+// Measures how sharp the net of light is at each depth.
+//
+// The gauge is a level patch in open water, with no walls or ledges, since the edge of a shadow
+// would pass for contrast. It follows just how the light is bent, and not how it's dimmed.
+import parallel
+import ./optics { Color }
+import ./ripples { Frame }
+import ./scene { Scene }
+import ./sheet { Sheet }
+import ./space { Ray, Vec, vec }
+import ./study { Study }
+
+const rays_per_cell = 3  // each way
+
+// Contrast is averaged over this many frames, spread evenly through the loop.
+const moments = 8
+
+// Contrast is the standard deviation of the brightness over its mean. It's kept in millionths.
+pub data Reading { depth: F64, millionths: Int }
+
+pub fn Reading.contrast(self) -> F64 { F64(@millionths) / 1e6 }
+
+// `sharpest` is a position in `readings`, which run from shallow to deep.
+pub type Survey { pub readonly readings: List<Reading>, pub readonly sharpest: Size? }
+  // The depth that's named has the highest contrast, and is the shallowest of any that tie.
+  claim if @sharpest is some(named) {
+    named < @readings.size
+      and (every reading in @readings { reading.millionths <= @readings[named].millionths })
+      and (every at in 0..named { @readings[at].millionths < @readings[named].millionths })
+  }
+  // A depth is named unless the light is even at all of them.
+  claim (@sharpest is none) == every reading in @readings { reading.millionths <= 0 }
+
+pub fn Survey.of(take readings: List<Reading>) -> Survey {
+  claim identical(result.readings, old readings)
+
+  var sharpest: Size? = none, highest = 0
+  for at, reading in readings {
+    invariant every before in 0..at { readings[before].millionths <= highest }
+    invariant if sharpest is some(named) {
+      named < at
+        and highest > 0
+        and highest == readings[named].millionths
+        and (every before in 0..named { readings[before].millionths < highest })
+    } else {
+      highest == 0
+    }
+
+    if reading.millionths > highest {
+      sharpest = at
+      highest = reading.millionths
+    }
+  }
+
+  Survey { readings, sharpest }
+}
+
+pub fn measure(study: Study) -> Survey {
+  depths = depths_to_measure(study.scene)
+  frames = study.water.frames
+  count = min(moments, frames)
+  var sums = List.filled(depths.size, 0.0)
+  for moment in 0..count {
+    gauge = Gauge.at(study, moment * frames / count)
+    sums.parallel_each((at, edit sum) => { sum += gauge.pattern(depths[at]).contrast() })
+  }
+
+  Survey.of(List.filled_by(depths.size, at => {
+    millionths = (sums[at] / F64(count) * 1e6).round().to_int() else panic("contrast is finite")
+    Reading { depth: depths[at], millionths }
+  }))
+}
+
+// Returns each multiple of the spacing that's above the floor, and then the floor.
+fn depths_to_measure(scene: Scene) -> List<F64> {
+  var depths = List<F64>()
+  loop {
+    depth = (F64(depths.size + 1) * scene.gauge.spacing).round_to(3)
+    if depth >= scene.basin.depth { return depths + [F64(scene.basin.depth)] }
+    depths.push(depth)
+  }
+}
+
+// A ray in the water, as it's seen from a patch that slides down along the light of still water. It
+// starts at (x, y), and strays by (east, north) for each meter of depth.
+data Stray { x: F64, y: F64, east: F64, north: F64 }
+
+// The rays that fall on the patch, and on a margin around it, at one moment. `side` and `margin`
+// count cells.
+pub type Gauge { rays: List<Stray>, side: Int, margin: Int, grain: F64 }
+
+// A square of cells, row by row from the south. Evenly spread light has a brightness of 1.
+pub data Pattern { side: Int, brightness: List<F64> }
+
+pub fn Gauge.at(study: Study, frame: Frame) -> Gauge {
+  grain = study.scene.grain
+  side = sheet.cells_in(study.scene.gauge.patch, grain)
+  margin = side.ceil_div(4)
+  across = (side + 2 * margin) * rays_per_cell
+  surface = study.water.surface(frame)
+  beam = study.sunlight.beam
+  lift = per_meter_of_depth(beam) * study.water.highest_crest()
+  still = per_meter_of_depth(Color.green.refract(beam, vec(0.0, 0.0, 1.0)))
+  rays = parallel.filled_by(across * across, at => {
+    aim = vec(F64(at % across) + 0.5, F64(at / across) + 0.5, 0.0) * (grain / F64(rays_per_cell))
+    ray = Ray { origin: aim - lift, direction: beam }
+    contact = surface.meet(ray)
+    entry = ray.at(contact.distance)
+    drift = per_meter_of_depth(Color.green.refract(beam, contact.normal))
+    start = entry - drift * entry.z
+    Stray { x: start.x, y: start.y, east: drift.x - still.x, north: drift.y - still.y }
+  })
+
+  Gauge { rays, side, margin, grain }
+}
+
+fn per_meter_of_depth(direction: Vec) -> Vec { direction / direction.z }
+
+pub fn Gauge.pattern(self, depth: F64) -> Pattern {
+  width = F64(@side + 2 * @margin) * @grain
+  var gathered = Sheet(width, width, @grain)
+
+  // A ray that strays out of one side stands in for one that would stray in at the other.
+  for ray in @rays {
+    gathered.gather(wrap(ray.x + ray.east * depth, width), wrap(ray.y + ray.north * depth, width))
+  }
+
+  even = F64(rays_per_cell * rays_per_cell * sheet.bundle_weight)
+  brightness = List.filled_by(@side * @side, at => {
+    F64(gathered.cell(@margin + at % @side, @margin + at / @side)) / even
+  })
+
+  Pattern { side: @side, brightness }
+}
+
+fn wrap(position: F64, width: F64) -> F64 { position - (position / width).floor() * width }
+
+fn Pattern.contrast(self) -> F64 {
+  cells = F64(@brightness.size)
+  mean = @brightness.sum() / cells
+  if mean == 0.0 { return 0.0 }  // A small patch can lie wholly in a crest's shadow.
+  (@brightness.sum(each => (each - mean).powi(2)) / cells).sqrt() / mean
+}
