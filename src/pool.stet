@@ -58,6 +58,19 @@ pub fn Part.on_face(self, facing: Facing, point: Vec) -> (F64, F64) {
 
 pub fn Pool.basin(self) -> read Part { @parts[0] }
 
+// Says whether a point is in the water at every moment. Troughs sink as far as the rim rises.
+pub fn Pool.is_water(self, point: Vec) -> Bool {
+  point.z > -@basin().low.z
+    and @basin().clearance(point) < 0.0
+    and @parts[1..].all(part => part.clearance(point) > 0.0)
+}
+
+// This is positive outside the box, and negative inside it.
+fn Part.clearance(self, point: Vec) -> F64 {
+  beyond = (@low - point).max(point - @high)
+  max(max(beyond.x, beyond.y), beyond.z)
+}
+
 // Returns the first face that a ray from inside the basin meets. There always is one, since the
 // basin's open top counts as a face.
 pub fn Pool.first_hit(self, ray: Ray) -> Hit {

@@ -9,9 +9,11 @@ pub type Length = F64 where 0.001 <= it <= 1000.0, "must be 0.001 to 1000 meters
 pub type Position = F64 where 0.0 <= it <= 1000.0, "must be 0 to 1000 meters"
 pub type Seconds = F64 where 0.001 <= it <= 86_400.0, "must be 0.001 to 86400 seconds"
 pub type Frames = Int where 1 <= it <= 1_000_000
+pub type Pixels = Int where 1 <= it <= 65_535
 
 pub type Angle = F64 where -360.0 <= it <= 360.0, "must be -360 to 360 degrees"
 pub type Elevation = F64 where 0.1 <= it <= 90.0, "must be 0.1 to 90 degrees above the horizon"
+pub type ViewAngle = F64 where 1.0 <= it <= 179.0, "must be 1 to 179 degrees"
 pub type Name = Text where is_name(it), "must be one line of text, and not blank"
 
 // Where something begins and ends along one axis.
@@ -39,6 +41,18 @@ pub data Timing { seconds: Seconds = 4.0, frames: Frames = 48 }
 // Contrast is measured every `spacing` meters of depth, on a square that's `patch` meters each way.
 pub data Gauging { spacing: Length = 0.25, patch: Length = 4.0 }
 
+// x, y and depth.
+pub type Point = [F64; 3]
+
+// `angle` is how much the view takes in, from its left edge to its right.
+pub data View {
+  from: Point? = none,
+  toward: Point? = none,
+  angle: ViewAngle = 75.0,
+  width: Pixels = 640,
+  height: Pixels = 400,
+}
+
 pub data Scene {
   basin: Basin,
   steps: List<Step> = [],
@@ -47,6 +61,7 @@ pub data Scene {
   sun: Sun,
   ripples: List<Ripple>,
   timing: Timing = Timing {},
+  view: View = View {},
   gauge: Gauging = Gauging {},
   grain: Length = 0.025,  // the size of the cells that gather light
 }
@@ -60,10 +75,12 @@ pub table Problem | message: Str {
   backward        | "must have x and y that each run from a lower number to a higher one"
   outside         | "reaches outside the basin"
   too_deep        | "doesn't fit above the floor"
+  out_of_water    | "must be a place in open water, below the ripples"
+  at_eye          | "must differ from the place that the view is seen from"
 }
 
 pub fn Scene.read(source: [u8]) -> Scene {
-  scene = json.decode_strict<Scene>(source)
+  scene = json.decode_strict<Scene>(source, accepts_non_finite: false)
   basin = scene.basin
   for step in scene.steps {
     basin.check_footprint(step.name, step.x, step.y)
