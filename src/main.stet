@@ -5,30 +5,58 @@ import json
 import parallel
 import system
 import ./account { Account }
+import ./camera { Camera }
 import ./contrast
 import ./report
 import ./scene { Misfit, Scene }
 import ./study { Study }
+import ./view
 
-// Follows sunlight through a rippled surface into a pool.
+// Follows sunlight through a rippled surface, draws the net of light below, and finds the depth
+// where it's sharpest.
 data Options {
-  scene: cli.File,  // the pool, the sun and the ripples, as JSON
+  scene: cli.File,   // the pool, the sun and the ripples, as JSON
+  folder: cli.File,  // where to save the pictures
 }
 
-Options is cli.Cli { scene as "SCENE" }
+Options is cli.Cli { scene as "SCENE", folder as "FOLDER" }
 
 // This many frames are traced side by side, and so are held in memory together.
 const frames_at_once = 4
 
-fn trace_loop(study: Study) -> Account {
+// The numbers all have the same width, so that the names sort in order.
+fn view_name(frame: Int, frames: Int) -> Text {
+  "view-{frame.zero_pad(max(3, "{frames - 1}".size))}.ppm"
+}
+
+expect view_name(7, 1000) == "view-007.ppm"
+expect view_name(7, 1001) == "view-0007.ppm"
+
+// Saves the pictures, and returns the report.
+fn run(study: Study, camera: Camera, folder: Path) -> Text {
+  io.make_folders(folder)
   frames = study.water.frames
   var account = Account(study.pool)
   for first in 0..frames by frames_at_once {
-    batch = parallel.filled_by(min(frames_at_once, frames - first), at => study.expose(first + at))
-    for exposure in batch { account.add(exposure, study.sunlight.deck_density()) }
+    batch = parallel.filled_by(min(frames_at_once, frames - first), at => {
+      exposure = study.expose(first + at)
+      picture = view.draw(study, camera, first + at, exposure)
+      (exposure, picture)
+    })
+
+    for at, (exposure, picture) in batch {
+      account.add(exposure, study.sunlight.deck_density())
+      io.save("{folder}/{view_name(first + at, frames)}", picture.ppm())
+    }
   }
 
-  account
+  report.text(study, account, contrast.measure(study))
+}
+
+fn prepare(file: Path) -> (Study, Camera) {
+  study = Study.of(Scene.read(io.read(file)))
+  camera = Camera.of(study)
+  (study, camera)
 }
 
 fn complain(exit_code: u8, message: Str) -> u8 {
@@ -37,7 +65,7 @@ fn complain(exit_code: u8, message: Str) -> u8 {
 
 fn main() -> u8 {
   options = cli.read<Options>("poollight") catch e { return cli.report(e) }
-  scene = Scene.read(io.read(options.scene.path())) catch e {
+  (study, camera) = prepare(options.scene.path()) catch e {
     return match e {
       io.Error(reason) => complain(2, "{reason}")
       json.Error(reason) => complain(2, "{reason}")
@@ -45,7 +73,9 @@ fn main() -> u8 {
     }
   }
 
-  study = Study.of(scene)
-  Console.print(report.text(study, trace_loop(study), contrast.measure(study)).trim_end())
+  io.write_stdout(run(study, camera, options.folder.path())) catch e {
+    return complain(1, "the output is incomplete: {e}")
+  }
+
   0
 }

@@ -1,5 +1,5 @@
 // These tests run the real main on a simulated machine.
-import server/scenarios { CommandResult, run_command, write_file }
+import server/scenarios { CommandResult, read_file_bytes, run_command, write_file }
 
 const small_scene: Str = embed "../test/small.json"
 
@@ -9,20 +9,20 @@ fn with_tool(steps: fn()) {
 
 test "a scene that can't be used is refused with the reason" with scenarios {
   with_tool(() => {
-    expect run_command("pool.json").exit_code == 0
-    expect run_command("none.json") == CommandResult {
+    expect run_command("pool.json out").exit_code == 0
+    expect run_command("none.json out") == CommandResult {
       exit_code: 2,
       stderr: "poollight: \"none.json\": no such file or folder\n",
     }
 
     write_file("night.json", small_scene.replace(`"elevation": 50`, `"elevation": -10`))
-    expect run_command("night.json") == CommandResult {
+    expect run_command("night.json out") == CommandResult {
       exit_code: 2,
       stderr: "poollight: \"sun.elevation\": must be 0.1 to 90 degrees above the horizon\n",
     }
 
-    write_file("narrow.json", small_scene.replace(`"width": 1`, `"width": 0.9`))
-    expect run_command("narrow.json")
+    write_file("narrow.json", small_scene.replace(`"width": 1,`, `"width": 0.9,`))
+    expect run_command("narrow.json out")
       == CommandResult { exit_code: 2, stderr: "poollight: \"step\" reaches outside the basin\n" }
   })
 }
@@ -42,7 +42,7 @@ test "the report accounts for every bundle of every frame" with scenarios {
   frames = each(1, 4, 5)
   with_tool(() => {
     write_file("pool.json", small_scene.replace(`"frames": 3`, "\"frames\": {frames}"))
-    printed = run_command("pool.json").stdout
+    printed = run_command("pool.json out").stdout
     sent = Study.of(Scene.read(small_scene)).sunlight.spots.size * 3 * frames
     expect count_of(printed, "all") == sent
     expect ["reflected", "absorbed", "landed"].sum(fate => count_of(printed, fate)) == sent
@@ -57,7 +57,7 @@ test "the report accounts for every bundle of every frame" with scenarios {
 
 test "the depth that's named has the highest contrast in the report" with scenarios {
   with_tool(() => {
-    printed = run_command("pool.json").stdout
+    printed = run_command("pool.json out").stdout
     rows = printed.split_text("\n\n").get(3) else panic("there's a table of contrasts")
     lines = rows.lines()
     readings = lines[2..].map(line => line.words().list())
@@ -76,6 +76,29 @@ test "the verdict says so if the water is still, or the focus is below the floor
   )
   with_tool(() => {
     write_file("pool.json", small_scene.replace(`"height": 0.05`, "\"height\": {height}"))
-    expect run_command("pool.json").stdout.ends_with(ending)
+    expect run_command("pool.json out").stdout.ends_with(ending)
+  })
+}
+
+test "there's a view for each frame, and the light moves between them" with scenarios {
+  with_tool(() => {
+    expect run_command("pool.json out").exit_code == 0
+    views = [0, 1, 2].map(frame => read_file_bytes("out/view-00{frame}.ppm") else panic("no view"))
+    header = "P6\n16 10\n255\n"
+    for saved in views {
+      expect saved.starts_with(header) and saved.size == header.size + 480
+    }
+
+    expect Set.of(views).size == 3
+    expect read_file_bytes("out/view-003.ppm") is none
+  })
+}
+
+test "a folder that can't be written is a failure, with no report" with scenarios {
+  with_tool(() => {
+    write_file("out", "a file is in the way")
+    outcome = run_command("pool.json out")
+    expect outcome.exit_code == 1 and outcome.stdout == ""
+    expect outcome.stderr.starts_with("poollight: the output is incomplete: ")
   })
 }

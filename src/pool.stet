@@ -24,6 +24,8 @@ pub type Pool { pub readonly parts: List<Part> } where parts.size >= 1
 
 pub data Hit { part: Size, facing: Facing, distance: F64 }
 
+pub fn Hit.is_open_top(self) -> Bool { @part == 0 and @facing == :down }
+
 // The basin's walls rise `rim` above the still surface, to hold the crests.
 pub fn Pool.of(scene: Scene, rim: F64) -> Pool {
   floor = scene.basin.depth

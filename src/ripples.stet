@@ -91,6 +91,8 @@ fn Surface.shape(self, point: Vec) -> (F64, Vec) {
   (height, slope)
 }
 
+pub fn Surface.normal(self, point: Vec) -> Vec { downward_normal(@shape(point).1) }
+
 fn downward_normal(slope: Vec) -> Vec { unit(vec(slope.x, slope.y, 1.0)) }
 
 // Finds where a ray that descends from above the crests first meets the water. Each stride is the

@@ -6,6 +6,7 @@
   "sun": { "elevation": 50, "azimuth": 200 },
   "ripples": [{ "wavelength": 0.7, "height": 0.05, "heading": 80 }],
   "loop": { "seconds": 0.7, "frames": 3 },
+  "view": { "width": 16, "height": 10 },
   "gauge": { "spacing": 0.25, "patch": 1.4 },
   "grain": 0.05
 }
