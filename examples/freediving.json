@@ -1,16 +1,16 @@
 {
-  "basin": { "length": 12, "width": 8, "depth": 9 },
+  "basin": { "length": 13, "width": 9, "depth": 7 },
   "steps": [
-    { "name": "entry step", "x": [0, 2.5], "y": [0, 8], "depth": 2.5 },
-    { "name": "middle step", "x": [2.5, 4.5], "y": [0, 8], "depth": 4 },
-    { "name": "lower step", "x": [4.5, 6.5], "y": [0, 8], "depth": 5.5 }
+    { "name": "upper step", "x": [0, 2], "y": [0, 9], "depth": 2.5 },
+    { "name": "middle step", "x": [2, 4], "y": [0, 9], "depth": 4 },
+    { "name": "lower step", "x": [4, 6], "y": [0, 9], "depth": 5.5 }
   ],
   "ledges": [
-    { "name": "rest ledge", "x": [5.5, 9], "y": [6.5, 8], "depth": 3, "thickness": 0.25 },
-    { "name": "breathing ledge", "x": [2.5, 4.5], "y": [7, 8], "depth": 1, "thickness": 0.2 }
+    { "name": "rest ledge", "x": [5.5, 9], "y": [7.5, 9], "depth": 3.25, "thickness": 0.25 },
+    { "name": "breathing ledge", "x": [2.5, 4.5], "y": [8, 9], "depth": 0.6, "thickness": 0.2 }
   ],
-  "line": { "x": 7.5, "y": 4.5, "length": 8.5, "thickness": 0.03 },
-  "sun": { "elevation": 52, "azimuth": 150 },
+  "line": { "x": 7.8, "y": 5.4, "length": 6.6, "thickness": 0.03 },
+  "sun": { "elevation": 63, "azimuth": 148 },
   "ripples": [
     { "wavelength": 1.55, "height": 0.036, "heading": 20 },
     { "wavelength": 1.0, "height": 0.024, "heading": 95, "phase": 70 },
@@ -20,5 +20,6 @@
     { "wavelength": 0.52, "height": 0.006, "heading": 62, "phase": 20 },
     { "wavelength": 0.39, "height": 0.0026, "heading": 298, "phase": 250 }
   ],
-  "loop": { "seconds": 4, "frames": 48 }
+  "loop": { "seconds": 4, "frames": 48 },
+  "view": { "from": [12.3, 0.6, 1.6], "toward": [6, 5.6, 4.2], "angle": 80 }
 }

@@ -17,7 +17,7 @@ pub type Camera {
 pub fn Camera.of(study: Study) -> Camera {
   view = study.scene.view
   basin = study.pool.basin()
-  target = view.toward.map(point) else basin.high.times(vec(0.5, 0.5, 0.45))
+  target = view.toward.map(point) else basin.high.times(vec(0.5, 0.5, 0.55))
   eye = view.from.map(point) else choose_eye(study, target)
   if not study.pool.is_water(eye) { fail Misfit { name: "view.from", problem: :out_of_water } }
 
@@ -52,7 +52,7 @@ fn choose_eye(study: Study, target: Vec) -> Vec {
 fn open_places(pool: Pool) -> List<Vec> {
   shares = [0.04, 0.27, 0.5, 0.73, 0.96]
   var places = List<Vec>()
-  for depth in [0.3, 0.1, 0.02, 0.7] {
+  for depth in [0.15, 0.4, 0.02, 0.7] {
     for x in shares {
       for y in shares {
         place = pool.basin().high.times(vec(x, y, depth))

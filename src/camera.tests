@@ -30,7 +30,7 @@ test "looking straight down gives a plan, with north at the top" {
 }
 
 test "left to itself, the camera has the sun at its back" {
-  expect (camera_for(none, none).eye - vec(3.84, 0.16, 1.2)).length() < 1e-9
+  expect (camera_for(none, none).eye - vec(3.84, 0.16, 0.6)).length() < 1e-9
 }
 
 test "an eye in the air, in a wall or in a step is refused" {

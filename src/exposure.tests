@@ -5,7 +5,7 @@ import ./study { Study }
 type Degrees = Int where 1 <= it <= 90
 
 // At the samples' grain, this many bundles of each color fall on a square meter.
-const deck = 3600.0
+const deck = 6400.0
 
 fn expose(scene: Scene) -> Exposure { Study.of(scene).expose(0) }
 

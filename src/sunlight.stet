@@ -23,7 +23,7 @@ pub type Sunlight {
   rim_depth: F64,
 }
 
-const spots_per_grain = 3.0
+const spots_per_grain = 4.0
 
 // The lattice is turned so that its slope is the golden ratio. If its rows ran parallel to a wall,
 // they would show there as stripes.

@@ -18,7 +18,7 @@ const grout_width = 0.02
 const haziness = 0.035
 
 // The camera is balanced for water, which leaves little red.
-const sensitivity: Light = vec(1.25, 0.62, 0.58)
+const sensitivity: Light = vec(2.3, 1.25, 1.0)
 
 // The places in a pixel that are sampled, on a tilted grid.
 const samples: [(F64, F64); 4] = [(0.375, 0.125), (0.875, 0.375), (0.625, 0.875), (0.125, 0.625)]
@@ -50,13 +50,29 @@ fn Sight.along(self, ray: Ray) -> Light {
 fn Sight.face(self, hit: Hit, point: Vec) -> Light {
   part = @study.pool.parts[hit.part]
   (x, y) = part.on_face(hit.facing, point)
-  direct = per_color(color => @exposure.sheet(hit.part, color, hit.facing).density_at(x, y))
-  light = direct / @study.sunlight.deck_density() + soft_light(point.z) * openness(hit.facing)
-  light * finish(part, hit.facing, point)
+  light = per_color(color => @direct(hit, color, x, y)) + soft_light(point.z) * openness(hit.facing)
+
+  // Too few red bundles strike the line to color it evenly, so it's lit by the green ones.
+  if part.kind == :line { return line_color(point.z) * light.y }
+  light * tile_color(part, hit.facing, point)
+}
+
+// Returns the light that was gathered at a place, as a multiple of that on the deck.
+fn Sight.direct(self, hit: Hit, color: Color, x: F64, y: F64) -> F64 {
+  sheet = @exposure.sheet(hit.part, color, hit.facing)
+  var density = sheet.density_at(x, y)
+
+  // Bundles graze a wall and land far apart down it, so three rows of cells are blended there.
+  if hit.facing is not :up | :down {
+    grain = @study.scene.grain
+    density = (sheet.density_at(x, y - grain) + density + sheet.density_at(x, y + grain)) / 3.0
+  }
+
+  density / @study.sunlight.deck_density()
 }
 
 fn soft_light(depth: F64) -> Light {
-  vec(0.05, 0.2, 0.3) * per_color(color => color.survival(depth)) / (1.0 + depth.abs() / 10.0)
+  vec(0.02, 0.11, 0.22) * per_color(color => color.survival(depth)) / (1.0 + depth.abs() / 10.0)
 }
 
 // How much of the soft light a face gets. The walls differ so that the corners between them show.
@@ -67,12 +83,12 @@ table openness(facing: Facing) -> F64 {
   :down            => 0.3
 }
 
-// Returns the color of the tiles, or of the line, which is yellow with a mark at every meter.
-fn finish(part: Part, facing: Facing, point: Vec) -> Light {
-  if part.kind == :line {
-    return if is_on_mark(point.z, 1.0, 0.12) { vec(0.02, 0.02, 0.02) } else { vec(9.0, 2.5, 0.05) }
-  }
+// The line is yellow, with a black mark at every meter.
+fn line_color(depth: F64) -> Light {
+  if is_on_mark(depth, 1.0, 0.12) { vec(0.02, 0.02, 0.02) } else { vec(5.0, 2.2, 0.05) }
+}
 
+fn tile_color(part: Part, facing: Facing, point: Vec) -> Light {
   tile = if part.kind == :ledge { vec(1.0, 0.95, 0.8) } else { vec(0.85, 0.92, 0.95) }
   is_grout = [facing.across, facing.along].any(axis => {
     is_on_mark(point.component(axis), tile_size, grout_width)
