@@ -9,6 +9,7 @@ import ./camera { Camera }
 import ./contrast
 import ./report
 import ./scene { Misfit, Scene }
+import ./strip
 import ./study { Study }
 import ./view
 
@@ -50,7 +51,9 @@ fn run(study: Study, camera: Camera, folder: Path) -> Text {
     }
   }
 
-  report.text(study, account, contrast.measure(study))
+  survey = contrast.measure(study)
+  io.save("{folder}/strip.svg", strip.svg(study, survey))
+  report.text(study, account, survey)
 }
 
 fn prepare(file: Path) -> (Study, Camera) {

@@ -1,5 +1,5 @@
 // These tests run the real main on a simulated machine.
-import server/scenarios { CommandResult, read_file_bytes, run_command, write_file }
+import server/scenarios { CommandResult, read_file, read_file_bytes, run_command, write_file }
 
 const small_scene: Str = embed "../test/small.json"
 
@@ -66,6 +66,8 @@ test "the depth that's named has the highest contrast in the report" with scenar
       else panic("there are readings")
     expect printed.ends_with("\nSharpest at {best[0]} m, where the contrast is {best[2]}.\n")
     expect readings.filter(words => words.has("sharpest")) == [best]
+    drawn = read_file("out/strip.svg") else panic("there's a strip")
+    expect drawn.contains("Sharpest at {best[0]} m")
   })
 }
 
