@@ -7,6 +7,7 @@ import system
 import ./account { Account }
 import ./camera { Camera }
 import ./contrast
+import ./flipbook
 import ./report
 import ./scene { Misfit, Scene }
 import ./strip
@@ -36,24 +37,35 @@ expect view_name(7, 1001) == "view-0007.ppm"
 // Saves the pictures, and returns the report.
 fn run(study: Study, camera: Camera, folder: Path) -> Text {
   io.make_folders(folder)
-  frames = study.water.frames
-  var account = Account(study.pool)
-  for first in 0..frames by frames_at_once {
-    batch = parallel.filled_by(min(frames_at_once, frames - first), at => {
-      exposure = study.expose(first + at)
-      picture = view.draw(study, camera, first + at, exposure)
-      (exposure, picture)
-    })
-
-    for at, (exposure, picture) in batch {
-      account.add(exposure, study.sunlight.deck_density())
-      io.save("{folder}/{view_name(first + at, frames)}", picture.ppm())
-    }
-  }
-
+  account = save_loop(study, camera, folder)
   survey = contrast.measure(study)
   io.save("{folder}/strip.svg", strip.svg(study, survey))
   report.text(study, account, survey)
+}
+
+fn save_loop(study: Study, camera: Camera, folder: Path) -> Account {
+  timing = study.scene.timing
+  var account = Account(study.pool)
+  io.save_with("{folder}/loop.svg", add => {
+    add(flipbook.opening(camera.width, camera.height))
+    for first in 0..timing.frames by frames_at_once {
+      batch = parallel.filled_by(min(frames_at_once, timing.frames - first), at => {
+        exposure = study.expose(first + at)
+        picture = view.draw(study, camera, first + at, exposure)
+        (exposure, picture)
+      })
+
+      for at, (exposure, picture) in batch {
+        account.add(exposure, study.sunlight.deck_density())
+        io.save("{folder}/{view_name(first + at, timing.frames)}", picture.ppm())
+        add(flipbook.page(picture, first + at, timing))
+      }
+    }
+
+    add(flipbook.closing)
+  })
+
+  account
 }
 
 fn prepare(file: Path) -> (Study, Camera) {
