@@ -31,6 +31,12 @@ fn view_name(frame: Int, frames: Int) -> Text {
   "view-{frame.zero_pad(max(3, "{frames - 1}".size))}.ppm"
 }
 
+// Returns none for a name that no loop would give a view.
+fn view_number(name: Str) -> Int? {
+  digits = try (try name.strip_prefix("view-")).strip_suffix(".ppm")
+  if 3 <= digits.size <= 6 { digits.parse_digits(10) } else { none }
+}
+
 expect view_name(7, 1000) == "view-007.ppm"
 expect view_name(7, 1001) == "view-0007.ppm"
 
@@ -38,6 +44,7 @@ expect view_name(7, 1001) == "view-0007.ppm"
 fn run(study: Study, camera: Camera, folder: Path) -> Text {
   io.make_folders(folder)
   account = save_loop(study, camera, folder)
+  remove_stale_views(folder, study.water.frames)
   survey = contrast.measure(study)
   io.save("{folder}/strip.svg", strip.svg(study, survey))
   report.text(study, account, survey)
@@ -66,6 +73,14 @@ fn save_loop(study: Study, camera: Camera, folder: Path) -> Account {
   })
 
   account
+}
+
+// Views that an earlier, longer loop left behind would put a jump in this one.
+fn remove_stale_views(folder: Path, frames: Int) {
+  for name in io.list_names(folder) {
+    frame = view_number(name) else continue
+    if frame >= frames or name != view_name(frame, frames) { io.remove("{folder}/{name}") }
+  }
 }
 
 fn prepare(file: Path) -> (Study, Camera) {

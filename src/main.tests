@@ -104,3 +104,19 @@ test "a folder that can't be written is a failure, with no report" with scenario
     expect outcome.stderr.starts_with("poollight: the output is incomplete: ")
   })
 }
+
+test "a shorter loop removes the views of a longer one, and nothing else" with scenarios {
+  with_tool(() => {
+    write_file("long.json", small_scene.replace(`"frames": 3`, `"frames": 4`))
+    expect run_command("long.json out").exit_code == 0
+    others = ["notes.txt", "view-9.ppm", "view-best.ppm", "view-004.png", "view-20270107.ppm"]
+    for name in others { write_file("out/{name}", "mine") }
+    write_file("out/view-0001.ppm", "from a loop of over a thousand frames")
+
+    expect run_command("pool.json out").exit_code == 0
+    expect read_file_bytes("out/view-002.ppm") is not none
+    expect read_file_bytes("out/view-003.ppm") is none
+    expect read_file_bytes("out/view-0001.ppm") is none
+    for name in others { expect read_file("out/{name}") == "mine" }
+  })
+}
