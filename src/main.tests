@@ -120,3 +120,11 @@ test "a shorter loop removes the views of a longer one, and nothing else" with s
     for name in others { expect read_file("out/{name}") == "mine" }
   })
 }
+
+test "the report notes a setting that doesn't suit a ripple" with scenarios {
+  with_tool(() => {
+    expect not run_command("pool.json out").stdout.contains("Note:")
+    write_file("pool.json", small_scene.replace(`"frames": 3`, `"frames": 2`))
+    expect run_command("pool.json out").stdout.contains("Note: the 0.7 m ripple has under three")
+  })
+}

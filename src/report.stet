@@ -1,6 +1,7 @@
 // The results, in words and tables for the designer.
 import unicode
 import ./account { Account }
+import ./cautions
 import ./contrast { Survey }
 import ./pool { Pool }
 import ./study { Study }
@@ -29,7 +30,14 @@ fn ripples(study: Study) -> Text {
     ])
   }
 
-  section(title, rows)
+  var out = section(title, rows)
+  for wave in study.water.waves {
+    for caution in cautions.about(wave, study.scene) {
+      out += "Note: the {wave.ripple.wavelength} m ripple {caution.message}\n"
+    }
+  }
+
+  out
 }
 
 fn fates(account: Account) -> Text {
