@@ -43,6 +43,7 @@ pub data Gauging { spacing: Length = 0.25, patch: Length = 4.0 }
 
 // x, y and depth.
 pub type Point = [F64; 3]
+  where it.all(meters => meters.abs() <= 1000.0), "must have numbers from -1000 to 1000 meters"
 
 // `angle` is how much the view takes in, from its left edge to its right.
 pub data View {
@@ -72,9 +73,10 @@ pub Scene is Json { timing as "loop" }
 pub data Misfit { name: Text, problem: Problem }
 
 pub table Problem | message: Str {
-  backward        | "must have x and y that each run from a lower number to a higher one"
+  backward        | "must have x and y that each run from low to high, over a millimeter or more"
   outside         | "reaches outside the basin"
   too_deep        | "doesn't fit above the floor"
+  too_tall        | "are so tall together that their troughs reach the floor"
   out_of_water    | "must be a place in open water, below the ripples"
   at_eye          | "must differ from the place that the view is seen from"
 }
@@ -94,6 +96,10 @@ pub fn Scene.read(source: [u8]) -> Scene {
     }
   }
 
+  if scene.ripples.sum(ripple => ripple.height / 2.0) >= basin.depth {
+    fail Misfit { name: "ripples", problem: :too_tall }
+  }
+
   if scene.line is some(line) {
     basin.check_footprint(line_name, line.span(line.x), line.span(line.y))
     if line.length > basin.depth { fail Misfit { name: line_name, problem: :too_deep } }
@@ -110,7 +116,7 @@ pub fn Line.span(self, middle: F64) -> Span {
 }
 
 fn Basin.check_footprint(self, name: Str, x: Span, y: Span) {
-  if not (x[0] < x[1] and y[0] < y[1]) { fail Misfit { name, problem: :backward } }
+  if min(x[1] - x[0], y[1] - y[0]).round_to(6) < 0.001 { fail Misfit { name, problem: :backward } }
   if x[0] < 0.0 or y[0] < 0.0 or x[1] > @length or y[1] > @width {
     fail Misfit { name, problem: :outside }
   }

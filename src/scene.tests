@@ -56,3 +56,20 @@ test "a number out of range, a bad name or a misspelled field is refused" {
   )
   expect Scene.read(text) fails json.Error { .. }
 }
+
+test "a sliver, a far-off view, and troughs that bare the floor are refused" {
+  expect Scene.read(
+    with_parts(`"steps":[{"name":"a","x":[0,1e-320],"y":[0,3],"depth":1}]`)
+  ) fails Misfit { name: "a", problem: :backward }
+  narrowest = with_parts(`"steps":[{"name":"a","x":[1,1.001],"y":[0,3],"depth":1}]`)
+  expect Scene.read(narrowest).steps.size == 1
+  expect Scene.read(with_parts(`"view":{"toward":[1e308,0,0]}`)) fails json.Error {
+    path: "view.toward",
+    ..,
+  }
+
+  expect Scene.read(source(`"ripples":[{"wavelength":100,"height":10,"heading":0}]`)) fails Misfit {
+    name: "ripples",
+    problem: :too_tall,
+  }
+}
