@@ -13,3 +13,28 @@
 3. No direct light reaches the underside of a ledge, and none passes through anything solid.
 4. The depth that's named as sharpest has the highest contrast that was measured.
 5. Each ripple completes whole cycles within the loop, so the last view leads into the first without a jump.
+
+## Other rules
+- A bundle is red, green or blue, and 16 of each color set out for each cell of the surface. The
+  same scene always gives the same output.
+- The water is very clean, and absorbs red first. The soft light in the shade, the haze and the sky
+  in the views are painted in, and aren't part of any count.
+- The walls rise just as high as the crests can. A bundle that strikes something above the
+  waterline has landed.
+- The guide line is square in section. Steps and ledges may overlap.
+- A place is "sunlit" if it gets 5% or more of the light on the deck. The report gives the average
+  area over the frames, and leaves out dark surfaces, except for a ledge's top and underside.
+- A ripple's speed comes from its wavelength and the basin's full depth. It's then changed to the
+  nearest whole number of cycles in the loop, and at least one. Ripples don't bounce off walls.
+- The report has a note for a ripple that the loop, the frames, the grain or the gauge doesn't suit.
+- Contrast is measured with green light at the scene's grain, and averaged over up to eight frames.
+  The gauge has rays of its own, which are bent but not dimmed, and aren't among the counted bundles.
+  Many times deeper than the focus, their speckle keeps the contrast from falling below about 0.2.
+- The floor's depth is always measured. Contrasts are compared to a millionth, and the shallowest
+  wins a tie. If the light is even at every depth, as under still water, no depth is named.
+- These are refused: a sun under 0.1° high, a ripple that's taller than a seventh of its wavelength,
+  troughs that could reach the floor, a part that doesn't fit in the basin, a camera that isn't in
+  open water, and a size under a millimeter or over a kilometer.
+- A run replaces the pictures in its folder, and removes any `view-NNN.ppm` (of three to six digits)
+  that isn't part of its own loop. Each file is saved whole, but a run that fails may leave some old
+  and some new.
