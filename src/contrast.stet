@@ -36,6 +36,7 @@ pub fn Survey.of(take readings: List<Reading>) -> Survey {
 
   var sharpest: Size? = none, highest = 0
   for at, reading in readings {
+    // No reading so far is above `highest`, and `sharpest` is the first to reach it.
     invariant every before in 0..at { readings[before].millionths <= highest }
     invariant if sharpest is some(named) {
       named < at
