@@ -26,6 +26,8 @@
   area over the frames, and leaves out dark surfaces, except for a ledge's top and underside.
 - A ripple's speed comes from its wavelength and the basin's full depth. It's then changed to the
   nearest whole number of cycles in the loop, and at least one. Ripples don't bounce off walls.
+- In the first frame, a ripple raises the southwest corner by half its height times the sine of its
+  `phase`, so a phase of 90° puts a crest there.
 - The report has a note for a ripple that the loop, the frames, the grain or the gauge doesn't suit.
 - Contrast is measured with green light at the scene's grain, and averaged over up to eight frames.
   The gauge has rays of its own, which are bent but not dimmed, and aren't among the counted bundles.

@@ -1,4 +1,10 @@
+import ./samples
+import ./scene { Timing }
+
 type Few = Int where 1 <= it <= 40
+type Degrees = Int where -360 <= it <= 360
+
+data Mixed { decimeters: Few, heading: Degrees, phase: Degrees }
 
 fn ripple_of(wavelength: F64, heading: F64) -> Ripple {
   Ripple { wavelength, height: wavelength / 10.0, heading }
@@ -17,6 +23,47 @@ test "a ripple makes the whole number of cycles that's nearest to its natural sp
   expect tune(swell, 10.0, 4.6).cycles == 5
   expect tune(swell, 10.0, 0.1).cycles == 1
   expect tune(ripple_of(0.001, 0.0), 1000.0, 86_400.0).cycles < 60_000_000
+}
+
+test "a long ripple is slowed by a shallow basin, and a tiny one is sped by surface tension" {
+  // The first moves at the root of gravity times depth. The second is the slowest wave on water.
+  (wavelength, depth, speed) = each((50.0, 0.4, 1.981), (0.0171, 1.0, 0.231))
+  ripple = Ripple { wavelength, height: 0.001, heading: 0.0 }
+  water = Water.of(Scene { ..samples.still(9.0, 7.0, depth), ripples: [ripple] })
+  expect (wavelength / water.waves[0].natural_period - speed).abs() < 0.001
+}
+
+test "a ripple's phase says where in its cycle the southwest corner starts" {
+  (phase, height) = each((0.0, 0.0), (30.0, 0.025), (90.0, 0.05), (-90.0, -0.05))
+  water = Water { waves: [tune(Ripple { ..ripple_of(1.0, 40.0), phase }, 5.0, 1.0)], frames: 4 }
+  expect (water.surface(0).shape(vec(0.0, 0.0, 0.0)).0 - height).abs() < 1e-12
+}
+
+test "at every frame, the surface is the sum of the ripples that the scene describes" (
+  mixture: [Mixed; 3],
+  frames: Few,
+  place: (u8, u8),
+) {
+  var scene = Scene { ..samples.still(9.0, 7.0, 5.0), timing: Timing { seconds: 3.0, frames } }
+  for mixed in mixture {
+    ripple = ripple_of(F64(mixed.decimeters) / 10.0, F64(mixed.heading))
+    scene.ripples.push(Ripple { ..ripple, phase: F64(mixed.phase) })
+  }
+
+  water = Water.of(scene)
+  (x, y) = (F64(place.0) / 37.0, F64(place.1) / 37.0)
+  for frame in 0..frames {
+    var expected = 0.0
+    for at, ripple in scene.ripples {
+      ahead = x * ripple.heading.to_radians().sin() + y * ripple.heading.to_radians().cos()
+      cycles_done = F64(water.waves[at].cycles * frame) / F64(frames)
+      turns = ahead / ripple.wavelength - cycles_done + ripple.phase / 360.0
+      expected += ripple.height / 2.0 * (tau * turns).sin()
+    }
+
+    expect (water.surface(frame).shape(vec(x, y, 0.0)).0 - expected).abs() < 1e-9
+    expect expected.abs() <= water.highest_crest() + 1e-12
+  }
 }
 
 test "a ripple travels toward its heading" {
