@@ -1,6 +1,6 @@
 import math { tau }
 import ./samples
-import ./scene { Gauging, Ripple, Sun }
+import ./scene { Gauging, Ripple, Sun, Timing }
 
 // A crest of this ripple is a lens whose focal length is 1 / ((1 - 1/n) a k²), or about a meter.
 const ripple: Ripple = Ripple { wavelength: 0.5, height: 0.05, heading: 90.0 }
@@ -37,8 +37,14 @@ test "still water has no contrast, and so no sharpest depth" {
   expect measure(Study.of(Scene { ..rippled(2.0, []), sun })).sharpest is none
 }
 
-test "near the surface, contrast grows as the lens formula says" {
-  reading = measure(Study.of(rippled(0.2, [ripple]))).readings[0]
+test "contrast is the standard deviation over the mean, and darkness has none" {
+  expect Pattern { side: 2, brightness: [1.0, 7.0, 7.0, 1.0] }.contrast() == 0.75
+  expect Pattern { side: 2, brightness: [0.0, 0.0, 0.0, 0.0] }.contrast() == 0.0
+}
+
+test "near the surface, contrast grows as the lens formula says, whichever way a ripple heads" {
+  turned = Ripple { ..ripple, heading: each(0.0, 37.0, 90.0, 135.0, 180.0, 270.0) }
+  reading = measure(Study.of(rippled(0.2, [turned]))).readings[0]
   expect (reading.contrast() / (0.2 / focal_length / 2.0.sqrt()) - 1.0).abs() < 0.05
 }
 
@@ -56,4 +62,64 @@ test "the gauge agrees with the light that lands on a real floor" {
   brightness = List.filled_by(1600, at => F64(floor.cell(10 + at % 40, 20 + at / 40)))
   gauged = Gauge.at(study, 0).pattern(scene.basin.depth).contrast()
   expect (Pattern { side: 40, brightness }.contrast() / gauged - 1.0).abs() < 0.02
+}
+
+// These cross one another, and make different numbers of cycles, so no two frames look alike.
+const mixture: List<Ripple> = [
+  Ripple { wavelength: 0.9, height: 0.06, heading: 10.0, phase: 50.0 },
+  Ripple { wavelength: 0.6, height: 0.03, heading: 115.0 },
+  Ripple { wavelength: 0.35, height: 0.01, heading: 230.0, phase: 200.0 },
+]
+
+test "cell by cell, the gauge shows the net that a mixture of ripples casts on a real floor" {
+  // The sun is placed so that unrippled light slides a whole number of cells on its way down.
+  (depth, frame, east, north) = each((0.7, 0, 0, 0), (1.5, 2, 6, 8), (1.0, 5, -3, 2))
+  slide = F64(east).hypot(F64(north)) * 0.05
+  sun = Sun {
+    elevation: (1.334 * (slide / depth).atan().sin()).acos().to_degrees(),
+    azimuth: F64(-east).atan2(F64(-north)).to_degrees(),
+  }
+
+  timing = Timing { seconds: 2.0, frames: 7 }
+  study = Study.of(Scene { ..rippled(depth, mixture), sun, timing, grain: 0.05 })
+
+  // The patch is 20 cells across, and begins inside a margin of 5.
+  exposure = study.expose(frame)
+  floor = exposure.sheet(0, :green, :up)
+  traced = List.filled_by(400, at => {
+    floor.density(floor.cell(5 + east + at % 20, 5 + north + at / 20))
+  })
+
+  pattern = Gauge.at(study, frame).pattern(depth)
+  dimming = traced.sum() / pattern.brightness.sum()
+  var error = 0.0
+  for at, brightness in pattern.brightness { error += (traced[at] / dimming - brightness).abs() }
+  expect error / 400.0 < 0.05 * pattern.contrast()
+
+  // The gauge leaves out just the 2% that's reflected, and what's absorbed on the way.
+  expect (dimming / 6400.0 - 0.98 * (-0.06 * depth.hypot(slide)).exp()).abs() < 0.01
+}
+
+test "each reading is the average over up to eight frames, spread through the loop" {
+  (frames, gauged): (Int, List<Int>) = each(
+    (1, [0]),
+    (3, [0, 1, 2]),
+    (12, [0, 1, 3, 4, 6, 7, 9, 10]),
+    (48, [0, 6, 12, 18, 24, 30, 36, 42]),
+  )
+  timing = Timing { seconds: 2.0, frames }
+  study = Study.of(Scene { ..rippled(0.5, mixture), timing, grain: 0.1 })
+  readings = measure(study).readings
+  expect readings.map(reading => reading.depth) == [0.2, 0.4, 0.5]
+  for reading in readings {
+    total = gauged.sum(frame => Gauge.at(study, frame).pattern(reading.depth).contrast())
+    expect (reading.contrast() - total / F64(gauged.size)).abs() < 0.51e-6
+  }
+}
+
+test "light that strays out of the gauge is made up by light that strays in" {
+  // Far below the focus, a whole number of ripples still gives the patch its full share of light.
+  turned = Ripple { ..ripple, heading: each(0.0, 90.0) }
+  pattern = Gauge.at(Study.of(rippled(30.0, [turned])), 0).pattern(30.0)
+  expect (pattern.brightness.sum() / F64(pattern.brightness.size) - 1.0).abs() < 0.001
 }
