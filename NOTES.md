@@ -32,6 +32,8 @@
 - Contrast is measured with green light at the scene's grain, and averaged over up to eight frames.
   The gauge has rays of its own, which are bent but not dimmed, and aren't among the counted bundles.
   Many times deeper than the focus, their speckle keeps the contrast from falling below about 0.2.
+- A tile in the strip shows the first frame, with north at the top. The contrast on its label is the
+  average over the frames that were gauged.
 - The floor's depth is always measured. Contrasts are compared to a millionth, and the shallowest
   wins a tie. If the light is even at every depth, as under still water, no depth is named.
 - These are refused: a sun under 0.1° high, a ripple that's taller than a seventh of its wavelength,
