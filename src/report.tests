@@ -1,0 +1,133 @@
+import ./contrast { Reading }
+import ./samples
+import ./scene { Ledge, Line, Ripple, Scene, Step, Sun, Timing }
+
+fn account_of(study: Study) -> Account {
+  var account = Account(study.pool)
+  for frame in 0..study.water.frames {
+    account.add(study.expose(frame), study.sunlight.deck_density())
+  }
+
+  account
+}
+
+// Returns the cells of a table, without its title or its headings.
+fn rows_of(printed: Str) -> List<List<Text>> {
+  lines = printed.lines()
+  lines[2..].map(line => {
+    line.split_text("  ").filter(cell => not cell.is_blank()).map(cell => Text(cell.trim()))
+  })
+}
+
+fn surfaces_of(scene: Scene) -> List<List<Text>> {
+  study = Study.of(scene)
+  rows_of(faces(study.pool, account_of(study)))
+}
+
+test "the sun lights the wall that's across from it, and the side of a solid that's toward it" {
+  (azimuth, wall, side) = each(
+    (0.0, "south wall", "north side"),
+    (90.0, "west wall", "east side"),
+    (180.0, "north wall", "south side"),
+    (270.0, "east wall", "west side"),
+  )
+  rows = surfaces_of(Scene {
+    ..samples.still(3.0, 3.0, 1.0),
+    steps: [Step { name: "block", x: [1.0, 1.4], y: [1.0, 1.4], depth: 0.6 }],
+    ledges: [Ledge { name: "shelf", x: [1.6, 2.0], y: [1.6, 2.0], depth: 0.2, thickness: 0.1 }],
+    line: Line { x: 1.2, y: 1.8, length: 0.5, thickness: 0.1 },
+    sun: Sun { elevation: 45.0, azimuth },
+    grain: 0.1,
+  })
+
+  expect rows.map(row => row[0]) == [
+    "floor",
+    wall,
+    "block, top",
+    "block, {side}",
+    "shelf, top",
+    "shelf, underside",
+    "shelf, {side}",
+    "guide line, top",
+    "guide line, {side}",
+  ]
+}
+
+test "under still water, a longer loop has more bundles, but the same sunlit areas and peaks" {
+  scene = Scene {
+    ..samples.still(3.0, 2.0, 1.0),
+    ledges: [Ledge { name: "shelf", x: [1.0, 2.0], y: [0.5, 1.0], depth: 0.0, thickness: 0.1 }],
+    sun: Sun { elevation: 45.0, azimuth: 180.0 },
+    grain: 0.1,
+  }
+
+  once = surfaces_of(scene)
+  frames = each(2, 5)
+  looped = surfaces_of(Scene { ..scene, timing: Timing { frames } })
+  expect looped.size == once.size == 5
+  for at, row in looped {
+    expect count_in(row) == frames * count_in(once[at])
+    expect row[2..] == once[at][2..]
+  }
+
+  // The shelf's top is awash, and so gets just what the deck does. Its shadow misses the wall.
+  expect looped[1][0] == "north wall" and looped[1][2] == "3.00 m²"
+  expect looped[2][0] == "shelf, top" and looped[2][2..] == ["0.50 m²", "1.0×"]
+}
+
+fn count_in(row: [Text]) -> Int { row[1].replace(",", "").to_int() else panic("not a count") }
+
+test "a ledge's top is listed even in the dark, and a step's isn't" {
+  rows = surfaces_of(Scene {
+    ..samples.still(1.0, 1.0, 1.0),
+    steps: [Step { name: "block", x: [0.0, 1.0], y: [0.0, 1.0], depth: 0.8 }],
+    ledges: [("lid", 0.0), ("shelf", 0.5)].map(((name, depth)) => {
+      Ledge { name, x: [0.0, 1.0], y: [0.0, 1.0], depth, thickness: 0.1 }
+    }),
+  })
+
+  expect rows[0][0] == "lid, top"
+  expect rows[1..] == ["lid, underside", "shelf, top", "shelf, underside"].map(name => {
+    List.filled_by(4, at => Text([name, "0", "0.00 m²", "0.0×"][at]))
+  })
+}
+
+test "each fate is listed with its own count and share" {
+  // The three colors average 2.06% reflected, and 32.3% of the rest is absorbed in four meters.
+  account = account_of(Study.of(samples.still(2.0, 2.0, 4.0)))
+  rows = rows_of(fates(account))
+  expect rows.map(row => "{row[0]} {row[2]}")
+    == ["reflected 2.1%", "absorbed 31.6%", "landed 66.3%", "all 100.0%"]
+  expect rows.map(row => count_in(row))
+    == [account.reflected, account.absorbed, account.landed, account.bundles]
+}
+
+test "a basin that's too small to catch a bundle has no shares" {
+  rows = rows_of(fates(account_of(Study.of(samples.still(0.001, 0.001, 1.0)))))
+  expect rows.size == 4 and rows.all(row => row[1..] == ["0", "-"])
+}
+
+test "a ripple's period is the loop's length over its cycles" {
+  study = Study.of(Scene {
+    ..samples.still(1.0, 1.0, 10.0),
+    ripples: [1.56, 0.39].map(wavelength => Ripple { wavelength, height: 0.01, heading: 0.0 }),
+    timing: Timing { seconds: 3.3, frames: 30 },
+  })
+
+  expect ripples(study).starts_with("Ripples, in a loop of 3.3 s and 30 frames\n")
+  expect rows_of(ripples(study)).map(row => row.join("|"))
+    == ["1.56 m|3|1.100 s|1.000 s", "0.39 m|7|0.471 s|0.499 s"]
+}
+
+test "the verdict names the sharpest depth, and only speaks of the floor when that's it" {
+  (contrasts, expected) = each(
+    ([700_000, 200_000, 100_000], "Sharpest at 1.00 m, where the contrast is 0.700."),
+    ([100_000, 800_000, 800_000], "Sharpest at 2.00 m, where the contrast is 0.800."),
+    (
+      [100_000, 200_000, 900_000],
+      "Sharpest at 3.00 m, where the contrast is 0.900. That's the floor, so the light may come to a focus deeper still.",
+    ),
+  )
+  readings = List.filled_by(3, at => Reading { depth: F64(at + 1), millionths: contrasts[at] })
+  expect verdict(Survey.of(readings)) == expected
+}
