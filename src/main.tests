@@ -1,5 +1,7 @@
 // These tests run the real main on a simulated machine.
 import server/scenarios { CommandResult, read_file, read_file_bytes, run_command, write_file }
+import ./exposure { Exposure }
+import ./optics { Color }
 
 const small_scene: Str = embed "../test/small.json"
 
@@ -93,6 +95,72 @@ test "there's a view for each frame, and the light moves between them" with scen
 
     expect Set.of(views).size == 3
     expect read_file_bytes("out/view-003.ppm") is none
+  })
+}
+
+test "view N shows the light and the surface of frame N, in its own file and in the loop"
+    with scenarios {
+  // Frames are traced four at a time, so this has two whole batches and part of another.
+  source = small_scene
+    .replace(`"frames": 3`, `"frames": 9`)
+    .replace(
+      `"view": {`,
+      `"view": { "from": [0.7, 0.2, 0.8], "toward": [1.5, 0.9, 0.5], "angle": 130,`,
+    )
+  study = Study.of(Scene.read(source))
+  camera = Camera.of(study)
+  exposures = List.filled_by(9, frame => {
+    Exposure.of(study.pool, study.sunlight, study.water.surface(frame))
+  })
+
+  with_tool(() => {
+    write_file("pool.json", source)
+    printed = run_command("pool.json out").stdout
+    var played = flipbook.opening(16, 10)
+    for frame, exposure in exposures {
+      picture = view.draw(study, camera, frame, exposure)
+      expect read_file_bytes("out/view-00{frame}.ppm") == picture.ppm()
+      played += flipbook.page(picture, frame, study.scene.timing)
+    }
+
+    expect read_file("out/loop.svg") == played + flipbook.closing
+    expect count_of(printed, "reflected") == exposures.sum(exposure => exposure.reflected)
+    expect count_of(printed, "absorbed") == exposures.sum(exposure => exposure.absorbed)
+    expect count_of(printed, "shelf, top") == exposures.sum(exposure => {
+      Color.all.sum(color => exposure.sheet(2, color, :up).bundles)
+    })
+  })
+}
+
+// One ripple travels east, an eighth of a meter in each of eight frames. In the first, its crests
+// are 3/16 of a meter past each whole meter.
+const marching_scene: Str = embed "../test/marching.json"
+
+// Returns the red in each pixel of each saved view.
+fn marching_views(view_fields: Str) -> List<List<Int>> {
+  write_file("pool.json", marching_scene.replace(`"height": 1 `, `"height": 1, ` + view_fields))
+  expect run_command("pool.json out").exit_code == 0
+  List.filled_by(8, frame => {
+    saved = read_file_bytes("out/view-00{frame}.ppm") else panic("no view")
+    saved.last_items(8 * 3).chunks(3).map(pixel => Int(pixel[0]))
+  })
+}
+
+test "in each saved view, the floor is brightest below where a crest has got to" with scenarios {
+  with_tool(() => {
+    // This takes in the floor from 1 to 2 m east, so each pixel is an eighth of a meter.
+    views = marching_views(`"from": [1.5, 0.3, 1.5], "toward": [1.5, 0.3, 2.5], "angle": 53.13`)
+    brightest = views.map(reds => reds.find_max_by(red => red) else panic("there are pixels"))
+    expect brightest == [1, 2, 3, 4, 5, 6, 7, 0]
+  })
+}
+
+test "in each saved view, the surface overhead tilts as it does in that frame" with scenarios {
+  with_tool(() => {
+    // This looks east and up at the angle where level water turns from a window to a mirror. So
+    // it sees the sky only while a crest is coming toward the place, which is 1.5 m east.
+    views = marching_views(`"from": [0.5, 0.5, 0.852], "toward": [1.5, 0.5, -0.03], "angle": 1`)
+    expect views.map(reds => reds[4] > 150) == [true, true, true, false, false, false, false, true]
   })
 }
 
