@@ -26,7 +26,7 @@ pub type Account {
   claim @bundles == @reflected + @absorbed + @landed
 
 pub fn Account.new(pool: Pool) -> Account {
-  claim result.bundles == 0
+  claim result.frames == result.bundles == result.reflected == result.absorbed == 0
 
   var faces = List<FaceLight>()
   for part in 0..pool.parts.size {
@@ -37,6 +37,7 @@ pub fn Account.new(pool: Pool) -> Account {
 }
 
 pub fn Account.add(edit self, exposure: Exposure, deck_density: F64) {
+  claim @frames == old @frames + 1
   claim @bundles == old @bundles + exposure.bundles
   claim @reflected == old @reflected + exposure.reflected
   claim @absorbed == old @absorbed + exposure.absorbed

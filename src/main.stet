@@ -31,6 +31,10 @@ fn view_name(frame: Int, frames: Int) -> Text {
   "view-{frame.zero_pad(max(3, "{frames - 1}".size))}.ppm"
 }
 
+fn view_path(folder: Path, frame: Int, frames: Int) -> Path {
+  "{folder}/{view_name(frame, frames)}"
+}
+
 // Returns none for a name that no loop would give a view.
 fn view_number(name: Str) -> Int? {
   digits = try (try name.strip_prefix("view-")).strip_suffix(".ppm")
@@ -51,6 +55,33 @@ fn run(study: Study, camera: Camera, folder: Path) -> Text {
 }
 
 fn save_loop(study: Study, camera: Camera, folder: Path) -> Account {
+  spec frames = study.scene.timing.frames
+
+  // The views are saved in order, and each shows the light and the surface of its own frame.
+  claim before io.save(path, bytes, _) {
+    frame = io.save.calls.size
+    frame < frames
+      and identical(path, view_path(folder, frame, frames))
+      and bytes == view.draw(study, camera, frame, study.expose(frame)).ppm()
+  }
+
+  claim if succeeds { io.save.calls.size == frames }
+
+  // So does each page of loop.svg.
+  claim before flipbook.page(picture, frame, _) {
+    frame == flipbook.page.calls.size
+      and identical(picture, view.draw(study, camera, frame, study.expose(frame)))
+  }
+
+  claim if succeeds { flipbook.page.calls.size == frames }
+
+  // Each frame's light is added to the account once.
+  claim before Account.add(account, exposure, _) {
+    identical(exposure, study.expose(account.frames))
+  }
+
+  claim if succeeds { result.frames == frames }
+
   timing = study.scene.timing
   var account = Account(study.pool)
   io.save_with("{folder}/loop.svg", add => {
@@ -64,7 +95,7 @@ fn save_loop(study: Study, camera: Camera, folder: Path) -> Account {
 
       for at, (exposure, picture) in batch {
         account.add(exposure, study.sunlight.deck_density())
-        io.save("{folder}/{view_name(first + at, timing.frames)}", picture.ppm())
+        io.save(view_path(folder, first + at, timing.frames), picture.ppm())
         add(flipbook.page(picture, first + at, timing))
       }
     }

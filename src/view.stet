@@ -7,7 +7,7 @@ import ./exposure { Exposure }
 import ./optics { Color }
 import ./picture { Light, Picture, develop }
 import ./pool { Facing, Hit, Part }
-import ./ripples { Frame, Surface }
+import ./ripples { Frame, Surface, Water }
 import ./space { Ray, Vec, vec }
 import ./study { Study }
 
@@ -27,6 +27,9 @@ const samples: [(F64, F64); 4] = [(0.375, 0.125), (0.875, 0.375), (0.625, 0.875)
 type Sight { study: read Study, exposure: read Exposure, surface: Surface }
 
 pub fn draw(study: Study, camera: Camera, frame: Frame, exposure: Exposure) -> Picture {
+  // The surface that's seen overhead is this frame's.
+  claim before Water.surface(water, moment) { identical(water, study.water) and moment == frame }
+
   sight = Sight { study, exposure, surface: study.water.surface(frame) }
   Picture.paint(camera.width, camera.height, (x, y) => {
     var total = vec(0.0, 0.0, 0.0)
