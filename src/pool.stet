@@ -81,6 +81,18 @@ pub fn Pool.first_hit(self, ray: Ray) -> Hit {
   // Only a ray that's rising can meet an underside.
   claim if result.facing == :down { ray.direction.z < 0.0 }
 
+  // The ray stops at a face of the part that's named, and has passed through nothing before it.
+  claim if result.part == 0 {
+    result.is_at(@basin().exit(ray))
+  } else {
+    @parts[result.part].entry(ray) is some(entry) and result.is_at(entry)
+  }
+
+  claim not (@basin().exit(ray).distance < result.distance)
+  claim every part in 1..@parts.size {
+    if @parts[part].entry(ray) is some(entry) { not (entry.distance < result.distance) }
+  }
+
   exit = @basin().exit(ray)
   var nearest = Hit { part: 0, facing: exit.facing, distance: exit.distance }
   for part in 1..@parts.size {
@@ -93,6 +105,10 @@ pub fn Pool.first_hit(self, ray: Ray) -> Hit {
 }
 
 data Crossing { facing: Facing, distance: F64 }
+
+spec fn Hit.is_at(self, crossing: Crossing) -> Bool {
+  @facing == crossing.facing and identical(@distance, crossing.distance)
+}
 
 // The stretch of a ray that lies between two opposite sides of a box. `facing` looks back at the
 // ray.

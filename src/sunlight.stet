@@ -69,6 +69,11 @@ fn Spot.lot(self, color: Color) -> F64 {
 // Returns how many bundles of one color would land on a square meter of the deck.
 pub fn Sunlight.deck_density(self) -> F64 { 1.0 / (@spacing * @spacing) }
 
+fn Sunlight.ray_from(self, spot: Spot) -> Ray {
+  (x, y) = spot.position()
+  Ray { origin: vec(x * @spacing, y * @spacing, @rim_depth), direction: @beam }
+}
+
 // How a spot's light ends its way through the air: on something dry, or at the water.
 pub type Arrival = dry(Landing) | wet(point: Vec, normal: Vec)
 
@@ -82,8 +87,17 @@ pub spec fn Sunlight.is_from_above(self, arrival: Arrival) -> Bool {
 pub fn Sunlight.arrive(self, pool: Pool, surface: Surface, spot: Spot) -> Arrival {
   claim @is_from_above(result)
 
-  (x, y) = spot.position()
-  ray = Ray { origin: vec(x * @spacing, y * @spacing, @rim_depth), direction: @beam }
+  // A bundle only gets to the water if nothing is in its way.
+  claim match result {
+    :dry(place) => is_first_hit(place, pool, @ray_from(spot))
+    :wet(point, _) => {
+      ray = @ray_from(spot)
+      to_water = surface.meet(ray).distance
+      identical(point, ray.at(to_water)) and not (pool.first_hit(ray).distance <= to_water)
+    }
+  }
+
+  ray = @ray_from(spot)
   contact = surface.meet(ray)
   hit = pool.first_hit(ray)
   if hit.distance <= contact.distance { return :dry(landing(ray, hit)) }
@@ -93,6 +107,13 @@ pub fn Sunlight.arrive(self, pool: Pool, surface: Surface, spot: Spot) -> Arriva
 pub fn Sunlight.fate(self, pool: Pool, arrival: Arrival, spot: Spot, color: Color) -> Fate {
   // No bundle lands on an underside.
   claim if @is_from_above(arrival) and result is :landed(place) { place.facing != :down }
+
+  // A bundle in the water can only land on the first thing in its way.
+  claim if arrival is :wet(point, normal) and result is :landed(place) {
+    is_first_hit(place, pool, Ray { origin: point, direction: color.refract(@beam, normal) })
+  }
+
+  claim if arrival is :dry(place) { identical(result, :landed(place)) }
 
   match arrival {
     :dry(place) => :landed(place)
@@ -106,6 +127,13 @@ pub fn Sunlight.fate(self, pool: Pool, arrival: Arrival, spot: Spot, color: Colo
       :landed(landing(ray, hit))
     }
   }
+}
+
+spec fn is_first_hit(place: Landing, pool: Pool, ray: Ray) -> Bool {
+  hit = pool.first_hit(ray)
+  place.part == hit.part
+    and place.facing == hit.facing
+    and identical(place.point, ray.at(hit.distance))
 }
 
 fn landing(ray: Ray, hit: Hit) -> Landing {
