@@ -27,6 +27,13 @@ pub type Exposure {
 pub fn Exposure.of(pool: Pool, sunlight: Sunlight, surface: Surface) -> Exposure {
   claim result.bundles == sunlight.spots.size * colors
 
+  // Each color of each spot is recorded in its turn, with the fate that it was traced to.
+  claim before Exposure.record(so_far, _, color, fate) {
+    spot = sunlight.spots[so_far.bundles / colors]
+    Int(color) == so_far.bundles % colors
+      and identical(fate, sunlight.fate(pool, sunlight.arrive(pool, surface, spot), spot, color))
+  }
+
   var exposure = Exposure.dark(pool, sunlight.grain)
   for spot in sunlight.spots {
     arrival = sunlight.arrive(pool, surface, spot)
@@ -60,6 +67,21 @@ fn Exposure.record(edit self, pool: Pool, color: Color, fate: Fate) {
   claim @bundles == old @bundles + 1
   claim @reflected == old @reflected + if fate is :reflected { 1 } else { 0 }
   claim @absorbed == old @absorbed + if fate is :absorbed { 1 } else { 0 }
+
+  // A bundle is gathered on the face where it landed, in its own color, and nowhere else.
+  claim every part in 0..@sheets.size / (facings * colors) {
+    every facing: Facing {
+      every tint: Color {
+        was = (old self).sheet(part, tint, facing)
+        if fate is :landed(landing)
+            and (landing.part, color, landing.facing) == (part, tint, facing) {
+          @sheet(part, tint, facing).bundles == was.bundles + 1
+        } else {
+          identical(@sheet(part, tint, facing), was)
+        }
+      }
+    }
+  }
 
   @bundles += 1
   match fate {

@@ -55,6 +55,11 @@ pub fn Sheet.gather(edit self, x: F64, y: F64) {
 fn neighbors(position: F64, count: Int) -> (Int, Int, Int) {
   claim 0 <= result.2 < fineness
 
+  // Light never wraps around an edge, or skips a cell.
+  claim if count >= 1 {
+    0 <= result.0 <= result.1 < count and result.1 <= result.0 + 1
+  }
+
   fine = ((position - 0.5) * F64(fineness) + 0.5).to_int_clamped(0, (count - 1) * fineness)
   (fine / fineness, min(fine / fineness + 1, count - 1), fine % fineness)
 }

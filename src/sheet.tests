@@ -25,3 +25,28 @@ test "the light fades evenly from one cell's middle to the next" {
   expect sheet.density_at(0.75, 0.5) == 2.0
   expect sheet.density_at(0.25, 0.25) == 0.0
 }
+
+type Inside = Int where 0 <= it <= 1000
+
+test "the light of a bundle is centered where it landed, and within a cell of there" (
+  across: Inside,
+  along: Inside,
+) {
+  // The cells are 0.26 by 0.225 m, and the bundle lands anywhere between their outermost middles.
+  var sheet = Sheet(1.3, 0.9, 0.25)
+  (x, y) = (0.13 + 1.04 * F64(across) / 1000.0, 0.1125 + 0.675 * F64(along) / 1000.0)
+  sheet.gather(x, y)
+  expect (sheet.columns, sheet.rows) == (5, 4)
+
+  var center_x = 0.0, center_y = 0.0
+  for at, cell in sheet.cells {
+    (middle_x, middle_y) = ((F64(at % 5) + 0.5) * 0.26, (F64(at / 5) + 0.5) * 0.225)
+    expect cell == 0 or ((middle_x - x).abs() < 0.26 and (middle_y - y).abs() < 0.225)
+    share = sheet.density(cell) * 0.26 * 0.225
+    center_x += middle_x * share
+    center_y += middle_y * share
+  }
+
+  // A place is rounded to 1/256 of a cell.
+  expect (center_x - x).abs() < 0.26 / 500.0 and (center_y - y).abs() < 0.225 / 500.0
+}
