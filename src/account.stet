@@ -24,6 +24,13 @@ pub type Account {
   pub readonly faces: List<FaceLight>,
 }
   claim @bundles == @reflected + @absorbed + @landed
+  // Each face is listed once, and each bundle that landed is on just one of them.
+  claim every at, face in @faces { at == face.part * Facing.all.size + Int(face.facing) }
+  claim @landed == @faces.sum(face => face.landed)
+  // No direct light is on any underside.
+  claim every face in @faces {
+    if face.facing == :down { face.landed == 0 }
+  }
 
 pub fn Account.new(pool: Pool) -> Account {
   claim result.frames == result.bundles == result.reflected == result.absorbed == 0
@@ -37,17 +44,27 @@ pub fn Account.new(pool: Pool) -> Account {
 }
 
 pub fn Account.add(edit self, exposure: Exposure, deck_density: F64) {
+  require exposure.faces() == @faces.size
+
   claim @frames == old @frames + 1
   claim @bundles == old @bundles + exposure.bundles
   claim @reflected == old @reflected + exposure.reflected
   claim @absorbed == old @absorbed + exposure.absorbed
+  claim @faces.size == old @faces.size
+  claim every at, face in @faces {
+    face.landed == (old @faces)[at].landed + exposure.landed_on(face.part, face.facing)
+  }
 
   @frames += 1
   @bundles += exposure.bundles
   @reflected += exposure.reflected
   @absorbed += exposure.absorbed
   @landed += exposure.landed
-  for edit face in @faces { face.add(exposure, deck_density) }
+  for at, edit face in @faces {
+    invariant @faces.sum(each => each.landed) == old @landed + exposure.landed_on_first(at)
+
+    face.add(exposure, deck_density)
+  }
 }
 
 fn FaceLight.add(edit self, exposure: Exposure, deck_density: F64) {

@@ -8,7 +8,7 @@ import ./sunlight { Fate, Sunlight }
 const colors = Color.all.size
 const facings = Facing.all.size
 
-// `sheets` has a sheet for each part, color and facing.
+// `sheets` has a sheet for each part, facing and color, in that order.
 pub type Exposure {
   pub readonly bundles: Int = 0,
   pub readonly reflected: Int = 0,
@@ -19,13 +19,15 @@ pub type Exposure {
   // Every bundle is counted exactly once, and each that landed is on just one sheet.
   claim @bundles == @reflected + @absorbed + @landed
   claim @landed == @sheets.sum(sheet => sheet.bundles)
+  claim @sheets.size % colors == 0
   // No direct light is on any underside.
   claim every at in 0..@sheets.size {
-    if at % facings == Int(Facing.down) { @sheets[at].bundles == 0 }
+    if at / colors % facings == Int(Facing.down) { @sheets[at].bundles == 0 }
   }
 
 pub fn Exposure.of(pool: Pool, sunlight: Sunlight, surface: Surface) -> Exposure {
   claim result.bundles == sunlight.spots.size * colors
+  claim result.faces() == pool.parts.size * facings
 
   // Each color of each spot is recorded in its turn, with the fate that it was traced to.
   claim before Exposure.record(so_far, _, color, fate) {
@@ -47,14 +49,13 @@ pub fn Exposure.of(pool: Pool, sunlight: Sunlight, surface: Surface) -> Exposure
 
 fn Exposure.dark(pool: Pool, grain: F64) -> Exposure {
   claim result.bundles == 0
+  claim result.sheets.size == pool.parts.size * facings * colors
 
   var sheets = List<Sheet>()
   for part in pool.parts {
-    for _ in Color.all {
-      for facing in Facing.all {
-        (width, height) = part.on_face(facing, part.high)
-        sheets.push(Sheet(width, height, grain))
-      }
+    for facing in Facing.all {
+      (width, height) = part.on_face(facing, part.high)
+      for _ in Color.all { sheets.push(Sheet(width, height, grain)) }
     }
   }
 
@@ -96,7 +97,7 @@ fn Exposure.record(edit self, pool: Pool, color: Color, fate: Fate) {
 }
 
 fn sheet_index(part: Size, color: Color, facing: Facing) -> Int {
-  (part * colors + Int(color)) * facings + Int(facing)
+  (part * facings + Int(facing)) * colors + Int(color)
 }
 
 pub fn Exposure.sheet(self, part: Size, color: Color, facing: Facing) -> read Sheet {
@@ -105,4 +106,17 @@ pub fn Exposure.sheet(self, part: Size, color: Color, facing: Facing) -> read Sh
   }
 
   @sheets[sheet_index(part, color, facing)]
+}
+
+pub fn Exposure.faces(self) -> Int { @sheets.size / colors }
+
+pub spec fn Exposure.landed_on(self, part: Size, facing: Facing) -> Int {
+  @sheet(part, :red, facing).bundles
+    + @sheet(part, :green, facing).bundles
+    + @sheet(part, :blue, facing).bundles
+}
+
+// The bundles that landed on the first `count` faces, of any color.
+pub spec fn Exposure.landed_on_first(self, count: Int) -> Int {
+  @sheets.first_items(max(count, 0) * colors).sum(sheet => sheet.bundles)
 }
