@@ -7,6 +7,8 @@ import ./pool { Pool }
 import ./study { Study }
 
 pub fn text(study: Study, account: Account, survey: Survey) -> Text {
+  claim result.ends_with("\n{verdict(survey)}\n")
+
   [
     ripples(study),
     fates(account),
@@ -90,6 +92,13 @@ fn contrasts(survey: Survey) -> Text {
 }
 
 pub fn verdict(survey: Survey) -> Text {
+  // The depth that's put into words is the survey's sharpest.
+  claim if survey.sharpest is some(named) {
+    result.starts_with("Sharpest at {meters(survey.readings[named].depth)},")
+  } else {
+    result.starts_with("No depth is sharpest")
+  }
+
   at = survey.sharpest else return "No depth is sharpest: the light is even at all of them."
   reading = survey.readings[at]
   found =
