@@ -1,5 +1,6 @@
 import ./samples { Block }
-import ./scene { Ledge, Line, Ripple, Scene, Sun }
+import ./scene { Ledge, Line, Ripple, Scene, Step, Sun }
+import ./space { Vec, bearing, vec }
 import ./study { Study }
 
 type Degrees = Int where 1 <= it <= 90
@@ -82,4 +83,65 @@ test "in any pool, the counts add up and no light is under or inside anything" (
   expect exposure.absorbed == fates.count(fate => fate is :absorbed)
   expect exposure.landed == fates.count(fate => fate is :landed(_))
   for part in 0..pool.parts.size { expect exposure.sheet(part, :blue, :down).bundles == 0 }
+}
+
+// A plain model of blue light from a sun 50° high, under still water. It works backward from a
+// place on a face that looks `outward`, and returns the light there as a multiple of the deck's.
+fn plain_light(scene: Scene, place: Vec, outward: Vec) -> F64 {
+  bent = (40.0.to_radians().sin() / 1.338).asin()
+  to_sun = bearing(scene.sun.azimuth) * bent.sin() - vec(0.0, 0.0, bent.cos())
+  distance = place.z / bent.cos()
+  for step in 0..60 {
+    if samples.is_solid(scene, place + to_sun * (distance * (F64(step) + 0.1) / 59.1), 0.0) {
+      return 0.0
+    }
+  }
+
+  0.975 * (-0.025 * distance).exp() * max(to_sun.dot(outward), 0.0) / bent.cos()
+}
+
+// Returns the way that a face looks, and a place on it. `across` and `along` run from 0 to 1: east
+// and north on a level face, and east or north and then down on an upright one.
+fn on_box(part: pool.Part, facing: Facing, across: F64, along: F64) -> (Vec, Vec) {
+  (near, far) = if part.kind == :basin { (1.0, 0.0) } else { (0.0, 1.0) }
+  (outward, share) = match facing {
+    :up => (vec(0.0, 0.0, -1.0), vec(across, along, near))
+    :down => (vec(0.0, 0.0, 1.0), vec(across, along, far))
+    :north => (vec(0.0, 1.0, 0.0), vec(across, far, along))
+    :south => (vec(0.0, -1.0, 0.0), vec(across, near, along))
+    :east => (vec(1.0, 0.0, 0.0), vec(far, across, along))
+    :west => (vec(-1.0, 0.0, 0.0), vec(near, across, along))
+  }
+
+  (outward, part.low + (part.high - part.low).times(share))
+}
+
+test "each quarter of each face has the light that a plain model finds by looking back at the sun" {
+  scene = Scene {
+    ..samples.still(2.4, 2.0, 1.6),
+    sun: Sun { elevation: 50.0, azimuth: each(35.0, 125.0, 215.0, 305.0) },
+    steps: [Step { name: "block", x: [0.6, 1.2], y: [0.6, 1.4], depth: 0.8 }],
+    ledges: [Ledge { name: "shelf", x: [1.0, 1.8], y: [0.8, 1.2], depth: 0.2, thickness: 0.4 }],
+  }
+
+  study = Study.of(scene)
+  exposure = study.expose(0)
+  for at, part in study.pool.parts {
+    for facing in Facing.all {
+      sheet = exposure.sheet(at, :blue, facing)
+      var errors = [0.0; 4]
+      for row in 0..sheet.rows {
+        for column in 0..sheet.columns {
+          across = (F64(column) + 0.5) / F64(sheet.columns)
+          along = (F64(row) + 0.5) / F64(sheet.rows)
+          (outward, place) = on_box(part, facing, across, along)
+          gathered = sheet.density(sheet.cell(column, row)) / deck
+          quarter = 2 * row / sheet.rows * 2 + 2 * column / sheet.columns
+          errors[quarter] += gathered - plain_light(scene, place, outward)
+        }
+      }
+
+      expect errors.all(error => error.abs() * 4.0 / F64(sheet.cells.size) < 0.05)
+    }
+  }
 }

@@ -87,10 +87,10 @@ test "a float bobs once for each of the ripple's cycles" {
 test "the normal is square to the surface" (x: u8, y: u8) {
   surface = choppy(10).surface(3)
   point = vec(F64(x) / 50.0, F64(y) / 50.0, 0.0)
-  (height, slope) = surface.shape(point)
+  height = surface.shape(point).0
   for step in [vec(1e-7, 0.0, 0.0), vec(0.0, 1e-7, 0.0)] {
     along = step - vec(0.0, 0.0, surface.shape(point + step).0 - height)
-    expect downward_normal(slope).dot(unit(along)).abs() < 1e-5
+    expect surface.normal(point).dot(unit(along)).abs() < 1e-5
   }
 }
 
@@ -106,4 +106,6 @@ test "a ray meets the first crest in its way, even from a low sun" (x: u8, eleva
     expect gap > -1e-12
     if part == 200 { expect gap < 1e-4 }
   }
+
+  expect contact.normal == surface.normal(ray.at(contact.distance))
 }
