@@ -21,3 +21,13 @@ test "each setting that doesn't suit a ripple gets its caution" {
 }
 
 test "a single frame is a still, and can't flicker" { expect cautions_for(1.0, 4.0, 1) == [] }
+
+test "each caution begins just where its message says" {
+  // A ripple of a meter has a period of 0.8 s, so these change its speed by 19% and 21% each way.
+  expect cautions_for(1.0, 0.8 / each(1.19, 0.81), 48) == []
+  expect cautions_for(1.0, 0.8 / each(1.21, 0.79), 48) == [:retimed]
+
+  expect cautions_for(1.0, 4.0, 15) == [] and cautions_for(1.0, 4.0, 14) == [:flickers]
+  expect cautions_for(0.2, 4.0, 48) == [] and cautions_for(0.199, 4.0, 48) == [:blurred]
+  expect cautions_for(2.0, 4.0, 48) == [] and cautions_for(2.01, 4.0, 48) == [:too_long]
+}

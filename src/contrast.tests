@@ -123,3 +123,10 @@ test "light that strays out of the gauge is made up by light that strays in" {
   pattern = Gauge.at(Study.of(rippled(30.0, [turned])), 0).pattern(30.0)
   expect (pattern.brightness.sum() / F64(pattern.brightness.size) - 1.0).abs() < 0.001
 }
+
+test "the gauge has the size and the spacing that the scene asks for, to the millimeter" {
+  scene = Scene { ..rippled(0.4, []), gauge: Gauging { spacing: 0.125, patch: 0.3 } }
+  expect depths_to_measure(scene) == [0.125, 0.25, 0.375, 0.4]
+  expect Gauge.at(Study.of(scene), 0).pattern(0.4)
+    == Pattern { side: 12, brightness: List.filled(144, 1.0) }
+}

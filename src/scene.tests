@@ -73,3 +73,62 @@ test "a sliver, a far-off view, and troughs that bare the floor are refused" {
     problem: :too_tall,
   }
 }
+
+test "a part may reach each of the four walls, but not a centimeter past it" {
+  (x, y) = each(
+    ("[-0.01,4]", "[0,3]"),
+    ("[0,4.01]", "[0,3]"),
+    ("[0,4]", "[-0.01,3]"),
+    ("[0,4]", "[0,3.01]"),
+  )
+  kind = each(
+    `"steps":[{"name":"a","x":X,"y":Y,"depth":1}]`,
+    `"ledges":[{"name":"a","x":X,"y":Y,"depth":1,"thickness":1}]`,
+  )
+  expect Scene.read(with_parts(kind.replace("X", "[0,4]").replace("Y", "[0,3]"))) succeeds
+  expect Scene.read(with_parts(kind.replace("X", x).replace("Y", y))) fails Misfit {
+    name: "a",
+    problem: :outside,
+  }
+
+  expect Scene.read(with_parts(kind.replace("X", x).replace("Y", "[1,1.0009]"))) fails Misfit {
+    name: "a",
+    problem: :backward,
+  }
+}
+
+test "the guide line's thickness counts toward fitting in the basin" {
+  line = `"line":{"x":2,"y":Y,"length":2,"thickness":0.5}`
+  expect Scene.read(with_parts(line.replace("Y", "2.75"))) succeeds
+  expect Scene.read(with_parts(line.replace("Y", "2.76"))) fails Misfit { problem: :outside, .. }
+}
+
+test "it's the troughs of all the ripples together that mustn't reach the floor" {
+  pair =
+    `"ripples":[{"wavelength":50,"height":6,"heading":0},{"wavelength":50,"height":H,"heading":9}]`
+  expect Scene.read(source(pair.replace("H", "3.9"))) succeeds
+  expect Scene.read(source(pair.replace("H", "4"))) fails Misfit { problem: :too_tall, .. }
+}
+
+test "a number at its limit is accepted, and one just past it is refused" {
+  (field, usual, limit, past) = each(
+    ("elevation", "60", "0.1", "0.09"),
+    ("elevation", "60", "90", "90.1"),
+    ("azimuth", "180", "-360", "-361"),
+    ("length", "4", "0.001", "0.0009"),
+    ("length", "4", "1000", "1000.1"),
+    ("height", "0.5", "1", "1.001"),
+  )
+  text = source(`"ripples":[{"wavelength":7,"height":0.5,"heading":0}]`)
+  was = "\"{field}\":{usual}"
+  expect Scene.read(text.replace(was, "\"{field}\":{limit}")) succeeds
+  expect Scene.read(text.replace(was, "\"{field}\":{past}")) fails json.Error { .. }
+}
+
+test "the defaults are those that README.md gives" {
+  scene = Scene.read(with_parts(`"line":{"x":2,"y":1,"length":5}`))
+  expect scene.line == Line { x: 2.0, y: 1.0, length: 5.0, thickness: 0.02 }
+  expect scene.view == View { from: none, toward: none, angle: 75.0, width: 640, height: 400 }
+  expect scene.gauge == Gauging { spacing: 0.25, patch: 4.0 }
+  expect scene.grain == 0.025
+}

@@ -25,6 +25,7 @@ test "the sharpest depth is named, and is the only one in gold" {
 
   drawn = svg(study, Survey.of(readings))
   expect drawn.contains("Sharpest at 2.00 m, where the contrast is 0.900.")
+  expect drawn.contains("Each square is 0.2 m across")
   expect drawn.count("<image") == 3
   for (color, label) in [(pale, "1.00 m"), (gold, "2.00 m"), (pale, "3.00 m")] {
     expect drawn.contains("fill=\"{color}\">{label}<")
