@@ -21,7 +21,8 @@
   in the views are painted in, and aren't part of any count.
 - The walls rise just as high as the crests can. A bundle that strikes something above the
   waterline has landed.
-- The guide line is square in section. Steps and ledges may overlap.
+- The guide line is square in section. Steps and ledges may overlap. Where two share a surface, its
+  light is counted for the one that comes first, with steps before ledges.
 - A place is "sunlit" if it gets 5% or more of the light on the deck. The report gives the average
   area over the frames, and leaves out dark surfaces, except for a ledge's top and underside.
 - A ripple's speed comes from its wavelength and the basin's full depth. It's then changed to the

@@ -1,5 +1,5 @@
-import ./samples
-import ./scene { Scene, Step, Sun, View }
+import ./samples { Block }
+import ./scene { Ledge, Ripple, Scene, Step, Sun, View }
 
 const step: Step = Step { name: "step", x: [0.0, 1.0], y: [0.0, 4.0], depth: 1.0 }
 
@@ -40,4 +40,51 @@ test "an eye in the air, in a wall or in a step is refused" {
 
 test "an eye can't look at itself" {
   expect camera_for([2.0, 2.0, 1.0], [2.0, 2.0, 1.0]) fails Misfit { problem: :at_eye, .. }
+}
+
+fn with_view(view: View) -> Scene { Scene { ..samples.still(4.0, 4.0, 4.0), view, grain: 1.0 } }
+
+test "in a wide picture, the angle spans the width and the pixels are square" {
+  (from, toward) = ([2.0, 1.0, 2.0], [2.0, 3.0, 2.0])
+  camera =
+    Camera.of(Study.of(with_view(View { from, toward, angle: 90.0, width: 200, height: 50 })))
+  expect points_along(camera.ray(100.0, 25.0), vec(0.0, 1.0, 0.0))
+  expect points_along(camera.ray(0.0, 50.0), vec(-1.0, 1.0, 0.25))
+}
+
+test "an eye that a trough would uncover is refused" {
+  ripples: List<Ripple> = [Ripple { wavelength: 2.0, height: 0.2, heading: 0.0 }]
+  expect Camera.of(Study.of(Scene {
+    ..with_view(View { from: [1.0, 1.0, 0.11] }),
+    ripples,
+  })) succeeds
+
+  expect Camera.of(Study.of(Scene {
+    ..with_view(View { from: [1.0, 1.0, 0.09] }),
+    ripples,
+  })) fails Misfit { problem: :out_of_water, .. }
+}
+
+test "left to itself, the camera finds open water among any ledges" (blocks: [Block; 4]) {
+  ledges = blocks.map(block => Block { ..block, is_step: false })
+  scene = Scene { ..samples.cluttered(ledges), grain: 1.0 }
+  eye = Camera.of(Study.of(scene)).eye
+  expect eye.z > 0.05 and not samples.is_solid(scene, eye, -1e-9)
+}
+
+test "left to itself, the camera keeps a clear sight, and goes below a ledge that fills its depth" {
+  screen = Step { name: "screen", x: [2.4, 3.0], y: [0.0, 4.0], depth: 0.0 }
+  sun = Sun { elevation: 40.0, azimuth: 90.0 }
+  expect Camera.of(Study.of(Scene { ..with_view(View {}), steps: [screen], sun })).eye.x < 2.4
+
+  lid = Ledge { name: "lid", x: [0.0, 4.0], y: [0.0, 4.0], depth: 0.0, thickness: 1.0 }
+  expect Camera.of(Study.of(Scene { ..with_view(View {}), ledges: [lid] })).eye.z > 1.0
+}
+
+test "a basin that's filled in has no place for the camera" {
+  filling = Step { name: "filling", x: [0.0, 4.0], y: [0.0, 4.0], depth: 0.0 }
+  expect Camera.of(Study.of(Scene { ..with_view(View {}), steps: [filling] })) fails Misfit {
+    name: "view.from",
+    problem: :out_of_water,
+  }
 }

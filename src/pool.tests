@@ -42,3 +42,9 @@ test "a ray crosses only water, and stops at something solid or at the open top"
   end = ray.at(hit.distance)
   expect samples.is_solid(scene, end, -1e-9) or end.z.abs() < 1e-9
 }
+
+test "where two tops are level and overlap, the first that's listed gets the light" {
+  ledge = Ledge { name: "shelf", x: [1.0, 3.0], y: [1.0, 3.0], depth: 1.0, thickness: 0.5 }
+  pool = Pool.of(Scene { ..samples.still(4.0, 4.0, 4.0), ledges: [ledge, ledge] }, 0.0)
+  expect pool.first_hit(Ray { origin: vec(2.0, 2.0, 0.0), direction: vec(0.0, 0.0, 1.0) }).part == 1
+}
