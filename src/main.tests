@@ -2,6 +2,7 @@
 import server/scenarios { CommandResult, read_file, read_file_bytes, run_command, write_file }
 import ./exposure { Exposure }
 import ./optics { Color }
+import ./scene { Frames }
 
 const small_scene: Str = embed "../test/small.json"
 
@@ -54,6 +55,17 @@ test "the report accounts for every bundle of every frame" with scenarios {
     expect count_of(printed, "shelf, top") > 0
     expect row_of(printed, "shelf, underside") == ["0", "0.00", "m²", "0.0×"]
     expect row_of(printed, "0.7 m") == ["1", "0.700", "s", "0.669", "s"]
+  })
+}
+
+test "under still water, a shelf at the surface has the deck's light on all of its top"
+    with scenarios {
+  with_tool(() => {
+    still = small_scene
+      .replace(`"height": 0.05`, `"height": 0`)
+      .replace(`"elevation": 50`, `"elevation": 90`)
+    write_file("pool.json", still.replace(`"depth": 1, "thickness"`, `"depth": 0, "thickness"`))
+    expect row_of(run_command("pool.json out").stdout, "shelf, top")[1..] == ["0.25", "m²", "1.0×"]
   })
 }
 
@@ -195,4 +207,12 @@ test "the report notes a setting that doesn't suit a ripple" with scenarios {
     write_file("pool.json", small_scene.replace(`"frames": 3`, `"frames": 2`))
     expect run_command("pool.json out").stdout.contains("Note: the 0.7 m ripple has under three")
   })
+}
+
+test "the views of any loop sort in order, and a later run knows them" (frames: Frames, pick: u32) {
+  frame = each(0, Int(pick) % frames, frames - 1)
+  expect view_number(view_name(frame, frames)) == frame
+  if frame > 0 {
+    expect view_name(frame - 1, frames) < view_name(frame, frames)
+  }
 }
