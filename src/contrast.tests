@@ -130,3 +130,11 @@ test "the gauge has the size and the spacing that the scene asks for, to the mil
   expect Gauge.at(Study.of(scene), 0).pattern(0.4)
     == Pattern { side: 12, brightness: List.filled(144, 1.0) }
 }
+
+test "the gauge's rays are green" {
+  // At the ripple's steepest, its slope is its amplitude times its wavenumber.
+  steepest = (0.025 * tau / 0.5).atan()
+  rays = Gauge.at(Study.of(rippled(1.0, [ripple])), 0).rays
+  widest = rays.map(ray => ray.east).max() else panic("there are rays")
+  expect (widest - (steepest - (steepest.sin() / 1.334).asin()).tan()).abs() < 0.0002
+}
