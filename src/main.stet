@@ -82,26 +82,42 @@ fn save_loop(study: Study, camera: Camera, folder: Path) -> Account {
 
   claim if succeeds { result.frames == frames }
 
-  timing = study.scene.timing
   var account = Account(study.pool)
   io.save_with("{folder}/loop.svg", add => {
     add(flipbook.opening(camera.width, camera.height))
-    for first in 0..timing.frames by frames_at_once {
-      batch = parallel.filled_by(min(frames_at_once, timing.frames - first), at => {
-        exposure = study.expose(first + at)
-        picture = view.draw(study, camera, first + at, exposure)
-        (exposure, picture)
-      })
-
-      for at, (exposure, picture) in batch {
-        account.add(exposure, study.sunlight.deck_density())
-        io.save(view_path(folder, first + at, timing.frames), picture.ppm())
-        add(flipbook.page(picture, first + at, timing))
-      }
-    }
-
+    account = save_frames(study, camera, folder, add)
     add(flipbook.closing)
   })
+
+  account
+}
+
+// Saves each frame's view, and passes its page of loop.svg to `add`.
+fn save_frames(
+  study: Study,
+  camera: Camera,
+  folder: Path,
+  add: fn([u8]) fails io.Error,
+) -> Account {
+  timing = study.scene.timing
+  var account = Account(study.pool)
+  for first in 0..timing.frames by frames_at_once {
+    invariant account.frames == io.save.calls.size == flipbook.page.calls.size == first
+
+    batch = parallel.filled_by(min(frames_at_once, timing.frames - first), at => {
+      exposure = study.expose(first + at)
+      picture = view.draw(study, camera, first + at, exposure)
+      (exposure, picture)
+    })
+
+    for at, (exposure, picture) in batch {
+      invariant account.frames == io.save.calls.size == flipbook.page.calls.size == first + at
+
+      account.add(exposure, study.sunlight.deck_density())
+      io.save(view_path(folder, first + at, timing.frames), picture.ppm())
+      add(flipbook.page(picture, first + at, timing))
+    }
+  }
 
   account
 }
