@@ -43,19 +43,42 @@ squared: a pool of 50 × 25 × 60 m takes about 6 s a frame and 2 GB, so give it
 
 ## What's proved, and what's only tested
 
-Proved, for any run that finishes:
+Proved, for any run that finishes, with where each proof stops:
 
-- In each frame, every bundle that sets out is counted once, as reflected, absorbed or landed, and
-  the loop's three totals add up to its bundles. That each frame is added just once, and that the
-  shares match physics, are only tested.
-- The cells hold just the light of the bundles that landed. That it's in the right cells is only tested.
-- No bundle is gathered on an underside, whatever the sun and the ripples do. That light stops at
-  the first solid thing in its way is only tested.
-- The depth that's chosen as sharpest has the highest of the measured contrasts, and is among those
-  chosen for the strip. Measuring them is only tested, against the lens formula and a traced floor.
-- When the loop is over, the surface is exactly as it began, and each ripple advances by the same
-  share of a cycle at every frame, even from the last to the first. That its number of cycles is the
-  nearest to its natural speed is only tested.
+- **Every bundle is counted once.** In each frame, each bundle that sets out is recorded once, as
+  reflected, absorbed or landed. Each frame is added to the loop's totals once, and the three totals
+  add up to its bundles. That the bundles cover the basin evenly, and that the shares match physics,
+  are only tested.
+- **No light is lost in gathering.** A bundle is gathered on the surface where it landed and on no
+  other, and the cells hold just the light of those bundles. The surfaces' counts add up to the
+  bundles that landed. That the light is in the right cells of its surface is only tested, and so
+  are the sunlit areas and the peaks.
+- **No bundle is gathered or counted on an underside,** whatever the sun and the ripples do.
+- **A bundle lands on the nearest of the parts that its ray meets,** in the air or in the water.
+  Working out where a ray meets each part, and where it meets the water, is only tested.
+- **The depth that's named has the highest of the measured contrasts.** The report's last line names
+  that depth, and it's among those chosen for the strip. Measuring the contrasts, rounding a depth
+  for print and drawing the strip are only tested.
+- **The loop closes.** After as many frames as there are views, the surface is exactly as it began.
+  Each ripple's place in its cycle advances by the same share at every frame, even from the last to
+  the first. Turning that place into the water's height is only tested, and so is choosing the
+  number of cycles that's nearest to the ripple's natural speed.
+- **View N is frame N.** A view is saved for each frame, in order, and is drawn from the light that
+  was traced through that frame's surface. So is each page that's made for `loop.svg`. The drawing
+  itself, the spelling of the files' names, writing and timing the pages, and that the clearing of
+  old views spares these, are only tested.
 
-The laws of refraction and reflection, the camera, the pictures and the report's text are only
-tested. The scene's ranges, and indexes and overflow, are checked at run time.
+Only tested, against something other than the code itself:
+
+- Refraction, reflection and absorption, against Snell's and Fresnel's laws on level and tilted water.
+- The light on every face under still water, against a plain model that looks back toward the sun.
+- The surface at every frame, against the plain sum of the scene's ripples.
+- The gauge, against the lens formula, and cell by cell against a traced floor under crossing ripples.
+- The saved views, by following a crest through their pixels, and `loop.svg`, by decoding and timing
+  it in Python.
+
+The camera, the strip, the report's tables and notes, the refusals and that a run repeats exactly are
+tested by examples. The painted shade, haze and tiles are hardly tested, beyond being dim or bright.
+
+Checked at run time: the scene's ranges, indexes, overflow, that sunlight travels downward, and that
+each frame has as many surfaces as the totals do.
