@@ -138,3 +138,10 @@ test "the gauge's rays are green" {
   widest = rays.map(ray => ray.east).max() else panic("there are rays")
   expect (widest - (steepest - (steepest.sin() / 1.334).asin()).tan()).abs() < 0.0002
 }
+
+test "a short ripple that heads due east is sharpest near its focus, even in a deep pool" {
+  // Its focus is 0.3 m down.
+  short = Ripple { wavelength: 0.15, height: 0.015, heading: 90.0 }
+  scene = Scene { ..rippled(40.0, [short]), gauge: Gauging { patch: 0.6 } }
+  expect sharpest_depth(scene) <= 1.0
+}
