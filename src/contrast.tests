@@ -145,3 +145,33 @@ test "a short ripple that heads due east is sharpest near its focus, even in a d
   scene = Scene { ..rippled(40.0, [short]), gauge: Gauging { patch: 0.6 } }
   expect sharpest_depth(scene) <= 1.0
 }
+
+type Cells = Int where 4 <= it <= 10
+type Lean = Int where -4 <= it <= 4
+
+// The headings run from one cell to another nearby, since that's where rays could line up.
+test "whichever way a ripple heads, its net fades far below the focus, and never comes back" (
+  cells: Cells,
+  east: Lean,
+  north: Lean,
+  phase: u8,
+) {
+  wavelength = F64(cells) * 0.025
+  heading = F64(east).atan2(F64(north)).to_degrees()
+  scaled = Ripple { wavelength, height: wavelength / 10.0, heading, phase: F64(phase) }
+  focus = focal_length * wavelength / ripple.wavelength
+  gauge = Gauge.at(
+    Study.of(Scene {
+      ..samples.still(0.1, 0.1, 60.0),
+      ripples: [scaled],
+      gauge: Gauging { patch: 4.0 * wavelength },
+      grain: 0.025,
+    }),
+    0,
+  )
+
+  sharp = gauge.pattern(2.0 * focus).contrast()
+  for times in 10..=100 by 3 {
+    expect gauge.pattern(F64(times) * focus).contrast() < 0.8 * sharp
+  }
+}
