@@ -32,7 +32,7 @@
 - The report has a note for a ripple that the loop, the frames, the grain or the gauge doesn't suit.
 - Contrast is measured with green light at the scene's grain, and averaged over up to eight frames.
   The gauge has rays of its own, which are bent but not dimmed, and aren't among the counted bundles.
-  Many times deeper than the focus, their speckle keeps the contrast from falling below about 0.2.
+  Many times deeper than the focus, their speckle alone can read as a contrast of up to about 0.4.
   A patch that gets no light at all, as a tiny one can under a low sun, reads as a contrast of 0.
 - A tile in the strip shows the first frame, with north at the top. The contrast on its label is the
   average over the frames that were gauged.

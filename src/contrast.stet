@@ -10,7 +10,11 @@ import ./sheet { Sheet }
 import ./space { Ray, Vec, vec }
 import ./study { Study }
 
-const rays_per_cell = 3  // each way
+// Each cell is divided into 16 columns and 16 rows, and this is the row of each column's ray. No
+// two pairs of rays are offset alike (it's a Costas array). If they stood in lines, a crest that
+// ran along one would bend it all together, and far below the focus the lines would pass for a net.
+const ray_rows: [Int; 16] = [0, 2, 8, 9, 12, 4, 14, 10, 15, 13, 7, 6, 3, 11, 1, 5]
+const rays_per_cell = ray_rows.size
 
 // Contrast is averaged over this many frames, spread evenly through the loop.
 const moments = 8
@@ -97,13 +101,15 @@ pub fn Gauge.at(study: Study, frame: Frame) -> Gauge {
   grain = study.scene.grain
   side = sheet.cells_in(study.scene.gauge.patch, grain)
   margin = side.ceil_div(4)
-  across = (side + 2 * margin) * rays_per_cell
+  across = side + 2 * margin
   surface = study.water.surface(frame)
   beam = study.sunlight.beam
   lift = per_meter_of_depth(beam) * study.water.highest_crest()
   still = per_meter_of_depth(Color.green.refract(beam, vec(0.0, 0.0, 1.0)))
-  rays = parallel.filled_by(across * across, at => {
-    aim = vec(F64(at % across) + 0.5, F64(at / across) + 0.5, 0.0) * (grain / F64(rays_per_cell))
+  rays = parallel.filled_by(across * across * rays_per_cell, at => {
+    (cell, column) = (at / rays_per_cell, at % rays_per_cell)
+    in_cell = vec(F64(column) + 0.5, F64(ray_rows[column]) + 0.5, 0.0) / F64(rays_per_cell)
+    aim = (vec(F64(cell % across), F64(cell / across), 0.0) + in_cell) * grain
     ray = Ray { origin: aim - lift, direction: beam }
     contact = surface.meet(ray)
     entry = ray.at(contact.distance)
@@ -126,7 +132,7 @@ pub fn Gauge.pattern(self, depth: F64) -> Pattern {
     gathered.gather(wrap(ray.x + ray.east * depth, width), wrap(ray.y + ray.north * depth, width))
   }
 
-  even = F64(rays_per_cell * rays_per_cell * sheet.bundle_weight)
+  even = F64(rays_per_cell * sheet.bundle_weight)
   brightness = List.filled_by(@side * @side, at => {
     F64(gathered.cell(@margin + at % @side, @margin + at / @side)) / even
   })
