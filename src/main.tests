@@ -216,3 +216,14 @@ test "the views of any loop sort in order, and a later run knows them" (frames: 
     expect view_name(frame - 1, frames) < view_name(frame, frames)
   }
 }
+
+test "a picture that the designer kept under a number of his own isn't removed" with scenarios {
+  with_tool(() => {
+    expect run_command("pool.json out").exit_code == 0
+    kept = ["view-100.ppm", "view-2027.ppm", "view-270107.ppm"]
+    for name in kept { write_file("out/{name}", "mine") }
+
+    expect run_command("pool.json out").exit_code == 0
+    for name in kept { expect read_file("out/{name}") == "mine" }
+  })
+}
