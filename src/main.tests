@@ -227,3 +227,28 @@ test "a picture that the designer kept under a number of his own isn't removed" 
     for name in kept { expect read_file("out/{name}") == "mine" }
   })
 }
+
+type Few = Int where 0 <= it <= 9
+type Digits = Int where 3 <= it <= 6
+
+test "a run removes what's left of an earlier loop, and no file that's apart from it" (
+  earlier: Few,
+  digits: Digits,
+  others: [(Few, Digits); 3],
+) with scenarios {
+  left = List.filled_by(earlier, frame => "out/view-{frame.zero_pad(digits)}.ppm")
+  own = List.filled_by(3, frame => "out/view-00{frame}.ppm")
+  kept = others.map(((gap, width)) => "out/view-{(max(earlier, 3) + 1 + gap).zero_pad(width)}.ppm")
+  with_tool(() => {
+    write_file("pool.json", small_scene.replace(`"grain": 0.05`, `"grain": 0.5`))
+    for name in left + kept { write_file(name, "old") }
+
+    expect run_command("pool.json out").exit_code == 0
+    for name in own {
+      expect read_file_bytes(name) is some(saved) and saved.starts_with("P6")
+    }
+
+    for name in left { expect (read_file_bytes(name) is not none) == own.has(name) }
+    for name in kept { expect read_file(name) == "old" }
+  })
+}
