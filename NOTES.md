@@ -41,6 +41,6 @@
 - These are refused: a sun under 0.1° high, a ripple that's taller than a seventh of its wavelength,
   troughs that could reach the floor, a part that doesn't fit in the basin, a camera that isn't in
   open water, and a size under a millimeter or over a kilometer.
-- A run replaces the pictures in its folder, and removes any `view-NNN.ppm` (of three to six digits)
-  that isn't part of its own loop. Each file is saved whole, but a run that fails may leave some old
-  and some new.
+- A run replaces the pictures in its folder, and removes what's left of an earlier loop: each
+  `view-NNN.ppm` (of three to six digits) that isn't its own, and that counting up from 0 reaches
+  with no gap. Each file is saved whole, but a run that fails may leave some old and some new.

@@ -9,7 +9,7 @@ import ./camera { Camera }
 import ./contrast
 import ./flipbook
 import ./report
-import ./scene { Misfit, Scene }
+import ./scene { Misfit, Scene, most_frames }
 import ./strip
 import ./study { Study }
 import ./view
@@ -26,19 +26,15 @@ Options is cli.Cli { scene as "SCENE", folder as "FOLDER" }
 // This many frames are traced side by side, and so are held in memory together.
 const frames_at_once = 4
 
-// The numbers all have the same width, so that the names sort in order.
-fn view_name(frame: Int, frames: Int) -> Text {
-  "view-{frame.zero_pad(max(3, "{frames - 1}".size))}.ppm"
-}
+// A loop's numbers all have the same width, so that the names sort in order.
+fn digits_for(frames: Int) -> Int { max(3, "{frames - 1}".size) }
+
+fn numbered(frame: Int, digits: Int) -> Text { "view-{frame.zero_pad(digits)}.ppm" }
+
+fn view_name(frame: Int, frames: Int) -> Text { numbered(frame, digits_for(frames)) }
 
 fn view_path(folder: Path, frame: Int, frames: Int) -> Path {
   "{folder}/{view_name(frame, frames)}"
-}
-
-// Returns none for a name that no loop would give a view.
-fn view_number(name: Str) -> Int? {
-  digits = try (try name.strip_prefix("view-")).strip_suffix(".ppm")
-  if 3 <= digits.size <= 6 { digits.parse_digits(10) } else { none }
 }
 
 expect view_name(7, 1000) == "view-007.ppm"
@@ -124,10 +120,23 @@ fn save_frames(
 
 // Views that an earlier, longer loop left behind would put a jump in this one.
 fn remove_stale_views(folder: Path, frames: Int) {
-  for name in io.list_names(folder) {
-    frame = view_number(name) else continue
-    if frame >= frames or name != view_name(frame, frames) { io.remove("{folder}/{name}") }
+  for name in stale_views(io.list_names(folder), frames) { io.remove("{folder}/{name}") }
+}
+
+// A loop's views count up from 0, so a file that comes after a gap is someone else's. The last view
+// is listed first, so that a removal that's cut short leaves no gap.
+fn stale_views(names: [Text], frames: Int) -> List<Text> {
+  present = Set.of(names)
+  var stale = List<Text>()
+  for digits in digits_for(1)..=digits_for(most_frames) {
+    var frame = if digits == digits_for(frames) { frames } else { 0 }
+    while present.has(numbered(frame, digits)) {
+      stale.push(numbered(frame, digits))
+      frame += 1
+    }
   }
+
+  stale.reversed()
 }
 
 fn prepare(file: Path) -> (Study, Camera) {

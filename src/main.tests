@@ -191,7 +191,9 @@ test "a shorter loop removes the views of a longer one, and nothing else" with s
     expect run_command("long.json out").exit_code == 0
     others = ["notes.txt", "view-9.ppm", "view-best.ppm", "view-004.png", "view-20270107.ppm"]
     for name in others { write_file("out/{name}", "mine") }
-    write_file("out/view-0001.ppm", "from a loop of over a thousand frames")
+    for frame in 0..2 {
+      write_file("out/view-000{frame}.ppm", "from a loop of over a thousand frames")
+    }
 
     expect run_command("pool.json out").exit_code == 0
     expect read_file_bytes("out/view-002.ppm") is not none
@@ -211,7 +213,8 @@ test "the report notes a setting that doesn't suit a ripple" with scenarios {
 
 test "the views of any loop sort in order, and a later run knows them" (frames: Frames, pick: u32) {
   frame = each(0, Int(pick) % frames, frames - 1)
-  expect view_number(view_name(frame, frames)) == frame
+  first: List<Text> = [view_name(0, frames)]
+  expect stale_views(first, if frames <= 1000 { 1001 } else { 1 }) == first
   if frame > 0 {
     expect view_name(frame - 1, frames) < view_name(frame, frames)
   }
@@ -251,4 +254,11 @@ test "a run removes what's left of an earlier loop, and no file that's apart fro
     for name in left { expect (read_file_bytes(name) is not none) == own.has(name) }
     for name in kept { expect read_file(name) == "old" }
   })
+}
+
+test "if the removal of old views is cut short, the next run finishes it" {
+  names = List.filled_by(6, frame => view_name(frame, 6))
+  stale = stale_views(names, 2)
+  done = each(0..=4)
+  expect stale_views(names.filter(name => not stale[..done].has(name)), 2) == stale[done..]
 }

@@ -4,11 +4,13 @@
 // corner, and depth runs down from the still surface. Bearings go clockwise from north.
 import json { Json }
 
+pub const most_frames = 1_000_000
+
 // These ranges are far wider than any pool. They keep the geometry clear of overflow and rounding.
 pub type Length = F64 where 0.001 <= it <= 1000.0, "must be 0.001 to 1000 meters"
 pub type Position = F64 where 0.0 <= it <= 1000.0, "must be 0 to 1000 meters"
 pub type Seconds = F64 where 0.001 <= it <= 86_400.0, "must be 0.001 to 86400 seconds"
-pub type Frames = Int where 1 <= it <= 1_000_000
+pub type Frames = Int where 1 <= it <= most_frames
 pub type Pixels = Int where 1 <= it <= 65_535
 
 pub type Angle = F64 where -360.0 <= it <= 360.0, "must be -360 to 360 degrees"
