@@ -132,3 +132,17 @@ test "the defaults are those that README.md gives" {
   expect scene.gauge == Gauging { spacing: 0.25, patch: 4.0 }
   expect scene.grain == 0.025
 }
+
+test "a ripple of just a seventh, and a line that just touches a wall, are accepted" {
+  expect Scene.read(
+    each(
+      source(`"ripples":[{"wavelength":0.7,"height":0.1,"heading":0}]`),
+      with_parts(`"line":{"x":2.2,"y":1,"length":2,"thickness":0.2}`).replace(":4,", ":2.3,"),
+    )
+  ) succeeds
+}
+
+test "a ledge that rests on the floor is refused" {
+  resting = with_parts(`"ledges":[{"name":"a","x":[0,1],"y":[0,1],"depth":0.7,"thickness":0.1}]`)
+  expect Scene.read(resting.replace(":5}", ":0.8}")) fails Misfit { problem: :too_deep, .. }
+}
