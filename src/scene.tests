@@ -146,3 +146,46 @@ test "a ledge that rests on the floor is refused" {
   resting = with_parts(`"ledges":[{"name":"a","x":[0,1],"y":[0,1],"depth":0.7,"thickness":0.1}]`)
   expect Scene.read(resting.replace(":5}", ":0.8}")) fails Misfit { problem: :too_deep, .. }
 }
+
+type Millimeters = Int where 2 <= it <= 20_000
+
+// Each scene is written with its lengths in millimeters, and is `over` past what's allowed.
+test "each limit between lengths holds to the millimeter, whatever the lengths are" (
+  a: Millimeters,
+  b: Millimeters,
+) {
+  over = each(0, 1)
+  (fields, side, first, second): (Str, Int, Int, Int) = each(
+    (`"ripples":[{"wavelength":A,"height":B,"heading":0}]`, 99_000, 7 * a - over, a),
+    (
+      `"ripples":[],"line":{"x":A,"y":A,"length":0.001,"thickness":B}`,
+      a + 2 * b,
+      a + b + over,
+      2 * b,
+    ),
+    (
+      `"ripples":[],"ledges":[{"name":"a","x":[0,S],"y":[0,S],"depth":A,"thickness":B}]`,
+      a + b + 1 - over,
+      a,
+      b,
+    ),
+    (
+      `"ripples":[{"wavelength":999,"height":A,"heading":0},{"wavelength":999,"height":B,"heading":9}]`,
+      a + b + 1 - over,
+      2 * a,
+      2 * b,
+    ),
+  )
+  text = (
+    `{"basin":{"length":S,"width":S,"depth":S},"sun":{"elevation":9,"azimuth":0},` + fields + `}`
+  )
+    .replace("S", "{side}e-3")
+    .replace("A", "{first}e-3")
+    .replace("B", "{second}e-3")
+  expect is_accepted(text) == (over == 0)
+}
+
+fn is_accepted(text: Str) -> Bool {
+  _ = Scene.read(text) catch _ { return false }
+  true
+}
