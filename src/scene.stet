@@ -36,7 +36,8 @@ pub data Sun { elevation: Elevation, azimuth: Angle }
 
 // `height` is from trough to crest, and `heading` is the bearing that the ripple travels toward.
 pub data Ripple { wavelength: Length, height: Position, heading: Angle, phase: Angle = 0.0 }
-  where height * 7.0 <= wavelength, "would break: its height is over a seventh of its wavelength"
+  where not is_less(wavelength, height * 7.0),
+    "would break: its height is over a seventh of its wavelength"
 
 pub data Timing { seconds: Seconds = 4.0, frames: Frames = 48 }
 
@@ -88,23 +89,23 @@ pub fn Scene.read(source: [u8]) -> Scene {
   basin = scene.basin
   for step in scene.steps {
     basin.check_footprint(step.name, step.x, step.y)
-    if step.depth >= basin.depth { fail Misfit { name: step.name, problem: :too_deep } }
+    if not is_less(step.depth, basin.depth) { fail Misfit { name: step.name, problem: :too_deep } }
   }
 
   for ledge in scene.ledges {
     basin.check_footprint(ledge.name, ledge.x, ledge.y)
-    if ledge.depth + ledge.thickness >= basin.depth {
+    if not is_less(ledge.depth + ledge.thickness, basin.depth) {
       fail Misfit { name: ledge.name, problem: :too_deep }
     }
   }
 
-  if scene.ripples.sum(ripple => ripple.height / 2.0) >= basin.depth {
+  if not is_less(scene.ripples.sum(ripple => ripple.height / 2.0), basin.depth) {
     fail Misfit { name: "ripples", problem: :too_tall }
   }
 
   if scene.line is some(line) {
     basin.check_footprint(line_name, line.span(line.x), line.span(line.y))
-    if line.length > basin.depth { fail Misfit { name: line_name, problem: :too_deep } }
+    if is_less(basin.depth, line.length) { fail Misfit { name: line_name, problem: :too_deep } }
   }
 
   scene
@@ -118,11 +119,14 @@ pub fn Line.span(self, middle: F64) -> Span {
 }
 
 fn Basin.check_footprint(self, name: Str, x: Span, y: Span) {
-  if min(x[1] - x[0], y[1] - y[0]).round_to(6) < 0.001 { fail Misfit { name, problem: :backward } }
-  if x[0] < 0.0 or y[0] < 0.0 or x[1] > @length or y[1] > @width {
+  if is_less(min(x[1] - x[0], y[1] - y[0]), 0.001) { fail Misfit { name, problem: :backward } }
+  if is_less(min(x[0], y[0]), 0.0) or is_less(@length, x[1]) or is_less(@width, y[1]) {
     fail Misfit { name, problem: :outside }
   }
 }
+
+// Compares lengths as the designer wrote them, so that 0.7 + 0.1 isn't less than 0.8.
+pub fn is_less(length: F64, other: F64) -> Bool { length < other - 1e-9 }
 
 fn is_name(text: Str) -> Bool {
   not text.is_blank() and not text.chars.any(char => char.is_unsafe_to_print())
