@@ -1,6 +1,6 @@
 import ./contrast { Reading }
 import ./samples
-import ./scene { Ledge, Line, Ripple, Scene, Step, Sun, Timing }
+import ./scene { Gauging, Ledge, Line, Ripple, Scene, Step, Sun, Timing }
 
 fn account_of(study: Study) -> Account {
   var account = Account(study.pool)
@@ -130,4 +130,14 @@ test "the verdict names the sharpest depth, and only speaks of the floor when th
   )
   readings = List.filled_by(3, at => Reading { depth: F64(at + 1), millionths: contrasts[at] })
   expect verdict(Survey.of(readings)) == expected
+}
+
+// Returns the depths in the table of contrasts.
+fn depth_labels(floor: F64, spacing: F64) -> List<Text> {
+  scene = Scene { ..samples.still(0.1, 0.1, floor), gauge: Gauging { spacing, patch: 0.1 } }
+  rows_of(contrasts(contrast.measure(Study.of(scene)))).map(row => row[0])
+}
+
+test "a floor that's a hair below a gauged depth isn't listed twice" {
+  expect depth_labels(0.5004, 0.25) == ["0.25 m", "0.50 m"]
 }
