@@ -141,3 +141,14 @@ fn depth_labels(floor: F64, spacing: F64) -> List<Text> {
 test "a floor that's a hair below a gauged depth isn't listed twice" {
   expect depth_labels(0.5004, 0.25) == ["0.25 m", "0.50 m"]
 }
+
+type TenthsOfMillimeter = Int where 10 <= it <= 200
+
+test "each row of contrasts has a depth of its own, and the last is the floor" (
+  floor: TenthsOfMillimeter,
+  spacing: TenthsOfMillimeter,
+) {
+  labels = depth_labels(F64(floor) / 1e4, F64(spacing) / 1e4)
+  expect Set.of(labels).size == labels.size >= floor / spacing - 1
+  expect labels.last() == meters(F64(floor) / 1e4)
+}
