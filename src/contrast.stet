@@ -5,7 +5,7 @@
 import parallel
 import ./optics { Color }
 import ./ripples { Frame }
-import ./scene { Scene }
+import ./scene { Scene, is_less }
 import ./sheet { Sheet }
 import ./space { Ray, Vec, vec }
 import ./study { Study }
@@ -76,12 +76,13 @@ pub fn measure(study: Study) -> Survey {
   }))
 }
 
-// Returns each multiple of the spacing that's above the floor, and then the floor.
+// Returns each multiple of the spacing that's a millimeter or more above the floor, and then the
+// floor.
 fn depths_to_measure(scene: Scene) -> List<F64> {
   var depths = List<F64>()
   loop {
     depth = (F64(depths.size + 1) * scene.gauge.spacing).round_to(3)
-    if depth >= scene.basin.depth { return depths + [F64(scene.basin.depth)] }
+    if is_less(scene.basin.depth - depth, 0.001) { return depths + [F64(scene.basin.depth)] }
     depths.push(depth)
   }
 }
