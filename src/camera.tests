@@ -88,3 +88,13 @@ test "a basin that's filled in has no place for the camera" {
     problem: :out_of_water,
   }
 }
+
+test "left to itself, the camera finds a narrow shaft between shallow terraces" {
+  steps =
+    [[0.0, 13.0], [18.0, 25.0]].map(x => Step { name: "terrace", x, y: [0.0, 15.0], depth: 1.2 })
+  expect Camera.of(Study.of(Scene {
+    ..samples.still(25.0, 15.0, 60.0),
+    steps,
+    grain: 1.0,
+  })) succeeds
+}
