@@ -98,3 +98,24 @@ test "left to itself, the camera finds a narrow shaft between shallow terraces" 
     grain: 1.0,
   })) succeeds
 }
+
+type Centimeters = Int where 1 <= it <= 190
+
+test "left to itself, the camera finds open water, however little there is" (
+  corner: (Centimeters, Centimeters),
+  side: Centimeters,
+  cover: Centimeters,
+) {
+  // Steps fill all of the basin but a shaft, which has a lid.
+  [x, y] = [corner.0, corner.1].map(from => [F64(from) / 100.0, F64(from + side) / 100.0])
+    else panic("there are two")
+  whole = [0.0, 4.0]
+  around = [([0.0, x[0]], whole), ([x[1], 4.0], whole), (x, [0.0, y[0]]), (x, [y[1], 4.0])]
+  scene = Scene {
+    ..with_view(View {}),
+    steps: around.map(spans => Step { name: "step", x: spans.0, y: spans.1, depth: 0.0 }),
+    ledges: [Ledge { name: "lid", x, y, depth: 0.0, thickness: F64(cover) / 50.0 }],
+  }
+
+  expect not samples.is_solid(scene, Camera.of(Study.of(scene)).eye, -1e-9)
+}
