@@ -1,4 +1,5 @@
 // Where the underwater views are seen from.
+import vectors { Axis }
 import ./pool { Pool }
 import ./scene { Misfit, Pixels, Point }
 import ./space { Ray, Vec, unit, vec }
@@ -49,13 +50,29 @@ fn choose_eye(study: Study, target: Vec) -> Vec {
   }) else fail Misfit { name: "view.from", problem: :out_of_water }
 }
 
+// Tries a grid of places that show the basin well, and then every gap between its parts.
 fn open_places(pool: Pool) -> List<Vec> {
+  size = pool.basin().high
   shares = [0.04, 0.27, 0.5, 0.73, 0.96]
+  usual = open_level(
+    pool,
+    shares.map(share => share * size.x),
+    shares.map(share => share * size.y),
+    [0.15, 0.4, 0.02, 0.7].map(share => share * size.z),
+  )
+  if not usual.is_empty() { return usual }
+
+  troughs = -pool.basin().low.z
+  open_level(pool, gaps(pool, 0, 0.0), gaps(pool, 1, 0.0), gaps(pool, 2, troughs))
+}
+
+// Returns the places on a grid that are in open water, at the first of `depths` that has any.
+fn open_level(pool: Pool, xs: [F64], ys: [F64], depths: [F64]) -> List<Vec> {
   var places = List<Vec>()
-  for depth in [0.15, 0.4, 0.02, 0.7] {
-    for x in shares {
-      for y in shares {
-        place = pool.basin().high.times(vec(x, y, depth))
+  for depth in depths {
+    for x in xs {
+      for y in ys {
+        place = vec(x, y, depth)
         if pool.is_water(place) { places.push(place) }
       }
     }
@@ -64,6 +81,18 @@ fn open_places(pool: Pool) -> List<Vec> {
   }
 
   places
+}
+
+// Returns the middle of each stretch between the parts' edges along an axis, from `start` on.
+fn gaps(pool: Pool, axis: Axis, start: F64) -> List<F64> {
+  var edges = List<F64>()
+  for part in pool.parts {
+    for corner in [part.low, part.high] { edges.push(max(corner.component(axis), start)) }
+  }
+
+  edges.sort_by(edge => edge)
+  edges.dedup()
+  List.filled_by(edges.size - 1, at => (edges[at] + edges[at + 1]) / 2.0)
 }
 
 // Returns the line of sight through a place in the picture, in pixels from its top left corner.
