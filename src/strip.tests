@@ -127,3 +127,8 @@ fn mark(drawn: Str, label: Str) -> (F64, F64) {
   element = texts.first_where(text => text.ends_with(">{label}")) else panic("no such label")
   (attribute(element, "x"), attribute(element, "y"))
 }
+
+test "the caption gives the side that was gauged, which is a whole number of cells" {
+  scene = Scene { ..samples.still(1.0, 1.0, 3.0), gauge: Gauging { patch: 1.0 }, grain: 0.3 }
+  expect svg(Study.of(scene), peaked()).contains("Each square is 0.9 m across")
+}
