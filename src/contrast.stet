@@ -122,6 +122,9 @@ pub fn Gauge.at(study: Study, frame: Frame) -> Gauge {
   Gauge { rays, side, margin, grain }
 }
 
+// Returns the patch's side in meters. It's the whole number of cells that's nearest to the scene's.
+pub fn Gauge.patch(self) -> F64 { F64(@side) * @grain }
+
 fn per_meter_of_depth(direction: Vec) -> Vec { direction / direction.z }
 
 pub fn Gauge.pattern(self, depth: F64) -> Pattern {

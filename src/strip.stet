@@ -37,7 +37,7 @@ pub fn svg(study: Study, survey: Survey) -> Text {
     <title>Contrast at each depth</title>
     <rect width="100%" height="100%" fill="#06202f"/>
     <text x="{left}" y="48" font-size="22" fill="#ffffff">{verdict(survey)}</text>
-    <text x="{left}" y="74">Each square is {study.scene.gauge.patch} m across, in open water,
+    <text x="{left}" y="74">Each square is {gauge.patch().round_to(3)} m across, in open water,
       and all are shown at the same average brightness.</text>
     {graph.axes()}
     {tiles}
