@@ -35,7 +35,11 @@ pub fn Sunlight.over(pool: Pool, scene: Scene) -> Sunlight {
   (length, width) = (scene.basin.length / spacing, scene.basin.width / spacing)
   var spots = List<Spot>()
   for row in whole(-length * lattice_sine)..=whole(width * lattice_cosine) {
-    for column in 0..=whole(length * lattice_cosine + width * lattice_sine) {
+    // A row comes in at the west or the south wall, and goes out at the east or the north.
+    (x0, y0) = Spot { column: 0, row: i32(row) }.position()
+    first = max(-x0 / lattice_cosine, -y0 / lattice_sine)
+    last = min((length - x0) / lattice_cosine, (width - y0) / lattice_sine)
+    for column in whole(first)..=whole(last) {
       spot = Spot { column: i32(column), row: i32(row) }
       (x, y) = spot.position()
       if 0.0 < x < length and 0.0 < y < width { spots.push(spot) }
