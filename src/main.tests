@@ -262,3 +262,12 @@ test "if the removal of old views is cut short, the next run finishes it" {
   done = each(0..=4)
   expect stale_views(names.filter(name => not stale[..done].has(name)), 2) == stale[done..]
 }
+
+test "a gauge that sees nothing doesn't call rippled light even" with scenarios {
+  one_cell = small_scene.replace(`"patch": 1.4`, `"patch": 0.05`)
+  with_tool(() => {
+    write_file("pool.json", one_cell)
+    printed = run_command("pool.json out").stdout
+    expect printed.ends_with("No depth is sharpest: the gauge found no contrast at any of them.\n")
+  })
+}
