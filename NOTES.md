@@ -38,7 +38,7 @@
   average over the frames that were gauged.
 - The floor's depth is always measured, and no other within a millimeter of it.
 - Contrasts are compared to a millionth, and the shallowest wins a tie.
-  If the light is even at every depth, as under still water, no depth is named.
+  If every depth reads 0, as under still water, no depth is named.
 - These are refused: a sun under 0.1° high, a ripple that's taller than a seventh of its wavelength,
   troughs that could reach the floor, a part that doesn't fit in the basin, a camera that isn't in
   open water, and a size under a millimeter or over a kilometer.

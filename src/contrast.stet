@@ -32,7 +32,7 @@ pub type Survey { pub readonly readings: List<Reading>, pub readonly sharpest: S
       and (every reading in @readings { reading.millionths <= @readings[named].millionths })
       and (every at in 0..named { @readings[at].millionths < @readings[named].millionths })
   }
-  // A depth is named unless the light is even at all of them.
+  // A depth is named unless there's no contrast at any of them.
   claim (@sharpest is none) == every reading in @readings { reading.millionths <= 0 }
 
 pub fn Survey.of(take readings: List<Reading>) -> Survey {

@@ -87,7 +87,7 @@ test "the depth that's named has the highest contrast in the report" with scenar
 
 test "the verdict says so if the water is still, or the focus is below the floor" with scenarios {
   (height, ending) = each(
-    ("0", "No depth is sharpest: the light is even at all of them.\n"),
+    ("0", "No depth is sharpest: the gauge found no contrast at any of them.\n"),
     ("0.002", "That's the floor, so the light may come to a focus deeper still.\n"),
   )
   with_tool(() => {

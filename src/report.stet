@@ -99,7 +99,8 @@ pub fn verdict(survey: Survey) -> Text {
     result.starts_with("No depth is sharpest")
   }
 
-  at = survey.sharpest else return "No depth is sharpest: the light is even at all of them."
+  at = survey.sharpest
+    else return "No depth is sharpest: the gauge found no contrast at any of them."
   reading = survey.readings[at]
   found =
     "Sharpest at {meters(reading.depth)}, where the contrast is {reading.contrast().to_fixed(3)}."
