@@ -1,4 +1,6 @@
-// Finds the ripples that a scene's settings can't do justice to.
+// Finds what a scene's settings can't do justice to.
+import math { tau }
+import ./optics { Color }
 import ./ripples { Wave }
 import ./scene { Scene }
 
@@ -7,14 +9,20 @@ pub table Caution | message: Str {
   flickers        | "has under three frames for each cycle, so its motion won't show. Try more loop.frames."
   blurred         | "is under four cells long, so its pattern is blurred. Try a finer grain."
   too_long        | "doesn't fit twice in the gauge, so its contrast is rough. Try a larger gauge.patch."
+  focus_missed    | "comes to a focus above the first depth that's gauged. Try a finer gauge.spacing."
 }
 
 pub fn about(wave: Wave, scene: Scene) -> List<Caution> {
   speed = F64(wave.cycles) * wave.natural_period / scene.timing.seconds
+
+  // A crest is a lens, and this is one over its focal length with the sun overhead.
+  power = (1.0 - 1.0 / Color.green.index) * wave.ripple.height / 2.0
+    * (tau / wave.ripple.wavelength).powi(2)
   Caution.all.filter(caution => match caution {
     :retimed => (speed - 1.0).abs() > 0.2
     :flickers => 1 < scene.timing.frames < 3 * wave.cycles
     :blurred => wave.ripple.wavelength < 4.0 * scene.grain
     :too_long => 2.0 * wave.ripple.wavelength > scene.gauge.patch
+    :focus_missed => power * min(scene.gauge.spacing, scene.basin.depth) > 1.0
   })
 }

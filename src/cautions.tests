@@ -1,6 +1,6 @@
 import ./ripples { Water }
 import ./samples
-import ./scene { Ripple, Timing }
+import ./scene { Gauging, Ripple, Timing }
 
 fn cautions_for(wavelength: F64, seconds: F64, frames: Int) -> List<Caution> {
   scene = Scene {
@@ -30,4 +30,21 @@ test "each caution begins just where its message says" {
   expect cautions_for(1.0, 4.0, 15) == [] and cautions_for(1.0, 4.0, 14) == [:flickers]
   expect cautions_for(0.2, 4.0, 48) == [] and cautions_for(0.199, 4.0, 48) == [:blurred]
   expect cautions_for(2.0, 4.0, 48) == [] and cautions_for(2.01, 4.0, 48) == [:too_long]
+}
+
+test "a ripple is cautioned if its focus is above the first depth that's gauged" {
+  // With a height of 5 cm, its focus is 1.01 m down.
+  (height, spacing, floor, is_missed) = each(
+    (0.05, 1.0, 5.0, false),
+    (0.05, 1.02, 5.0, true),
+    (0.05, 1.02, 1.0, false),
+    (0.0, 1.02, 5.0, false),
+  )
+  scene = Scene {
+    ..samples.still(5.0, 5.0, floor),
+    ripples: [Ripple { wavelength: 0.5, height, heading: 0.0 }],
+    gauge: Gauging { spacing },
+  }
+
+  expect about(Water.of(scene).waves[0], scene).has(:focus_missed) == is_missed
 }
