@@ -1,7 +1,8 @@
 // Finds what a scene's settings can't do justice to.
 import math { tau }
+import ./contrast
 import ./optics { Color }
-import ./ripples { Wave }
+import ./ripples { Water, Wave }
 import ./scene { Scene }
 
 pub table Caution | message: Str {
@@ -25,4 +26,11 @@ pub fn about(wave: Wave, scene: Scene) -> List<Caution> {
     :too_long => 2.0 * wave.ripple.wavelength > scene.gauge.patch
     :focus_missed => power * min(scene.gauge.spacing, scene.basin.depth) > 1.0
   })
+}
+
+// The gauge only follows the light that's aimed at its patch and its margin. A low sun strikes the
+// crests far short of there.
+pub fn is_sun_too_low(water: Water, scene: Scene) -> Bool {
+  shadow = water.highest_crest() / scene.sun.elevation.to_radians().tan()
+  shadow > scene.gauge.patch / F64(contrast.margins_per_patch)
 }

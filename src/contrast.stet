@@ -16,6 +16,9 @@ import ./study { Study }
 const ray_rows: [Int; 16] = [0, 2, 8, 9, 12, 4, 14, 10, 15, 13, 7, 6, 3, 11, 1, 5]
 const rays_per_cell = ray_rows.size
 
+// Rays also fall on a margin around the patch, which is this many times narrower.
+pub const margins_per_patch = 4
+
 // Contrast is averaged over this many frames, spread evenly through the loop.
 const moments = 8
 
@@ -101,7 +104,7 @@ pub data Pattern { side: Int, brightness: List<F64> }
 pub fn Gauge.at(study: Study, frame: Frame) -> Gauge {
   grain = study.scene.grain
   side = sheet.cells_in(study.scene.gauge.patch, grain)
-  margin = side.ceil_div(4)
+  margin = side.ceil_div(margins_per_patch)
   across = side + 2 * margin
   surface = study.water.surface(frame)
   beam = study.sunlight.beam

@@ -39,6 +39,10 @@ fn ripples(study: Study) -> Text {
     }
   }
 
+  if cautions.is_sun_too_low(study.water, study.scene) {
+    out += "Note: the crests' shadows are too long for the gauge, so its contrast is rough. Try a larger gauge.patch.\n"
+  }
+
   out
 }
 

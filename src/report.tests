@@ -152,3 +152,16 @@ test "each row of contrasts has a depth of its own, and the last is the floor" (
   expect Set.of(labels).size == labels.size >= floor / spacing - 1
   expect labels.last() == meters(F64(floor) / 1e4)
 }
+
+test "there's a note if a crest's shadow can be longer than a quarter of the gauge" {
+  // These crests add up to 0.1 m, whose shadow is a meter long when the sun is 5.71° high.
+  (elevation, patch, is_noted) = each((5.8, 4.0, false), (5.6, 4.0, true), (5.6, 4.2, false))
+  study = Study.of(Scene {
+    ..samples.still(1.0, 1.0, 5.0),
+    ripples: [0.0, 70.0].map(heading => Ripple { wavelength: 2.0, height: 0.1, heading }),
+    sun: Sun { elevation, azimuth: 0.0 },
+    gauge: Gauging { patch },
+  })
+
+  expect ripples(study).contains("Note: the crests' shadows are too long") == is_noted
+}
