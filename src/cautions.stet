@@ -2,8 +2,9 @@
 import math { tau }
 import ./contrast
 import ./optics { Color }
+import ./pool { Part }
 import ./ripples { Water, Wave }
-import ./scene { Scene }
+import ./scene { Scene, is_less }
 
 pub table Caution | message: Str {
   retimed         | "had its speed changed by over a fifth to fit the loop. Try more loop.seconds."
@@ -33,4 +34,19 @@ pub fn about(wave: Wave, scene: Scene) -> List<Caution> {
 pub fn is_sun_too_low(water: Water, scene: Scene) -> Bool {
   shadow = water.highest_crest() / scene.sun.elevation.to_radians().tan()
   shadow > scene.gauge.patch / F64(contrast.margins_per_patch)
+}
+
+pub table Thinness | message: Str {
+  leaks            | "is under four cells thick, so the views may blur light through it. Try a finer grain."
+  sparse           | "is under half a cell thick, so too few bundles strike it to measure. Try a finer grain."
+}
+
+pub fn about_part(part: Part, grain: F64) -> Thinness? {
+  size = part.high - part.low
+  match part.kind {
+    :step if is_less(min(size.x, size.y), 4.0 * grain) => :leaks
+    :ledge if is_less(min(min(size.x, size.y), size.z), 4.0 * grain) => :leaks
+    :line if is_less(size.x, grain / 2.0) => :sparse
+    else => none
+  }
 }

@@ -271,3 +271,18 @@ test "a gauge that sees nothing doesn't call rippled light even" with scenarios 
     expect printed.ends_with("No depth is sharpest: the gauge found no contrast at any of them.\n")
   })
 }
+
+test "the report notes a part that's too thin for the grain" with scenarios {
+  (usual, limit, past, note) = each(
+    (`"thickness": 0.2`, `"thickness": 0.2`, `"thickness": 0.199`, `"shelf" is under four cells`),
+    ("[1.5, 2]", "[1.8, 2]", "[1.801, 2]", `"shelf" is under four cells`),
+    ("[0, 1]", "[0, 0.2]", "[0, 0.199]", `"step" is under four cells`),
+    ("0.03", "0.025", "0.024", `"guide line" is under half`),
+  )
+  with_tool(() => {
+    write_file("pool.json", small_scene.replace(usual, limit))
+    expect not run_command("pool.json out").stdout.contains(note)
+    write_file("pool.json", small_scene.replace(usual, past))
+    expect run_command("pool.json out").stdout.contains("Note: {note}")
+  })
+}

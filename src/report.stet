@@ -12,7 +12,7 @@ pub fn text(study: Study, account: Account, survey: Survey) -> Text {
   [
     ripples(study),
     fates(account),
-    faces(study.pool, account),
+    faces(study.pool, account) + thin_parts(study),
     contrasts(survey),
     "{verdict(survey)}\n",
   ].join("\n")
@@ -82,6 +82,16 @@ fn faces(pool: Pool, account: Account) -> Text {
   }
 
   section("Where the light lands (the peak is compared with sunlight on the deck)", rows)
+}
+
+fn thin_parts(study: Study) -> Text {
+  var notes = ""
+  for part in study.pool.parts {
+    thinness = cautions.about_part(part, study.scene.grain) else continue
+    notes += "Note: \"{part.name}\" {thinness.message}\n"
+  }
+
+  notes
 }
 
 fn contrasts(survey: Survey) -> Text {

@@ -1,3 +1,4 @@
+import ./cautions
 import ./samples as scenes
 import ./scene { Ledge, Line, Point, Scene, Sun, View }
 import ./space { unit }
@@ -98,5 +99,27 @@ test "the guide line is yellow, with a black mark at each meter" {
     mark = sight.along(Ray { origin: vec(1.8, 0.8, 0.97), direction: north })
     expect min(between.x, between.y) > 10.0 * between.z
     expect mark.length() < 0.05
+  })
+}
+
+type Centimeters = Int where 1 <= it <= 60
+
+test "the wall just below a ledge is drawn with no direct light, unless the report has a note" (
+  top: Centimeters,
+  thick: Centimeters,
+  below: Centimeters,
+) {
+  (depth, thickness) = (F64(top) / 100.0, F64(thick) / 100.0)
+  study = Study.of(Scene {
+    ..scenes.still(0.3, 1.0, F64(top + thick + below) / 100.0),
+    ledges: [Ledge { name: "lid", x: [0.0, 0.3], y: [0.0, 1.0], depth, thickness }],
+    sun: Sun { elevation: 30.0, azimuth: 180.0 },
+    grain: 0.1,
+  })
+
+  looking(study, sight => {
+    wall = Hit { part: 0, facing: :south, distance: 1.0 }
+    expect sight.direct(wall, :blue, 0.15, depth + thickness) == 0.0
+      or cautions.about_part(study.pool.parts[1], 0.1) == :leaks
   })
 }
