@@ -65,6 +65,12 @@ pub proof fn loop_closes(water: Water) {
 }
 
 pub fn Water.surface(self, frame: Frame) -> Surface {
+  // Each wave has made the frame's share of its cycles.
+  claim result.sines.size == @waves.size
+  claim every at, wave in @waves {
+    identical(result.sines[at], wave.sine(wave.cycles * frame % @frames, @frames))
+  }
+
   Surface { sines: @waves.map(wave => wave.sine(progress(wave.cycles, frame, @frames), @frames)) }
 }
 
