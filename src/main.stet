@@ -42,6 +42,15 @@ expect view_name(7, 1001) == "view-0007.ppm"
 
 // Saves the pictures, and returns the report.
 fn run(study: Study, camera: Camera, folder: Path) -> Text {
+  // The strip and the report are made from the contrasts that were measured.
+  claim before strip.svg(_, survey) { identical(survey, contrast.measure(study)) }
+  claim if succeeds {
+    result.ends_with("\n{report.verdict(contrast.measure(study))}\n")
+  }
+
+  // The report's counts are those of the whole loop.
+  claim before report.text(_, account, _) { account.frames == study.scene.timing.frames }
+
   io.make_folders(folder)
   account = save_loop(study, camera, folder)
   remove_stale_views(folder, study.water.frames)

@@ -22,6 +22,9 @@ const gold: Str = "#ffd166"
 const pale: Str = "#a9d6e5"
 
 pub fn svg(study: Study, survey: Survey) -> Text {
+  // The tiles are chosen around the survey's own sharpest depth.
+  claim choose(readings: survey.readings.size, sharpest: survey.sharpest) called
+
   gauge = Gauge.at(study, 0)
   graph = Graph.of(survey)
   shown = choose(survey.readings.size, survey.sharpest)
