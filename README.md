@@ -53,7 +53,8 @@ Proved, for any run that finishes, with where each proof stops:
   other, and the cells hold just the light of those bundles. The surfaces' counts add up to the
   bundles that landed. That the light is in the right cells of its surface is only tested, and so
   are the sunlit areas and the peaks.
-- **No bundle is gathered or counted on an underside,** whatever the sun and the ripples do.
+- **No bundle is gathered or counted on an underside,** whatever the sun and the ripples do. That the
+  views draw an underside with no direct light is only tested.
 - **A bundle lands on the nearest of the parts that its ray meets,** in the air or in the water.
   Working out where a ray meets each part, and where it meets the water, is only tested.
 - **The depth that's named has the highest of the measured contrasts.** The report's last line names
@@ -74,6 +75,7 @@ Only tested, against something other than the code itself:
 - The light on every face under still water, against a plain model that looks back toward the sun.
 - The surface at every frame, against the plain sum of the scene's ripples.
 - The gauge, against the lens formula, and cell by cell against a traced floor under crossing ripples.
+  Far below the focus, it's only tested that the net stays fainter than at the focus.
 - The saved views, by following a crest through their pixels, and `loop.svg`, by decoding and timing
   it in Python.
 
