@@ -286,3 +286,70 @@ test "the report notes a part that's too thin for the grain" with scenarios {
     expect run_command("pool.json out").stdout.contains("Note: {note}")
   })
 }
+
+// Returns a scene with these fields, and one tiny view.
+fn snapshot(fields: [Str]) -> Text {
+  `{"loop": {"frames": 1}, "view": {"width": 8, "height": 8}, ` + fields.join(", ") + `}`
+}
+
+const shaft: Str = `"basin": {"length": 1, "width": 1, "depth": 40}`
+const no_ripples: Str = `"ripples": []`
+
+// Runs a scene that has to be refused, and returns the reason.
+fn refusal(source: Str) -> Text {
+  write_file("pool.json", source)
+  outcome = run_command("pool.json out")
+  expect outcome.exit_code == 2 and outcome.stdout == ""
+  expect read_file("out/loop.svg") is none
+  outcome.stderr
+}
+
+test "a sun whose lower edge is too low is refused" with scenarios {
+  with_tool(() => {
+    expect refusal(snapshot([shaft, `"sun": {"elevation": 0.36, "azimuth": 90}`, no_ripples]))
+      == "poollight: \"sun\": must have its lower edge 0.1 degrees or more above the horizon\n"
+  })
+}
+
+test "a sun of no width gives exactly the report of a point" with scenarios {
+  source = snapshot([
+    `"basin": {"length": 2, "width": 2, "depth": 8}`,
+    `"sun": {"elevation": 70, "azimuth": 90, "width": 0}`,
+    `"ripples": [{"wavelength": 1, "height": 0.04, "heading": 90}]`,
+    `"gauge": {"spacing": 1}, "grain": 0.05`,
+  ])
+  expected = """
+    Ripples, in a loop of 4 s and 1 frame
+    wavelength  cycles   period  natural period
+    1 m              5  0.800 s         0.800 s
+
+    Bundles of light
+    fate       bundles   share
+    reflected    1,588    2.1%
+    absorbed    21,803   28.4%
+    landed      53,409   69.5%
+    all         76,800  100.0%
+
+    Where the light lands (the peak is compared with sunlight on the deck)
+    surface    bundles  sunlit area  peak
+    floor        1,914      0.40 m²  0.3×
+    west wall   51,495     14.39 m²  2.5×
+
+    Contrast in open water
+    depth   contrast
+    1.00 m     0.164
+    2.00 m     0.349
+    3.00 m     0.589
+    4.00 m     0.909
+    5.00 m     1.216
+    6.00 m     1.409  sharpest
+    7.00 m     1.225
+    8.00 m     1.161
+
+    Sharpest at 6.00 m, where the contrast is 1.409.
+    """
+  with_tool(() => {
+    write_file("pool.json", source)
+    expect run_command("pool.json out").stdout == "{expected}\n"
+  })
+}

@@ -15,6 +15,7 @@ pub type Pixels = Int where 1 <= it <= 65_535
 
 pub type Angle = F64 where -360.0 <= it <= 360.0, "must be -360 to 360 degrees"
 pub type Elevation = F64 where 0.1 <= it <= 90.0, "must be 0.1 to 90 degrees above the horizon"
+pub type SunWidth = F64 where 0.0 <= it <= 1.0, "must be 0 to 1 degrees"
 pub type ViewAngle = F64 where 1.0 <= it <= 179.0, "must be 1 to 179 degrees"
 pub type Name = Text where is_name(it), "must be one line of text, and not blank"
 
@@ -32,7 +33,11 @@ pub data Ledge { name: Name, x: Span, y: Span, depth: Position, thickness: Lengt
 // The guide line hangs straight down, and ends `length` below the surface.
 pub data Line { x: Position, y: Position, length: Length, thickness: Length = 0.02 }
 
-pub data Sun { elevation: Elevation, azimuth: Angle }
+// An evenly bright disc that's `width` across. The elevation and the azimuth are those of its
+// middle.
+pub data Sun { elevation: Elevation, azimuth: Angle, width: SunWidth = 0.53 }
+  where not is_less(elevation - width / 2.0, 0.1),
+    "must have its lower edge 0.1 degrees or more above the horizon"
 
 // `height` is from trough to crest, and `heading` is the bearing that the ripple travels toward.
 pub data Ripple { wavelength: Length, height: Position, heading: Angle, phase: Angle = 0.0 }
@@ -125,7 +130,7 @@ fn Basin.check_footprint(self, name: Str, x: Span, y: Span) {
   }
 }
 
-// Compares lengths as the designer wrote them, so that 0.7 + 0.1 isn't less than 0.8.
+// Compares lengths or angles as the designer wrote them, so that 0.7 + 0.1 isn't less than 0.8.
 pub fn is_less(length: F64, other: F64) -> Bool { length < other - 1e-9 }
 
 fn is_name(text: Str) -> Bool {

@@ -115,11 +115,14 @@ test "a number at its limit is accepted, and one just past it is refused" {
     ("elevation", "60", "0.1", "0.09"),
     ("elevation", "60", "90", "90.1"),
     ("azimuth", "180", "-360", "-361"),
+    ("width", "0", "0", "-0.01"),
+    ("width", "0", "1", "1.01"),
     ("length", "4", "0.001", "0.0009"),
     ("length", "4", "1000", "1000.1"),
     ("height", "0.5", "1", "1.001"),
   )
-  text = source(`"ripples":[{"wavelength":7,"height":0.5,"heading":0}]`)
+  text =
+    source(`"ripples":[{"wavelength":7,"height":0.5,"heading":0}]`).replace("180", `180,"width":0`)
   was = "\"{field}\":{usual}"
   expect Scene.read(text.replace(was, "\"{field}\":{limit}")) succeeds
   expect Scene.read(text.replace(was, "\"{field}\":{past}")) fails json.Error { .. }
@@ -131,6 +134,7 @@ test "the defaults are those that README.md gives" {
   expect scene.view == View { from: none, toward: none, angle: 75.0, width: 640, height: 400 }
   expect scene.gauge == Gauging { spacing: 0.25, patch: 4.0 }
   expect scene.grain == 0.025
+  expect scene.sun.width == 0.53
 }
 
 test "a ripple of just a seventh, and a line that just touches a wall, are accepted" {
@@ -188,4 +192,10 @@ test "each limit between lengths holds to the millimeter, whatever the lengths a
 fn is_accepted(text: Str) -> Bool {
   _ = Scene.read(text) catch _ { return false }
   true
+}
+
+test "the sun's lower edge may be just 0.1° high, whatever its width" {
+  (hundredths, under) = (each(0..=100), each(0, 1))
+  sun = "{100 + 5 * hundredths - under}e-3,\"width\":{hundredths}e-2"
+  expect is_accepted(source(`"ripples":[]`).replace("60", sun)) == (under == 0)
 }
