@@ -14,7 +14,12 @@ fn account_of(scene: Scene) -> Account {
 
 test "under an overhead sun, a ledge takes its own area of light from the floor" {
   ledge = Ledge { name: "shelf", x: [0.5, 1.5], y: [0.5, 1.5], depth: 0.0, thickness: 0.1 }
-  account = account_of(Scene { ..samples.still(2.0, 2.0, 1.0), ledges: [ledge] })
+  account = account_of(Scene {
+    ..samples.still(2.0, 2.0, 1.0),
+    ledges: [ledge],
+    sun: samples.point_overhead,
+  })
+
   [floor, top] = account.faces.filter(face => face.landed > 0) else panic("two faces are lit")
   expect (floor.part, floor.facing, top.part, top.facing) == (0, :up, 1, :up)
   expect (top.sunlit_area / 2.0 - 1.0).abs() < 1e-9
@@ -39,6 +44,7 @@ test "a face adds up its bundles and its sunlit cells over the frames, and keeps
     ..samples.still(2.0, 1.0, 60.0),
     ripples: [0.5, 0.8].map(wavelength => Ripple { wavelength, height: 0.001, heading: 70.0 }),
     timing: Timing { seconds: 2.0, frames: 5 },
+    sun: samples.point_overhead,
     grain: 0.1,
   })
 

@@ -46,7 +46,7 @@ fn choose_eye(study: Study, target: Vec) -> Vec {
   places.max_by(eye => {
     ray = Ray { origin: eye, direction: unit(target - eye) }
     clear = min(study.pool.first_hit(ray).distance, (target - eye).length())
-    clear * (2.0 + ray.direction.dot(study.sunlight.beam))
+    clear * (2.0 + ray.direction.dot(study.sunlight.disc.middle))
   }) else fail Misfit { name: "view.from", problem: :out_of_water }
 }
 

@@ -107,7 +107,7 @@ pub fn Gauge.at(study: Study, frame: Frame) -> Gauge {
   margin = side.ceil_div(margins_per_patch)
   across = side + 2 * margin
   surface = study.water.surface(frame)
-  beam = study.sunlight.beam
+  beam = study.sunlight.disc.middle
   lift = per_meter_of_depth(beam) * study.water.highest_crest()
   still = per_meter_of_depth(Color.green.refract(beam, vec(0.0, 0.0, 1.0)))
   rays = parallel.filled_by(across * across * rays_per_cell, at => {

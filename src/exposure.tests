@@ -1,9 +1,11 @@
+import math { pi }
 import ./samples { Block }
 import ./scene { Ledge, Line, Ripple, Scene, Step, Sun }
 import ./space { Vec, bearing, vec }
 import ./study { Study }
 
 type Degrees = Int where 1 <= it <= 90
+type TenthsOfDegree = Int where 0 <= it <= 10
 
 // At the samples' grain, this many bundles of each color fall on a square meter.
 const deck = 6400.0
@@ -15,7 +17,7 @@ fn Exposure.floor_light(self, x: F64, y: F64) -> F64 {
 }
 
 test "still water reflects and absorbs the shares that physics gives" {
-  exposure = expose(samples.still(3.0, 2.0, 4.0))
+  exposure = expose(Scene { ..samples.still(3.0, 2.0, 4.0), sun: samples.point_overhead })
   total = F64(exposure.bundles)
   expect (total / (3.0 * 6.0 * deck) - 1.0).abs() < 0.001
   expect (F64(exposure.reflected) / total - 0.0205).abs() < 0.001
@@ -58,8 +60,9 @@ test "in any pool, the counts add up and no light is under or inside anything" (
   blocks: [Block; 3],
   elevation: Degrees,
   azimuth: Degrees,
+  width: TenthsOfDegree,
 ) {
-  sun = Sun { elevation: F64(elevation), azimuth: F64(azimuth * 4) }
+  sun = Sun { elevation: F64(elevation), azimuth: F64(azimuth * 4), width: F64(width) / 10.0 }
   scene = Scene { ..samples.cluttered(blocks), sun, grain: 0.2 }
   Study { water, pool, sunlight, .. } = Study.of(scene)
   surface = water.surface(0)
@@ -69,7 +72,7 @@ test "in any pool, the counts add up and no light is under or inside anything" (
     for color in Color.all {
       fate = sunlight.fate(pool, arrival, spot, color)
       fates.push(fate)
-      if arrival is :wet(entry, _) and fate is :landed(landing) {
+      if arrival is :wet(entry, _, _) and fate is :landed(landing) {
         expect landing.point.z >= entry.z
         for part in 0..=25 {
           expect not samples.is_solid(scene, entry.mix(landing.point, F64(part) / 25.0), 1e-9)
@@ -143,5 +146,28 @@ test "each quarter of each face has the light that a plain model finds by lookin
 
       expect errors.all(error => error.abs() * 4.0 / F64(sheet.cells.size) < 0.05)
     }
+  }
+}
+
+test "a shadow's edge is soft, by how much of the disc the ledge hides from each place" {
+  depth = each(0.1, 20.0)
+  exposure = expose(Scene {
+    ..samples.still(2.0, 33.0, 40.0),
+    sun: Sun { elevation: 90.0, azimuth: 0.0, width: 1.0 },
+    ledges: [Ledge { name: "shelf", x: [0.0, 1.0], y: [0.0, 33.0], depth, thickness: 0.01 }],
+  })
+
+  radius = (40.0 - depth) * 0.5.to_radians() / 1.338
+  for step in -7..7 {
+    beyond = 0.025 + 0.05 * F64(step)
+
+    // A cell gathers light from as far as its neighbors' middles.
+    seen = [-0.75, -0.5, -0.25, 0.0, 0.25, 0.5, 0.75].sum(aside => {
+      edge = ((beyond + 0.05 * aside) / radius).clamp(-1.0, 1.0)
+      (0.5 + (edge.asin() + edge * (1.0 - edge * edge).sqrt()) / pi) * (1.0 - aside.abs()) / 4.0
+    })
+
+    light = List.filled_by(640, row => exposure.floor_light(1.0 + beyond, 0.525 + 0.05 * F64(row)))
+    expect (light.sum() / 640.0 / (0.979 * (-0.025 * 40.0).exp()) - seen).abs() < 0.01
   }
 }

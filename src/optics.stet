@@ -10,7 +10,7 @@ pub table Color | index: F64 | absorption: F64 {
   blue          | 1.338      | 0.025
 }
 
-// Returns the direction in which sunlight travels.
+// Returns the direction in which the light from the sun's middle travels.
 pub fn sunbeam(sun: Sun) -> Vec {
   elevation = sun.elevation.to_radians()
   vec(0.0, 0.0, elevation.sin()) - bearing(sun.azimuth) * elevation.cos()

@@ -36,7 +36,7 @@ test "the sun lights the wall that's across from it, and the side of a solid tha
     steps: [Step { name: "block", x: [1.0, 1.4], y: [1.0, 1.4], depth: 0.6 }],
     ledges: [Ledge { name: "shelf", x: [1.6, 2.0], y: [1.6, 2.0], depth: 0.2, thickness: 0.1 }],
     line: Line { x: 1.2, y: 1.8, length: 0.5, thickness: 0.1 },
-    sun: Sun { elevation: 45.0, azimuth },
+    sun: Sun { elevation: 45.0, azimuth, width: 0.0 },
     grain: 0.1,
   })
 
@@ -57,7 +57,7 @@ test "under still water, a longer loop has more bundles, but the same sunlit are
   scene = Scene {
     ..samples.still(3.0, 2.0, 1.0),
     ledges: [Ledge { name: "shelf", x: [1.0, 2.0], y: [0.5, 1.0], depth: 0.0, thickness: 0.1 }],
-    sun: Sun { elevation: 45.0, azimuth: 180.0 },
+    sun: Sun { elevation: 45.0, azimuth: 180.0, width: 0.0 },
     grain: 0.1,
   }
 
@@ -94,7 +94,8 @@ test "a ledge's top is listed even in the dark, and a step's isn't" {
 
 test "each fate is listed with its own count and share" {
   // The three colors average 2.06% reflected, and 32.3% of the rest is absorbed in four meters.
-  account = account_of(Study.of(samples.still(2.0, 2.0, 4.0)))
+  account =
+    account_of(Study.of(Scene { ..samples.still(2.0, 2.0, 4.0), sun: samples.point_overhead }))
   rows = rows_of(fates(account))
   expect rows.map(row => "{row[0]} {row[2]}")
     == ["reflected 2.1%", "absorbed 31.6%", "landed 66.3%", "all 100.0%"]
@@ -164,4 +165,11 @@ test "there's a note if a crest's shadow can be longer than a quarter of the gau
   })
 
   expect ripples(study).contains("Note: the crests' shadows are too long") == is_noted
+}
+
+test "a wide sun also grazes the walls that run toward it, but never the one that's behind it" {
+  sun = Sun { elevation: 45.0, azimuth: 180.0 }
+  rows = surfaces_of(Scene { ..samples.still(3.0, 3.0, 1.0), sun })
+  expect rows.map(row => row[0]) == ["floor", "west wall", "north wall", "east wall"]
+  expect count_in(rows[1]) + count_in(rows[3]) < count_in(rows[2]) / 100
 }

@@ -8,6 +8,9 @@ pub type Tenths = Int where 0 <= it <= 9
 // walls.
 pub data Block { x: (Tenths, Tenths), y: (Tenths, Tenths), depth: Tenths, is_step: Bool }
 
+// Unlike a disc, this sends no light to the walls.
+pub const point_overhead: Sun = Sun { elevation: 90.0, azimuth: 0.0, width: 0.0 }
+
 // An empty basin of still water, with the sun overhead.
 pub fn still(length: F64, width: F64, depth: F64) -> Scene {
   Scene {

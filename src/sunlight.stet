@@ -2,6 +2,7 @@
 //
 // A bundle is never split. It draws a lot between 0 and 1, which is compared with its chances of
 // being reflected and absorbed, so that over many bundles each fate gets its physical share.
+import ./disc { Disc }
 import ./optics { Color }
 import ./pool { Facing, Hit, Pool }
 import ./ripples { Surface }
@@ -16,7 +17,7 @@ pub data Landing { part: Size, facing: Facing, point: Vec }
 pub data Spot { column: i32, row: i32 }
 
 pub type Sunlight {
-  pub readonly beam: Vec,
+  pub readonly disc: Disc,
   pub readonly spots: List<Spot>,
   pub readonly grain: F64,
   spacing: F64,
@@ -47,7 +48,7 @@ pub fn Sunlight.over(pool: Pool, scene: Scene) -> Sunlight {
   }
 
   Sunlight {
-    beam: optics.sunbeam(scene.sun),
+    disc: Disc.of(scene.sun),
     spots,
     grain: scene.grain,
     spacing,
@@ -66,38 +67,52 @@ fn Spot.position(self) -> (F64, F64) {
 // Neighboring spots draw lots that are far apart (Roberts's R2 sequence), which leaves much less
 // speckle than random lots would.
 fn Spot.lot(self, color: Color) -> F64 {
-  turns = F64(@column) * 0.7548776662466927 + F64(@row) * 0.5698402909980532 + F64(Int(color)) / 3.0
-  turns - turns.floor()
+  fraction(@stride(0.7548776662466927, 0.5698402909980532) + F64(Int(color)) / 3.0)
 }
+
+// Neighboring spots are lit from places on the sun that are far apart too. Of the ways to arrange
+// these roots, this left the least speckle.
+fn Sunlight.beam(self, spot: Spot) -> Vec {
+  area = fraction(spot.stride(11.0.sqrt(), 5.0.sqrt()))
+  @disc.beam(disc.place(area, fraction(spot.stride(3.0.sqrt(), 2.0.sqrt()))))
+}
+
+fn Spot.stride(self, per_column: F64, per_row: F64) -> F64 {
+  F64(@column) * per_column + F64(@row) * per_row
+}
+
+fn fraction(number: F64) -> F64 { number - number.floor() }
 
 // Returns how many bundles of one color would land on a square meter of the deck.
 pub fn Sunlight.deck_density(self) -> F64 { 1.0 / (@spacing * @spacing) }
 
 fn Sunlight.ray_from(self, spot: Spot) -> Ray {
   (x, y) = spot.position()
-  Ray { origin: vec(x * @spacing, y * @spacing, @rim_depth), direction: @beam }
+  Ray { origin: vec(x * @spacing, y * @spacing, @rim_depth), direction: @beam(spot) }
 }
 
 // How a spot's light ends its way through the air: on something dry, or at the water.
-pub type Arrival = dry(Landing) | wet(point: Vec, normal: Vec)
+pub type Arrival = dry(Landing) | wet(point: Vec, normal: Vec, beam: Vec)
 
-pub spec fn Sunlight.is_from_above(self, arrival: Arrival) -> Bool {
-  match arrival {
+pub spec fn Arrival.is_from_above(self) -> Bool {
+  match self {
     :dry(place) => place.facing != :down
-    :wet(_, normal) => @beam.z > 0.0 and not (normal.z < 0.0)
+    :wet(_, normal, beam) => beam.z > 0.0 and not (normal.z < 0.0)
   }
 }
 
 pub fn Sunlight.arrive(self, pool: Pool, surface: Surface, spot: Spot) -> Arrival {
-  claim @is_from_above(result)
+  claim result.is_from_above()
 
   // A bundle only gets to the water if nothing is in its way.
   claim match result {
     :dry(place) => is_first_hit(place, pool, @ray_from(spot))
-    :wet(point, _) => {
+    :wet(point, _, beam) => {
       ray = @ray_from(spot)
       to_water = surface.meet(ray).distance
-      identical(point, ray.at(to_water)) and not (pool.first_hit(ray).distance <= to_water)
+      identical(beam, ray.direction)
+        and identical(point, ray.at(to_water))
+        and not (pool.first_hit(ray).distance <= to_water)
     }
   }
 
@@ -105,27 +120,27 @@ pub fn Sunlight.arrive(self, pool: Pool, surface: Surface, spot: Spot) -> Arriva
   contact = surface.meet(ray)
   hit = pool.first_hit(ray)
   if hit.distance <= contact.distance { return :dry(landing(ray, hit)) }
-  :wet(ray.at(contact.distance), contact.normal)
+  :wet(ray.at(contact.distance), contact.normal, ray.direction)
 }
 
 pub fn Sunlight.fate(self, pool: Pool, arrival: Arrival, spot: Spot, color: Color) -> Fate {
   // No bundle lands on an underside.
-  claim if @is_from_above(arrival) and result is :landed(place) { place.facing != :down }
+  claim if arrival.is_from_above() and result is :landed(place) { place.facing != :down }
 
   // A bundle in the water can only land on the first thing in its way.
-  claim if arrival is :wet(point, normal) and result is :landed(place) {
-    is_first_hit(place, pool, Ray { origin: point, direction: color.refract(@beam, normal) })
+  claim if arrival is :wet(point, normal, beam) and result is :landed(place) {
+    is_first_hit(place, pool, Ray { origin: point, direction: color.refract(beam, normal) })
   }
 
   claim if arrival is :dry(place) { identical(result, :landed(place)) }
 
   match arrival {
     :dry(place) => :landed(place)
-    :wet(point, normal) => {
+    :wet(point, normal, beam) => {
       lot = spot.lot(color)
-      entering = 1.0 - color.reflectance(@beam, normal)
+      entering = 1.0 - color.reflectance(beam, normal)
       if lot >= entering { return :reflected }
-      ray = Ray { origin: point, direction: color.refract(@beam, normal) }
+      ray = Ray { origin: point, direction: color.refract(beam, normal) }
       hit = pool.first_hit(ray)
       if lot >= entering * color.survival(hit.distance) { return :absorbed }
       :landed(landing(ray, hit))

@@ -34,7 +34,7 @@ test "on a tilted piece of the surface, each color meets each fate as often as p
 
   sun = Sun { elevation: 25.0, azimuth: 180.0 }
   Study { pool, sunlight, .. } = Study.of(Scene { ..samples.still(1.0, 4.0, 2.0), sun, grain: 0.1 })
-  arrival = Arrival.wet(vec(0.5, 0.5, 0.0), vec(0.0, tilt.sin(), tilt.cos()))
+  arrival = Arrival.wet(vec(0.5, 0.5, 0.0), vec(0.0, tilt.sin(), tilt.cos()), optics.sunbeam(sun))
   fates = sunlight.spots.map(spot => sunlight.fate(pool, arrival, spot, color))
   for fate in fates {
     if fate is :landed(place) { expect (place.point - target).length() < 1e-9 }
@@ -44,4 +44,24 @@ test "on a tilted piece of the surface, each color meets each fate as often as p
   absorbed = F64(fates.count(fate => fate is :absorbed)) / F64(fates.size)
   expect (reflected - reflectance).abs() < 0.002
   expect (absorbed - (1.0 - reflectance) * (1.0 - survival)).abs() < 0.002
+}
+
+test "each part of the disc sends the pool bundles by its area, and by how high it stands" {
+  (elevation, width) = each((0.6, 1.0), (0.365, 0.53), (3.0, 1.0), (50.0, 0.53))
+  sun = Sun { elevation, azimuth: 180.0, width }
+  sunlight = Study.of(Scene { ..samples.still(2.0, 2.0, 1.0), sun }).sunlight
+  (height, radius) = (elevation.to_radians(), (width / 2.0).to_radians())
+  places = sunlight.spots.map(spot => {
+    beam = sunlight.ray_from(spot).direction
+    (beam.x / radius, beam.dot(vec(0.0, -height.sin(), height.cos())) / radius)
+  })
+
+  // The middle of a half disc is 4/3π of the radius from its straight edge.
+  for (count, share) in [
+    (places.count(((east, _)) => east > 0.0), 0.5),
+    (places.count(((east, up)) => east.hypot(up) < 0.5), 0.25),
+    (places.count(((_, up)) => up > 0.0), 0.5 + 0.5 * 0.4244 * radius / height.tan()),
+  ] {
+    expect (F64(count) / F64(places.size) - share).abs() < 0.003
+  }
 }

@@ -121,7 +121,7 @@ fn Sight.overhead(self, point: Vec, direction: Vec) -> Light {
 }
 
 fn Sight.sky(self, direction: Vec) -> Light {
-  toward_sun = max(-direction.dot(@study.sunlight.beam), 0.0)
+  toward_sun = max(-direction.dot(@study.sunlight.disc.middle), 0.0)
   glare = 2.0 * toward_sun.powi(16) + 60.0 * toward_sun.powi(600)
   vec(0.5, 1.1, 1.8) + vec(1.0, 1.0, 0.9) * glare
 }
