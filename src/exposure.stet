@@ -1,4 +1,5 @@
 // What became of all the sunlight at one moment.
+import arrays
 import ./optics { Color }
 import ./pool { Facing, Pool }
 import ./ripples { Surface }
@@ -89,8 +90,15 @@ fn Exposure.record(edit self, pool: Pool, color: Color, fate: Fate) {
     :reflected => @reflected += 1
     :absorbed => @absorbed += 1
     :landed(landing) => {
-      (x, y) = pool.parts[landing.part].on_face(landing.facing, landing.point)
-      @sheets[sheet_index(landing.part, color, landing.facing)].gather(x, y)
+      part = pool.parts[landing.part]
+      edit sheet = @sheets[sheet_index(landing.part, color, landing.facing)]
+      if landing.spread is some(spread) {
+        sheet.gather_spread(arrays.map(spread, point => part.on_face(landing.facing, point)))
+      } else {
+        (x, y) = part.on_face(landing.facing, landing.point)
+        sheet.gather(x, y)
+      }
+
       @landed += 1
     }
   }

@@ -73,9 +73,13 @@ test "in any pool, the counts add up and no light is under or inside anything" (
       fate = sunlight.fate(pool, arrival, spot, color)
       fates.push(fate)
       if arrival is :wet(entry, _, _) and fate is :landed(landing) {
-        expect landing.point.z >= entry.z
-        for part in 0..=25 {
-          expect not samples.is_solid(scene, entry.mix(landing.point, F64(part) / 25.0), 1e-9)
+        spread = landing.spread else [landing.point; 4]
+        expect spread[0] == landing.point
+        for point in spread {
+          expect point.z >= entry.z
+          for part in 0..=25 {
+            expect not samples.is_solid(scene, entry.mix(point, F64(part) / 25.0), 1e-9)
+          }
         }
       }
     }
@@ -170,4 +174,48 @@ test "a shadow's edge is soft, by how much of the disc the ledge hides from each
     light = List.filled_by(640, row => exposure.floor_light(1.0 + beyond, 0.525 + 0.05 * F64(row)))
     expect (light.sum() / 640.0 / (0.979 * (-0.025 * 40.0).exp()) - seen).abs() < 0.01
   }
+}
+
+const example: Str = embed "../examples/freediving.json"
+
+// Returns each color's speckle on a floor under the example's sun and ripples. That's how far its
+// cells are from what nine times as many bundles would give, on a scale that's like the eye's.
+fn speckle(depth: F64, width: F64) -> List<F64> {
+  pool = Scene.read(example)
+  scene = Scene {
+    ..samples.still(1.4 + 0.2 * depth, 1.4 + 0.31 * depth, depth),
+    sun: Sun { ..pool.sun, width },
+    ripples: pool.ripples,
+  }
+
+  usual = expose(Scene { ..scene, grain: 0.025 })
+  fine = expose(Scene { ..scene, grain: 0.025 / 3.0 })
+  Color.all.map(color => {
+    (floor, truth) = (usual.sheet(0, color, :up), fine.sheet(0, color, :up))
+    var squares = 0.0
+
+    // The light falls in the northwest corner.
+    for column in 4..44 {
+      for row in floor.rows - 44..floor.rows - 4 {
+        var total = 0
+        for east in -2..=2 {
+          for north in -2..=2 {
+            weight = (3 - east.abs()) * (3 - north.abs())
+            total += weight * truth.cell(3 * column + 1 + east, 3 * row + 1 + north)
+          }
+        }
+
+        squares += (F64(floor.cell(column, row)).sqrt() - (F64(total) / 81.0).sqrt()).powi(2)
+      }
+    }
+
+    squares.sqrt()
+  })
+}
+
+test "the example's net is no grainier under the usual sun than under a point" {
+  set_time_limit(120s)
+  depth = each(2.5, 7.5)
+  (usual, point) = (speckle(depth, 0.53), speckle(depth, 0.0))
+  for color in 0..3 { expect usual[color] <= point[color] }
 }

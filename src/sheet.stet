@@ -41,33 +41,58 @@ pub fn cells_in(length: F64, grain: F64) -> Int {
 pub fn Sheet.gather(edit self, x: F64, y: F64) {
   claim @bundles == old @bundles + 1
 
-  (left, right, to_right) = neighbors(x * @columns_per_meter, @columns)
-  (upper, lower, to_lower) = neighbors(y * @rows_per_meter, @rows)
-  @cells[upper * @columns + left] += (fineness - to_lower) * (fineness - to_right)
-  @cells[upper * @columns + right] += (fineness - to_lower) * to_right
-  @cells[lower * @columns + left] += to_lower * (fineness - to_right)
-  @cells[lower * @columns + right] += to_lower * to_right
+  across = neighbors(x * @columns_per_meter, @columns, fineness)
+  share(edit @cells, @columns, across, neighbors(y * @rows_per_meter, @rows, fineness), fineness)
   @bundles += 1
 }
 
-// Returns the two cells whose middles are on either side of a position, and the second one's share.
+// Gathers one bundle, with a quarter of its light at each of these places.
+pub fn Sheet.gather_spread(edit self, places: [(F64, F64); 4]) {
+  claim @bundles == old @bundles + 1
+
+  // Half as many steps each way make a quarter of the weight.
+  steps = fineness / 2
+  for (x, y) in places {
+    across = neighbors(x * @columns_per_meter, @columns, steps)
+    share(edit @cells, @columns, across, neighbors(y * @rows_per_meter, @rows, steps), steps)
+  }
+
+  @bundles += 1
+}
+
+// Two columns or two rows, and how many steps a position is from the first toward the second.
+type Neighbors = (Int, Int, Int)
+
+// Shares a weight of `steps` squared among four cells.
+fn share(edit cells: [Int], columns: Int, across: Neighbors, along: Neighbors, steps: Int) {
+  (left, right, to_right) = across
+  (upper, lower, to_lower) = along
+  cells[upper * columns + left] += (steps - to_lower) * (steps - to_right)
+  cells[upper * columns + right] += (steps - to_lower) * to_right
+  cells[lower * columns + left] += to_lower * (steps - to_right)
+  cells[lower * columns + right] += to_lower * to_right
+}
+
+// Returns the two cells whose middles are on either side of a position, and are `steps` apart.
 // The half cell at each edge belongs wholly to the edge's cell.
-fn neighbors(position: F64, count: Int) -> (Int, Int, Int) {
-  claim 0 <= result.2 < fineness
+fn neighbors(position: F64, count: Int, steps: Int) -> Neighbors {
+  require steps >= 1
+
+  claim 0 <= result.2 < steps
 
   // Light never wraps around an edge, or skips a cell.
   claim if count >= 1 {
     0 <= result.0 <= result.1 < count and result.1 <= result.0 + 1
   }
 
-  fine = ((position - 0.5) * F64(fineness) + 0.5).to_int_clamped(0, (count - 1) * fineness)
-  (fine / fineness, min(fine / fineness + 1, count - 1), fine % fineness)
+  fine = ((position - 0.5) * F64(steps) + 0.5).to_int_clamped(0, (count - 1) * steps)
+  (fine / steps, min(fine / steps + 1, count - 1), fine % steps)
 }
 
 // Returns the light at a place, in bundles per square meter.
 pub fn Sheet.density_at(self, x: F64, y: F64) -> F64 {
-  (left, right, to_right) = neighbors(x * @columns_per_meter, @columns)
-  (upper, lower, to_lower) = neighbors(y * @rows_per_meter, @rows)
+  (left, right, to_right) = neighbors(x * @columns_per_meter, @columns, fineness)
+  (upper, lower, to_lower) = neighbors(y * @rows_per_meter, @rows, fineness)
   above = blend(@cell(left, upper), @cell(right, upper), to_right)
   below = blend(@cell(left, lower), @cell(right, lower), to_right)
   @density(blend(above, below, to_lower))

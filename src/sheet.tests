@@ -50,3 +50,10 @@ test "the light of a bundle is centered where it landed, and within a cell of th
   // A place is rounded to 1/256 of a cell.
   expect (center_x - x).abs() < 0.26 / 500.0 and (center_y - y).abs() < 0.225 / 500.0
 }
+
+test "a spread bundle is one bundle, with a quarter of its light at each place" {
+  var sheet = Sheet(3.0, 2.0, 1.0)
+  sheet.gather_spread([(0.5, 0.5), (0.5, 0.5), (2.0, 0.5), (1.5, 1.5)])
+  expect sheet.bundles == 1
+  expect sheet.cells == [4, 1, 1, 0, 2, 0].map(eighths => eighths * bundle_weight / 8)
+}

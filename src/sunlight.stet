@@ -2,6 +2,10 @@
 //
 // A bundle is never split. It draws a lot between 0 and 1, which is compared with its chances of
 // being reflected and absorbed, so that over many bundles each fate gets its physical share.
+//
+// Under a wide sun a bundle is a narrow cone of four rays. The first decides its fate, and the
+// others only spread its light over the face where it lands. With one ray, the views were grainy.
+import arrays
 import ./disc { Disc }
 import ./optics { Color }
 import ./pool { Facing, Hit, Pool }
@@ -11,7 +15,12 @@ import ./space { Ray, Vec, vec }
 
 pub type Fate = reflected | absorbed | landed(Landing)
 
-pub data Landing { part: Size, facing: Facing, point: Vec }
+// If there's a `spread`, its places share the bundle's light equally. Otherwise it's all at
+// `point`.
+pub data Landing { part: Size, facing: Facing, point: Vec, spread: [Vec; 4]? = none }
+
+// The directions of a bundle's rays in the air.
+pub type Beams = [Vec; 4]
 
 // A place where a bundle of each color sets out, on a square lattice at the height of the rim.
 pub data Spot { column: i32, row: i32 }
@@ -71,10 +80,14 @@ fn Spot.lot(self, color: Color) -> F64 {
 }
 
 // Neighboring spots are lit from places on the sun that are far apart too. Of the ways to arrange
-// these roots, this left the least speckle.
-fn Sunlight.beam(self, spot: Spot) -> Vec {
+// these roots, this left the least speckle. A spot's own four places balance about the sun's
+// middle.
+fn Sunlight.beams(self, spot: Spot) -> Beams {
+  if @disc.is_point { return [@disc.middle; 4] }
   area = fraction(spot.stride(11.0.sqrt(), 5.0.sqrt()))
-  @disc.beam(disc.place(area, fraction(spot.stride(3.0.sqrt(), 2.0.sqrt()))))
+  turns = fraction(spot.stride(3.0.sqrt(), 2.0.sqrt()))
+  (first, second) = (disc.place(area, turns), disc.place(1.0 - area, turns + 0.25))
+  arrays.map([first, second, -first, -second], place => @disc.beam(place))
 }
 
 fn Spot.stride(self, per_column: F64, per_row: F64) -> F64 {
@@ -86,18 +99,18 @@ fn fraction(number: F64) -> F64 { number - number.floor() }
 // Returns how many bundles of one color would land on a square meter of the deck.
 pub fn Sunlight.deck_density(self) -> F64 { 1.0 / (@spacing * @spacing) }
 
-fn Sunlight.ray_from(self, spot: Spot) -> Ray {
+fn Sunlight.ray_from(self, spot: Spot, beam: Vec) -> Ray {
   (x, y) = spot.position()
-  Ray { origin: vec(x * @spacing, y * @spacing, @rim_depth), direction: @beam(spot) }
+  Ray { origin: vec(x * @spacing, y * @spacing, @rim_depth), direction: beam }
 }
 
 // How a spot's light ends its way through the air: on something dry, or at the water.
-pub type Arrival = dry(Landing) | wet(point: Vec, normal: Vec, beam: Vec)
+pub type Arrival = dry(Landing) | wet(point: Vec, normal: Vec, beams: Beams)
 
 pub spec fn Arrival.is_from_above(self) -> Bool {
   match self {
     :dry(place) => place.facing != :down
-    :wet(_, normal, beam) => beam.z > 0.0 and not (normal.z < 0.0)
+    :wet(_, normal, beams) => beams[0].z > 0.0 and not (normal.z < 0.0)
   }
 }
 
@@ -106,21 +119,22 @@ pub fn Sunlight.arrive(self, pool: Pool, surface: Surface, spot: Spot) -> Arriva
 
   // A bundle only gets to the water if nothing is in its way.
   claim match result {
-    :dry(place) => is_first_hit(place, pool, @ray_from(spot))
-    :wet(point, _, beam) => {
-      ray = @ray_from(spot)
+    :dry(place) => is_first_hit(place, pool, @ray_from(spot, @beams(spot)[0]))
+    :wet(point, _, beams) => {
+      ray = @ray_from(spot, beams[0])
       to_water = surface.meet(ray).distance
-      identical(beam, ray.direction)
+      identical(beams, @beams(spot))
         and identical(point, ray.at(to_water))
         and not (pool.first_hit(ray).distance <= to_water)
     }
   }
 
-  ray = @ray_from(spot)
+  beams = @beams(spot)
+  ray = @ray_from(spot, beams[0])
   contact = surface.meet(ray)
   hit = pool.first_hit(ray)
   if hit.distance <= contact.distance { return :dry(landing(ray, hit)) }
-  :wet(ray.at(contact.distance), contact.normal, ray.direction)
+  :wet(ray.at(contact.distance), contact.normal, beams)
 }
 
 pub fn Sunlight.fate(self, pool: Pool, arrival: Arrival, spot: Spot, color: Color) -> Fate {
@@ -128,24 +142,49 @@ pub fn Sunlight.fate(self, pool: Pool, arrival: Arrival, spot: Spot, color: Colo
   claim if arrival.is_from_above() and result is :landed(place) { place.facing != :down }
 
   // A bundle in the water can only land on the first thing in its way.
-  claim if arrival is :wet(point, normal, beam) and result is :landed(place) {
-    is_first_hit(place, pool, Ray { origin: point, direction: color.refract(beam, normal) })
+  claim if arrival is :wet(point, normal, beams) and result is :landed(place) {
+    is_first_hit(place, pool, Ray { origin: point, direction: color.refract(beams[0], normal) })
+  }
+
+  // Its light is only spread to places on that face that one of its rays gets to.
+  claim if arrival is :wet(point, normal, beams)
+      and result is :landed(place)
+      and place.spread is some(spread) {
+    every at in 0..4 {
+      ray = Ray { origin: point, direction: color.refract(beams[at], normal) }
+      identical(spread[at], place.point)
+        or is_first_hit(Landing { ..place, point: spread[at] }, pool, ray)
+    }
   }
 
   claim if arrival is :dry(place) { identical(result, :landed(place)) }
 
   match arrival {
     :dry(place) => :landed(place)
-    :wet(point, normal, beam) => {
+    :wet(point, normal, beams) => {
       lot = spot.lot(color)
-      entering = 1.0 - color.reflectance(beam, normal)
+      entering = 1.0 - color.reflectance(beams[0], normal)
       if lot >= entering { return :reflected }
-      ray = Ray { origin: point, direction: color.refract(beam, normal) }
+      ray = Ray { origin: point, direction: color.refract(beams[0], normal) }
       hit = pool.first_hit(ray)
       if lot >= entering * color.survival(hit.distance) { return :absorbed }
-      :landed(landing(ray, hit))
+      place = landing(ray, hit)
+      if @disc.is_point { return :landed(place) }
+      others = arrays.map([1, 2, 3], at => {
+        place.beside(pool, Ray { origin: point, direction: color.refract(beams[at], normal) })
+      })
+
+      :landed(Landing { ..place, spread: [place.point, others[0], others[1], others[2]] })
     }
   }
+}
+
+// Returns where another of the bundle's rays lands. If that's on another face, its share stays
+// here. Other bundles' first rays go there in its stead, so the edge of a shadow is as soft as it
+// should be.
+fn Landing.beside(self, pool: Pool, ray: Ray) -> Vec {
+  hit = pool.first_hit(ray)
+  if hit.part == @part and hit.facing == @facing { ray.at(hit.distance) } else { @point }
 }
 
 spec fn is_first_hit(place: Landing, pool: Pool, ray: Ray) -> Bool {

@@ -7,7 +7,7 @@ test "the spots cover the whole basin evenly, whichever way it's longer" {
   sunlight = Study.of(samples.still(F64(length), F64(width), 1.0)).sunlight
   var squares = Map<(Int, Int), Int>()
   for spot in sunlight.spots {
-    start = sunlight.ray_from(spot).origin
+    start = sunlight.ray_from(spot, sunlight.disc.middle).origin
     expect 0.0 < start.x < F64(length) and 0.0 < start.y < F64(width)
     squares.increment((whole(start.x), whole(start.y)))
   }
@@ -34,7 +34,8 @@ test "on a tilted piece of the surface, each color meets each fate as often as p
 
   sun = Sun { elevation: 25.0, azimuth: 180.0 }
   Study { pool, sunlight, .. } = Study.of(Scene { ..samples.still(1.0, 4.0, 2.0), sun, grain: 0.1 })
-  arrival = Arrival.wet(vec(0.5, 0.5, 0.0), vec(0.0, tilt.sin(), tilt.cos()), optics.sunbeam(sun))
+  arrival =
+    Arrival.wet(vec(0.5, 0.5, 0.0), vec(0.0, tilt.sin(), tilt.cos()), [optics.sunbeam(sun); 4])
   fates = sunlight.spots.map(spot => sunlight.fate(pool, arrival, spot, color))
   for fate in fates {
     if fate is :landed(place) { expect (place.point - target).length() < 1e-9 }
@@ -48,11 +49,12 @@ test "on a tilted piece of the surface, each color meets each fate as often as p
 
 test "each part of the disc sends the pool bundles by its area, and by how high it stands" {
   (elevation, width) = each((0.6, 1.0), (0.365, 0.53), (3.0, 1.0), (50.0, 0.53))
+  ray = each(0..4)
   sun = Sun { elevation, azimuth: 180.0, width }
   sunlight = Study.of(Scene { ..samples.still(2.0, 2.0, 1.0), sun }).sunlight
   (height, radius) = (elevation.to_radians(), (width / 2.0).to_radians())
   places = sunlight.spots.map(spot => {
-    beam = sunlight.ray_from(spot).direction
+    beam = sunlight.beams(spot)[ray]
     (beam.x / radius, beam.dot(vec(0.0, -height.sin(), height.cos())) / radius)
   })
 
