@@ -175,3 +175,68 @@ test "whichever way a ripple heads, its net fades far below the focus, and never
     expect gauge.pattern(F64(times) * focus).contrast() < 0.8 * sharp
   }
 }
+
+type Tenths = Int where 0 <= it <= 10
+type Meters = Int where 1 <= it <= 60
+
+// Returns how much of a sine wave is left when it's averaged over a disc, whose radius is `turn`
+// radians of the wave.
+fn left_by_disc(turn: F64) -> F64 {
+  chords = List.filled_by(200, at => (F64(at) + 0.5) / 100.0 - 1.0)
+  chords.sum(x => (1.0 - x * x).sqrt() * (turn * x).cos()) / chords.sum(x => (1.0 - x * x).sqrt())
+}
+
+test "at any depth, a sun of any width fades a faint net as averaging over its disc would" (
+  width: Tenths,
+  depth: Meters,
+  cells: Cells,
+  is_east: Bool,
+) {
+  wavelength = F64(cells) * 0.05
+  faint = Ripple {
+    wavelength,
+    height: wavelength.powi(2) / F64(depth) / 50.0,
+    heading: if is_east { 90.0 } else { 0.0 },
+  }
+
+  [point, wide] = [0, width].map(tenths => {
+    sun = Sun { elevation: 90.0, azimuth: 20.0, width: F64(tenths) / 10.0 }
+    gauge = Gauging { patch: 2.0 * wavelength }
+    scene = Scene { ..samples.still(0.1, 0.1, 60.0), sun, ripples: [faint], gauge, grain: 0.025 }
+    Gauge.at(Study.of(scene), 0).pattern(F64(depth)).contrast()
+  }) else panic("there are two")
+
+  radius = F64(depth) * (F64(width) / 20.0).to_radians() / 1.334
+  expect (wide / point - left_by_disc(tau * radius / wavelength).abs()).abs() < 0.02
+}
+
+test "under a wide sun, high or low, a deep floor shows the net that the gauge measured" {
+  // The sun is placed so that unrippled light slides a whole number of cells on its way down.
+  (width, depth, east, north) =
+    each((0.53, 20.0, 0, 0), (1.0, 10.0, 40, 30), (1.0, 8.0, 0, 160), (0.2, 20.0, 90, 0))
+  slide = F64(east).hypot(F64(north)) * 0.05
+  sun = Sun {
+    elevation: (1.334 * (slide / depth).atan().sin()).acos().to_degrees(),
+    azimuth: F64(-east).atan2(F64(-north)).to_degrees(),
+    width,
+  }
+
+  study = Study.of(Scene {
+    ..samples.still(3.0 + F64(east) * 0.05, 3.0 + F64(north) * 0.05, depth),
+    sun,
+    ripples: mixture.map(one => Ripple { ..one, height: one.height * 1.5 / depth }),
+    gauge: Gauging { patch: 2.0 },
+  })
+
+  // The patch is 40 cells across, and begins inside a margin of 10.
+  exposure = study.expose(0)
+  floor = exposure.sheet(0, :green, :up)
+  traced = List.filled_by(1600, at => F64(floor.cell(10 + east + at % 40, 10 + north + at / 40)))
+  pattern = Gauge.at(study, 0).pattern(depth)
+  dimming = traced.sum() / pattern.brightness.sum()
+  var error = 0.0
+  for at, brightness in pattern.brightness { error += (traced[at] / dimming - brightness).abs() }
+  expect error / 1600.0 < 0.08 * pattern.contrast()
+  expect (Pattern { side: 40, brightness: traced }.contrast() / pattern.contrast() - 1.0).abs()
+    < 0.02
+}
