@@ -28,3 +28,8 @@ named, contrasts = survey(90, 0.25, 0.0005)
 assert 17.5 <= named <= 21, named
 for depth, expected in [(10, 0.249), (20, 0.335), (40, 0.064)]:
     assert abs(contrasts[depth] - expected) <= 0.02, (depth, contrasts[depth])
+
+# A short, steep ripple focuses at once, and far below there's only the gauge's own speckle.
+named, contrasts = survey(40, 0.1, 0.012)
+assert named <= 1, named
+assert contrasts[25.75] < 0.05, contrasts[25.75]
