@@ -3,6 +3,7 @@
 // The gauge is a level patch in open water, with no walls or ledges, since the edge of a shadow
 // would pass for contrast. It follows just how the light is bent, and not how it's dimmed.
 import parallel
+import ./blur { Blur }
 import ./optics { Color }
 import ./ripples { Frame }
 import ./scene { Scene, is_less }
@@ -94,9 +95,9 @@ fn depths_to_measure(scene: Scene) -> List<F64> {
 // starts at (x, y), and strays by (east, north) for each meter of depth.
 data Stray { x: F64, y: F64, east: F64, north: F64 }
 
-// The rays that fall on the patch, and on a margin around it, at one moment. `side` and `margin`
-// count cells.
-pub type Gauge { rays: List<Stray>, side: Int, margin: Int, grain: F64 }
+// The rays from the sun's middle that fall on the patch, and on a margin around it, at one moment.
+// `side` and `margin` count cells.
+pub type Gauge { rays: List<Stray>, blur: Blur?, side: Int, margin: Int, grain: F64 }
 
 // A square of cells, row by row from the south. Evenly spread light has a brightness of 1.
 pub data Pattern { side: Int, brightness: List<F64> }
@@ -109,7 +110,7 @@ pub fn Gauge.at(study: Study, frame: Frame) -> Gauge {
   surface = study.water.surface(frame)
   beam = study.sunlight.disc.middle
   lift = per_meter_of_depth(beam) * study.water.highest_crest()
-  still = per_meter_of_depth(Color.green.refract(beam, vec(0.0, 0.0, 1.0)))
+  still = blur.slide(beam)
   rays = parallel.filled_by(across * across * rays_per_cell, at => {
     (cell, column) = (at / rays_per_cell, at % rays_per_cell)
     in_cell = vec(F64(column) + 0.5, F64(ray_rows[column]) + 0.5, 0.0) / F64(rays_per_cell)
@@ -122,7 +123,7 @@ pub fn Gauge.at(study: Study, frame: Frame) -> Gauge {
     Stray { x: start.x, y: start.y, east: drift.x - still.x, north: drift.y - still.y }
   })
 
-  Gauge { rays, side, margin, grain }
+  Gauge { rays, blur: Blur.of(study.sunlight.disc), side, margin, grain }
 }
 
 // Returns the patch's side in meters. It's the whole number of cells that's nearest to the scene's.
@@ -131,23 +132,30 @@ pub fn Gauge.patch(self) -> F64 { F64(@side) * @grain }
 fn per_meter_of_depth(direction: Vec) -> Vec { direction / direction.z }
 
 pub fn Gauge.pattern(self, depth: F64) -> Pattern {
-  width = F64(@side + 2 * @margin) * @grain
-  var gathered = Sheet(width, width, @grain)
-
-  // A ray that strays out of one side stands in for one that would stray in at the other.
-  for ray in @rays {
-    gathered.gather(wrap(ray.x + ray.east * depth, width), wrap(ray.y + ray.north * depth, width))
+  light = if @blur is some(wide) {
+    wide.soften(@net(depth, @grain / 2.0), depth / @grain, @margin)
+  } else {
+    net = @net(depth, @grain)
+    List.filled_by(@side * @side, at => F64(net.cell(@margin + at % @side, @margin + at / @side)))
   }
 
   even = F64(rays_per_cell * sheet.bundle_weight)
-  brightness = List.filled_by(@side * @side, at => {
-    F64(gathered.cell(@margin + at % @side, @margin + at / @side)) / even
-  })
-
-  Pattern { side: @side, brightness }
+  Pattern { side: @side, brightness: light.map(each => each / even) }
 }
 
-fn wrap(position: F64, width: F64) -> F64 { position - (position / width).floor() * width }
+// Gathers the rays at a depth, in cells of any size. The first one's middle is always the same.
+fn Gauge.net(self, depth: F64, cell: F64) -> Sheet {
+  width = F64(@side + 2 * @margin) * @grain
+  corner = (@grain - cell) / 2.0
+  var net = Sheet(width, width, cell)
+
+  // A ray that strays out of one side stands in for one that would stray in at the other.
+  for ray in @rays {
+    net.gather_tiled(ray.x + ray.east * depth - corner, ray.y + ray.north * depth - corner)
+  }
+
+  net
+}
 
 fn Pattern.contrast(self) -> F64 {
   cells = F64(@brightness.size)

@@ -33,8 +33,12 @@ test "the floor is always measured, and just once" {
 }
 
 test "still water has no contrast, and so no sharpest depth" {
-  sun = Sun { elevation: each(5.0, 47.0, 90.0), azimuth: 33.0 }
+  sun = Sun { elevation: each(5.0, 47.0, 90.0), azimuth: 33.0, width: each(0.0, 0.53, 1.0) }
   expect measure(Study.of(Scene { ..rippled(2.0, []), sun })).sharpest is none
+
+  // So far down, the blur is wider than the patch and its margin.
+  gauge = Gauging { spacing: 111.0, patch: 0.1 }
+  expect measure(Study.of(Scene { ..rippled(1000.0, []), sun, gauge })).sharpest is none
 }
 
 test "contrast is the standard deviation over the mean, and darkness has none" {

@@ -60,6 +60,15 @@ pub fn Sheet.gather_spread(edit self, places: [(F64, F64); 4]) {
   @bundles += 1
 }
 
+// Gathers a bundle that lands anywhere on a plane that's tiled with this sheet.
+pub fn Sheet.gather_tiled(edit self, x: F64, y: F64) {
+  claim @bundles == old @bundles + 1
+
+  across = tiled_neighbors(x * @columns_per_meter, @columns)
+  share(edit @cells, @columns, across, tiled_neighbors(y * @rows_per_meter, @rows), fineness)
+  @bundles += 1
+}
+
 // Two columns or two rows, and how many steps a position is from the first toward the second.
 type Neighbors = (Int, Int, Int)
 
@@ -87,6 +96,13 @@ fn neighbors(position: F64, count: Int, steps: Int) -> Neighbors {
 
   fine = ((position - 0.5) * F64(steps) + 0.5).to_int_clamped(0, (count - 1) * steps)
   (fine / steps, min(fine / steps + 1, count - 1), fine % steps)
+}
+
+// The same, where the last cell's neighbor is the first.
+fn tiled_neighbors(position: F64, count: Int) -> Neighbors {
+  tiles = ((position - 0.5) / F64(count)).floor()
+  (first, second, toward) = neighbors(position - tiles * F64(count), count + 1, fineness)
+  (if first == count { 0 } else { first }, if second == count { 0 } else { second }, toward)
 }
 
 // Returns the light at a place, in bundles per square meter.

@@ -57,3 +57,9 @@ test "a spread bundle is one bundle, with a quarter of its light at each place" 
   expect sheet.bundles == 1
   expect sheet.cells == [4, 1, 1, 0, 2, 0].map(eighths => eighths * bundle_weight / 8)
 }
+
+test "on a tiled plane, a bundle near a corner is shared with the cells across the edges" {
+  var sheet = Sheet(3.0, 2.0, 1.0)
+  sheet.gather_tiled(0.25 + 3.0 * each(-2.0, 0.0, 5.0), 2.0 * each(-1.0, 0.0, 1.0))
+  expect sheet.cells == [3, 0, 1, 3, 0, 1].map(eighths => eighths * bundle_weight / 8)
+}
