@@ -244,3 +244,26 @@ test "under a wide sun, high or low, a deep floor shows the net that the gauge m
   expect (Pattern { side: 40, brightness: traced }.contrast() / pattern.contrast() - 1.0).abs()
     < 0.02
 }
+
+type Millimeters = Int where 100 <= it <= 140
+type Elevation = Int where 25 <= it <= 60
+
+// From 20 m down, the true contrast of such a ripple is under 0.05.
+test "far below a short, steep ripple, the usual sun leaves little speckle to pass for a net" (
+  length: Millimeters,
+  elevation: Elevation,
+  east: Lean,
+  north: Lean,
+) {
+  (wavelength, heading) = (F64(length) / 1000.0, F64(east).atan2(F64(north)).to_degrees())
+  scene = Scene {
+    ..samples.still(0.1, 0.1, 40.0),
+    sun: Sun { elevation: F64(elevation), azimuth: heading },
+    ripples: [Ripple { wavelength, height: 0.12 * wavelength, heading }],
+    gauge: Gauging { patch: 0.6 },
+    grain: 0.025,
+  }
+
+  gauge = Gauge.at(Study.of(scene), 0)
+  for depth in 20..=40 { expect gauge.pattern(F64(depth)).contrast() < 0.1 }
+}
