@@ -3,6 +3,7 @@
 // The gauge is a level patch in open water, with no walls or ledges, since the edge of a shadow
 // would pass for contrast. It follows just how the light is bent, and not how it's dimmed.
 import parallel
+import random
 import ./blur { Blur }
 import ./optics { Color }
 import ./ripples { Frame }
@@ -108,22 +109,35 @@ pub fn Gauge.at(study: Study, frame: Frame) -> Gauge {
   margin = side.ceil_div(margins_per_patch)
   across = side + 2 * margin
   surface = study.water.surface(frame)
-  beam = study.sunlight.disc.middle
+  sun = study.sunlight.disc
+  beam = sun.middle
   lift = per_meter_of_depth(beam) * study.water.highest_crest()
   still = blur.slide(beam)
   rays = parallel.filled_by(across * across * rays_per_cell, at => {
     (cell, column) = (at / rays_per_cell, at % rays_per_cell)
-    in_cell = vec(F64(column) + 0.5, F64(ray_rows[column]) + 0.5, 0.0) / F64(rays_per_cell)
+    (turn, nudge) = if sun.is_point { (0, vec(0.0, 0.0, 0.0)) } else { scatter(at, cell / across) }
+    turned = (column + turn) % rays_per_cell
+    in_cell = vec(F64(turned) + 0.5, F64(ray_rows[column]) + 0.5, 0.0) / F64(rays_per_cell)
     aim = (vec(F64(cell % across), F64(cell / across), 0.0) + in_cell) * grain
-    ray = Ray { origin: aim - lift, direction: beam }
+    ray = Ray { origin: aim + nudge * grain - lift, direction: beam }
     contact = surface.meet(ray)
     entry = ray.at(contact.distance)
     drift = per_meter_of_depth(Color.green.refract(beam, contact.normal))
-    start = entry - drift * entry.z
+    start = entry - drift * entry.z - nudge * grain
     Stray { x: start.x, y: start.y, east: drift.x - still.x, north: drift.y - still.y }
   })
 
-  Gauge { rays, blur: Blur.of(study.sunlight.disc), side, margin, grain }
+  Gauge { rays, blur: Blur.of(sun), side, margin, grain }
+}
+
+// Rays that repeat from cell to cell beat against a short ripple, in bands too broad for the sun to
+// blur. So each row of cells has its rays turned round by some columns, and each ray is bent as it
+// would be a nudge away, in cells. It still starts from its own place, so still water is exactly
+// even. A point sun's rays aren't scattered, since its readings have to stay exactly as they are.
+fn scatter(ray: Int, row: Int) -> (Int, Vec) {
+  var for_row = random.stream(0, row), for_ray = random.stream(1, ray)
+  nudge = vec(for_ray.float() - 0.5, for_ray.float() - 0.5, 0.0) / F64(rays_per_cell)
+  (for_row.below(rays_per_cell), nudge)
 }
 
 // Returns the patch's side in meters. It's the whole number of cells that's nearest to the scene's.
