@@ -199,3 +199,33 @@ test "the sun's lower edge may be just 0.1° high, whatever its width" {
   sun = "{100 + 5 * hundredths - under}e-3,\"width\":{hundredths}e-2"
   expect is_accepted(source(`"ripples":[]`).replace("60", sun)) == (under == 0)
 }
+
+type Grain = Int where 1 <= it <= 20
+type Cells = Int where 1000 <= it <= 9000
+
+// Returns a scene whose sizes are in cells, at a grain that's in millimeters.
+fn in_cells(grain: Int, length: Int, width: Int, depth: Int, patch: Int) -> Text {
+  `{"basin":{"length":L,"width":W,"depth":D},"gauge":{"patch":P},"grain":G,`
+      .replace("L", "{length * grain}e-3")
+      .replace("W", "{width * grain}e-3")
+      .replace("D", "{depth * grain}e-3")
+      .replace("P", "{patch * grain}e-3")
+      .replace("G", "{grain}e-3")
+    + `"sun":{"elevation":9,"azimuth":0},"ripples":[]}`
+}
+
+test "at any grain, a basin of any shape may have 200 million cells on its faces, and no more" (
+  grain: Grain,
+  sides: (Cells, Cells),
+) {
+  // The second has exactly as many.
+  (length, width) = each(sides, (5000, 5000))
+  deepest = (100_000_000 - length * width) / (length + width)
+  expect is_accepted(in_cells(grain, length, width, deepest, 1))
+  expect not is_accepted(in_cells(grain, length, width, deepest + 1, 1))
+}
+
+test "at any grain, the patch may be 4,000 cells across, and no more" (grain: Grain) {
+  expect is_accepted(in_cells(grain, 1, 1, 1, 4000))
+  expect not is_accepted(in_cells(grain, 1, 1, 1, 4001))
+}
