@@ -37,7 +37,7 @@ None.
   It judges a ripple's focus as if it were alone under an overhead sun.
 - It has a note too for a step or a ledge under four cells thick, a line under half a cell thick, and
   a sun so low that a crest's shadow can be over a quarter of the gauge's patch.
-- The gauge's patch is rounded to whole cells.
+- The gauge's patch is rounded to whole cells, and it's those that may number 4,000 across.
 - Contrast is the standard deviation of the brightness over its mean, on a level sheet in open water.
   Steps, ledges and walls are left out of it.
 - Contrast is measured with green light at the scene's grain, and averaged over up to eight frames.

@@ -17,7 +17,7 @@ sunlit area and peak brightness of each surface, and the contrast at each depth.
 
     Sharpest at 5.00 m, where the contrast is 1.765.
 
-It exits with 2 if the scene can't be used, and with 1 if the output can't be written.
+It exits with 2 if the scene can't be used, and then writes nothing. It exits with 1 if the output can't be written.
 
 ## Describing a pool
 
@@ -40,6 +40,10 @@ still surface, and bearings go clockwise from north. Only `basin`, `sun` and `ri
 
 For a quick look, set `frames` to 1. Time and memory grow with the pool's area over the grain
 squared: a pool of 50 × 25 × 60 m takes about 6 s a frame and 2 GB, so give it a coarser grain.
+
+A scene is refused if the basin's six faces, counting its open top, have an area of over 200 million
+times the grain squared, or if the gauge's patch is over 4,000 cells across. A scene within these
+limits can still be too large for your machine.
 
 ## What's proved, and what's only tested
 

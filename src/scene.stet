@@ -3,8 +3,11 @@
 // Lengths are in meters and angles in degrees. x runs east and y north from the basin's southwest
 // corner, and depth runs down from the still surface. Bearings go clockwise from north.
 import json { Json }
+import ./sheet
 
 pub const most_frames = 1_000_000
+const most_basin_cells = 200e6
+const most_patch_cells = 4000
 
 // These ranges are far wider than any pool. They keep the geometry clear of overflow and rounding.
 pub type Length = F64 where 0.001 <= it <= 1000.0, "must be 0.001 to 1000 meters"
@@ -87,6 +90,8 @@ pub table Problem | message: Str {
   too_tall        | "are so tall together that their troughs reach the floor"
   out_of_water    | "must be a place in open water, below the ripples"
   at_eye          | "must differ from the place that the view is seen from"
+  too_large       | "has over 200 million cells on its faces. Try a coarser grain."
+  too_wide        | "is over 4,000 cells across. Try a coarser grain."
 }
 
 pub fn Scene.read(source: [u8]) -> Scene {
@@ -113,6 +118,15 @@ pub fn Scene.read(source: [u8]) -> Scene {
     if is_less(basin.depth, line.length) { fail Misfit { name: line_name, problem: :too_deep } }
   }
 
+  faces = 2.0 * (basin.length * basin.width + (basin.length + basin.width) * basin.depth)
+  if is_less(1.0, faces / (most_basin_cells * scene.grain.powi(2))) {
+    fail Misfit { name: "basin", problem: :too_large }
+  }
+
+  if sheet.cells_in(scene.gauge.patch, scene.grain) > most_patch_cells {
+    fail Misfit { name: "gauge.patch", problem: :too_wide }
+  }
+
   scene
 }
 
@@ -130,7 +144,7 @@ fn Basin.check_footprint(self, name: Str, x: Span, y: Span) {
   }
 }
 
-// Compares lengths or angles as the designer wrote them, so that 0.7 + 0.1 isn't less than 0.8.
+// Compares numbers as the designer wrote them, so that 0.7 + 0.1 isn't less than 0.8.
 pub fn is_less(length: F64, other: F64) -> Bool { length < other - 1e-9 }
 
 fn is_name(text: Str) -> Bool {
