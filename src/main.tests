@@ -353,3 +353,15 @@ test "a sun of no width gives exactly the report of a point" with scenarios {
     expect run_command("pool.json out").stdout == "{expected}\n"
   })
 }
+
+test "a scene that the strip would replace is refused, and is left as it was" with scenarios {
+  with_tool(() => {
+    write_file("out/strip.svg", small_scene)
+    outcome = run_command("out/strip.svg out")
+    expect read_file("out/strip.svg") == small_scene
+    expect outcome == CommandResult {
+      exit_code: 2,
+      stderr: "poollight: \"out/strip.svg\" is the scene, and this run would replace or remove it. Try another folder.\n",
+    }
+  })
+}
