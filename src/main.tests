@@ -365,3 +365,36 @@ test "a scene that the strip would replace is refused, and is left as it was" wi
     }
   })
 }
+
+test "wherever in the folder a scene is, it's kept, and it's refused just if another file would be lost"
+    with scenarios {
+  name = each(
+    "loop.svg",
+    "strip.svg",
+    "view-000.ppm",
+    "view-002.ppm",
+    "view-003.ppm",
+    "view-004.ppm",
+    "view-005.ppm",
+    "view-0000.ppm",
+    "view-000000.ppm",
+    "view-0001.ppm",
+    "pool.json",
+  )
+  (spelling, folder) = each(("out", "out"), ("./out", "/here/out/"), ("out/../out", "out/."))
+  source = small_scene.replace(`"grain": 0.05`, `"grain": 0.5`)
+  with_tool(() => {
+    for place in ["trial", "out"] {
+      write_file("{place}/view-003.ppm", "from a longer loop")
+      write_file("{place}/{name}", source)
+    }
+
+    expect run_command("out/{name} trial").exit_code == 0
+    would_be_lost = read_file_bytes("trial/{name}") != source.bytes
+    outcome = run_command("{spelling}/{name} {folder}")
+    expect read_file("out/{name}") == source
+    expect outcome.exit_code == if would_be_lost { 2 } else { 0 }
+    expect outcome.stderr.contains(name) == would_be_lost
+    expect (read_file_bytes("out/view-001.ppm") is none) == would_be_lost
+  })
+}
