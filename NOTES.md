@@ -57,3 +57,5 @@ None.
 - A run replaces the pictures in its folder, and removes what's left of an earlier loop: each
   `view-NNN.ppm` (of three to six digits) that isn't its own, and that counting up from 0 reaches
   with no gap. Each file is saved whole, but a run that fails may leave some old and some new.
+- A run is refused if its scene is a file that it would replace or remove, under any spelling or link.
+  A link out of the folder is never followed, and is taken for the scene if it has the scene's name.

@@ -17,7 +17,8 @@ sunlit area and peak brightness of each surface, and the contrast at each depth.
 
     Sharpest at 5.00 m, where the contrast is 1.765.
 
-It exits with 2 if the scene can't be used, and then writes nothing. It exits with 1 if the output can't be written.
+It exits with 2 if the scene can't be used, and then writes nothing. It exits with 1 if the output
+can't be written. A run that would replace or remove its own scene file is refused too, with 2.
 
 ## Describing a pool
 

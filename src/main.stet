@@ -1,5 +1,7 @@
 // The command, which is the only module that touches files.
 import cli
+import file_details
+import file_trees
 import io
 import json
 import parallel
@@ -37,6 +39,10 @@ fn view_path(folder: Path, frame: Int, frames: Int) -> Path {
   "{folder}/{view_name(frame, frames)}"
 }
 
+fn loop_path(folder: Path) -> Path { "{folder}/loop.svg" }
+
+fn strip_path(folder: Path) -> Path { "{folder}/strip.svg" }
+
 expect view_name(7, 1000) == "view-007.ppm"
 expect view_name(7, 1001) == "view-0007.ppm"
 
@@ -55,7 +61,7 @@ fn run(study: Study, camera: Camera, folder: Path) -> Text {
   account = save_loop(study, camera, folder)
   remove_stale_views(folder, study.water.frames)
   survey = contrast.measure(study)
-  io.save("{folder}/strip.svg", strip.svg(study, survey))
+  io.save(strip_path(folder), strip.svg(study, survey))
   report.text(study, account, survey)
 }
 
@@ -88,7 +94,7 @@ fn save_loop(study: Study, camera: Camera, folder: Path) -> Account {
   claim if succeeds { result.frames == frames }
 
   var account = Account(study.pool)
-  io.save_with("{folder}/loop.svg", add => {
+  io.save_with(loop_path(folder), add => {
     add(flipbook.opening(camera.width, camera.height))
     account = save_frames(study, camera, folder, add)
     add(flipbook.closing)
@@ -148,8 +154,35 @@ fn stale_views(names: [Text], frames: Int) -> List<Text> {
   stale.reversed()
 }
 
-fn prepare(file: Path) -> (Study, Camera) {
-  study = Study.of(Scene.read(io.read(file)))
+// Returns each file that a run may replace or remove. A save clears away an unfinished one.
+fn at_risk(folder: Path, frames: Int) -> List<Path> {
+  // No old view is removed from a folder that can't be listed.
+  names = io.list_names(folder) catch _ { List<Text>() }
+  var paths: List<Path> = [loop_path(folder), strip_path(folder)]
+  for frame in 0..frames { paths.push(view_path(folder, frame, frames)) }
+  for name in stale_views(names, frames) + names.filter(each => file_trees.is_unfinished(each)) {
+    paths.push("{folder}/{name}")
+  }
+
+  paths
+}
+
+fn leads_to(path: Path, file: Path) -> Bool {
+  io.is_same_file(path, file) catch io.Error { reason: :denied, .. } {
+    // A save would be denied too, so the file is safe. The limits deny any link out of the folder,
+    // and if one has the file's name, it's better to refuse now than to fail half way.
+    target = file_details.link_target(path) catch _ { return false }
+    target.split('/').last() == io.real_path(file).bytes.split('/').last()
+  }
+}
+
+fn prepare(file: Path, folder: Path) -> (Study, Camera) {
+  described = Scene.read(io.read(file))
+  for path in at_risk(folder, described.timing.frames) {
+    if leads_to(path, file) { fail Misfit { name: file.display(), problem: :in_the_way } }
+  }
+
+  study = Study.of(described)
   camera = Camera.of(study)
   (study, camera)
 }
@@ -160,7 +193,7 @@ fn complain(exit_code: u8, message: Str) -> u8 {
 
 fn main() -> u8 {
   options = cli.read<Options>("poollight") catch e { return cli.report(e) }
-  (study, camera) = prepare(options.scene.path()) catch e {
+  (study, camera) = prepare(options.scene.path(), options.folder.path()) catch e {
     return match e {
       io.Error(reason) => complain(2, "{reason}")
       json.Error(reason) => complain(2, "{reason}")

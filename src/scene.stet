@@ -92,6 +92,7 @@ pub table Problem | message: Str {
   at_eye          | "must differ from the place that the view is seen from"
   too_large       | "has over 200 million cells on its faces. Try a coarser grain."
   too_wide        | "is over 4,000 cells across. Try a coarser grain."
+  in_the_way      | "is the scene, and this run would replace or remove it. Try another folder."
 }
 
 pub fn Scene.read(source: [u8]) -> Scene {
