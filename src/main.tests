@@ -398,3 +398,19 @@ test "wherever in the folder a scene is, it's kept, and it's refused just if ano
     expect (read_file_bytes("out/view-001.ppm") is none) == would_be_lost
   })
 }
+
+test "a misspelled field is named, at any level of the scene" with scenarios {
+  (right, wrong, parent) = each(
+    ("grain", "gian", ""),
+    ("basin", "basn", ""),
+    ("elevation", "elevaton", "sun."),
+    ("frames", "frame count", "loop."),
+    ("thickness", "épaisseur", "ledges[0]."),
+    ("heading", "headng", "ripples[0]."),
+  )
+  with_tool(() => {
+    reason = refusal(small_scene.replace(right, wrong))
+    expect reason.starts_with("poollight: \"{parent}{wrong}\": line ")
+    expect reason.ends_with(" isn't allowed here\n")
+  })
+}
