@@ -196,7 +196,7 @@ fn main() -> u8 {
   (study, camera) = prepare(options.scene.path(), options.folder.path()) catch e {
     return match e {
       io.Error(reason) => complain(2, "{reason}")
-      json.Error(reason) => complain(2, "{reason}")
+      json.Error(reason) => complain(2, reason.public_message())
       Misfit(misfit) => complain(2, "\"{misfit.name}\" {misfit.problem.message}")
     }
   }

@@ -411,6 +411,6 @@ test "a misspelled field is named, at any level of the scene" with scenarios {
   with_tool(() => {
     reason = refusal(small_scene.replace(right, wrong))
     expect reason.starts_with("poollight: \"{parent}{wrong}\": line ")
-    expect reason.ends_with(" isn't allowed here\n")
+    expect reason.contains(" isn't allowed here")
   })
 }
