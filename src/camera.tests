@@ -119,3 +119,36 @@ test "left to itself, the camera finds open water, however little there is" (
 
   expect not samples.is_solid(scene, Camera.of(Study.of(scene)).eye, -1e-9)
 }
+
+const example: Str = embed "../examples/freediving.json"
+
+// Returns the share of the chosen view that's on this part's top, lit, and within 25 m.
+fn share_on_top(scene: Scene, part: Size) -> F64 {
+  study = Study.of(scene)
+  (camera, exposure) = (Camera.of(study), study.expose(0))
+  var lit = 0
+  for at in 0..400 {
+    ray = camera.ray(32.0 * (F64(at % 20) + 0.5), 20.0 * (F64(at / 20) + 0.5))
+    hit = study.pool.first_hit(ray)
+    if hit.part != part or hit.facing != :up or hit.distance > 25.0 { continue }
+    (x, y) = study.pool.parts[part].on_face(:up, ray.at(hit.distance))
+    if exposure.sheet(part, :blue, :up).density_at(x, y) > 0.1 * study.sunlight.deck_density() {
+      lit += 1
+    }
+  }
+
+  F64(lit) / 400.0
+}
+
+test "left to itself, the camera shows a sunlit step, and not the dark shaft beside it" {
+  freediving = Scene.read(example)
+  scene = Scene {
+    ..samples.still(50.0, 25.0, 45.0),
+    steps: [Step { name: "step", x: [0.0, 30.0], y: [0.0, 25.0], depth: 5.0 }],
+    sun: freediving.sun,
+    ripples: freediving.ripples,
+    grain: 0.5,
+  }
+
+  expect share_on_top(scene, 1) > 0.5
+}
