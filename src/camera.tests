@@ -152,3 +152,26 @@ test "left to itself, the camera shows a sunlit step, and not the dark shaft bes
 
   expect share_on_top(scene, 1) > 0.5
 }
+
+type Meters = Int where 1 <= it <= 8
+
+test "left to itself, the camera shows the one sunlit top or floor, wherever that is" (
+  corner: (Meters, Meters),
+  size: (Meters, Meters),
+  deep: Meters,
+  azimuth: u8,
+) {
+  (x, y) = (4.0 * F64(corner.0), 2.0 + 2.0 * F64(corner.1))
+  top = Step { name: "top", x: [x, x + F64(size.0)], y: [y, y + F64(size.1)], depth: F64(deep) }
+  sun = Sun { elevation: 60.0, azimuth: 1.4 * F64(azimuth) }
+
+  // No light gets to the bottom of this.
+  shaft = Scene { ..samples.still(44.0, 30.0, 150.0), sun, grain: 2.0 }
+  ledge = Ledge { name: "top", x: top.x, y: top.y, depth: top.depth, thickness: 0.2 }
+  (scene, part) = each(
+    (Scene { ..shaft, steps: [top] }, 1),
+    (Scene { ..shaft, ledges: [ledge] }, 1),
+    (Scene { ..samples.still(44.0, 30.0, 5.0 * top.depth), sun, grain: 2.0 }, 0),
+  )
+  expect share_on_top(scene, part) > 0.15
+}
