@@ -50,6 +50,10 @@ None.
 - Contrasts are compared to a millionth, and the shallowest wins a tie.
   If every depth reads 0, as under still water, no depth is named.
 - If no `view.from` is given, a place is found wherever there's open water below the troughs.
+- If no `view.toward` is given either, the view of the whole basin is kept when it shows a tenth as
+  much net as a close view would. Otherwise the camera moves to the sunlit top or floor whose net is
+  largest, brightest and sharpest. A top above the troughs doesn't count, and a sliver of light
+  that's far narrower than a hundredth of the basin can be missed.
 - These are refused: a sun whose lower edge is under 0.1° high, a ripple that's taller than a seventh
   of its wavelength, troughs that could reach the floor, a part that doesn't fit in the basin, a
   camera that isn't in open water, and a size under a millimeter or over a kilometer.

@@ -4,7 +4,7 @@ import ./optics { Color }
 import ./pool { Facing, Pool }
 
 // A place counts as sunlit if it gets at least this share of the light on the deck.
-const sunlit_share = 0.05
+pub const sunlit_share = 0.05
 
 // `sunlit_area` is summed over the frames. `peak` is a multiple of the light on the deck.
 pub data FaceLight {

@@ -1,9 +1,20 @@
 // Where the underwater views are seen from.
 import vectors { Axis }
 import ./pool { Pool }
-import ./scene { Misfit, Pixels, Point }
-import ./space { Ray, Vec, unit, vec }
+import ./scene { Misfit, Pixels, Point, View }
+import ./space { Ray, Vec, bearing, unit, vec }
 import ./study { Study }
+import ./sunlit { Sunlit }
+
+// A view of the whole basin is kept if it shows this share of the net that a close one would.
+const enough_net = 0.1
+
+// A close view is from at most this many meters, since the water dims what's further.
+const close_range = 8.0
+
+// How many degrees a close view may look down, and how much each is liked. A slant shows more of
+// the pool than a plan does.
+const pitches: [(F64, F64); 3] = [(30.0, 1.0), (55.0, 0.7), (90.0, 0.5)]
 
 // `right` and `down` are each one pixel long, on a screen that's one meter ahead.
 pub type Camera {
@@ -22,6 +33,14 @@ pub fn Camera.of(study: Study) -> Camera {
   eye = view.from.map(point) else choose_eye(study, target)
   if not study.pool.is_water(eye) { fail Misfit { name: "view.from", problem: :out_of_water } }
 
+  camera = Camera.aimed(view, eye, target)
+  if view.from is not none or view.toward is not none { return camera }
+  sunlit = Sunlit.of(study)
+  close = close_view(study, sunlit) else return camera
+  if camera.net(sunlit) >= enough_net * close.net(sunlit) { camera } else { close }
+}
+
+fn Camera.aimed(view: View, eye: Vec, target: Vec) -> Camera {
   forward = (target - eye).normalize() else fail Misfit { name: "view.toward", problem: :at_eye }
 
   // A camera that looks straight up or down has east on its right.
@@ -38,6 +57,55 @@ pub fn Camera.of(study: Study) -> Camera {
 }
 
 fn point(place: Point) -> Vec { vec(place[0], place[1], place[2]) }
+
+// Looks all round each sunlit top, for a view that stands well back and is still full of its net.
+fn close_view(study: Study, sunlit: Sunlit) -> Camera? {
+  var best: Camera? = none, highest = 0.0
+  for _, top in sunlit.tops {
+    for (eye, liking) in places_around(study, top.middle) {
+      camera = Camera.aimed(study.scene.view, eye, top.middle)
+      score = liking * camera.net(sunlit)
+      if score > highest {
+        best = camera
+        highest = score
+      }
+    }
+  }
+
+  best
+}
+
+// Returns places in open water above a target, and how much each is liked. It's better to be far
+// off, though not so far that a long top shrinks to a line, and a little better to have the sun
+// behind.
+fn places_around(study: Study, target: Vec) -> List<(Vec, F64)> {
+  headroom = 0.9 * (target.z - study.water.highest_crest())
+  var places = List<(Vec, F64)>()
+  for (degrees, liking) in pitches {
+    pitch = degrees.to_radians()
+    for turn in 0..360 by 45 {
+      away = bearing(study.scene.sun.azimuth + F64(turn)) * pitch.cos() - vec(0.0, 0.0, pitch.sin())
+      sun_behind = 1.0 + 0.1 * F64(turn).to_radians().cos()
+      for nearer in 0..8 {
+        distance = min(close_range, headroom / pitch.sin()) * 0.6.powi(nearer)
+        places.push((target + away * distance, liking * sun_behind * distance.pow(0.8)))
+      }
+    }
+  }
+
+  places.filter(((eye, _)) => study.pool.is_water(eye))
+}
+
+// Adds up the net that shows at 8 by 8 places in the picture.
+fn Camera.net(self, sunlit: Sunlit) -> F64 {
+  var total = 0.0
+  for at in 0..64 {
+    (right, down) = ((F64(at % 8) + 0.5) / 8.0, (F64(at / 8) + 0.5) / 8.0)
+    total += sunlit.net_along(@ray(right * F64(@width), down * F64(@height)))
+  }
+
+  total
+}
 
 // Looks for a place with a long, clear sight of the target, and the sun at its back, so that it
 // faces the walls that are lit.

@@ -30,7 +30,7 @@ test "looking straight down gives a plan, with north at the top" {
 }
 
 test "left to itself, the camera has the sun at its back" {
-  expect (camera_for(none, none).eye - vec(3.84, 0.16, 0.6)).length() < 1e-9
+  expect (camera_for(none, [2.0, 2.0, 2.2]).eye - vec(3.84, 0.16, 0.6)).length() < 1e-9
 }
 
 test "an eye in the air, in a wall or in a step is refused" {
@@ -174,4 +174,22 @@ test "left to itself, the camera shows the one sunlit top or floor, wherever tha
     (Scene { ..samples.still(44.0, 30.0, 5.0 * top.depth), sun, grain: 2.0 }, 0),
   )
   expect share_on_top(scene, part) > 0.15
+}
+
+test "a view of the whole basin is kept if it shows the net, as it does in the example's pool" {
+  study = Study.of(Scene { ..Scene.read(example), view: View {}, grain: 0.2 })
+  expect (Camera.of(study).eye - vec(12.48, 0.36, 1.05)).length() < 1e-9
+}
+
+test "if one end of the view is given, the other isn't moved toward the light" {
+  (from, toward) = ([48.0, 1.0, 6.75], [25.0, 12.5, 24.75])
+  camera = Camera.of(Study.of(Scene {
+    ..samples.still(50.0, 25.0, 45.0),
+    sun: Sun { elevation: 63.0, azimuth: 148.0 },
+    view: each(View { from }, View { toward }),
+    grain: 2.0,
+  }))
+
+  expect (camera.eye - point(from)).length() < 1e-9
+  expect points_along(camera.ray(320.0, 200.0), point(toward) - point(from))
 }

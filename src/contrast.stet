@@ -171,7 +171,7 @@ fn Gauge.net(self, depth: F64, cell: F64) -> Sheet {
   net
 }
 
-fn Pattern.contrast(self) -> F64 {
+pub fn Pattern.contrast(self) -> F64 {
   cells = F64(@brightness.size)
   mean = @brightness.sum() / cells
   if mean == 0.0 { return 0.0 }  // A small patch can lie wholly in a crest's shadow.

@@ -1,0 +1,92 @@
+// Finds where the net plays on the floor and the tops, so that a view of it can be chosen.
+import ./account { sunlit_share }
+import ./contrast { Gauge }
+import ./exposure { Exposure }
+import ./optics { Color }
+import ./pool { Pool }
+import ./scene { Scene }
+import ./space { Ray, Vec, vec }
+import ./study { Study }
+
+// The first frame is traced at a grain that gives the floor no more cells than this.
+const rough_cells = 10_000.0
+
+// Even light is given this much contrast, so that it's still better to look at than shade.
+const least_contrast = 0.01
+
+// Past this many meters, the water hides a net.
+const sight = 20.0
+
+// `middle` is a well lit place in the midst of a top's light.
+pub data Top { middle: Vec, contrast: F64 }
+
+// `tops` has each part whose top is sunlit. The basin's is its floor.
+pub type Sunlit {
+  pub readonly tops: Map<Size, Top>,
+  pool: Pool,
+  exposure: Exposure,
+  deck_density: F64,
+}
+
+pub fn Sunlit.of(study: Study) -> Sunlit {
+  basin = study.scene.basin
+  grain = max(study.scene.grain, (basin.length * basin.width / rough_cells).sqrt())
+  rough = Study.of(Scene { ..study.scene, grain })
+  var sunlit = Sunlit {
+    tops: Map(),
+    pool: rough.pool,
+    exposure: rough.expose(0),
+    deck_density: rough.sunlight.deck_density(),
+  }
+
+  gauge = Gauge.at(study, 0)
+  for part in 0..study.pool.parts.size {
+    middle = sunlit.middle(part) else continue
+    sunlit.tops[part] = Top {
+      middle,
+      contrast: max(gauge.pattern(middle.z).contrast(), least_contrast),
+    }
+  }
+
+  sunlit
+}
+
+// Returns none if no cell of the top is both sunlit and under open water.
+fn Sunlit.middle(self, part: Size) -> Vec? {
+  box = @pool.parts[part]
+  sheet = @exposure.sheet(part, :green, :up)
+  down = if box.kind == :basin { 1.0 } else { 0.0 }
+  var cells = List<(Vec, F64)>(), total = 0.0, moment = vec(0.0, 0.0, 0.0)
+  for row in 0..sheet.rows {
+    for column in 0..sheet.columns {
+      shares =
+        vec((F64(column) + 0.5) / F64(sheet.columns), (F64(row) + 0.5) / F64(sheet.rows), down)
+      place = box.low + (box.high - box.low).times(shares)
+      light = @light(part, place)
+      if light == 0.0 or not @pool.is_water(place - vec(0.0, 0.0, 1e-6)) { continue }
+      cells.push((place, light))
+      total += light
+      moment += place * light
+    }
+  }
+
+  // The light's center may itself be in a shadow.
+  bright = cells.filter(((_, light)) => 2.0 * light >= total / F64(cells.size))
+  bright.map(cell => cell.0).min_by(place => (place - moment / total).length())
+}
+
+// Returns the light at a place on a top, as a share of the deck's, or 0 if it isn't sunlit.
+fn Sunlit.light(self, part: Size, place: Vec) -> F64 {
+  (x, y) = @pool.parts[part].on_face(:up, place)
+  density = Color.all.sum(color => @exposure.sheet(part, color, :up).density_at(x, y))
+  share = density / (F64(Color.all.size) * @deck_density)
+  if share >= sunlit_share { share } else { 0.0 }
+}
+
+// Returns how strongly the net on a top shows along a line of sight.
+pub fn Sunlit.net_along(self, ray: Ray) -> F64 {
+  hit = @pool.first_hit(ray)
+  top = @tops.get(hit.part) else return 0.0
+  if hit.facing != :up or hit.distance > sight { return 0.0 }
+  @light(hit.part, ray.at(hit.distance)) * top.contrast * Color.green.survival(hit.distance)
+}
