@@ -52,7 +52,9 @@ pub fn Sheet.gather_spread(edit self, places: [(F64, F64); 4]) {
 
   // Half as many steps each way make a quarter of the weight.
   steps = fineness / 2
-  for (x, y) in places {
+  for at, (x, y) in places {
+    invariant @cells.sum() == @bundles * bundle_weight + at * steps * steps
+
     across = neighbors(x * @columns_per_meter, @columns, steps)
     share(edit @cells, @columns, across, neighbors(y * @rows_per_meter, @rows, steps), steps)
   }
