@@ -157,7 +157,10 @@ fn stale_views(names: [Text], frames: Int) -> List<Text> {
 // Returns each file that a run may replace or remove. A save clears away an unfinished one.
 fn at_risk(folder: Path, frames: Int) -> List<Path> {
   // No old view is removed from a folder that can't be listed.
-  names = io.list_names(folder) catch _ { List<Text>() }
+  names = io.list_names(folder) catch io.Error { reason: :missing | :not_folder | :denied, .. } {
+    List<Text>()
+  }
+
   var paths: List<Path> = [loop_path(folder), strip_path(folder)]
   for frame in 0..frames { paths.push(view_path(folder, frame, frames)) }
   for name in stale_views(names, frames) + names.filter(each => file_trees.is_unfinished(each)) {
