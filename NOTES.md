@@ -18,9 +18,10 @@ None.
 - A bundle is red, green or blue, and 16 of each color set out for each cell of the surface. The
   same scene always gives the same output.
 - A bundle has one fate. It's never split into a reflected part and a landed part, and light that has
-  landed doesn't bounce on.
+  landed doesn't bounce on. Under a wide sun, its light is spread over the surface where it landed.
 - The sun is an evenly bright disc, so the top of a low sun sends the pool more bundles than its
-  bottom does. A sun of width 0 is a point.
+  bottom does. A sun of width 0 is a point. Any other also grazes the walls that run toward it, so
+  the report can list one with a few bundles and no sunlit area.
 - The water is very clean, and absorbs red first. The soft light in the shade, the haze and the sky
   in the views are painted in, and aren't part of any count.
 - The walls rise just as high as the crests can. A bundle that strikes something above the
@@ -42,7 +43,8 @@ None.
   Steps, ledges and walls are left out of it.
 - Contrast is measured with green light at the scene's grain, and averaged over up to eight frames.
   The gauge has rays of its own, which are bent but not dimmed, and aren't among the counted bundles.
-  Many times deeper than the focus, their speckle alone can read as a contrast of up to about 0.4.
+  They come from the sun's middle, and their net is blurred by the disc as it's seen through level
+  water. Under a sun less than 1° high, that can read up to a tenth too sharp.
   A patch that gets no light at all, as a tiny one can under a low sun, reads as a contrast of 0.
 - A tile in the strip shows the first frame, with north at the top. The contrast on its label is the
   average over the frames that were gauged.

@@ -6,7 +6,7 @@ its floor, ledges and walls, and finds the depth where that net is sharpest.
     stet build
     tmp/main examples/freediving.json pictures
 
-That takes about half a minute on four cores, and saves these in pictures/:
+That takes a minute or so on four cores, and saves these in pictures/:
 
 - `view-000.ppm`, `view-001.ppm` and so on: the loop of underwater views.
 - `loop.svg`: the same views, which a browser plays as an endless loop. It's about 1 MB a frame.
@@ -15,7 +15,7 @@ That takes about half a minute on four cores, and saves these in pictures/:
 It prints each ripple's cycles, how many bundles of light were reflected, absorbed and landed, the
 sunlit area and peak brightness of each surface, and the contrast at each depth. The last line is
 
-    Sharpest at 5.00 m, where the contrast is 1.765.
+    Sharpest at 4.75 m, where the contrast is 1.661.
 
 It exits with 2 if the scene can't be used, and then writes nothing. It exits with 1 if the output
 can't be written. A run that would replace or remove its own scene file is refused too, with 2.
@@ -32,23 +32,42 @@ still surface, and bearings go clockwise from north. Only `basin`, `sun` and `ri
 | `steps` | A list of blocks that stand on the floor: `name`, `x` and `y` as `[from, to]`, and the top's `depth` |
 | `ledges` | A list of slabs with water below them: the same, and a `thickness` |
 | `line` | The guide line: `x`, `y`, `length` and `thickness` (0.02) |
-| `sun` | Its `elevation` above the horizon, and its bearing, `azimuth` |
+| `sun` | An evenly bright disc: its middle's `elevation` above the horizon and bearing, `azimuth`, and its `width`, from 0 to 1 (0.53) |
 | `ripples` | A list: `wavelength`, `height` from trough to crest, the `heading` it travels toward, and `phase` (0) |
 | `loop` | `seconds` (4) and `frames` (48) |
 | `view` | `from` and `toward` as `[x, y, depth]` (chosen for you), `angle` (75), `width` (640) and `height` (400) |
 | `gauge` | Contrast is measured at every `spacing` (0.25) of depth, on a square whose side is `patch` (4) |
 | `grain` | The size of the cells that gather light (0.025) |
 
+If the view has neither `from` nor `toward`, it shows the net on a sunlit top or floor, if there is one.
+
 For a quick look, set `frames` to 1. Time and memory grow with the pool's area over the grain
-squared: a pool of 50 × 25 × 60 m takes about 6 s a frame and 2 GB, so give it a coarser grain.
+squared: a pool of 50 × 25 × 60 m takes about 10 s a frame and 2 GB, so give it a coarser grain. A
+sun of width 0 is up to twice as quick, but makes a deep net look far too sharp.
 
 A scene is refused if the basin's six faces, counting its open top, have an area of over 200 million
 times the grain squared, or if the gauge's patch is over 4,000 cells across. A scene within these
 limits can still be too large for your machine.
 
+## False contrast
+
+The gauge has only so many rays and so much water, so far below a ripple's focus it reads some
+contrast that isn't there. These are the most that it added in 160 scenes, against a separate tracer
+with no edge to its water. Each had one ripple, a sun 10° or more high, the default grain and patch,
+and depths down to 40 m. They're measurements, and not limits.
+
+| Ripple | The usual sun | A width of 0 |
+|-|-|-|
+| 0.1 to 0.5 m long | about 0.15, and 0.1 from 20 m down | about 0.3, for readings of up to 0.4 |
+| 0.5 to 2 m long, which wants a larger `gauge.patch` | about 0.2 | about 0.15 |
+
+Under the usual sun, the depth that was named always had at least nine tenths of the highest true
+contrast. With a width of 0, it fell short of that in 8 of the scenes. So doubt a sharpest depth
+whose contrast is no higher than these figures, and try a finer `gauge.spacing`.
+
 ## What's proved, and what's only tested
 
-Proved, for any run that finishes, with where each proof stops:
+Proved, for any run that finishes and a sun of any width, with where each proof stops:
 
 - **Every bundle is counted once.** In each frame, each bundle that sets out is recorded once, as
   reflected, absorbed or landed. Each frame is added to the loop's totals once, and the three totals
@@ -61,6 +80,8 @@ Proved, for any run that finishes, with where each proof stops:
 - **No bundle is gathered or counted on an underside,** whatever the sun and the ripples do. That the
   views draw an underside with no direct light is only tested.
 - **A bundle lands on the nearest of the parts that its ray meets,** in the air or in the water.
+  Under a wide sun, three more rays spread its light, and only to places on that same surface that
+  they reach through the water with nothing in their way.
   Working out where a ray meets each part, and where it meets the water, is only tested.
 - **The depth that's named has the highest of the measured contrasts.** The report's last line names
   that depth, and it's among those chosen for the strip. Measuring the contrasts, rounding a depth
@@ -79,13 +100,18 @@ Only tested, against something other than the code itself:
 - Refraction, reflection and absorption, against Snell's and Fresnel's laws on level and tilted water.
 - The light on every face under still water, against a plain model that looks back toward the sun.
 - The surface at every frame, against the plain sum of the scene's ripples.
-- The gauge, against the lens formula, and cell by cell against a traced floor under crossing ripples.
-  Far below the focus, it's only tested that the net stays fainter than at the focus.
+- The gauge, against the lens formula, and cell by cell against a traced floor under crossing ripples,
+  which is how the gauge and the views are shown to have the same sun. Far below the focus, it's only
+  tested that the net stays fainter than at the focus, and that a short ripple leaves little speckle.
+- The sun's disc, against the share of light from each part of it, the soft edge of a ledge's shadow,
+  and the fading of a faint net.
+- That the example's ripples leave a floor no grainier than a point sun does, against a finer tracing.
 - The saved views, by following a crest through their pixels, and `loop.svg`, by decoding and timing
   it in Python.
 
 The camera, the strip, the report's tables and notes, the refusals and that a run repeats exactly are
-tested by examples. The painted shade, haze and tiles are hardly tested, beyond being dim or bright.
+only tested. So is that a run leaves its scene file alone, which is checked once, before it writes.
+The painted shade, haze and tiles are hardly tested, beyond being dim or bright.
 
 Checked at run time: the scene's ranges, indexes, overflow, that sunlight travels downward, and that
 each frame has as many surfaces as the totals do.
