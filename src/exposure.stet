@@ -1,5 +1,4 @@
 // What became of all the sunlight at one moment.
-import arrays
 import ./optics { Color }
 import ./pool { Facing, Pool }
 import ./ripples { Surface }
@@ -93,7 +92,9 @@ fn Exposure.record(edit self, pool: Pool, color: Color, fate: Fate) {
       part = pool.parts[landing.part]
       edit sheet = @sheets[sheet_index(landing.part, color, landing.facing)]
       if landing.spread is some(spread) {
-        sheet.gather_spread(arrays.map(spread, point => part.on_face(landing.facing, point)))
+        var places = [(0.0, 0.0); 4]
+        for at, point in spread { places[at] = part.on_face(landing.facing, point) }
+        sheet.gather_spread(places)
       } else {
         (x, y) = part.on_face(landing.facing, landing.point)
         sheet.gather(x, y)

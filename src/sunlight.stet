@@ -5,7 +5,6 @@
 //
 // Under a wide sun a bundle is a narrow cone of four rays. The first decides its fate, and the
 // others only spread its light over the face where it lands. With one ray, the views were grainy.
-import arrays
 import ./disc { Disc }
 import ./optics { Color }
 import ./pool { Facing, Hit, Pool }
@@ -87,7 +86,7 @@ fn Sunlight.beams(self, spot: Spot) -> Beams {
   area = fraction(spot.stride(11.0.sqrt(), 5.0.sqrt()))
   turns = fraction(spot.stride(3.0.sqrt(), 2.0.sqrt()))
   (first, second) = (disc.place(area, turns), disc.place(1.0 - area, turns + 0.25))
-  arrays.map([first, second, -first, -second], place => @disc.beam(place))
+  [@disc.beam(first), @disc.beam(second), @disc.beam(-first), @disc.beam(-second)]
 }
 
 fn Spot.stride(self, per_column: F64, per_row: F64) -> F64 {
@@ -170,11 +169,13 @@ pub fn Sunlight.fate(self, pool: Pool, arrival: Arrival, spot: Spot, color: Colo
       if lot >= entering * color.survival(hit.distance) { return :absorbed }
       place = landing(ray, hit)
       if @disc.is_point { return :landed(place) }
-      others = arrays.map([1, 2, 3], at => {
-        place.beside(pool, Ray { origin: point, direction: color.refract(beams[at], normal) })
-      })
+      var spread = [place.point; 4]
+      for at in 1..4 {
+        other = Ray { origin: point, direction: color.refract(beams[at], normal) }
+        spread[at] = place.beside(pool, other)
+      }
 
-      :landed(Landing { ..place, spread: [place.point, others[0], others[1], others[2]] })
+      :landed(Landing { ..place, spread })
     }
   }
 }
