@@ -1,7 +1,8 @@
 # Notes
 
 ## Open questions
-None.
+- When the day's sharpest depth is the floor, should its line add that the focus may be deeper still,
+  as the usual last line does? None of the day's cases has that, so for now it doesn't.
 
 ## Rules that must always hold
 1. At any width of the sun, every bundle is counted exactly once: as reflected, absorbed or landed.
@@ -13,6 +14,12 @@ None.
 6. The gauge and the views are lit by the same sun, so a floor at a gauged depth shows the net that
    the gauge measured.
 7. A run never changes or removes its scene file.
+8. Each slot of a day gives just the sunlit cells and contrasts of a one-frame run with its printed
+   sun, and counts once.
+9. No place gets more hours than the listed slots last, and an underside gets none. The maps show the
+   hours that the table was made from.
+10. The day's sharpest depth has the highest of the day's contrasts.
+11. More slots take no more memory, beyond their lines in the report.
 
 ## Other rules
 - A bundle is red, green or blue, and 16 of each color set out for each cell of the surface. The
@@ -56,12 +63,27 @@ None.
   much net as a close view would. Otherwise the camera moves to the sunlit top or floor whose net is
   largest, brightest and sharpest. A top above the troughs doesn't count, and a sliver of light
   that's far narrower than a hundredth of the basin can be missed.
+- A time has two digits on each side of its colon, and "24:00" is the midnight that ends the date.
+- The sun at a time is found to 0.02°, with no bending by the air. `turn` is taken from its bearing,
+  and both angles are rounded to a tenth of a degree before they're used or judged too low. A typed
+  `azimuth` follows the plan, so `turn` doesn't change it.
+- A slot is lit by the sun at its own middle, even if it's the short last one. It's left out if that
+  sun's lower edge is under 0.1° high, and a day with no slots left lists no depths.
+- A day's table of hours lists each surface that's ever sunlit and every ledge's top and underside,
+  but never the guide line's top. Areas are compared in whole cells, and the earliest slot wins a tie.
+- The day's contrast at a depth is the slots' average, each weighted by its length times the sine of
+  its elevation.
+- The maps' shades run from no hours to the most in the table. Each map is as large as fits its box,
+  so a long guide line is only a hairline until it's enlarged.
+- A map is hatched where its surface is buried in a step or a ledge, or is shared with one that comes
+  first. Light blurs by up to a cell, so a cell at the edge of the hatching can still have hours.
 - These are refused: a sun whose lower edge is under 0.1° high, a ripple that's taller than a seventh
   of its wavelength, troughs that could reach the floor, a part that doesn't fit in the basin, a
   camera that isn't in open water, and a size under a millimeter or over a kilometer.
   Lengths are compared to a nanometer.
 - A run replaces the pictures in its folder, and removes what's left of an earlier loop: each
   `view-NNN.ppm` (of three to six digits) that isn't its own, and that counting up from 0 reaches
-  with no gap. Each file is saved whole, but a run that fails may leave some old and some new.
+  with no gap. A run without a day removes `hours.svg` too.
+  Each file is saved whole, but a run that fails may leave some old and some new.
 - A run is refused if its scene is a file that it would replace or remove, under any spelling or link.
   A link out of the folder is never followed, and is taken for the scene if it has the scene's name.
