@@ -414,3 +414,87 @@ test "a misspelled field is named, at any level of the scene" with scenarios {
     expect reason.contains(" isn't allowed here")
   })
 }
+
+const two_ripples: Str = `"ripples": [{"wavelength": 1, "height": 0.06, "heading": 90}, `
+  + `{"wavelength": 0.8, "height": 0.03, "heading": 10, "phase": 40}]`
+
+const coarse: Str = `"gauge": {"spacing": 1, "patch": 2}, "grain": 0.1`
+
+const nice: Str =
+  `"site": {"latitude": 43.7, "longitude": 7.3, "utc_offset": 2, "date": "2027-06-21"}`
+
+// Runs a scene that has to be accepted, and returns the report.
+fn report_of(source: Str, folder: Str = "out") -> Text {
+  write_file("pool.json", source)
+  outcome = run_command("pool.json {folder}")
+  expect outcome.exit_code == 0 and outcome.stderr == ""
+  outcome.stdout
+}
+
+test "a sun that's given by its time is as if its angles were typed, with one more line"
+    with scenarios {
+  source = snapshot([
+    `"basin": {"length": 3, "width": 2, "depth": 4}`,
+    `"site": {"latitude": 27.65, "longitude": 34.27, "utc_offset": 2, "date": "2028-02-29"`,
+    `"turn": 250}, "sun": {"time": "14:20"}`,
+    two_ripples,
+    coarse,
+  ])
+  expected = """
+    At 14:20 the sun is 40.3° high, on a bearing of 340.1°.
+
+    Ripples, in a loop of 4 s and 1 frame
+    wavelength  cycles   period  natural period
+    1 m              5  0.800 s         0.800 s
+    0.8 m            6  0.667 s         0.716 s
+
+    Bundles of light
+    fate       bundles   share
+    reflected      975    3.4%
+    absorbed     4,234   14.7%
+    landed      23,588   81.9%
+    all         28,797  100.0%
+
+    Where the light lands (the peak is compared with sunlight on the deck)
+    surface     bundles  sunlit area  peak
+    south wall   20,926      7.85 m²  8.6×
+    east wall     2,662      2.86 m²  0.5×
+
+    Contrast in open water
+    depth   contrast
+    1.00 m     0.544
+    2.00 m     1.410
+    3.00 m     1.798  sharpest
+    4.00 m     1.435
+
+    Sharpest at 3.00 m, where the contrast is 1.798.
+    """
+  with_tool(() => {
+    timed = report_of(source)
+    expect timed == "{expected}\n"
+    typed = source.replace(`"time": "14:20"`, `"elevation": 40.3, "azimuth": 340.1`)
+    expect report_of(typed, "typed") == timed.cut_text("\n\n").1
+    for name in ["view-000.ppm", "loop.svg", "strip.svg"] {
+      expect read_file_bytes("out/{name}") is some(saved)
+        and read_file_bytes("typed/{name}") == saved
+    }
+  })
+}
+
+test "a site or a time that can't be used is refused, and its field is named" with scenarios {
+  source = snapshot([shaft, no_ripples, nice, `"sun": {"time": "12:00"}`])
+  (right, wrong, start) = each(
+    (nice, `"site": null`, `"sun.time" needs a "site"`),
+    (`"12:00"`, `"12:00", "elevation": 60`, `"sun.time" can't be given together`),
+    (`"12:00"`, `"12:00", "azimuth": 60`, `"sun.time" can't be given together`),
+    (`"time": "12:00"`, `"azimuth": 60`, `"sun.elevation": is needed`),
+    (`"time": "12:00"`, `"elevation": 60`, `"sun.azimuth": is needed`),
+    ("12:00", "23:00", `"sun.time" is when the sun's lower edge is under 0.1 degrees`),
+    ("12:00", "12:60", `"sun.time": must be a time from 00:00 to 24:00`),
+    ("2027-06-21", "2027-02-29", `"site.date": `),
+    ("2027-06-21", "2027-06-21T12:00", `"site.date": `),
+  )
+  with_tool(() => {
+    expect refusal(source.replace(right, wrong)).starts_with("poollight: {start}")
+  })
+}

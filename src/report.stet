@@ -4,19 +4,28 @@ import ./account { Account }
 import ./cautions
 import ./contrast { Survey }
 import ./pool { Pool }
+import ./scene { Scene }
 import ./study { Study }
 
 pub fn text(study: Study, account: Account, survey: Survey) -> Text {
   claim result.ends_with("\n{verdict(survey)}\n")
 
   [
-    ripples(study),
+    moment(study.scene) + ripples(study),
     fates(account),
     faces(study.pool, account) + thin_parts(study),
     contrasts(survey),
     "{verdict(survey)}\n",
   ].join("\n")
 }
+
+fn moment(scene: Scene) -> Text {
+  time = scene.sun_time else return ""
+  sun = scene.sun
+  "At {time} the sun is {degrees(sun.elevation)} high, on a bearing of {degrees(sun.azimuth)}.\n\n"
+}
+
+fn degrees(angle: F64) -> Text { "{angle.to_fixed(1)}°" }
 
 fn ripples(study: Study) -> Text {
   timing = study.scene.timing

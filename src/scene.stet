@@ -3,11 +3,15 @@
 // Lengths are in meters and angles in degrees. x runs east and y north from the basin's southwest
 // corner, and depth runs down from the still surface. Bearings go clockwise from north.
 import json { Json }
+import ./local_time { LocalTime }
 import ./sheet
+import ./site { Site }
 
 pub const most_frames = 1_000_000
 const most_basin_cells = 200e6
 const most_patch_cells = 4000
+const usual_sun_width = 0.53
+const usual_grain = 0.025
 
 // These ranges are far wider than any pool. They keep the geometry clear of overflow and rounding.
 pub type Length = F64 where 0.001 <= it <= 1000.0, "must be 0.001 to 1000 meters"
@@ -38,9 +42,16 @@ pub data Line { x: Position, y: Position, length: Length, thickness: Length = 0.
 
 // An evenly bright disc that's `width` across. The elevation and the azimuth are those of its
 // middle.
-pub data Sun { elevation: Elevation, azimuth: Angle, width: SunWidth = 0.53 }
-  where not is_less(elevation - width / 2.0, 0.1),
-    "must have its lower edge 0.1 degrees or more above the horizon"
+pub data Sun { elevation: Elevation, azimuth: Angle, width: SunWidth = usual_sun_width }
+  where is_high_enough(elevation, width)
+
+fn is_high_enough(elevation: F64, width: F64) -> Bool { not is_less(elevation - width / 2.0, 0.1) }
+
+// Returns the sun at `minutes` after the site's midnight, or none if it's too low.
+pub fn Sun.over(place: Site, minutes: F64, width: SunWidth) -> Sun? {
+  (elevation, azimuth) = place.sun_angles(minutes)
+  if is_high_enough(elevation, width) { Sun { elevation, azimuth, width } } else { none }
+}
 
 // `height` is from trough to crest, and `heading` is the bearing that the ripple travels toward.
 pub data Ripple { wavelength: Length, height: Position, heading: Angle, phase: Angle = 0.0 }
@@ -71,14 +82,40 @@ pub data Scene {
   ledges: List<Ledge> = [],
   line: Line? = none,
   sun: Sun,
+  sun_time: LocalTime? = none,  // when the sun stands there, if that's how it was given
   ripples: List<Ripple>,
   timing: Timing = Timing {},
   view: View = View {},
   gauge: Gauging = Gauging {},
-  grain: Length = 0.025,  // the size of the cells that gather light
+  grain: Length = usual_grain,  // the size of the cells that gather light
 }
 
-pub Scene is Json { timing as "loop" }
+// A scene as it's written, before its sun has been found.
+data Draft {
+  basin: Basin,
+  steps: List<Step> = [],
+  ledges: List<Ledge> = [],
+  line: Line? = none,
+  site: Site? = none,
+  sun: DraftSun,
+  ripples: List<Ripple>,
+  timing: Timing = Timing {},
+  view: View = View {},
+  gauge: Gauging = Gauging {},
+  grain: Length = usual_grain,
+}
+
+Draft is Json { timing as "loop" }
+
+// This should have either both angles or a time.
+data DraftSun {
+  elevation: Elevation? = none,
+  azimuth: Angle? = none,
+  time: LocalTime? = none,
+  width: SunWidth = usual_sun_width,
+}
+  where elevation.map(degrees => is_high_enough(degrees, width)) else true,
+    "must have its lower edge 0.1 degrees or more above the horizon"
 
 // A part of the scene that doesn't fit with the rest.
 pub data Misfit { name: Text, problem: Problem }
@@ -92,11 +129,14 @@ pub table Problem | message: Str {
   at_eye          | "must differ from the place that the view is seen from"
   too_large       | "has over 200 million cells on its faces. Try a coarser grain."
   too_wide        | "is over 4,000 cells across. Try a coarser grain."
+  needs_site      | "needs a \"site\""
+  with_angle      | "can't be given together with an elevation or an azimuth"
+  too_low         | "is when the sun's lower edge is under 0.1 degrees above the horizon"
   in_the_way      | "is the scene, and this run would replace or remove it. Try another folder."
 }
 
 pub fn Scene.read(source: [u8]) -> Scene {
-  scene = json.decode_strict<Scene>(source, accepts_non_finite: false)
+  scene = json.decode_strict<Draft>(source, accepts_non_finite: false).finish()
   basin = scene.basin
   for step in scene.steps {
     basin.check_footprint(step.name, step.x, step.y)
@@ -130,6 +170,40 @@ pub fn Scene.read(source: [u8]) -> Scene {
 
   scene
 }
+
+fn Draft.finish(self) -> Scene {
+  Scene {
+    basin: @basin,
+    steps: @steps,
+    ledges: @ledges,
+    line: @line,
+    sun: @sun.find(@site),
+    sun_time: @sun.time,
+    ripples: @ripples,
+    timing: @timing,
+    view: @view,
+    gauge: @gauge,
+    grain: @grain,
+  }
+}
+
+fn DraftSun.find(self, place: Site?) -> Sun {
+  time = @time else {
+    elevation = @elevation else fail missing("sun.elevation")
+    azimuth = @azimuth else fail missing("sun.azimuth")
+    return Sun { elevation, azimuth, width: @width }
+  }
+
+  if @elevation is not none or @azimuth is not none {
+    fail Misfit { name: "sun.time", problem: :with_angle }
+  }
+
+  known = place else fail Misfit { name: "sun.time", problem: :needs_site }
+  Sun.over(known, F64(time.minutes), @width)
+    else fail Misfit { name: "sun.time", problem: :too_low }
+}
+
+fn missing(path: Str) -> json.Error { json.Error { path, reason: "is needed", cause: :missing } }
 
 pub const line_name: Str = "guide line"
 

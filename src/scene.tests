@@ -229,3 +229,58 @@ test "at any grain, the patch may be 4,000 cells across, and no more" (grain: Gr
   expect is_accepted(in_cells(grain, 1, 1, 1, 4000))
   expect not is_accepted(in_cells(grain, 1, 1, 1, 4001))
 }
+
+const nice: Str =
+  `"site":{"latitude":43.7,"longitude":7.3,"utc_offset":2,"date":"2027-06-21","turn":9}`
+
+test "a site's number at its limit is accepted, and one just past it is refused by name" {
+  (field, usual, limit, past) = each(
+    ("latitude", "43.7", "90", "90.01"),
+    ("latitude", "43.7", "-90", "-90.01"),
+    ("longitude", "7.3", "180", "180.01"),
+    ("longitude", "7.3", "-180", "-180.01"),
+    ("utc_offset", "2", "14", "14.01"),
+    ("utc_offset", "2", "-12", "-12.01"),
+    ("turn", "9", "360", "360.01"),
+    ("turn", "9", "-360", "-360.01"),
+    ("date", `"2027-06-21"`, `"2000-01-01"`, `"1999-12-31"`),
+    ("date", `"2027-06-21"`, `"2099-12-31"`, `"2100-01-01"`),
+  )
+  was = "\"{field}\":{usual}"
+  expect Scene.read(with_parts(nice).replace(was, "\"{field}\":{limit}")) succeeds
+  expect refused_field(with_parts(nice).replace(was, "\"{field}\":{past}")) == "site.{field}"
+}
+
+fn refused_field(text: Str) -> Text? {
+  _ = Scene.read(text) catch e {
+    return match e {
+      json.Error(error) => error.path
+      Misfit(misfit) => misfit.name
+    }
+  }
+
+  none
+}
+
+test "a site doesn't turn a sun whose angles are typed" {
+  expect Scene.read(with_parts(nice)) == Scene.read(source(`"ripples":[]`))
+}
+
+test "at dawn, a time is accepted just when its rounded angles would be" {
+  place = json.decode<Draft>(with_parts(nice)).site else panic("there's a site")
+  (width, lowest) = each(("0", 0.1), ("0.53", 0.4), ("1", 0.6))
+
+  // The sun rises at 05:55.
+  for minutes in 345..=365 {
+    (elevation, azimuth) = place.sun_angles(F64(minutes))
+    [timed, typed] = [
+      "\"time\":\"{LocalTime { minutes }}\"",
+      "\"elevation\":{elevation.to_fixed(1)},\"azimuth\":{azimuth.to_fixed(1)}",
+    ].map(
+      sun => with_parts(nice).replace(`"elevation":60,"azimuth":180`, "{sun},\"width\":{width}")
+    ) else panic("there are two")
+    expect is_accepted(timed) == is_accepted(typed)
+    expect is_accepted(timed) == (elevation >= lowest)
+    if elevation >= lowest { expect Scene.read(timed).sun == Scene.read(typed).sun }
+  }
+}
