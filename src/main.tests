@@ -498,3 +498,11 @@ test "a site or a time that can't be used is refused, and its field is named" wi
     expect refusal(source.replace(right, wrong)).starts_with("poollight: {start}")
   })
 }
+
+test "a day without a site is refused" with scenarios {
+  with_tool(() => {
+    sun = `"sun": {"elevation": 60, "azimuth": 180}`
+    expect refusal(snapshot([shaft, no_ripples, `"day": {}`, sun]))
+      == "poollight: \"day\" needs a \"site\"\n"
+  })
+}

@@ -1,5 +1,7 @@
 // Scenes for the other modules' tests.
+import time
 import ./scene { Basin, Ledge, Line, Ripple, Scene, Span, Step, Sun, Timing }
+import ./site { Site }
 import ./space { Vec }
 
 pub type Tenths = Int where 0 <= it <= 9
@@ -10,6 +12,13 @@ pub data Block { x: (Tenths, Tenths), y: (Tenths, Tenths), depth: Tenths, is_ste
 
 // Unlike a disc, this sends no light to the walls.
 pub const point_overhead: Sun = Sun { elevation: 90.0, azimuth: 0.0, width: 0.0 }
+
+pub const nice: Site = Site {
+  latitude: 43.7,
+  longitude: 7.3,
+  utc_offset: 2.0,
+  date: time.Date { year: 2027, month: 6, day: 21 },
+}
 
 // An empty basin of still water, with the sun overhead.
 pub fn still(length: F64, width: F64, depth: F64) -> Scene {

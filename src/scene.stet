@@ -18,6 +18,7 @@ pub type Length = F64 where 0.001 <= it <= 1000.0, "must be 0.001 to 1000 meters
 pub type Position = F64 where 0.0 <= it <= 1000.0, "must be 0 to 1000 meters"
 pub type Seconds = F64 where 0.001 <= it <= 86_400.0, "must be 0.001 to 86400 seconds"
 pub type Frames = Int where 1 <= it <= most_frames
+pub type SlotMinutes = Int where 1 <= it <= 1440
 pub type Pixels = Int where 1 <= it <= 65_535
 
 pub type Angle = F64 where -360.0 <= it <= 360.0, "must be -360 to 360 degrees"
@@ -63,6 +64,15 @@ pub data Timing { seconds: Seconds = 4.0, frames: Frames = 48 }
 // Contrast is measured every `spacing` meters of depth, on a square that's `patch` meters each way.
 pub data Gauging { spacing: Length = 0.25, patch: Length = 4.0 }
 
+// The hours to follow the sun through, in slots of `slot_minutes`.
+pub data Day {
+  from: LocalTime = LocalTime { minutes: 0 },
+  to: LocalTime = LocalTime { minutes: 1440 },
+  slot_minutes: SlotMinutes = 30,
+}
+
+Day is Json { slot_minutes as "every" }
+
 // x, y and depth.
 pub type Point = [F64; 3]
   where it.all(meters => meters.abs() <= 1000.0), "must have numbers from -1000 to 1000 meters"
@@ -83,6 +93,7 @@ pub data Scene {
   line: Line? = none,
   sun: Sun,
   sun_time: LocalTime? = none,  // when the sun stands there, if that's how it was given
+  day: (Site, Day)? = none,
   ripples: List<Ripple>,
   timing: Timing = Timing {},
   view: View = View {},
@@ -97,6 +108,7 @@ data Draft {
   ledges: List<Ledge> = [],
   line: Line? = none,
   site: Site? = none,
+  day: Day? = none,
   sun: DraftSun,
   ripples: List<Ripple>,
   timing: Timing = Timing {},
@@ -132,6 +144,7 @@ pub table Problem | message: Str {
   needs_site      | "needs a \"site\""
   with_angle      | "can't be given together with an elevation or an azimuth"
   too_low         | "is when the sun's lower edge is under 0.1 degrees above the horizon"
+  not_before      | "must be before \"day.to\""
   in_the_way      | "is the scene, and this run would replace or remove it. Try another folder."
 }
 
@@ -179,12 +192,19 @@ fn Draft.finish(self) -> Scene {
     line: @line,
     sun: @sun.find(@site),
     sun_time: @sun.time,
+    day: if @day is some(day) { day.at(@site) } else { none },
     ripples: @ripples,
     timing: @timing,
     view: @view,
     gauge: @gauge,
     grain: @grain,
   }
+}
+
+fn Day.at(self, place: Site?) -> (Site, Day) {
+  known = place else fail Misfit { name: "day", problem: :needs_site }
+  if @from.minutes >= @to.minutes { fail Misfit { name: "day.from", problem: :not_before } }
+  (known, self)
 }
 
 fn DraftSun.find(self, place: Site?) -> Sun {

@@ -284,3 +284,29 @@ test "at dawn, a time is accepted just when its rounded angles would be" {
     if elevation >= lowest { expect Scene.read(timed).sun == Scene.read(typed).sun }
   }
 }
+
+test "a day runs from midnight to midnight in half hours, unless it says otherwise" {
+  (fields, expected) = each(
+    ("", "00:00 24:00 30"),
+    (`"from":"23:59","every":1440`, "23:59 24:00 1440"),
+    (`"to":"00:01","every":1`, "00:00 00:01 1"),
+  )
+  (_, day) = Scene.read(with_parts("{nice},\"day\":\{{fields}}")).day else panic("there's a day")
+  expect "{day.from} {day.to} {day.slot_minutes}" == expected
+}
+
+test "a day that can't be followed is refused by name" {
+  (fields, name) = each(
+    (`"from":"12:00","to":"12:00"`, "day.from"),
+    (`"from":"12:01","to":"12:00"`, "day.from"),
+    (`"from":"24:00"`, "day.from"),
+    (`"to":"00:00"`, "day.from"),
+    (`"from":"noon"`, "day.from"),
+    (`"to":"24:01"`, "day.to"),
+    (`"every":0`, "day.every"),
+    (`"every":1441`, "day.every"),
+    (`"every":7.5`, "day.every"),
+    (`"evry":30`, "day.evry"),
+  )
+  expect refused_field(with_parts("{nice},\"day\":\{{fields}}")) == name
+}
