@@ -9,6 +9,7 @@ import system
 import ./account { Account }
 import ./camera { Camera }
 import ./contrast
+import ./daylight
 import ./flipbook
 import ./report
 import ./scene { Misfit, Scene, most_frames }
@@ -62,7 +63,13 @@ fn run(study: Study, camera: Camera, folder: Path) -> Text {
   remove_stale_views(folder, study.water.frames)
   survey = contrast.measure(study)
   io.save(strip_path(folder), strip.svg(study, survey))
-  report.text(study, account, survey)
+  run_day(study) + report.text(study, account, survey)
+}
+
+// Returns the day's part of the report, which is empty if the scene has no day.
+fn run_day(study: Study) -> Text {
+  (place, day) = study.scene.day else return ""
+  report.of_day(daylight.follow(study, place, day))
 }
 
 fn save_loop(study: Study, camera: Camera, folder: Path) -> Account {

@@ -506,3 +506,61 @@ test "a day without a site is refused" with scenarios {
       == "poollight: \"day\" needs a \"site\"\n"
   })
 }
+
+// Returns the words in each row of the table whose title begins with `title`.
+fn table_of(printed: Str, title: Str) -> List<List<Text>> {
+  found = printed.split_text("\n\n").first_where(each => each.starts_with(title))
+    else panic("no such table")
+  lines = found.lines()
+  lines[2..].map(line => line.words().map(word => Text(word)))
+}
+
+fn number(word: Str) -> F64 { word.trim_suffix("°").to_float() else panic("not a number") }
+
+test "each slot has the sharpest depth of a one-frame run with its printed sun, and counts once"
+    with scenarios {
+  width = each("0", "0.9")
+  usual = small_scene
+    .replace(`"grain": 0.05`, `"grain": 0.2`)
+    .replace("200 }", "200, \"width\": {width} }")
+  day = `"day": {"from": "02:45", "to": "13:00", "every": 131}, "sun"`
+  with_tool(() => {
+    printed = report_of(usual.replace(`"sun"`, "{nice}, {day}"))
+    expect printed.ends_with("\n\n" + report_of(usual, "usual"))
+    for name in ["view-002.ppm", "loop.svg", "strip.svg"] {
+      expect read_file_bytes("out/{name}") is some(saved)
+        and read_file_bytes("usual/{name}") == saved
+    }
+
+    rows = table_of(printed, "The sun on 2027-06-21")
+    expect rows.map(row => row[0]) == ["04:56-07:07", "07:07-09:18", "09:18-11:29", "11:29-13:00"]
+    expect rows.map(row => row.has("rough")) == [true, false, false, false]
+    var sums = List.filled(12, 0.0), weights = 0.0
+    for at, row in rows {
+      sun = "{number(row[1])}, \"azimuth\": {number(row[2])}"
+      alone =
+        report_of(usual.replace(`50, "azimuth": 200`, sun).replace(`"frames": 3`, `"frames": 1`))
+      expect alone.contains("Sharpest at {row[3]} m, where the contrast is {row[5]}.")
+      expect alone.contains("the crests' shadows") == row.has("rough")
+      weight = [131.0, 131.0, 131.0, 91.0][at] * number(row[1]).to_radians().sin()
+      for depth, reading in table_of(alone, "Contrast in") {
+        sums[depth] += weight * number(reading[2])
+      }
+
+      weights += weight
+    }
+
+    // Both sides were rounded for print.
+    averages = table_of(printed, "Contrast over the day")
+    expect averages.size == 12
+    for depth, row in averages {
+      expect (number(row[2]) - sums[depth] / weights).abs() <= 0.001
+    }
+
+    [best] = averages.filter(row => row.has("sharpest")) else panic("one depth is marked")
+    expect averages.all(row => number(row[2]) <= number(best[2]))
+    expect printed.contains(
+      "Over the day, sharpest at {best[0]} m, where the contrast is {best[2]}.\n"
+    )
+  })
+}

@@ -3,6 +3,7 @@ import unicode
 import ./account { Account }
 import ./cautions
 import ./contrast { Survey }
+import ./daylight { Daylight }
 import ./pool { Pool }
 import ./scene { Scene }
 import ./study { Study }
@@ -14,9 +15,43 @@ pub fn text(study: Study, account: Account, survey: Survey) -> Text {
     moment(study.scene) + ripples(study),
     fates(account),
     faces(study.pool, account) + thin_parts(study),
-    contrasts(survey),
+    contrasts("Contrast in open water", survey),
     "{verdict(survey)}\n",
   ].join("\n")
+}
+
+// This goes before the usual report.
+pub fn of_day(day: Daylight) -> Text {
+  [
+    slots(day),
+    contrasts("Contrast over the day", day.survey),
+    "{day_verdict(day.survey)}\n\n",
+  ].join("\n")
+}
+
+fn slots(day: Daylight) -> Text {
+  var rows: List<List<Text>> = [["slot", "elevation", "bearing", "sharpest", "contrast"]]
+  for finding in day.findings {
+    slot = finding.slot
+    var row: List<Text> = [
+      "{slot.period}",
+      degrees(slot.sun.elevation),
+      degrees(slot.sun.azimuth),
+      finding.sharpest.map(reading => meters(reading.depth)) else "-",
+      finding.sharpest.map(reading => reading.contrast().to_fixed(3)) else "-",
+    ]
+    if finding.is_rough { row.push("rough") }
+    rows.push(row)
+  }
+
+  section("The sun on {day.date}", rows)
+}
+
+fn day_verdict(survey: Survey) -> Text {
+  at = survey.sharpest else return "Over the day, no depth is sharpest."
+  reading = survey.readings[at]
+  figure = reading.contrast().to_fixed(3)
+  "Over the day, sharpest at {meters(reading.depth)}, where the contrast is {figure}."
 }
 
 fn moment(scene: Scene) -> Text {
@@ -103,7 +138,7 @@ fn thin_parts(study: Study) -> Text {
   notes
 }
 
-fn contrasts(survey: Survey) -> Text {
+fn contrasts(title: Str, survey: Survey) -> Text {
   var rows: List<List<Text>> = [["depth", "contrast"]]
   for at, reading in survey.readings {
     var row: List<Text> = [meters(reading.depth), reading.contrast().to_fixed(3)]
@@ -111,7 +146,7 @@ fn contrasts(survey: Survey) -> Text {
     rows.push(row)
   }
 
-  section("Contrast in open water", rows)
+  section(title, rows)
 }
 
 pub fn verdict(survey: Survey) -> Text {
@@ -141,5 +176,5 @@ fn percent(count: Int, total: Int) -> Text {
 }
 
 fn section(title: Str, rows: [List<Text>]) -> Text {
-  "{title}\n{unicode.format_table(rows, [:left, :right, :right, :right])}"
+  "{title}\n{unicode.format_table(rows, [:left, :right, :right, :right, :right, :right])}"
 }

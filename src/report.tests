@@ -136,7 +136,7 @@ test "the verdict names the sharpest depth, and only speaks of the floor when th
 // Returns the depths in the table of contrasts.
 fn depth_labels(floor: F64, spacing: F64) -> List<Text> {
   scene = Scene { ..samples.still(0.1, 0.1, floor), gauge: Gauging { spacing, patch: 0.1 } }
-  rows_of(contrasts(contrast.measure(Study.of(scene)))).map(row => row[0])
+  rows_of(contrasts("Contrast", contrast.measure(Study.of(scene)))).map(row => row[0])
 }
 
 test "a floor that's a hair below a gauged depth isn't listed twice" {

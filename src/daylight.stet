@@ -1,0 +1,52 @@
+// Follows the sun through a day, a slot at a time.
+import ./cautions
+import ./contrast { Reading, Survey }
+import ./scene { Day, Scene, Sun, Timing }
+import ./site { Site }
+import ./slots { Slot }
+import ./study { Study }
+
+// All that's kept of one slot.
+pub data Finding { slot: Slot, sharpest: Reading?, is_rough: Bool }
+
+// `survey` has the contrasts averaged over the day.
+pub data Daylight { date: site.Date, findings: List<Finding>, survey: Survey }
+
+// Slots aren't traced side by side as frames are, since more of them mustn't take more memory.
+pub fn follow(study: Study, place: Site, day: Day) -> Daylight {
+  var findings = List<Finding>(), average = Average {}
+  for slot in slots.lit(place, day, study.scene.sun.width) {
+    moment = one_frame(study.scene, slot.sun)
+    survey = contrast.measure(moment)
+    average.add(slot, survey)
+    findings.push(Finding {
+      slot,
+      sharpest: survey.sharpest.map(at => survey.readings[at]),
+      is_rough: cautions.is_sun_too_low(moment.water, moment.scene),
+    })
+  }
+
+  Daylight { date: place.date, findings, survey: average.survey() }
+}
+
+fn one_frame(scene: Scene, sun: Sun) -> Study {
+  Study.of(Scene { ..scene, sun, timing: Timing { ..scene.timing, frames: 1 } })
+}
+
+// Each depth, with its weighted sum of millionths. There are no depths until a slot is added.
+type Average { sums: List<(F64, F64)> = [], weight: F64 = 0.0 }
+
+// A slot weighs as much as the light that falls on the pool in it.
+fn Average.add(edit self, slot: Slot, survey: Survey) {
+  weight = F64(slot.period.minutes()) * slot.sun.elevation.to_radians().sin()
+  if @sums.is_empty() { @sums = survey.readings.map(reading => (reading.depth, 0.0)) }
+  for at, reading in survey.readings { @sums[at].1 += weight * F64(reading.millionths) }
+  @weight += weight
+}
+
+fn Average.survey(self) -> Survey {
+  Survey.of(@sums.map(((depth, sum)) => Reading {
+    depth,
+    millionths: (sum / @weight).round().to_int() else panic("a listed slot has weight"),
+  }))
+}
