@@ -2,6 +2,7 @@
 import ./exposure { Exposure }
 import ./optics { Color }
 import ./pool { Facing, Pool }
+import ./sheet { Sheet }
 
 // A place counts as sunlit if it gets at least this share of the light on the deck.
 pub const sunlit_share = 0.05
@@ -68,19 +69,40 @@ pub fn Account.add(edit self, exposure: Exposure, deck_density: F64) {
 }
 
 fn FaceLight.add(edit self, exposure: Exposure, deck_density: F64) {
-  red = exposure.sheet(@part, :red, @facing)
-  green = exposure.sheet(@part, :green, @facing)
-  blue = exposure.sheet(@part, :blue, @facing)
-  @landed += red.bundles + green.bundles + blue.bundles
+  lighting = Lighting.of(exposure, @part, @facing, deck_density)
+  @landed += lighting.red.bundles + lighting.green.bundles + lighting.blue.bundles
 
-  share_per_unit = red.density(1) / (F64(Color.all.size) * deck_density)
   var sunlit_cells = 0, brightest = 0
-  for at in 0..red.cells.size {
-    light = red.cells[at] + green.cells[at] + blue.cells[at]
-    if F64(light) * share_per_unit >= sunlit_share { sunlit_cells += 1 }
-    brightest = max(brightest, light)
+  for at in 0..lighting.cells() {
+    if lighting.is_sunlit(at) { sunlit_cells += 1 }
+    brightest = max(brightest, lighting.light(at))
   }
 
-  @sunlit_area += F64(sunlit_cells) * red.cell_area()
-  @peak = max(@peak, F64(brightest) * share_per_unit)
+  @sunlit_area += lighting.area(sunlit_cells)
+  @peak = max(@peak, F64(brightest) * lighting.share_per_unit)
+}
+
+// The light of all three colors on one face, at one moment.
+pub type Lighting { red: read Sheet, green: read Sheet, blue: read Sheet, share_per_unit: F64 }
+
+pub fn Lighting.of(exposure: Exposure, part: Size, facing: Facing, deck_density: F64) -> Lighting {
+  red = exposure.sheet(part, :red, facing)
+  Lighting {
+    red,
+    green: exposure.sheet(part, :green, facing),
+    blue: exposure.sheet(part, :blue, facing),
+    share_per_unit: red.density(1) / (F64(Color.all.size) * deck_density),
+  }
+}
+
+pub fn Lighting.cells(self) -> Size { @red.cells.size }
+
+pub fn Lighting.area(self, cells: Int) -> F64 { F64(cells) * @red.cell_area() }
+
+fn Lighting.light(self, cell: Int) -> Int {
+  @red.cells[cell] + @green.cells[cell] + @blue.cells[cell]
+}
+
+pub fn Lighting.is_sunlit(self, cell: Int) -> Bool {
+  F64(@light(cell)) * @share_per_unit >= sunlit_share
 }

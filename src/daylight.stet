@@ -1,6 +1,7 @@
 // Follows the sun through a day, a slot at a time.
 import ./cautions
 import ./contrast { Reading, Survey }
+import ./hours { Hours }
 import ./scene { Day, Scene, Sun, Timing }
 import ./site { Site }
 import ./slots { Slot }
@@ -10,13 +11,15 @@ import ./study { Study }
 pub data Finding { slot: Slot, sharpest: Reading?, is_rough: Bool }
 
 // `survey` has the contrasts averaged over the day.
-pub data Daylight { date: site.Date, findings: List<Finding>, survey: Survey }
+pub data Daylight { date: site.Date, findings: List<Finding>, hours: Hours, survey: Survey }
 
 // Slots aren't traced side by side as frames are, since more of them mustn't take more memory.
 pub fn follow(study: Study, place: Site, day: Day) -> Daylight {
   var findings = List<Finding>(), average = Average {}
+  var tally = Hours(study.pool, study.scene.grain)
   for slot in slots.lit(place, day, study.scene.sun.width) {
     moment = one_frame(study.scene, slot.sun)
+    tally.add(slot.period, moment.expose(0), moment.sunlight.deck_density())
     survey = contrast.measure(moment)
     average.add(slot, survey)
     findings.push(Finding {
@@ -26,7 +29,7 @@ pub fn follow(study: Study, place: Site, day: Day) -> Daylight {
     })
   }
 
-  Daylight { date: place.date, findings, survey: average.survey() }
+  Daylight { date: place.date, findings, hours: tally, survey: average.survey() }
 }
 
 fn one_frame(scene: Scene, sun: Sun) -> Study {

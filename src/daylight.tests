@@ -1,4 +1,10 @@
+import ./exposure { Exposure }
+import ./hours { FaceHours }
 import ./local_time { LocalTime }
+import ./optics { Color }
+import ./samples { Block }
+import ./scene { Gauging, Ledge }
+import ./site { Turn }
 import ./slots { Period }
 
 fn slot_of(minutes: Int, elevation: F64) -> Slot {
@@ -32,4 +38,70 @@ test "the day's contrasts are compared to a millionth, and the shallowest wins a
 
 test "a day with no slots has no depths" {
   expect Average {}.survey().readings.is_empty() and Average {}.survey().sharpest is none
+}
+
+fn day_of(from: Int, to: Int, slot_minutes: Int) -> Day {
+  Day { from: LocalTime { minutes: from }, to: LocalTime { minutes: to }, slot_minutes }
+}
+
+// Returns which of a face's cells have 5% of the deck's light, from the light that they hold.
+fn sunlit_cells(study: Study, exposure: Exposure, face: FaceHours) -> List<Bool> {
+  sheets = Color.all.map(color => exposure.sheet(face.part, color, face.facing))
+  on_deck = 48.0 * 65_536.0 * sheets[0].cell_area() / study.scene.grain.powi(2)
+  List.filled_by(
+    sheets[0].cells.size,
+    at => F64(sheets.sum(sheet => sheet.cells[at])) / on_deck >= 0.05,
+  )
+}
+
+test "in any pool, a cell's minutes are those of the one-frame runs in which it's sunlit" (
+  blocks: [Block; 2],
+  turn: Turn,
+) {
+  scene = Scene {
+    ..samples.cluttered(blocks),
+    timing: Timing { seconds: 1.0, frames: 7 },
+    gauge: Gauging { spacing: 1.0, patch: 0.3 },
+    grain: 0.15,
+  }
+
+  day = follow(Study.of(scene), Site { ..samples.nice, turn }, day_of(0, 1150, 250))
+  lengths = [250, 250, 250, 150]
+  expect day.findings.map(finding => finding.slot.period.minutes()) == lengths
+  runs = day.findings.map(finding => {
+    Study.of(Scene { ..scene, sun: finding.slot.sun, timing: Timing { seconds: 1.0, frames: 1 } })
+  })
+
+  exposures = runs.map(run => run.expose(0))
+  expect day.hours.faces.size == 4 * 6
+  for face in day.hours.faces {
+    lit = List.filled_by(4, slot => sunlit_cells(runs[slot], exposures[slot], face))
+    for cell, minutes in face.minutes {
+      expect minutes == [0, 1, 2, 3].sum(slot => if lit[slot][cell] { lengths[slot] } else { 0 })
+      expect minutes <= if face.facing == :down { 0 } else { 900 }
+    }
+
+    counts = lit.map(cells => cells.count(is_lit => is_lit))
+    sunny = [0, 1, 2, 3].filter(slot => counts[slot] > 0)
+    expect face.sunshine?.from == sunny.first().map(slot => day.findings[slot].slot.period.from)
+    expect face.sunshine?.until == sunny.last().map(slot => day.findings[slot].slot.period.to)
+    largest = sunny.first_where(slot => counts[slot] == counts.max())
+    expect face.sunshine?.largest_in == largest.map(slot => day.findings[slot].slot.period)
+  }
+}
+
+test "under the midnight sun, a ledge at the surface has all 24 hours, and its first slot wins the tie" {
+  ledge = Ledge { name: "shelf", x: [1.4, 1.6], y: [1.4, 1.6], depth: 0.0, thickness: 0.1 }
+  scene = Scene {
+    ..samples.still(3.0, 3.0, 0.2),
+    ledges: [ledge],
+    gauge: Gauging { patch: 0.2 },
+    grain: 0.2,
+  }
+
+  day = follow(Study.of(scene), Site { ..samples.nice, latitude: 90.0 }, day_of(0, 1440, 500))
+  top = day.hours.faces[6]
+  sunshine = top.sunshine else panic("it's sunlit")
+  expect (top.part, top.facing, top.most_minutes()) == (1, :up, 1440)
+  expect "{sunshine.from} {sunshine.until} {sunshine.largest_in}" == "00:00 24:00 00:00-08:20"
 }

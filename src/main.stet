@@ -69,7 +69,7 @@ fn run(study: Study, camera: Camera, folder: Path) -> Text {
 // Returns the day's part of the report, which is empty if the scene has no day.
 fn run_day(study: Study) -> Text {
   (place, day) = study.scene.day else return ""
-  report.of_day(daylight.follow(study, place, day))
+  report.of_day(study.pool, daylight.follow(study, place, day))
 }
 
 fn save_loop(study: Study, camera: Camera, folder: Path) -> Account {

@@ -564,3 +564,211 @@ test "each slot has the sharpest depth of a one-frame run with its printed sun, 
     )
   })
 }
+
+test "a day's slots, hours and contrasts come before the usual report" with scenarios {
+  source = snapshot([
+    `"basin": {"length": 4, "width": 3, "depth": 5}`,
+    `"steps": [{"name": "step", "x": [0, 1], "y": [0, 3], "depth": 2}]`,
+    `"ledges": [{"name": "rest", "x": [2, 3.5], "y": [2, 3], "depth": 1, "thickness": 0.4}]`,
+    `"line": {"x": 2.5, "y": 1, "length": 4, "thickness": 0.1}`,
+    `"site": {"latitude": 42.78, "longitude": 8.75, "utc_offset": 2, "date": "2027-06-21"}`,
+    `"day": {"from": "01:45", "to": "16:15", "every": 180}, "sun": {"time": "12:15"}`,
+    two_ripples,
+    coarse,
+  ]).replace(`"frames": 1`, `"frames": 2`)
+  expected = """
+    The sun on 2027-06-21
+    slot         elevation  bearing  sharpest  contrast
+    04:45-07:45       3.6°    61.0°    1.00 m     1.811  rough
+    07:45-10:45      35.2°    89.4°    2.00 m     1.267
+    10:45-13:45      65.6°   136.8°    4.00 m     1.676
+    13:45-16:15      62.7°   232.3°    4.00 m     1.496
+
+    Hours of sun (at the sunniest place on each surface)
+    surface                  from  until  hours  largest area      in slot
+    floor                   10:45  16:15   5.50       4.43 m²  13:45-16:15
+    south wall              04:45  10:45   6.00       2.54 m²  04:45-07:45
+    west wall               04:45  13:45   9.00       6.28 m²  07:45-10:45
+    north wall              07:45  16:15   8.50       8.54 m²  10:45-13:45
+    east wall               13:45  16:15   2.50       9.89 m²  13:45-16:15
+    step, top               04:45  16:15  11.50       2.99 m²  07:45-10:45
+    step, east side         04:45  13:45   9.00       4.41 m²  07:45-10:45
+    rest, top               04:45  16:15  11.50       1.50 m²  10:45-13:45
+    rest, underside             -      -   0.00       0.00 m²            -
+    rest, east side         10:45  13:45   3.00       0.40 m²  10:45-13:45
+    rest, south side        10:45  16:15   5.50       0.60 m²  10:45-13:45
+    rest, west side         13:45  16:15   2.50       0.40 m²  13:45-16:15
+    guide line, north side  04:45  07:45   3.00       0.04 m²  04:45-07:45
+    guide line, east side   04:45  13:45   9.00       0.37 m²  10:45-13:45
+    guide line, south side  07:45  16:15   8.50       0.37 m²  10:45-13:45
+    guide line, west side   13:45  16:15   2.50       0.30 m²  13:45-16:15
+
+    Contrast over the day
+    depth   contrast
+    1.00 m     0.484
+    2.00 m     0.893
+    3.00 m     1.263
+    4.00 m     1.415  sharpest
+    5.00 m     1.313
+
+    Over the day, sharpest at 4.00 m, where the contrast is 1.415.
+
+    At 12:15 the sun is 65.6° high, on a bearing of 136.8°.
+
+    Ripples, in a loop of 4 s and 2 frames
+    wavelength  cycles   period  natural period
+    1 m              5  0.800 s         0.800 s
+    0.8 m            6  0.667 s         0.716 s
+    Note: the 1 m ripple has under three frames for each cycle, so its motion won't show. Try more loop.frames.
+    Note: the 0.8 m ripple has under three frames for each cycle, so its motion won't show. Try more loop.frames.
+
+    Bundles of light
+    fate       bundles   share
+    reflected    2,405    2.1%
+    absorbed    25,117   21.8%
+    landed      87,684   76.1%
+    all        115,206  100.0%
+
+    Where the light lands (the peak is compared with sunlight on the deck)
+    surface                 bundles  sunlit area  peak
+    floor                    17,394      3.40 m²  6.8×
+    west wall                11,123      5.68 m²  0.5×
+    north wall               15,408      8.16 m²  2.5×
+    step, top                19,343      2.60 m²  3.1×
+    step, east side           8,329      4.47 m²  3.7×
+    rest, top                12,611      1.50 m²  1.7×
+    rest, underside               0      0.00 m²  0.0×
+    rest, east side             924      0.40 m²  0.5×
+    rest, south side          1,048      0.60 m²  0.4×
+    guide line, top              90      0.01 m²  0.9×
+    guide line, east side       711      0.36 m²  1.4×
+    guide line, south side      703      0.35 m²  0.5×
+
+    Contrast in open water
+    depth   contrast
+    1.00 m     0.316
+    2.00 m     0.719
+    3.00 m     1.306
+    4.00 m     1.669  sharpest
+    5.00 m     1.615
+
+    Sharpest at 4.00 m, where the contrast is 1.669.
+    """
+  with_tool(() => { expect report_of(source) == "{expected}\n" })
+}
+
+test "a southern winter's day on still water has hours, but no sharpest depth" with scenarios {
+  source = snapshot([
+    `"basin": {"length": 3, "width": 3, "depth": 3}`,
+    `"ledges": [{"name": "shelf", "x": [0, 3], "y": [2, 3], "depth": 1, "thickness": 0.4}]`,
+    `"site": {"latitude": -33.8, "longitude": 140.02, "utc_offset": 9.5, "date": "2027-07-01"}`,
+    `"day": {"every": 240}, "sun": {"elevation": 90, "azimuth": 0, "width": 0}`,
+    no_ripples,
+    coarse,
+  ])
+  expected = """
+    The sun on 2027-07-01
+    slot         elevation  bearing  sharpest  contrast
+    08:00-12:00      24.8°    33.9°         -         -
+    12:00-16:00      27.7°   332.3°         -         -
+
+    Hours of sun (at the sunniest place on each surface)
+    surface            from  until  hours  largest area      in slot
+    floor             08:00  16:00   8.00       0.90 m²  12:00-16:00
+    south wall        08:00  16:00   8.00       7.32 m²  12:00-16:00
+    west wall         08:00  12:00   4.00       5.26 m²  08:00-12:00
+    east wall         12:00  16:00   4.00       5.19 m²  12:00-16:00
+    shelf, top        08:00  16:00   8.00       0.80 m²  12:00-16:00
+    shelf, underside      -      -   0.00       0.00 m²            -
+
+    Contrast over the day
+    depth   contrast
+    1.00 m     0.000
+    2.00 m     0.000
+    3.00 m     0.000
+
+    Over the day, no depth is sharpest.
+
+    Ripples, in a loop of 4 s and 1 frame
+    wavelength  cycles  period  natural period
+
+    Bundles of light
+    fate       bundles   share
+    reflected      902    2.1%
+    absorbed     8,942   20.7%
+    landed      33,353   77.2%
+    all         43,197  100.0%
+
+    Where the light lands (the peak is compared with sunlight on the deck)
+    surface           bundles  sunlit area  peak
+    floor              20,750      6.30 m²  0.8×
+    shelf, top         12,603      3.00 m²  0.9×
+    shelf, underside        0      0.00 m²  0.0×
+
+    Contrast in open water
+    depth   contrast
+    1.00 m     0.000
+    2.00 m     0.000
+    3.00 m     0.000
+
+    No depth is sharpest: the gauge found no contrast at any of them.
+    """
+  with_tool(() => { expect report_of(source) == "{expected}\n" })
+}
+
+fn polar_night() -> Text {
+  snapshot([
+    `"basin": {"length": 2, "width": 2, "depth": 2}`,
+    `"ledges": [{"name": "shelf", "x": [0, 1], "y": [0, 2], "depth": 1, "thickness": 0.4}]`,
+    `"site": {"latitude": 78.2, "longitude": 15.6, "utc_offset": 1, "date": "2027-12-21"}`,
+    `"day": {}, "sun": {"elevation": 60, "azimuth": 180}`,
+    two_ripples,
+    coarse,
+  ])
+}
+
+test "a polar night has no slots, no hours and no depths" with scenarios {
+  source = polar_night()
+  expected = """
+    The sun on 2027-12-21
+    slot  elevation  bearing  sharpest  contrast
+
+    Hours of sun (at the sunniest place on each surface)
+    surface           from  until  hours  largest area  in slot
+    shelf, top           -      -   0.00       0.00 m²        -
+    shelf, underside     -      -   0.00       0.00 m²        -
+
+    Contrast over the day
+    depth  contrast
+
+    Over the day, no depth is sharpest.
+
+    Ripples, in a loop of 4 s and 1 frame
+    wavelength  cycles   period  natural period
+    1 m              5  0.800 s         0.800 s
+    0.8 m            6  0.667 s         0.716 s
+
+    Bundles of light
+    fate       bundles   share
+    reflected      432    2.3%
+    absorbed     2,448   12.8%
+    landed      16,320   85.0%
+    all         19,200  100.0%
+
+    Where the light lands (the peak is compared with sunlight on the deck)
+    surface           bundles  sunlit area  peak
+    floor               4,011      1.30 m²  4.1×
+    north wall          5,568      3.16 m²  0.9×
+    east wall             639      0.91 m²  0.1×
+    shelf, top          6,102      1.63 m²  1.8×
+    shelf, underside        0      0.00 m²  0.0×
+
+    Contrast in open water
+    depth   contrast
+    1.00 m     0.341
+    2.00 m     0.792  sharpest
+
+    Sharpest at 2.00 m, where the contrast is 0.792. That's the floor, so the light may come to a focus deeper still.
+    """
+  with_tool(() => { expect report_of(source) == "{expected}\n" })
+}

@@ -58,6 +58,15 @@ pub fn Part.on_face(self, facing: Facing, point: Vec) -> (F64, F64) {
   (offset.component(facing.across), offset.component(facing.along))
 }
 
+pub fn Part.face_name(self, facing: Facing) -> Text {
+  if @kind == :basin { facing.of_basin } else { "{@name}, {facing.of_solid}" }
+}
+
+// A ledge's top and underside are reported even when they're dark.
+pub fn Part.is_always_listed(self, facing: Facing) -> Bool {
+  @kind == :ledge and facing is :up | :down
+}
+
 pub fn Pool.basin(self) -> read Part { @parts[0] }
 
 // Says whether a point is in the water at every moment. Troughs sink as far as the rim rises.

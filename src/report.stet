@@ -4,6 +4,7 @@ import ./account { Account }
 import ./cautions
 import ./contrast { Survey }
 import ./daylight { Daylight }
+import ./hours { Hours }
 import ./pool { Pool }
 import ./scene { Scene }
 import ./study { Study }
@@ -21,9 +22,10 @@ pub fn text(study: Study, account: Account, survey: Survey) -> Text {
 }
 
 // This goes before the usual report.
-pub fn of_day(day: Daylight) -> Text {
+pub fn of_day(pool: Pool, day: Daylight) -> Text {
   [
     slots(day),
+    hours_of_sun(pool, day.hours),
     contrasts("Contrast over the day", day.survey),
     "{day_verdict(day.survey)}\n\n",
   ].join("\n")
@@ -46,6 +48,25 @@ fn slots(day: Daylight) -> Text {
 
   section("The sun on {day.date}", rows)
 }
+
+fn hours_of_sun(pool: Pool, tally: Hours) -> Text {
+  var rows: List<List<Text>> = [["surface", "from", "until", "hours", "largest area", "in slot"]]
+  for face in tally.faces {
+    if not face.is_listed(pool) { continue }
+    rows.push([
+      pool.parts[face.part].face_name(face.facing),
+      face.sunshine.map(lit => "{lit.from}") else "-",
+      face.sunshine.map(lit => "{lit.until}") else "-",
+      in_hours(face.most_minutes()),
+      "{(face.sunshine?.largest_area else 0.0).to_fixed(2)} m²",
+      face.sunshine.map(lit => "{lit.largest_in}") else "-",
+    ])
+  }
+
+  section("Hours of sun (at the sunniest place on each surface)", rows)
+}
+
+pub fn in_hours(minutes: Int) -> Text { (F64(minutes) / 60.0).to_fixed(2) }
 
 fn day_verdict(survey: Survey) -> Text {
   at = survey.sharpest else return "Over the day, no depth is sharpest."
@@ -104,21 +125,14 @@ fn fates(account: Account) -> Text {
   section("Bundles of light", rows)
 }
 
-// Lists each face that light reaches. A ledge's top and underside are listed even when they're
-// dark.
+// Lists each face that light reaches.
 fn faces(pool: Pool, account: Account) -> Text {
   var rows: List<List<Text>> = [["surface", "bundles", "sunlit area", "peak"]]
   for face in account.faces {
     part = pool.parts[face.part]
-    if face.landed == 0 and not (part.kind == :ledge and face.facing is :up | :down) { continue }
-    name: Text = if part.kind == :basin {
-      face.facing.of_basin
-    } else {
-      "{part.name}, {face.facing.of_solid}"
-    }
-
+    if face.landed == 0 and not part.is_always_listed(face.facing) { continue }
     rows.push([
-      name,
+      part.face_name(face.facing),
       face.landed.with_commas(),
       "{(face.sunlit_area / F64(account.frames)).to_fixed(2)} m²",
       "{face.peak.to_fixed(1)}×",

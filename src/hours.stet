@@ -1,0 +1,70 @@
+// How long each cell of each face is sunlit over a day.
+import ./account { Lighting }
+import ./exposure { Exposure }
+import ./local_time { LocalTime }
+import ./pool { Facing, Pool }
+import ./sheet
+import ./slots { Period }
+
+// When a face is sunlit, from first to last, and the earliest slot in which the most of it is.
+pub data Sunshine { from: LocalTime, until: LocalTime, largest_area: F64, largest_in: Period }
+
+// `minutes` has a count for each cell, laid out as the face's sheets are.
+pub data FaceHours {
+  part: Size,
+  facing: Facing,
+  columns: Int,
+  minutes: List<u16>,
+  sunshine: Sunshine? = none,
+}
+
+pub type Hours { pub readonly faces: List<FaceHours> }
+
+pub fn Hours.new(pool: Pool, grain: F64) -> Hours {
+  var faces = List<FaceHours>()
+  for at, part in pool.parts {
+    for facing in Facing.all {
+      (width, height) = part.on_face(facing, part.high)
+      (columns, rows) = (sheet.cells_in(width, grain), sheet.cells_in(height, grain))
+      faces.push(FaceHours { part: at, facing, columns, minutes: List.filled(columns * rows, 0) })
+    }
+  }
+
+  Hours { faces }
+}
+
+// Slots have to be added in order.
+pub fn Hours.add(edit self, period: Period, exposure: Exposure, deck_density: F64) {
+  for edit face in @faces {
+    face.add(period, Lighting.of(exposure, face.part, face.facing, deck_density))
+  }
+}
+
+fn FaceHours.add(edit self, period: Period, lighting: Lighting) {
+  require lighting.cells() == @minutes.size
+
+  var sunlit_cells = 0
+  for at, edit minutes in @minutes {
+    if lighting.is_sunlit(at) {
+      minutes += u16(period.minutes())
+      sunlit_cells += 1
+    }
+  }
+
+  if sunlit_cells == 0 { return }
+  area = lighting.area(sunlit_cells)
+  alone = Sunshine { from: period.from, until: period.to, largest_area: area, largest_in: period }
+  so_far = @sunshine else alone
+  largest = if area > so_far.largest_area { alone } else { so_far }
+  @sunshine = Sunshine { ..largest, from: so_far.from, until: period.to }
+}
+
+// Returns the minutes of the sunniest cell.
+pub fn FaceHours.most_minutes(self) -> Int { @minutes.max() else panic("a face has cells") }
+
+// Says whether the face has a row in the table. The guide line's top is out of the water.
+pub fn FaceHours.is_listed(self, pool: Pool) -> Bool {
+  part = pool.parts[@part]
+  if part.kind == :line and @facing == :up { return false }
+  @sunshine is not none or part.is_always_listed(@facing)
+}
