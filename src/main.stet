@@ -11,6 +11,7 @@ import ./camera { Camera }
 import ./contrast
 import ./daylight
 import ./flipbook
+import ./maps
 import ./report
 import ./scene { Misfit, Scene, most_frames }
 import ./strip
@@ -44,6 +45,8 @@ fn loop_path(folder: Path) -> Path { "{folder}/loop.svg" }
 
 fn strip_path(folder: Path) -> Path { "{folder}/strip.svg" }
 
+fn hours_path(folder: Path) -> Path { "{folder}/hours.svg" }
+
 expect view_name(7, 1000) == "view-007.ppm"
 expect view_name(7, 1001) == "view-0007.ppm"
 
@@ -63,13 +66,19 @@ fn run(study: Study, camera: Camera, folder: Path) -> Text {
   remove_stale_views(folder, study.water.frames)
   survey = contrast.measure(study)
   io.save(strip_path(folder), strip.svg(study, survey))
-  run_day(study) + report.text(study, account, survey)
+  run_day(study, folder) + report.text(study, account, survey)
 }
 
-// Returns the day's part of the report, which is empty if the scene has no day.
-fn run_day(study: Study) -> Text {
-  (place, day) = study.scene.day else return ""
-  report.of_day(study.pool, daylight.follow(study, place, day))
+// Saves the maps, and returns the day's part of the report. With no day, there are neither.
+fn run_day(study: Study, folder: Path) -> Text {
+  (place, day) = study.scene.day else {
+    io.remove(hours_path(folder))
+    return ""
+  }
+
+  followed = daylight.follow(study, place, day)
+  io.save(hours_path(folder), maps.svg(study.pool, followed))
+  report.of_day(study.pool, followed)
 }
 
 fn save_loop(study: Study, camera: Camera, folder: Path) -> Account {
@@ -168,7 +177,7 @@ fn at_risk(folder: Path, frames: Int) -> List<Path> {
     List<Text>()
   }
 
-  var paths: List<Path> = [loop_path(folder), strip_path(folder)]
+  var paths: List<Path> = [loop_path(folder), strip_path(folder), hours_path(folder)]
   for frame in 0..frames { paths.push(view_path(folder, frame, frames)) }
   for name in stale_views(names, frames) + names.filter(each => file_trees.is_unfinished(each)) {
     paths.push("{folder}/{name}")

@@ -371,6 +371,7 @@ test "wherever in the folder a scene is, it's kept, and it's refused just if ano
   name = each(
     "loop.svg",
     "strip.svg",
+    "hours.svg",
     "view-000.ppm",
     "view-002.ppm",
     "view-003.ppm",
@@ -771,4 +772,25 @@ test "a polar night has no slots, no hours and no depths" with scenarios {
     Sharpest at 2.00 m, where the contrast is 0.792. That's the floor, so the light may come to a focus deeper still.
     """
   with_tool(() => { expect report_of(source) == "{expected}\n" })
+}
+
+test "a day saves its maps, and a run without one removes them" with scenarios {
+  with_tool(() => {
+    _ = report_of(polar_night())
+    drawn = read_file("out/hours.svg") else panic("there are maps")
+    expect drawn.contains(">Nothing is sunlit on 2027-12-21</text>")
+    expect drawn.contains(">shelf, top</text>") and drawn.count("<image") == 1
+    _ = report_of(polar_night().replace(`"day": {}, `, ""))
+    expect read_file("out/hours.svg") is none
+  })
+}
+
+test "a scene that's named hours.svg is refused and kept, with or without a day" with scenarios {
+  source = polar_night().replace(`"day": {}, `, each(`"day": {}, `, ""))
+  with_tool(() => {
+    write_file("out/hours.svg", source)
+    outcome = run_command("out/hours.svg out")
+    expect outcome.exit_code == 2 and outcome.stderr.contains(`"out/hours.svg" is the scene`)
+    expect read_file("out/hours.svg") == source and read_file("out/loop.svg") is none
+  })
 }

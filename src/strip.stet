@@ -19,7 +19,7 @@ const graph_top = 370.0
 const graph_bottom = 560.0
 
 const gold: Str = "#ffd166"
-const pale: Str = "#a9d6e5"
+pub const pale: Str = "#a9d6e5"
 
 pub fn svg(study: Study, survey: Survey) -> Text {
   // The tiles are chosen around the survey's own sharpest depth.
@@ -128,12 +128,14 @@ fn Graph.axes(self) -> Html {
     """
 }
 
-// Returns round numbers from 0 up to `end`, with at most `most` steps between them.
-fn ticks(end: F64, most: F64) -> List<F64> {
-  power = 10.0.pow((end / most).log10().floor())
-  step = power * ([1.0, 2.0, 5.0].first_where(factor => power * factor * most >= end) else 10.0)
-  steps = (end / step + 1e-9).floor().to_int() else panic("an axis has a length")
-  List.filled_by(steps + 1, at => (F64(at) * step).round_to(6))
+// Returns round numbers from `start` up to `end`, with at most `most` steps between them.
+pub fn ticks(end: F64, most: F64, start: F64 = 0.0) -> List<F64> {
+  span = end - start
+  power = 10.0.pow((span / most).log10().floor())
+  step = power * ([1.0, 2.0, 5.0].first_where(factor => power * factor * most >= span) else 10.0)
+  first = (start / step - 1e-9).ceil().to_int() else panic("an axis has a length")
+  last = (end / step + 1e-9).floor().to_int() else panic("an axis has a length")
+  List.filled_by(last - first + 1, at => (F64(first + at) * step).round_to(6))
 }
 
 fn Graph.curve(self, survey: Survey) -> Html {

@@ -1,0 +1,208 @@
+// The maps: each surface in the day's table, with every cell shaded by its hours of sun.
+import markup
+import unicode
+import ./daylight { Daylight }
+import ./embedding
+import ./hours { FaceHours }
+import ./outline { Area, Edge, Outline }
+import ./picture { Light, Picture }
+import ./pool { Pool }
+import ./report { in_hours }
+import ./space { vec }
+import ./strip { pale, ticks }
+
+// The layout, in pixels. Each map is as large as fits in a square box.
+const maps_per_row = 3
+const box = 420.0
+const left = 70.0
+const column_width: F64 = box + left
+const page_width: F64 = F64(maps_per_row) * column_width + 40.0
+const key_top = 72.0
+const maps_top = 150.0
+const heading_height = 50.0
+const row_gap = 56.0
+
+const axis_names: [Str; 3] = ["x", "y", "depth"]
+
+pub fn svg(pool: Pool, day: Daylight) -> Text {
+  var mapped = List<read FaceHours>(), most = 0
+  for face in day.hours.faces {
+    if face.is_listed(pool) and face.facing != :down {
+      mapped.push(face)
+      most = max(most, face.most_minutes())
+    }
+  }
+
+  var maps = List<Html>(), y = maps_top
+  for row in mapped.chunks(maps_per_row) {
+    var tallest = 0.0
+    for column, face in row {
+      frame = Frame.of(pool, face, left + F64(column) * column_width, y + heading_height)
+      maps.push(map(pool, face, frame, most))
+      tallest = max(tallest, frame.height)
+    }
+
+    y += heading_height + tallest.ceil() + row_gap
+  }
+
+  title: Text = if most == 0 {
+    "Nothing is sunlit on {day.date}"
+  } else {
+    "Hours of sun on {day.date}"
+  }
+
+  page: Html = """
+    <svg xmlns="http://www.w3.org/2000/svg" width="{page_width}" height="{y}"
+      viewBox="0 0 {page_width} {y}" font-family="sans-serif" font-size="13" fill="{pale}">
+    <title>{title}</title>
+    <pattern id="buried" width="6" height="6" patternUnits="userSpaceOnUse"
+      patternTransform="rotate(45)"><rect width="3" height="6" fill="#a39a94"/></pattern>
+    <rect width="100%" height="100%" fill="#06202f"/>
+    <text x="{left}" y="48" font-size="22" fill="#ffffff">{title}</text>
+    {key(most)}
+    {maps}
+    </svg>
+    """
+  page.xml() + "\n"
+}
+
+// Where a map is on the page.
+data Frame { outline: Outline, x: F64, y: F64, width: F64, height: F64 }
+
+fn Frame.of(pool: Pool, face: FaceHours, x: F64, y: F64) -> Frame {
+  outline = Outline.of(pool.parts[face.part], face.facing)
+  (wide, tall) = (outline.across.length(), outline.down.length())
+  scale = box / max(wide, tall)
+  Frame { outline, x, y, width: (wide * scale).round_to(6), height: (tall * scale).round_to(6) }
+}
+
+fn Frame.x_at(self, share: F64) -> F64 { (@x + @width * share).round_to(3) }
+
+fn Frame.y_at(self, share: F64) -> F64 { (@y + @height * share).round_to(3) }
+
+fn map(pool: Pool, face: FaceHours, frame: Frame, most: Int) -> Html {
+  name = pool.parts[face.part].face_name(face.facing)
+
+  // A long name shrinks to fit its column.
+  name_size = min(17.0, box / (0.62 * F64(unicode.display_width(name)))).round_to(1)
+  (across, down) = (frame.outline.across, frame.outline.down)
+  hatching = outline.buried(pool, face.part, face.facing).map(area => frame.hatch(area))
+
+  // The border stands clear of the map, which may be only a hairline.
+  """
+    <g>
+    <text x="{frame.x}" y="{frame.y - 30.0}" font-size="{name_size}" font-weight="bold"
+      fill="#ffffff">{name}</text>
+    <text x="{frame.x}" y="{frame.y - 12.0}">{extent(across)} across, and {extent(down)} down</text>
+    <path d="M{frame.x - 3.0} {frame.y - 3.0} h{frame.width + 6.0} v{frame.height + 6.0}
+      H{frame.x - 3.0} Z" fill="none" stroke="#3d6a80"/>
+    <image x="{frame.x}" y="{frame.y}" width="{frame.width}" height="{frame.height}"
+      preserveAspectRatio="none" image-rendering="pixelated"
+      href="{embedding.data_url(paint(face, frame.outline, most))}"/>
+    {hatching}
+    {frame.rulers()}
+    </g>
+
+    """
+}
+
+fn extent(edge: Edge) -> Text {
+  // Adding 0 turns the -0 at the rim of still water into 0.
+  "{axis_names[edge.axis]} {edge.first.round_to(4) + 0.0} to {edge.last.round_to(4)} m"
+}
+
+// There's a pixel for each cell.
+fn paint(face: FaceHours, lying: Outline, most: Int) -> Picture {
+  rows = face.minutes.size / face.columns
+  Picture.paint(face.columns, rows, (x, y) => {
+    minutes =
+      face.minutes[lying.down.cell(y, rows) * face.columns + lying.across.cell(x, face.columns)]
+    if minutes == 0 { shade } else { sunny(F64(minutes) / F64(most)) }
+  })
+}
+
+const shade: Light = vec(0.0, 0.0, 0.0)
+
+// Even the least sun is far brighter than shade. These are evenly spaced, and as a screen has them.
+const ramp: [Light; 4] = [
+  vec(0.2, 0.25, 0.65),
+  vec(0.1, 0.62, 0.6),
+  vec(0.95, 0.76, 0.25),
+  vec(1.0, 0.98, 0.85),
+]
+
+// Returns the color for a share of the most hours that any cell has.
+fn sunny(share: F64) -> Light {
+  along = share * F64(ramp.size - 1)
+  at = along.to_int_clamped(0, ramp.size - 2)
+  (ramp[at] + (ramp[at + 1] - ramp[at]) * (along - F64(at))).map(level => level.pow(2.2))
+}
+
+// The cells show between the stripes, since light blurs into those at the edge.
+fn Frame.hatch(self, area: Area) -> Html {
+  """
+    <path d="M{@x_at(area.left)} {@y_at(area.top)} H{@x_at(area.right)} V{@y_at(area.bottom)}
+      H{@x_at(area.left)} Z" fill="url(#buried)" stroke="#a39a94" stroke-width="0.5"/>
+    """
+}
+
+fn Frame.rulers(self) -> List<Html> {
+  var marks = List<Html>()
+  for meters in marks_along(@outline.across, @width / 55.0) {
+    (x, y) = (@x_at(@outline.across.share(meters)), @y_at(1.0))
+    marks.push("""
+      <path d="M{x} {y + 3.0} v5" stroke="{pale}"/>
+      <text x="{x}" y="{y}" dy="22" text-anchor="middle">{meters} m</text>
+      """)
+  }
+
+  for meters in marks_along(@outline.down, @height / 24.0) {
+    y = @y_at(@outline.down.share(meters))
+    marks.push("""
+      <path d="M{@x - 3.0} {y} h-5" stroke="{pale}"/>
+      <text x="{@x}" y="{y}" dx="-11" dy="4" text-anchor="end">{meters} m</text>
+      """)
+  }
+
+  marks
+}
+
+// An edge with no room for round numbers is marked at its middle.
+fn marks_along(edge: Edge, room: F64) -> List<F64> {
+  (low, high) = (min(edge.first, edge.last), max(edge.first, edge.last))
+  round = if room < 1.0 { List<F64>() } else { ticks(high, room, start: low) }
+  if round.is_empty() { [((low + high) / 2.0).round_to(4)] } else { round }
+}
+
+fn key(most: Int) -> Html {
+  scale: Html = if most == 0 { "" } else { key_scale(most) }
+  """
+    <rect x="{left}" y="{key_top}" width="36" height="20" fill="#000000" stroke="#3d6a80"/>
+    <text x="{left + 44.0}" y="{key_top + 15.0}">Shade: no sun</text>
+    <rect x="{left + 170.0}" y="{key_top}" width="36" height="20" fill="#000000"/>
+    <rect x="{left + 170.0}" y="{key_top}" width="36" height="20" fill="url(#buried)"/>
+    <text x="{left + 214.0}" y="{key_top + 15.0}">Buried in a step or a ledge</text>
+    {scale}
+    """
+}
+
+fn key_scale(most: Int) -> Html {
+  (x, steps, hours) = (left + column_width, 420, F64(most) / 60.0)
+  bar = Picture.paint(steps, 1, (at, _) => sunny(F64(at + 1) / F64(steps)))
+  var marks = List<Html>()
+  for level in ticks(hours, 8.0) {
+    if level == 0.0 { continue }  // That's shade.
+    at = (x + box * level / hours).round_to(3)
+    marks.push("""
+      <path d="M{at} {key_top + 20.0} v5" stroke="{pale}"/>
+      <text x="{at}" y="{key_top + 40.0}" text-anchor="middle">{level} h</text>
+      """)
+  }
+
+  """
+    <image x="{x}" y="{key_top}" width="{box}" height="20" preserveAspectRatio="none"
+      href="{embedding.data_url(bar)}"/>
+    <text x="{x + box + 12.0}" y="{key_top + 15.0}">Sunlit, for up to {in_hours(most)} hours</text>
+    {marks}
+    """
+}
