@@ -26,6 +26,7 @@ refused out/view-001.ppm 'ln -s out alias' out/view-001.ppm alias
 refused out/pool.json 'ln -s pool.json out/loop.svg' out/pool.json out
 refused out/pool.json 'ln -s pool.json out/view-000.ppm' out/pool.json out
 refused pool.json 'ln -s ../pool.json out/strip.svg' pool.json out
+refused out/hours.svg 'ln -s out/hours.svg pool.json' pool.json out
 
 # A save would clear this away, as what's left of an earlier one.
 unfinished='out/.loop.svg.ccb2b1b5295e69c3.saving~'

@@ -1,0 +1,131 @@
+#!/usr/bin/env python3
+"""Runs the built program through whole days, and reads the maps by their own key and rulers."""
+import base64
+import json
+import os
+import re
+import struct
+import subprocess
+import zlib
+from pathlib import Path
+from xml.etree import ElementTree
+
+SVG = "{http://www.w3.org/2000/svg}"
+SCENE = {
+    "basin": {"length": 6, "width": 4, "depth": 3},
+    "steps": [{"name": "step", "x": [0, 1], "y": [0, 3], "depth": 2}],
+    "ledges": [{"name": "shelf", "x": [3.5, 5], "y": [3, 4], "depth": 0.5, "thickness": 0.4}],
+    "line": {"x": 2.5, "y": 1, "length": 2.5, "thickness": 0.1},
+    "site": {"latitude": 43.7, "longitude": 7.3, "utc_offset": 2, "date": "2027-06-21"},
+    "day": {"from": "09:00", "to": "14:00", "every": 60},
+    "sun": {"time": "12:00"},
+    "ripples": [{"wavelength": 1, "height": 0.01, "heading": 70}],
+    "loop": {"frames": 1},
+    "view": {"width": 8, "height": 8},
+    "gauge": {"spacing": 1, "patch": 2},
+    "grain": 0.1,
+}
+
+
+def run(scene):
+    """Returns the rows of each table in the report, by the table's first word."""
+    Path("pool.json").write_text(json.dumps(scene))
+    report = subprocess.check_output([os.environ["PROGRAM"], "pool.json", "out"]).decode()
+    tables = [table.splitlines() for table in report.split("\n\n")]
+    return {lines[0].split()[0]: [re.split(r"  +", row) for row in lines[2:]] for lines in tables}
+
+
+def pixels(image):
+    """Returns the rows of a PNG that has one unfiltered chunk of data."""
+    png = base64.b64decode(image.get("href").split(",")[1])
+    width, height = struct.unpack_from(">II", png, 16)
+    data, stride = zlib.decompress(png[41:-16]), 1 + 3 * width
+    return [[data[y * stride + 1 + 3 * x :][:3] for x in range(width)] for y in range(height)]
+
+
+def ruler(texts, unit, axis):
+    """Returns what a place on the page measures, by the labels along one axis."""
+    labels = [text for text in texts if re.fullmatch(rf"[\d.]+ {unit}", text.text)]
+    labels = [text for text in labels if (text.get("text-anchor") == "middle") == (axis == "x")]
+    marks = [(float(text.get(axis)), float(text.text.split()[0])) for text in labels]
+    (first, low), (last, high) = marks[0], marks[-1]
+    return lambda place: low + (high - low) * (place - first) / (last - first)
+
+
+def middles(image, count, axis):
+    size = float(image.get("width" if axis == "x" else "height"))
+    return [float(image.get(axis)) + size * (at + 0.5) / count for at in range(count)]
+
+
+tables = run(SCENE)
+page = ElementTree.parse("out/hours.svg").getroot()
+maps = {group.find(SVG + "text").text: group for group in page.findall(SVG + "g")}
+listed = {row[0]: float(row[3]) for row in tables["Hours"] if row[0] != "shelf, underside"}
+assert list(maps) == list(listed) and "guide line, top" not in maps
+
+bar = page.find(SVG + "image")
+[colors] = pixels(bar)
+hours_at = ruler(page.findall(SVG + "text"), "h", "x")
+key = list(zip(colors, map(hours_at, middles(bar, len(colors), "x"))))
+
+
+def hours_of(color):
+    if color == bytes(3):
+        return 0
+    _, hours = min(key, key=lambda entry: sum((a - b) ** 2 for a, b in zip(entry[0], color)))
+    assert abs(hours - round(hours)) < 0.03, "each slot is an hour long"
+    return round(hours)
+
+
+def cells(name):
+    """Returns each cell's place in the scene's meters, its hours, and whether it's hatched."""
+    group = maps[name]
+    image, texts = group.find(SVG + "image"), group.findall(SVG + "text")
+    across, down, rows = ruler(texts, "m", "x"), ruler(texts, "m", "y"), pixels(image)
+    stretch = abs(across(100) - across(0)) / abs(down(100) - down(0))
+    assert abs(stretch - 1) < 1e-3, name
+    paths = group.findall(SVG + "path[@fill='url(#buried)']")
+    boxes = [[float(number) for number in re.findall(r"[\d.]+", path.get("d"))] for path in paths]
+    for y, row in zip(middles(image, len(rows), "y"), rows):
+        for x, color in zip(middles(image, len(row), "x"), row):
+            is_hatched = any(box[0] < x < box[2] and box[1] < y < box[3] for box in boxes)
+            yield across(x), down(y), hours_of(color), is_hatched
+
+
+# Each map's sunniest cell has the table's hours, and no two maps overlap.
+covered = []
+for name, group in maps.items():
+    image = group.find(SVG + "image")
+    assert max(hours_of(color) for row in pixels(image) for color in set(row)) == listed[name], name
+    x, y, width, height = (float(image.get(field)) for field in ["x", "y", "width", "height"])
+    assert x + width < float(page.get("width")) and y + height < float(page.get("height"))
+    assert all(x > right or y > bottom for right, bottom in covered), name
+    covered.append((x + width, y + height))
+
+# The morning sun is in the east, so the east wall shades the floor beside it.
+for x, y, hours, is_hatched in cells("floor"):
+    assert is_hatched == (x < 1 and y < 3), (x, y)
+    assert hours <= 1 or x < 5.5, (x, y)
+    assert hours >= 4 or not (1.3 < x < 2 and 2 < y < 2.8), (x, y)
+
+# The shelf shades the north wall below it.
+for x, depth, hours, is_hatched in cells("north wall"):
+    assert is_hatched == (3.5 < x < 5 and 0.5 < depth < 0.9), (x, depth)
+    assert hours == 0 or not (3.6 < x < 4.4 and 0.7 < depth < 1.2), (x, depth)
+    assert hours >= 2 or not (1 < x < 3 and 0.1 < depth < 0.4), (x, depth)
+
+for y, depth, hours, is_hatched in cells("west wall"):
+    assert is_hatched == (y < 3 and depth > 2), (y, depth)
+
+# The most slots that a day can have, all lit by the midnight sun.
+tables = run(
+    {
+        **SCENE,
+        "site": {**SCENE["site"], "latitude": 90},
+        "day": {"every": 1},
+        "ledges": [{**SCENE["ledges"][0], "x": [2, 3], "y": [2, 3], "depth": 0}],
+        "grain": 0.5,
+    }
+)
+assert len(tables["The"]) == 1440 and tables["The"][-1][0] == "23:59-24:00"
+assert ["shelf, top", "00:00", "24:00", "24.00", "1.00 m²", "00:00-00:01"] in tables["Hours"]
