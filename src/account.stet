@@ -84,8 +84,13 @@ fn FaceLight.add(edit self, exposure: Exposure, deck_density: F64) {
 
 // The light of all three colors on one face, at one moment.
 pub type Lighting { red: read Sheet, green: read Sheet, blue: read Sheet, share_per_unit: F64 }
+  where red.cells.size == green.cells.size == blue.cells.size
 
 pub fn Lighting.of(exposure: Exposure, part: Size, facing: Facing, deck_density: F64) -> Lighting {
+  claim if facing == :down {
+    every cell in 0..result.cells() { not result.is_sunlit(cell) }
+  }
+
   red = exposure.sheet(part, :red, facing)
   Lighting {
     red,
@@ -104,5 +109,7 @@ fn Lighting.light(self, cell: Int) -> Int {
 }
 
 pub fn Lighting.is_sunlit(self, cell: Int) -> Bool {
+  claim if result { @light(cell) != 0 }
+
   F64(@light(cell)) * @share_per_unit >= sunlit_share
 }

@@ -15,6 +15,32 @@ pub data Daylight { date: site.Date, findings: List<Finding>, hours: Hours, surv
 
 // Slots aren't traced side by side as frames are, since more of them mustn't take more memory.
 pub fn follow(study: Study, place: Site, day: Day) -> Daylight {
+  spec listed = slots.lit(place, day, study.scene.sun.width)
+
+  // Each slot is listed, and counted once in the hours and once in the average, all from the
+  // one-frame run of its own sun.
+  claim result.findings.size == Hours.add.calls.size == Average.add.calls.size == listed.size
+  claim every at, finding in result.findings { identical(finding.slot, listed[at]) }
+  claim before Hours.add(_, period, exposure, deck_density) {
+    at = Hours.add.calls.size
+    at < listed.size
+      and period == listed[at].period
+      and identical(exposure, one_frame(study.scene, listed[at].sun).expose(0))
+      and identical(deck_density, one_frame(study.scene, listed[at].sun).sunlight.deck_density())
+  }
+
+  claim before Average.add(_, slot, survey) {
+    at = Average.add.calls.size
+    at < listed.size
+      and identical(slot, listed[at])
+      and identical(survey, contrast.measure(one_frame(study.scene, slot.sun)))
+  }
+
+  // No place gets more hours than the listed slots last, and an underside gets none.
+  claim every face in result.hours.faces {
+    face.is_within(result.findings.sum(finding => finding.slot.period.minutes()))
+  }
+
   var findings = List<Finding>(), average = Average {}
   var tally = Hours(study.pool, study.scene.grain)
   for slot in slots.lit(place, day, study.scene.sun.width) {
@@ -33,6 +59,8 @@ pub fn follow(study: Study, place: Site, day: Day) -> Daylight {
 }
 
 fn one_frame(scene: Scene, sun: Sun) -> Study {
+  claim identical(result.scene.sun, sun) and result.water.frames == 1
+
   Study.of(Scene { ..scene, sun, timing: Timing { ..scene.timing, frames: 1 } })
 }
 

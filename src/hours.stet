@@ -18,9 +18,20 @@ pub data FaceHours {
   sunshine: Sunshine? = none,
 }
 
-pub type Hours { pub readonly faces: List<FaceHours> }
+// `minutes` is how long the slots that were added last, all together.
+pub type Hours { pub readonly minutes: Int = 0, pub readonly faces: List<FaceHours> }
+  // No place has more sun than the slots last, and an underside has none.
+  claim every face in @faces { face.is_within(@minutes) }
+
+pub spec fn FaceHours.is_within(self, limit: Int) -> Bool {
+  every minutes in @minutes {
+    minutes <= if @facing == :down { 0 } else { limit }
+  }
+}
 
 pub fn Hours.new(pool: Pool, grain: F64) -> Hours {
+  claim result.minutes == 0
+
   var faces = List<FaceHours>()
   for at, part in pool.parts {
     for facing in Facing.all {
@@ -35,13 +46,39 @@ pub fn Hours.new(pool: Pool, grain: F64) -> Hours {
 
 // Slots have to be added in order.
 pub fn Hours.add(edit self, period: Period, exposure: Exposure, deck_density: F64) {
-  for edit face in @faces {
+  claim @minutes == old @minutes + period.minutes()
+
+  // Each cell earns the slot's length if it's sunlit, and otherwise nothing.
+  claim @faces.size == old @faces.size
+  claim every at, face in @faces {
+    was = (old @faces)[at]
+    face.has_earned(was, period, Lighting.of(exposure, was.part, was.facing, deck_density))
+  }
+
+  @minutes += period.minutes()
+  for done, edit face in @faces {
+    invariant every at in done..@faces.size { identical(@faces[at], (old @faces)[at]) }
+    invariant every at in 0..done {
+      was = (old @faces)[at]
+      @faces[at].has_earned(was, period, Lighting.of(exposure, was.part, was.facing, deck_density))
+    }
+
     face.add(period, Lighting.of(exposure, face.part, face.facing, deck_density))
   }
 }
 
+spec fn FaceHours.has_earned(self, was: FaceHours, period: Period, lighting: Lighting) -> Bool {
+  (@part, @facing, @minutes.size) == (was.part, was.facing, was.minutes.size)
+    and @minutes.size == lighting.cells()
+    and every at, minutes in @minutes {
+      minutes == was.minutes[at] + if lighting.is_sunlit(at) { period.minutes() } else { 0 }
+    }
+}
+
 fn FaceHours.add(edit self, period: Period, lighting: Lighting) {
   require lighting.cells() == @minutes.size
+
+  claim @has_earned(old self, period, lighting)
 
   var sunlit_cells = 0
   for at, edit minutes in @minutes {

@@ -71,6 +71,17 @@ fn run(study: Study, camera: Camera, folder: Path) -> Text {
 
 // Saves the maps, and returns the day's part of the report. With no day, there are neither.
 fn run_day(study: Study, folder: Path) -> Text {
+  // The maps and the tables are made from the same hours.
+  claim before io.save(_, bytes, _) {
+    study.scene.day is some((site, hours))
+      and bytes == maps.svg(study.pool, daylight.follow(study, site, hours)).bytes
+  }
+
+  claim if succeeds and study.scene.day is some((site, hours)) {
+    io.save.calls.size == 1
+      and result == report.of_day(study.pool, daylight.follow(study, site, hours))
+  }
+
   (place, day) = study.scene.day else {
     io.remove(hours_path(folder))
     return ""

@@ -23,6 +23,8 @@ pub fn text(study: Study, account: Account, survey: Survey) -> Text {
 
 // This goes before the usual report.
 pub fn of_day(pool: Pool, day: Daylight) -> Text {
+  claim result.ends_with("\n{day_verdict(day.survey)}\n\n")
+
   [
     slots(day),
     hours_of_sun(pool, day.hours),
@@ -69,6 +71,12 @@ fn hours_of_sun(pool: Pool, tally: Hours) -> Text {
 pub fn in_hours(minutes: Int) -> Text { (F64(minutes) / 60.0).to_fixed(2) }
 
 fn day_verdict(survey: Survey) -> Text {
+  claim if survey.sharpest is some(named) {
+    result.starts_with("Over the day, sharpest at {meters(survey.readings[named].depth)},")
+  } else {
+    result.starts_with("Over the day, no depth")
+  }
+
   at = survey.sharpest else return "Over the day, no depth is sharpest."
   reading = survey.readings[at]
   figure = reading.contrast().to_fixed(3)
