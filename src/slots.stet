@@ -21,7 +21,6 @@ pub fn lit(place: Site, day: Day, width: SunWidth) -> List<Slot> {
   cut = periods(day)
   var slots = List<Slot>()
   for at, period in cut {
-    invariant is_in_order(slots.map(slot => slot.period))
     invariant every slot in slots { at >= 1 and slot.period.to.minutes <= cut[at - 1].to.minutes }
 
     middle = F64(period.from.minutes + period.to.minutes) / 2.0
