@@ -73,8 +73,8 @@
   but never the guide line's top. Areas are compared in whole cells, and the earliest slot wins a tie.
 - The day's contrast at a depth is the slots' average, each weighted by its length times the sine of
   its elevation.
-- The maps' shades run from no hours to the most in the table. Each map is as large as fits its box,
-  so a long guide line is only a hairline until it's enlarged.
+- The maps' shades run from no hours to the most in the table. Each map has its own size, which is as
+  large as fits its box. A slender one is up to four times as tall, and may still be only a hairline.
 - A map is hatched where its surface is buried in a step or a ledge, or is shared with one that comes
   first. Light blurs by up to a cell, so a cell at the edge of the hatching can still have hours.
 - These are refused: a sun whose lower edge is under 0.1° high, a ripple that's taller than a seventh

@@ -778,7 +778,7 @@ test "a day saves its maps, and a run without one removes them" with scenarios {
   with_tool(() => {
     _ = report_of(polar_night())
     drawn = read_file("out/hours.svg") else panic("there are maps")
-    expect drawn.contains(">Nothing is sunlit on 2027-12-21</text>")
+    expect drawn.contains(">Nothing is sunlit in the chosen hours of 2027-12-21</text>")
     expect drawn.contains(">shelf, top</text>") and drawn.count("<image") == 1
     _ = report_of(polar_night().replace(`"day": {}, `, ""))
     expect read_file("out/hours.svg") is none

@@ -14,6 +14,7 @@ import ./strip { pale, ticks }
 // The layout, in pixels. Each map is as large as fits in a square box.
 const maps_per_row = 3
 const box = 420.0
+const tallest_map: F64 = 4.0 * box
 const left = 70.0
 const column_width: F64 = box + left
 const page_width: F64 = F64(maps_per_row) * column_width + 40.0
@@ -46,7 +47,7 @@ pub fn svg(pool: Pool, day: Daylight) -> Text {
   }
 
   title: Text = if most == 0 {
-    "Nothing is sunlit on {day.date}"
+    "Nothing is sunlit in the chosen hours of {day.date}"
   } else {
     "Hours of sun on {day.date}"
   }
@@ -72,7 +73,9 @@ data Frame { outline: Outline, x: F64, y: F64, width: F64, height: F64 }
 fn Frame.of(pool: Pool, face: FaceHours, x: F64, y: F64) -> Frame {
   outline = Outline.of(pool.parts[face.part], face.facing)
   (wide, tall) = (outline.across.length(), outline.down.length())
-  scale = box / max(wide, tall)
+
+  // A guide line's map grows downward to be a pixel wide, or it wouldn't show.
+  scale = max(box / max(wide, tall), min(1.0 / wide, tallest_map / tall))
   Frame { outline, x, y, width: (wide * scale).round_to(6), height: (tall * scale).round_to(6) }
 }
 
@@ -107,9 +110,11 @@ fn map(pool: Pool, face: FaceHours, frame: Frame, most: Int) -> Html {
 }
 
 fn extent(edge: Edge) -> Text {
-  // Adding 0 turns the -0 at the rim of still water into 0.
-  "{axis_names[edge.axis]} {edge.first.round_to(4) + 0.0} to {edge.last.round_to(4)} m"
+  "{axis_names[edge.axis]} {tidy(edge.first)} to {tidy(edge.last)} m"
 }
+
+// Adding 0 turns the -0 at the rim of still water into 0.
+fn tidy(meters: F64) -> F64 { meters.round_to(4) + 0.0 }
 
 // There's a pixel for each cell.
 fn paint(face: FaceHours, lying: Outline, most: Int) -> Picture {
@@ -167,11 +172,12 @@ fn Frame.rulers(self) -> List<Html> {
   marks
 }
 
-// An edge with no room for round numbers is marked at its middle.
+// An edge with no room for two round numbers is marked at its ends, or else just at its middle.
 fn marks_along(edge: Edge, room: F64) -> List<F64> {
   (low, high) = (min(edge.first, edge.last), max(edge.first, edge.last))
-  round = if room < 1.0 { List<F64>() } else { ticks(high, room, start: low) }
-  if round.is_empty() { [((low + high) / 2.0).round_to(4)] } else { round }
+  if room < 1.0 { return [tidy((low + high) / 2.0)] }
+  round = ticks(high, room, start: low)
+  if round.size >= 2 { round } else { [tidy(low), tidy(high)] }
 }
 
 fn key(most: Int) -> Html {

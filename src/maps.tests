@@ -29,10 +29,11 @@ test "more hours are brighter, and a single minute is far from shade" {
   for at in 1..1440 { expect levels[at - 1] < levels[at] }
 }
 
-test "an edge is marked at round numbers, or at its middle if there's no room for any" {
+test "an edge is marked at round numbers, or with less room at its ends or its middle" {
   expect marks_along(Edge { axis: 0, first: 9.0, last: 5.5 }, 4.0) == [6.0, 7.0, 8.0, 9.0]
   expect marks_along(Edge { axis: 0, first: 7.785, last: 7.815 }, 0.03) == [7.8]
-  expect marks_along(Edge { axis: 2, first: 0.1, last: 0.9 }, 1.0) == [0.5]
+  expect marks_along(Edge { axis: 2, first: 0.1, last: 0.9 }, 1.0) == [0.1, 0.9]
+  expect marks_along(Edge { axis: 1, first: 9.0, last: 0.0 }, 1.6) == [0.0, 9.0]
 }
 
 test "a name is drawn as text, whatever is in it, and still water's rim is at 0" {
@@ -48,4 +49,16 @@ test "a name is drawn as text, whatever is in it, and still water's rim is at 0"
   expect drawn.contains(">&lt;a&gt; &amp; b, top</text>")
   expect drawn.contains(">x 0 to 1 m across, and depth 0 to 1 m down</text>")
   expect not drawn.contains("Nothing is sunlit") and not drawn.contains("underside")
+}
+
+test "a map keeps its proportions and fills its box, and a slender one grows until it shows" {
+  (length, depth, expected) = each(
+    (1000.0, 0.5, (420.0, 0.21)),
+    (2.0, 4.0, (210.0, 420.0)),
+    (0.02, 20.0, (1.0, 1000.0)),
+    (0.02, 60.0, (0.56, 1680.0)),
+  )
+  face = FaceHours { part: 0, facing: :south, columns: 1, minutes: [0] }
+  frame = Frame.of(Pool.of(samples.still(length, 1.0, depth), 0.0), face, 0.0, 0.0)
+  expect (frame.width, frame.height) == expected
 }
