@@ -11,6 +11,7 @@ That takes a minute or so on four cores, and saves these in pictures/:
 - `view-000.ppm`, `view-001.ppm` and so on: the loop of underwater views.
 - `loop.svg`: the same views, which a browser plays as an endless loop. It's about 1 MB a frame.
 - `strip.svg`: the pattern at up to seven depths, over a graph of contrast against depth.
+- `hours.svg`, if the scene has a `day`: maps of the hours of sun. Any other run removes it.
 
 It prints each ripple's cycles, how many bundles of light were reflected, absorbed and landed, the
 sunlit area and peak brightness of each surface, and the contrast at each depth. The last line is
@@ -32,7 +33,9 @@ still surface, and bearings go clockwise from north. Only `basin`, `sun` and `ri
 | `steps` | A list of blocks that stand on the floor: `name`, `x` and `y` as `[from, to]`, and the top's `depth` |
 | `ledges` | A list of slabs with water below them: the same, and a `thickness` |
 | `line` | The guide line: `x`, `y`, `length` and `thickness` (0.02) |
-| `sun` | An evenly bright disc: its middle's `elevation` above the horizon and bearing, `azimuth`, and its `width`, from 0 to 1 (0.53) |
+| `sun` | An evenly bright disc: its middle's `elevation` above the horizon and bearing, `azimuth`, and its `width`, from 0 to 1 (0.53). With a `site`, a `time` such as `"14:20"` can replace both angles |
+| `site` | `latitude` (north is positive), `longitude` (east is positive), `utc_offset` in hours, a `date` in 2000 to 2099 such as `"2027-06-21"`, and `turn`, the true bearing of the plan's north (0) |
+| `day` | With a `site`: the times `from` (`"00:00"`) and `to` (`"24:00"`), cut into slots of `every` whole minutes (30) |
 | `ripples` | A list: `wavelength`, `height` from trough to crest, the `heading` it travels toward, and `phase` (0) |
 | `loop` | `seconds` (4) and `frames` (48) |
 | `view` | `from` and `toward` as `[x, y, depth]` (chosen for you), `angle` (75), `width` (640) and `height` (400) |
@@ -48,6 +51,61 @@ sun of width 0 is up to twice as quick, but makes a deep net look far too sharp.
 A scene is refused if the basin's six faces, counting its open top, have an area of over 200 million
 times the grain squared, or if the gauge's patch is over 4,000 cells across. A scene within these
 limits can still be too large for your machine.
+
+## Following the sun through a day
+
+[examples/day.json](examples/day.json) is the example's pool on 21 June in Nice. It has one frame, and
+these in place of the sun's angles:
+
+    "site": { "latitude": 43.7, "longitude": 7.3, "utc_offset": 2, "date": "2027-06-21" },
+    "day": { "from": "08:00", "to": "20:00", "every": 120 },
+    "sun": { "time": "12:30" },
+
+Times are on the site's clocks, so `utc_offset` includes any summer time. Bearings and the names of
+walls follow the plan, however it's turned. `tmp/main examples/day.json pictures` takes half a minute,
+and prints this, with some rows left out here:
+
+    The sun on 2027-06-21
+    slot         elevation  bearing  sharpest  contrast
+    08:00-10:00      31.5°    86.5°    2.25 m     1.741
+    10:00-12:00      52.8°   110.4°    3.75 m     1.751
+    12:00-14:00      68.7°   159.1°    5.00 m     1.672
+    14:00-16:00      62.9°   228.6°    4.75 m     1.639
+    16:00-18:00      43.2°   261.8°    3.25 m     1.696
+    18:00-20:00      21.6°   282.3°    1.75 m     1.688
+
+    Hours of sun (at the sunniest place on each surface)
+    surface                       from  until  hours  largest area      in slot
+    floor                        08:00  20:00  12.00      45.10 m²  14:00-16:00
+    south wall                   08:00  20:00   4.00      46.04 m²  18:00-20:00
+    west wall                    08:00  14:00   6.00      23.00 m²  08:00-10:00
+    rest ledge, top              08:00  20:00  12.00       5.25 m²  10:00-12:00
+    rest ledge, underside            -      -   0.00       0.00 m²            -
+
+    Contrast over the day
+    depth   contrast
+    3.75 m     1.533
+    4.00 m     1.537  sharpest
+    4.25 m     1.533
+
+    Over the day, sharpest at 4.00 m, where the contrast is 1.537.
+
+    At 12:30 the sun is 66.0° high, on a bearing of 142.5°.
+
+The usual report comes next, and it and the usual pictures still follow `sun`.
+
+Each slot is lit by the sun at its middle, through the loop's first frame, and is left out if that sun
+is too low. It's marked `rough` if the crests' shadows are too long for the gauge. A cell earns a
+slot's length whenever it's sunlit. The day's contrast weighs each slot by its length times the sine
+of its elevation.
+
+`hours.svg` maps each surface in that table but the undersides, on one scale of hours. Tops and the
+floor have north up, and walls and sides are as a diver facing them sees them. Shade is black, and
+what's buried in a step or a ledge is hatched. Since the ripples stand still, their net shows in the
+maps as streaks.
+
+Slots are traced one after another, so more of them take more time and no more memory. The example's
+whole day in half hours takes about two minutes.
 
 ## False contrast
 
@@ -94,6 +152,16 @@ Proved, for any run that finishes and a sun of any width, with where each proof 
   was traced through that frame's surface. So is each page that's made for `loop.svg`. The drawing
   itself, the spelling of the files' names, writing and timing the pages, and that the clearing of
   old views spares these, are only tested.
+- **Each slot counts once.** The slots fill the day with no gap or overlap, before any is left out.
+  Each that's listed is added once to the hours and once to the day's contrasts, with the light and
+  the contrasts of a one-frame run of its sun. Finding that sun, which slots are left out, the
+  weighting and the slots' printed rows are only tested.
+- **No place gets more hours than the listed slots last, and an underside gets none.** A cell earns
+  just a slot's length if it's sunlit, and otherwise nothing. Judging it sunlit is only tested.
+- **The maps and the table are made from the same hours.** Drawing the one and printing the other are
+  only tested.
+- **The day's sharpest depth has the highest of the day's contrasts,** and is the one that its line
+  names.
 
 Only tested, against something other than the code itself:
 
@@ -106,12 +174,18 @@ Only tested, against something other than the code itself:
 - The sun's disc, against the share of light from each part of it, the soft edge of a ledge's shadow,
   and the fading of a faint net.
 - That the example's ripples leave a floor no grainier than a point sun does, against a finer tracing.
+- The sun's direction, to 0.01° against a separate model of the Earth's orbit all through the century,
+  and against one published position.
+- A day's hours, cell by cell, and its contrasts, against separate one-frame runs.
+- The maps, by reading them in Python with their own key and rulers. Which way up they are is tested
+  against the camera, and what's buried against rays.
 - The saved views, by following a crest through their pixels, and `loop.svg`, by decoding and timing
   it in Python.
 
 The camera, the strip, the report's tables and notes, the refusals and that a run repeats exactly are
 only tested. So is that a run leaves its scene file alone, which is checked once, before it writes.
-The painted shade, haze and tiles are hardly tested, beyond being dim or bright.
+The painted shade, haze and tiles are hardly tested, beyond being dim or bright. That more slots
+take no more memory was only measured, by hand.
 
 Checked at run time: the scene's ranges, indexes, overflow, that sunlight travels downward, and that
-each frame has as many surfaces as the totals do.
+each frame has as many surfaces as the totals do, and each slot as many cells as the hours do.
