@@ -36,10 +36,8 @@ pub fn follow(study: Study, place: Site, day: Day) -> Daylight {
       and identical(survey, contrast.measure(one_frame(study.scene, slot.sun)))
   }
 
-  // No place gets more hours than the listed slots last, and an underside gets none.
-  claim every face in result.hours.faces {
-    face.is_within(result.findings.sum(finding => finding.slot.period.minutes()))
-  }
+  // So no place gets more hours than the listed slots last, by the claim on Hours.
+  claim result.hours.minutes == result.findings.sum(finding => finding.slot.period.minutes())
 
   var findings = List<Finding>(), average = Average {}
   var tally = Hours(study.pool, study.scene.grain)
@@ -59,7 +57,9 @@ pub fn follow(study: Study, place: Site, day: Day) -> Daylight {
 }
 
 fn one_frame(scene: Scene, sun: Sun) -> Study {
+  // Nothing else in the scene is changed.
   claim identical(result.scene.sun, sun) and result.water.frames == 1
+  claim identical(Scene { ..result.scene, sun: scene.sun, timing: scene.timing }, scene)
 
   Study.of(Scene { ..scene, sun, timing: Timing { ..scene.timing, frames: 1 } })
 }
