@@ -1,8 +1,10 @@
 # Notes
 
 ## Open questions
-- When the day's sharpest depth is the floor, should its line add that the focus may be deeper still,
-  as the usual last line does? None of the day's cases has that, so for now it doesn't.
+- What should become of a `period` that doesn't go evenly into `loop.seconds`? Its exact pace would put
+  a jump in the loop, against rule 5, and no case shows one. For now the ripple makes the nearest whole
+  number of cycles, so 1.5 s in a loop of 4 s is shown and reported as 1.333 s, and any period longer
+  than the loop as the loop's length. Such a scene could be refused instead, or its loop lengthened.
 
 ## Rules that must always hold
 1. At any width of the sun, every bundle is counted exactly once: as reflected, absorbed or landed.
@@ -10,16 +12,19 @@
 3. At any width of the sun, no direct light reaches the underside of a ledge, and none passes through
    anything solid.
 4. The depth that's named as sharpest has the highest contrast that was measured.
-5. Each ripple completes whole cycles within the loop, so the last view leads into the first without a jump.
+5. Each ripple, with or without a period, completes whole cycles within the loop, so the last view leads
+   into the first without a jump.
 6. The gauge and the views are lit by the same sun, so a floor at a gauged depth shows the net that
    the gauge measured.
 7. A run never changes or removes its scene file.
 8. Each slot of a day gives just the sunlit cells and contrasts of a one-frame run with its printed
    sun, and counts once.
 9. No place gets more hours than the listed slots last, and an underside gets none. The maps show the
-   hours that the table was made from.
+   hours that the table was made from, even when they're widened.
 10. The day's sharpest depth has the highest of the day's contrasts.
 11. More slots take no more memory, beyond their lines in the report.
+12. A period changes only how fast its ripple moves, so the first view and a day's tables and maps are
+    the same with or without it.
 
 ## Other rules
 - A bundle is red, green or blue, and 16 of each color set out for each cell of the surface. The
@@ -37,8 +42,10 @@
   light is counted for the one that comes first, with steps before ledges.
 - A place is "sunlit" if it gets 5% or more of the light on the deck. The report gives the average
   area over the frames, and leaves out dark surfaces, except for a ledge's top and underside.
-- A ripple's speed comes from its wavelength and the basin's full depth. It's then changed to the
-  nearest whole number of cycles in the loop, and at least one. Ripples don't bounce off walls.
+- A ripple's speed comes from its `period`, or else from its wavelength and the basin's full depth.
+  It's then changed to the nearest whole number of cycles in the loop, and at least one. Only that
+  change can earn a note, and not how far a period is from nature's. Ripples don't bounce off walls.
+- A `period` of `null` isn't a number, and is refused.
 - In the first frame, a ripple raises the southwest corner by half its height times the sine of its
   `phase`, so a phase of 90° puts a crest there.
 - The report has a note for a ripple that the loop, the frames, the grain or the gauge doesn't suit.
@@ -72,9 +79,11 @@
 - A day's table of hours lists each surface that's ever sunlit and every ledge's top and underside,
   but never the guide line's top. Areas are compared in whole cells, and the earliest slot wins a tie.
 - The day's contrast at a depth is the slots' average, each weighted by its length times the sine of
-  its elevation.
+  its elevation. If the day's sharpest depth is the floor, its line says so, as the last line does.
 - The maps' shades run from no hours to the most in the table. Each map has its own size, which is as
-  large as fits its box. A slender one is up to four times as tall, and may still be only a hairline.
+  large as fits its box. A very slender one is up to four times as tall.
+- A map is widened whether it's slender across or down, and the ruler on its stretched edge marks
+  both ends. One that's just twenty times as long as it's wide keeps its proportions.
 - A map is hatched where its surface is buried in a step or a ledge, or is shared with one that comes
   first. Light blurs by up to a cell, so a cell at the edge of the hatching can still have hours.
 - These are refused: a sun whose lower edge is under 0.1° high, a ripple that's taller than a seventh
