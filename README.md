@@ -36,11 +36,21 @@ still surface, and bearings go clockwise from north. Only `basin`, `sun` and `ri
 | `sun` | An evenly bright disc: its middle's `elevation` above the horizon and bearing, `azimuth`, and its `width`, from 0 to 1 (0.53). With a `site`, a `time` such as `"14:20"` can replace both angles |
 | `site` | `latitude` (north is positive), `longitude` (east is positive), `utc_offset` in hours, a `date` in 2000 to 2099 such as `"2027-06-21"`, and `turn`, the true bearing of the plan's north (0) |
 | `day` | With a `site`: the times `from` (`"00:00"`) and `to` (`"24:00"`), cut into slots of `every` whole minutes (30) |
-| `ripples` | A list: `wavelength`, `height` from trough to crest, the `heading` it travels toward, and `phase` (0) |
+| `ripples` | A list: `wavelength`, `height` from trough to crest, the `heading` it travels toward, `phase` (0), and `period`, from 0.001 to 86400 seconds (its natural one) |
 | `loop` | `seconds` (4) and `frames` (48) |
 | `view` | `from` and `toward` as `[x, y, depth]` (chosen for you), `angle` (75), `width` (640) and `height` (400) |
 | `gauge` | Contrast is measured at every `spacing` (0.25) of depth, on a square whose side is `patch` (4) |
 | `grain` | The size of the cells that gather light (0.025) |
+
+A ripple's `period` is the time from one crest to the next at a fixed place. Give one if you've timed
+the ripple, as in `{ "wavelength": 1, "height": 0.06, "heading": 90, "period": 2 }`. It changes only
+how fast that ripple moves, and ripples with and without one can be mixed.
+
+Each ripple makes a whole number of cycles in the loop, and at least one, so that the loop doesn't
+jump. **To keep a period exactly, make `loop.seconds` a multiple of it.** Otherwise the nearest number
+of cycles is used: in a loop of 4 s, a period of 1.5 s becomes 1.333 s, and one of 10 s becomes 4 s.
+The report's `cycles` and `period` say what the views show, and a note says if the loop changed a
+ripple's speed by over a fifth.
 
 If the view has neither `from` nor `toward`, it shows the net on a sunlit top or floor, if there is one.
 

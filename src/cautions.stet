@@ -15,13 +15,15 @@ pub table Caution | message: Str {
 }
 
 pub fn about(wave: Wave, scene: Scene) -> List<Caution> {
-  speed = F64(wave.cycles) * wave.natural_period / scene.timing.seconds
+  // A period is the designer's own choice, so only what the loop does to it is judged.
+  wanted_period = wave.ripple.period else wave.natural_period
+  speed = F64(wave.cycles) * wanted_period / scene.timing.seconds
 
   // A crest is a lens, and this is one over its focal length with the sun overhead.
   power = (1.0 - 1.0 / Color.green.index) * wave.ripple.height / 2.0
     * (tau / wave.ripple.wavelength).powi(2)
   Caution.all.filter(caution => match caution {
-    :retimed => (speed - 1.0).abs() > 0.2
+    :retimed => is_less(0.2, (speed - 1.0).abs())
     :flickers => 1 < scene.timing.frames < 3 * wave.cycles
     :blurred => wave.ripple.wavelength < 4.0 * scene.grain
     :too_long => 2.0 * wave.ripple.wavelength > scene.gauge.patch

@@ -1,11 +1,16 @@
 import ./ripples { Water }
 import ./samples
-import ./scene { Gauging, Ripple, Timing }
+import ./scene { Gauging, Ripple, Seconds, Timing }
 
-fn cautions_for(wavelength: F64, seconds: F64, frames: Int) -> List<Caution> {
+fn cautions_for(
+  wavelength: F64,
+  seconds: F64,
+  frames: Int,
+  period: Seconds? = none,
+) -> List<Caution> {
   scene = Scene {
     ..samples.still(5.0, 5.0, 5.0),
-    ripples: [Ripple { wavelength, height: 0.01, heading: 0.0 }],
+    ripples: [Ripple { wavelength, height: 0.01, heading: 0.0, period }],
     timing: Timing { seconds, frames },
   }
 
@@ -47,4 +52,19 @@ test "a ripple is cautioned if its focus is above the first depth that's gauged"
   }
 
   expect about(Water.of(scene).waves[0], scene).has(:focus_missed) == is_missed
+}
+
+test "a period earns no caution for being far from nature's, and the others apply as before" {
+  expect cautions_for(1.0, 4.0, 120, period: each(0.1, 0.8, 4.0)) == []
+  expect cautions_for(1.0, 4.0, 119, period: 0.1) == [:flickers]
+  expect cautions_for(0.15, 4.0, 48, period: 4.0) == [:blurred]
+  expect cautions_for(3.0, 4.0, 48, period: 4.0) == [:too_long]
+}
+
+test "a period is cautioned if the loop changes its pace by over a fifth, and not by just a fifth" {
+  expect cautions_for(1.0, 4.0, 48, period: each(1.6, 3.2, 4.8)) == []
+  expect cautions_for(1.0, 4.0, 48, period: each(3.19, 4.81, 86_400.0)) == [:retimed]
+
+  // That's so even if the loop brings it back to nature's pace.
+  expect cautions_for(1.0, 0.8, 48, period: 2.0) == [:retimed]
 }

@@ -794,3 +794,136 @@ test "a scene that's named hours.svg is refused and kept, with or without a day"
     expect read_file("out/hours.svg") == source and read_file("out/loop.svg") is none
   })
 }
+
+// Returns two_ripples, with these periods.
+fn paced(first: Str?, second: Str?) -> Text {
+  var ripples = Text(two_ripples)
+  for (field, period) in [(`"heading": 90`, first), (`"phase": 40`, second)] {
+    if period is some(seconds) {
+      ripples = ripples.replace(field, "{field}, \"period\": {seconds}")
+    }
+  }
+
+  ripples
+}
+
+// Returns a small basin under a morning sun, with these fields, and `timing` in its loop.
+fn morning(fields: [Str], timing: Str) -> Text {
+  snapshot([
+    `"basin": {"length": 3, "width": 2, "depth": 5}`,
+    `"sun": {"elevation": 60, "azimuth": 110}`,
+    coarse,
+    fields.join(", "),
+  ]).replace(`"frames": 1`, timing)
+}
+
+test "a period that's out of range, or isn't a number, is refused by name" with scenarios {
+  period = each("0", "-2", "0.0009", "86400.1", "1e999", `"slow"`, `"2"`, `"NaN"`, "true", "null")
+  with_tool(() => {
+    reason = refusal(morning([paced(none, period)], `"frames": 1`))
+    expect reason.starts_with(`poollight: "ripples[1].period": `)
+  })
+}
+
+test "a ripple keeps a period that's far from nature's, with no note" with scenarios {
+  ripple = `"ripples": [{"wavelength": 1, "height": 0.06, "heading": 90, "period": 2}]`
+  source = morning([ripple], `"frames": 6`)
+  expected = """
+    Ripples, in a loop of 4 s and 6 frames
+    wavelength  cycles   period  natural period
+    1 m              2  2.000 s         0.800 s
+
+    Bundles of light
+    fate       bundles   share
+    reflected    3,778    2.2%
+    absorbed    42,118   24.4%
+    landed     126,886   73.4%
+    all        172,782  100.0%
+
+    Where the light lands (the peak is compared with sunlight on the deck)
+    surface     bundles  sunlit area  peak
+    floor        24,054      1.61 m²  1.6×
+    west wall    70,538      8.42 m²  1.7×
+    north wall   32,294      8.24 m²  0.5×
+
+    Contrast in open water
+    depth   contrast
+    1.00 m     0.294
+    2.00 m     0.663
+    3.00 m     1.033
+    4.00 m     1.069  sharpest
+    5.00 m     0.913
+
+    Sharpest at 4.00 m, where the contrast is 1.069.
+    """
+  with_tool(() => { expect report_of(source) == "{expected}\n" })
+}
+
+test "ripples with and without a period can be mixed" with scenarios {
+  source = morning([paced("0.5", none)], `"seconds": 4, "frames": 18`)
+  expected = """
+    Ripples, in a loop of 4 s and 18 frames
+    wavelength  cycles   period  natural period
+    1 m              8  0.500 s         0.800 s
+    0.8 m            6  0.667 s         0.716 s
+    Note: the 1 m ripple has under three frames for each cycle, so its motion won't show. Try more loop.frames.
+
+    Bundles of light
+    fate       bundles   share
+    reflected   11,264    2.2%
+    absorbed   126,152   24.3%
+    landed     380,930   73.5%
+    all        518,346  100.0%
+
+    Where the light lands (the peak is compared with sunlight on the deck)
+    surface     bundles  sunlit area  peak
+    floor        71,754      1.63 m²  5.5×
+    west wall   212,268      7.95 m²  4.5×
+    north wall   96,908      7.37 m²  1.7×
+
+    Contrast in open water
+    depth   contrast
+    1.00 m     0.355
+    2.00 m     0.814
+    3.00 m     1.359
+    4.00 m     1.567  sharpest
+    5.00 m     1.525
+
+    Sharpest at 4.00 m, where the contrast is 1.567.
+    """
+  with_tool(() => { expect report_of(source) == "{expected}\n" })
+}
+
+test "periods that go evenly into the loop as they're written are kept" with scenarios {
+  source = morning([paced("0.4", "1.2")], `"seconds": 1.2, "frames": 9`)
+  expected = """
+    Ripples, in a loop of 1.2 s and 9 frames
+    wavelength  cycles   period  natural period
+    1 m              3  0.400 s         0.800 s
+    0.8 m            1  1.200 s         0.716 s
+
+    Bundles of light
+    fate       bundles   share
+    reflected    5,621    2.2%
+    absorbed    62,996   24.3%
+    landed     190,556   73.5%
+    all        259,173  100.0%
+
+    Where the light lands (the peak is compared with sunlight on the deck)
+    surface     bundles  sunlit area  peak
+    floor        35,330      1.61 m²  5.2×
+    west wall   106,596      7.97 m²  4.5×
+    north wall   48,630      7.38 m²  1.5×
+
+    Contrast in open water
+    depth   contrast
+    1.00 m     0.355
+    2.00 m     0.822
+    3.00 m     1.369
+    4.00 m     1.572  sharpest
+    5.00 m     1.527
+
+    Sharpest at 4.00 m, where the contrast is 1.572.
+    """
+  with_tool(() => { expect report_of(source) == "{expected}\n" })
+}

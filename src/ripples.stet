@@ -9,7 +9,7 @@ const tension_over_density = 7.3e-5  // m³/s², for clean water
 // A ray that's this close above the surface, in meters, has reached it.
 const contact_gap = 2e-5
 
-// The fastest ripple that a scene can have makes under 60 million cycles in the longest loop.
+// The fastest ripple that a scene can have makes 86.4 million cycles in the longest loop.
 pub type Cycles = Int where 1 <= it <= 100_000_000
 pub type Frame = Int where 0 <= it <= 1_000_000
 
@@ -33,12 +33,14 @@ pub fn Water.of(scene: Scene) -> Water {
   Water { waves, frames: scene.timing.frames }
 }
 
-// Gives a ripple the whole number of cycles that's nearest to what it would make in nature.
+// Gives a ripple the whole number of cycles that's nearest to what it would make at its own period,
+// or else in nature. Even a period that was typed has to give way, or the loop would jump.
 fn tune(ripple: Ripple, depth: F64, loop_seconds: F64) -> Wave {
   k = tau / ripple.wavelength
   natural_period =
     tau / ((gravity * k + tension_over_density * k.powi(3)) * (k * depth).tanh()).sqrt()
-  nearest = (loop_seconds / natural_period).round().to_int() else panic("a period is positive")
+  period = ripple.period else natural_period
+  nearest = (loop_seconds / period).round().to_int() else panic("a period is positive")
   Wave { ripple, natural_period, cycles: max(nearest, 1) }
 }
 

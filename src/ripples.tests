@@ -25,6 +25,42 @@ test "a ripple makes the whole number of cycles that's nearest to its natural sp
   expect tune(ripple_of(0.001, 0.0), 1000.0, 86_400.0).cycles < 60_000_000
 }
 
+test "a period gives the nearest whole number of cycles, and at least one" {
+  (period, loop_seconds, cycles) = each(
+    (0.4, 1.2, 3),
+    (1.5, 4.0, 3),
+    (1.7, 4.0, 2),
+    (9.0, 4.0, 1),
+    (86_400.0, 0.001, 1),
+    (0.001, 86_400.0, 86_400_000),
+  )
+  natural = ripple_of(1.0, 0.0)
+  wave = tune(Ripple { ..natural, period }, 5.0, loop_seconds)
+  expect wave.cycles == cycles
+  expect wave.natural_period == tune(natural, 5.0, loop_seconds).natural_period
+}
+
+type Milliseconds = Int where 1 <= it <= 2_000_000
+
+test "in a period that fits the loop, a ripple travels one wavelength toward its heading" (
+  mixed: Mixed,
+  milliseconds: Milliseconds,
+  repeats: Few,
+  frames: Few,
+) {
+  (period, seconds) = (F64(milliseconds) / 1e3, F64(milliseconds * repeats) / 1e3)
+  natural = ripple_of(F64(mixed.decimeters) / 10.0, F64(mixed.heading))
+  ripple = Ripple { ..natural, phase: F64(mixed.phase), period }
+  timing = Timing { seconds, frames }
+  water = Water.of(Scene { ..samples.still(9.0, 7.0, 5.0), ripples: [ripple], timing })
+  at_corner = ripple.height / 2.0 * ripple.phase.to_radians().sin()
+  for frame in 0..frames {
+    elapsed = seconds * F64(frame) / F64(frames)
+    reached = bearing(ripple.heading) * (ripple.wavelength * elapsed / period)
+    expect (water.surface(frame).shape(reached).0 - at_corner).abs() < 1e-9
+  }
+}
+
 test "a long ripple is slowed by a shallow basin, and a tiny one is sped by surface tension" {
   // The first moves at the root of gravity times depth. The second is the slowest wave on water.
   (wavelength, depth, speed) = each((50.0, 0.4, 1.981), (0.0171, 1.0, 0.231))

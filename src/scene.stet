@@ -55,9 +55,17 @@ pub fn Sun.over(place: Site, minutes: F64, width: SunWidth) -> Sun? {
 }
 
 // `height` is from trough to crest, and `heading` is the bearing that the ripple travels toward.
-pub data Ripple { wavelength: Length, height: Position, heading: Angle, phase: Angle = 0.0 }
+pub data Ripple {
+  wavelength: Length,
+  height: Position,
+  heading: Angle,
+  phase: Angle = 0.0,
+  period: Seconds? = none,  // from crest to crest at one place, if it isn't left to nature
+}
   where not is_less(wavelength, height * 7.0),
     "would break: its height is over a seventh of its wavelength"
+
+Ripple is Json { null_is_none = false }
 
 pub data Timing { seconds: Seconds = 4.0, frames: Frames = 48 }
 

@@ -310,3 +310,9 @@ test "a day that can't be followed is refused by name" {
   )
   expect refused_field(with_parts("{nice},\"day\":\{{fields}}")) == name
 }
+
+test "a ripple's period may be from a millisecond to a day" {
+  period = each(0.001, 2.0, 86_400.0)
+  ripples = `"ripples":[{"wavelength":1,"height":0.02,"heading":90,"period":P}]`
+  expect Scene.read(source(ripples.replace("P", "{period}"))).ripples[0].period == period
+}
