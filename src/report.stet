@@ -80,7 +80,8 @@ fn day_verdict(survey: Survey) -> Text {
   at = survey.sharpest else return "Over the day, no depth is sharpest."
   reading = survey.readings[at]
   figure = reading.contrast().to_fixed(3)
-  "Over the day, sharpest at {meters(reading.depth)}, where the contrast is {figure}."
+  found = "Over the day, sharpest at {meters(reading.depth)}, where the contrast is {figure}."
+  found + floor_remark(survey, at)
 }
 
 fn moment(scene: Scene) -> Text {
@@ -184,8 +185,13 @@ pub fn verdict(survey: Survey) -> Text {
   reading = survey.readings[at]
   found =
     "Sharpest at {meters(reading.depth)}, where the contrast is {reading.contrast().to_fixed(3)}."
-  if at + 1 < survey.readings.size { return found }
-  "{found} That's the floor, so the light may come to a focus deeper still."
+  found + floor_remark(survey, at)
+}
+
+// The last reading is the floor's.
+fn floor_remark(survey: Survey, sharpest: Size) -> Text {
+  if sharpest + 1 < survey.readings.size { return "" }
+  " That's the floor, so the light may come to a focus deeper still."
 }
 
 // Gives a depth to the centimeter, or to the millimeter if it has any.

@@ -120,7 +120,7 @@ test "a ripple's period is the loop's length over its cycles" {
     == ["1.56 m|3|1.100 s|1.000 s", "0.39 m|7|0.471 s|0.499 s"]
 }
 
-test "the verdict names the sharpest depth, and only speaks of the floor when that's it" {
+test "each verdict names the sharpest depth, and only speaks of the floor when that's it" {
   (contrasts, expected) = each(
     ([700_000, 200_000, 100_000], "Sharpest at 1.00 m, where the contrast is 0.700."),
     ([100_000, 800_000, 800_000], "Sharpest at 2.00 m, where the contrast is 0.800."),
@@ -131,6 +131,7 @@ test "the verdict names the sharpest depth, and only speaks of the floor when th
   )
   readings = List.filled_by(3, at => Reading { depth: F64(at + 1), millionths: contrasts[at] })
   expect verdict(Survey.of(readings)) == expected
+  expect day_verdict(Survey.of(readings)) == expected.replace("Sharpest", "Over the day, sharpest")
 }
 
 // Returns the depths in the table of contrasts.
