@@ -112,7 +112,9 @@ of its elevation.
 `hours.svg` maps each surface in that table but the undersides, on one scale of hours. Tops and the
 floor have north up, and walls and sides are as a diver facing them sees them. Shade is black, and
 what's buried in a step or a ledge is hatched. Since the ripples stand still, their net shows in the
-maps as streaks.
+maps as streaks. A map that would be over twenty times as long as it's wide, as a guide line's usually
+are, is widened to a twentieth of its length and labeled "not to scale". Its rulers still give the
+scene's meters.
 
 Slots are traced one after another, so more of them take more time and no more memory. The example's
 whole day in half hours takes about two minutes.

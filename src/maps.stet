@@ -8,6 +8,7 @@ import ./outline { Area, Edge, Outline }
 import ./picture { Light, Picture }
 import ./pool { Pool }
 import ./report { in_hours }
+import ./scene { is_less }
 import ./space { vec }
 import ./strip { pale, ticks }
 
@@ -22,6 +23,9 @@ const key_top = 72.0
 const maps_top = 150.0
 const heading_height = 50.0
 const row_gap = 56.0
+
+// A map is at most this many times as long as it's wide.
+const most_slenderness = 20.0
 
 const axis_names: [Str; 3] = ["x", "y", "depth"]
 
@@ -74,9 +78,16 @@ fn Frame.of(pool: Pool, face: FaceHours, x: F64, y: F64) -> Frame {
   outline = Outline.of(pool.parts[face.part], face.facing)
   (wide, tall) = (outline.across.length(), outline.down.length())
 
-  // A guide line's map grows downward to be a pixel wide, or it wouldn't show.
+  // A long guide line's map grows downward, past its box.
   scale = max(box / max(wide, tall), min(1.0 / wide, tallest_map / tall))
-  Frame { outline, x, y, width: (wide * scale).round_to(6), height: (tall * scale).round_to(6) }
+  least = max(wide, tall) / most_slenderness
+  (width, height) = (max(wide, least) * scale, max(tall, least) * scale)
+  Frame { outline, x, y, width: width.round_to(6), height: height.round_to(6) }
+}
+
+// Says whether a map is widened along one of its edges.
+fn is_stretched(edge: Edge, other: Edge) -> Bool {
+  is_less(edge.length() * most_slenderness, other.length())
 }
 
 fn Frame.x_at(self, share: F64) -> F64 { (@x + @width * share).round_to(3) }
@@ -91,7 +102,7 @@ fn map(pool: Pool, face: FaceHours, frame: Frame, most: Int) -> Html {
   (across, down) = (frame.outline.across, frame.outline.down)
   hatching = outline.buried(pool, face.part, face.facing).map(area => frame.hatch(area))
 
-  // The border stands clear of the map, which may be only a hairline.
+  // The border stands clear of the map, so that it hides no cell.
   """
     <g>
     <text x="{frame.x}" y="{frame.y - 30.0}" font-size="{name_size}" font-weight="bold"
@@ -103,9 +114,24 @@ fn map(pool: Pool, face: FaceHours, frame: Frame, most: Int) -> Html {
       preserveAspectRatio="none" image-rendering="pixelated"
       href="{embedding.data_url(paint(face, frame.outline, most))}"/>
     {hatching}
-    {frame.rulers()}
+    {frame.rulers()}{frame.scale_label()}
     </g>
 
+    """
+}
+
+// This goes where a slender map leaves room: beside an upright one, or below a level one's ruler.
+fn Frame.scale_label(self) -> Html {
+  (x, y) = if is_stretched(@outline.across, @outline.down) {
+    (@x_at(1.0) + 14.0, @y + 14.0)
+  } else if is_stretched(@outline.down, @outline.across) {
+    (@x, @y_at(1.0) + 42.0)
+  } else {
+    return ""
+  }
+
+  """
+    <text x="{x}" y="{y}" font-style="italic">not to scale</text>
     """
 }
 
@@ -151,18 +177,26 @@ fn Frame.hatch(self, area: Area) -> Html {
     """
 }
 
+// A stretched edge has a scale of its own, which it takes two marks to show.
 fn Frame.rulers(self) -> List<Html> {
   var marks = List<Html>()
-  for meters in marks_along(@outline.across, @width / 55.0) {
-    (x, y) = (@x_at(@outline.across.share(meters)), @y_at(1.0))
+  (across, down) = (@outline.across, @outline.down)
+  is_narrow = is_stretched(across, down)
+  for meters in if is_narrow { ends(across) } else { marks_along(across, @width / 55.0) } {
+    share = across.share(meters)
+    (x, y) = (@x_at(share), @y_at(1.0))
+
+    // A narrow map's two labels run outward, or they would overlap.
+    anchor = if not is_narrow { "middle" } else if share < 0.5 { "end" } else { "start" }
     marks.push("""
       <path d="M{x} {y + 3.0} v5" stroke="{pale}"/>
-      <text x="{x}" y="{y}" dy="22" text-anchor="middle">{meters} m</text>
+      <text x="{x}" y="{y}" dy="22" text-anchor="{anchor}">{meters} m</text>
       """)
   }
 
-  for meters in marks_along(@outline.down, @height / 24.0) {
-    y = @y_at(@outline.down.share(meters))
+  is_flat = is_stretched(down, across)
+  for meters in if is_flat { ends(down) } else { marks_along(down, @height / 24.0) } {
+    y = @y_at(down.share(meters))
     marks.push("""
       <path d="M{@x - 3.0} {y} h-5" stroke="{pale}"/>
       <text x="{@x}" y="{y}" dx="-11" dy="4" text-anchor="end">{meters} m</text>
@@ -177,7 +211,11 @@ fn marks_along(edge: Edge, room: F64) -> List<F64> {
   (low, high) = (min(edge.first, edge.last), max(edge.first, edge.last))
   if room < 1.0 { return [tidy((low + high) / 2.0)] }
   round = ticks(high, room, start: low)
-  if round.size >= 2 { round } else { [tidy(low), tidy(high)] }
+  if round.size >= 2 { round } else { ends(edge) }
+}
+
+fn ends(edge: Edge) -> List<F64> {
+  [tidy(min(edge.first, edge.last)), tidy(max(edge.first, edge.last))]
 }
 
 fn key(most: Int) -> Html {

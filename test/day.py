@@ -46,7 +46,8 @@ def pixels(image):
 def ruler(texts, unit, axis):
     """Returns what a place on the page measures, by the labels along one axis."""
     labels = [text for text in texts if re.fullmatch(rf"[\d.]+ {unit}", text.text)]
-    labels = [text for text in labels if (text.get("text-anchor") == "middle") == (axis == "x")]
+    # Only the labels down a map's side are set off to the left of their places.
+    labels = [text for text in labels if (text.get("dx") is None) == (axis == "x")]
     marks = [(float(text.get(axis)), float(text.text.split()[0])) for text in labels]
     (first, low), (last, high) = marks[0], marks[-1]
     return lambda place: low + (high - low) * (place - first) / (last - first)
@@ -62,6 +63,9 @@ page = ElementTree.parse("out/hours.svg").getroot()
 maps = {group.find(SVG + "text").text: group for group in page.findall(SVG + "g")}
 listed = {row[0]: float(row[3]) for row in tables["Hours"] if row[0] != "shelf, underside"}
 assert list(maps) == list(listed) and "guide line, top" not in maps
+
+widened = [name for name, group in maps.items() if "not to scale" in group.itertext()]
+assert widened == [name for name in maps if name.startswith("guide line")]
 
 bar = page.find(SVG + "image")
 [colors] = pixels(bar)
@@ -83,7 +87,7 @@ def cells(name):
     image, texts = group.find(SVG + "image"), group.findall(SVG + "text")
     across, down, rows = ruler(texts, "m", "x"), ruler(texts, "m", "y"), pixels(image)
     stretch = abs(across(100) - across(0)) / abs(down(100) - down(0))
-    assert abs(stretch - 1) < 1e-3, name
+    assert (abs(stretch - 1) < 1e-3) == (name not in widened), name
     paths = group.findall(SVG + "path[@fill='url(#buried)']")
     boxes = [[float(number) for number in re.findall(r"[\d.]+", path.get("d"))] for path in paths]
     for y, row in zip(middles(image, len(rows), "y"), rows):
@@ -116,6 +120,21 @@ for x, depth, hours, is_hatched in cells("north wall"):
 
 for y, depth, hours, is_hatched in cells("west wall"):
     assert is_hatched == (y < 3 and depth > 2), (y, depth)
+
+# The line's maps are widened, and their rulers still put each cell in its place. Its top is 5 mm
+# above the still surface, with the crests.
+for name in widened:
+    image = maps[name].find(SVG + "image")
+    assert float(image.get("height")) == 20 * float(image.get("width")), name
+    middle = 1 if "east" in name or "west" in name else 2.5
+    places = [(across, depth) for across, depth, _, _ in cells(name)]
+    assert len(places) == 25, name
+    for row, (across, depth) in enumerate(places):
+        assert abs(across - middle) < 1e-4, name
+        assert abs(depth - (2.505 * (row + 0.5) / 25 - 0.005)) < 1e-4, name
+
+# The sun is east of south in the first four slots, and follows the line all the way down.
+assert {hours for _, _, hours, _ in cells("guide line, east side")} == {4}
 
 # The most slots that a day can have, all lit by the midnight sun.
 tables = run(
