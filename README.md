@@ -159,7 +159,9 @@ Proved, for any run that finishes and a sun of any width, with where each proof 
 - **The loop closes.** After as many frames as there are views, the surface is exactly as it began.
   Each ripple's place in its cycle advances by the same share at every frame, even from the last to
   the first. Turning that place into the water's height is only tested, and so is choosing the
-  number of cycles that's nearest to the ripple's natural speed.
+  number of cycles that's nearest to the ripple's period, or else to its natural speed.
+- **A period changes neither the first frame's surface nor where its light goes.** That the first view
+  and a day's tables and maps then come out the same is only tested.
 - **View N is frame N.** A view is saved for each frame, in order, and is drawn from the light that
   was traced through that frame's surface. So is each page that's made for `loop.svg`. The drawing
   itself, the spelling of the files' names, writing and timing the pages, and that the clearing of
@@ -170,8 +172,8 @@ Proved, for any run that finishes and a sun of any width, with where each proof 
   weighting and the slots' printed rows are only tested.
 - **No place gets more hours than the listed slots last, and an underside gets none.** A cell earns
   just a slot's length if it's sunlit, and otherwise nothing. Judging it sunlit is only tested.
-- **The maps and the table are made from the same hours.** Drawing the one and printing the other are
-  only tested.
+- **The maps and the table are made from the same hours.** Drawing and widening the one, and
+  printing the other, are only tested.
 - **The day's sharpest depth has the highest of the day's contrasts,** and is the one that its line
   names.
 
@@ -180,6 +182,7 @@ Only tested, against something other than the code itself:
 - Refraction, reflection and absorption, against Snell's and Fresnel's laws on level and tilted water.
 - The light on every face under still water, against a plain model that looks back toward the sun.
 - The surface at every frame, against the plain sum of the scene's ripples.
+- A period that fits the loop, against how far the ripple should have traveled by each frame.
 - The gauge, against the lens formula, and cell by cell against a traced floor under crossing ripples,
   which is how the gauge and the views are shown to have the same sun. Far below the focus, it's only
   tested that the net stays fainter than at the focus, and that a short ripple leaves little speckle.

@@ -66,6 +66,37 @@ pub proof fn loop_closes(water: Water) {
   claim identical(water.surface(water.frames), water.surface(0))
 }
 
+// Periods change neither the surface at the first frame, nor how high the crests can rise.
+pub proof fn periods_leave_the_start_alone(scene: Scene, other: Scene) {
+  require scene.differs_only_in_periods(other)
+
+  claim if Water.of(scene) returns water and Water.of(other) returns paced {
+    identical(water.surface(0), paced.surface(0))
+  }
+
+  claim if Water.of(scene) returns water and Water.of(other) returns paced {
+    identical(water.highest_crest(), paced.highest_crest())
+  }
+
+  if Water.of(scene) returns water and Water.of(other) returns paced {
+    crests_agree(water.waves, paced.waves)
+  }
+}
+
+proof fn crests_agree(waves: [Wave], others: [Wave]) {
+  require waves.size == others.size
+  require every at, wave in waves { identical(wave.ripple.height, others[at].ripple.height) }
+
+  claim identical(
+    waves.sum(wave => wave.ripple.height / 2.0),
+    others.sum(wave => wave.ripple.height / 2.0),
+  )
+
+  if waves.size > 0 {
+    crests_agree(waves[..waves.size - 1], others[..others.size - 1])
+  }
+}
+
 pub fn Water.surface(self, frame: Frame) -> Surface {
   // Each wave has made the frame's share of its cycles.
   claim result.sines.size == @waves.size

@@ -109,6 +109,14 @@ pub data Scene {
   grain: Length = usual_grain,  // the size of the cells that gather light
 }
 
+pub spec fn Scene.differs_only_in_periods(self, other: Scene) -> Bool {
+  identical(Scene { ..self, ripples: other.ripples }, other)
+    and @ripples.size == other.ripples.size
+    and every at, ripple in @ripples {
+      identical(Ripple { ..ripple, period: other.ripples[at].period }, other.ripples[at])
+    }
+}
+
 // A scene as it's written, before its sun has been found.
 data Draft {
   basin: Basin,

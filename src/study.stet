@@ -22,3 +22,17 @@ pub fn Study.expose(self, frame: Frame) -> Exposure {
 
   Exposure.of(@pool, @sunlight, @water.surface(frame))
 }
+
+// Periods don't change where any of the first frame's light goes.
+pub proof fn periods_leave_the_first_light_alone(scene: Scene, other: Scene) {
+  require scene.differs_only_in_periods(other)
+
+  claim if Study.of(scene) returns study
+      and Study.of(other) returns paced
+      and study.expose(0) returns light
+      and paced.expose(0) returns paced_light {
+    identical(light, paced_light)
+  }
+
+  ripples.periods_leave_the_start_alone(scene, other)
+}
