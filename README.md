@@ -137,7 +137,9 @@ whose contrast is no higher than these figures, and try a finer `gauge.spacing`.
 
 ## What's proved, and what's only tested
 
-Proved, for any run that finishes and a sun of any width, with where each proof stops:
+These are proved for any run that finishes, with a sun of any width. The proofs stop short of the
+output: printing the numbers and drawing the pictures are only tested. Each rule says where else its
+proof stops.
 
 - **Every bundle is counted once.** In each frame, each bundle that sets out is recorded once, as
   reflected, absorbed or landed. Each frame is added to the loop's totals once, and the three totals
@@ -147,33 +149,33 @@ Proved, for any run that finishes and a sun of any width, with where each proof 
   other, and the cells hold just the light of those bundles. The surfaces' counts add up to the
   bundles that landed. That the light is in the right cells of its surface is only tested, and so
   are the sunlit areas and the peaks.
-- **No bundle is gathered or counted on an underside,** whatever the sun and the ripples do. That the
-  views draw an underside with no direct light is only tested.
-- **A bundle lands on the nearest of the parts that its ray meets,** in the air or in the water.
-  Under a wide sun, three more rays spread its light, and only to places on that same surface that
-  they reach through the water with nothing in their way.
-  Working out where a ray meets each part, and where it meets the water, is only tested.
+- **No bundle is gathered or counted on an underside,** whatever the sun and the ripples do.
+- **A bundle lands on the nearest part in its way,** in the air or in the water. A wide sun spreads
+  its light only to places on that same surface, with nothing in the way through the water. Working
+  out where a ray meets each part, and where it meets the water, is only tested.
 - **The depth that's named has the highest of the measured contrasts.** The report's last line names
-  that depth, and it's among those chosen for the strip. Measuring the contrasts, rounding a depth
-  for print and drawing the strip are only tested.
+  that depth, and it's among those chosen for the strip. Measuring the contrasts is only tested. It
+  looks at no more than eight frames, or just the first for a day, so it can miss a net that comes and
+  goes, as under two ripples that meet head on ([REVIEWS.md](REVIEWS.md)).
 - **The loop closes.** After as many frames as there are views, the surface is exactly as it began.
-  Each ripple's place in its cycle advances by the same share at every frame, even from the last to
-  the first. Turning that place into the water's height is only tested, and so is choosing the
-  number of cycles that's nearest to the ripple's period, or else to its natural speed.
+  Each ripple moves through the same share of its cycle at every frame, even from the last to the
+  first. That it moves at the right pace, and the water's height that results, are only tested.
 - **A period changes neither the first frame's surface nor where its light goes.** That the first view
-  and a day's tables and maps then come out the same is only tested.
-- **View N is frame N.** A view is saved for each frame, in order, and is drawn from the light that
-  was traced through that frame's surface. So is each page that's made for `loop.svg`. The drawing
-  itself, the spelling of the files' names, writing and timing the pages, and that the clearing of
-  old views spares these, are only tested.
+  and a day's tables and maps then come out the same is only tested. The usual report takes in later
+  frames too, so a period can change its numbers, and even its sharpest depth.
+- **View N is frame N.** A view is saved for each frame, in order, and is drawn from that frame's
+  light. So is each picture that's made for `loop.svg`. The files' names, that `loop.svg` plays those
+  pictures on time, and that clearing away old views spares the new ones, are only tested.
 - **Each slot counts once.** The slots fill the day with no gap or overlap, before any is left out.
-  Each that's listed is added once to the hours and once to the day's contrasts, with the light and
-  the contrasts of a one-frame run of its sun. Finding that sun, which slots are left out, the
-  weighting and the slots' printed rows are only tested.
+  Each that's listed is added once to the hours and once to the day's contrasts, just as a one-frame
+  run with its sun would find them. Finding that sun, choosing which slots to leave out, and working
+  out the day's average contrasts are only tested.
 - **No place gets more hours than the listed slots last, and an underside gets none.** A cell earns
-  just a slot's length if it's sunlit, and otherwise nothing. Judging it sunlit is only tested.
-- **The maps and the table are made from the same hours.** Drawing and widening the one, and
-  printing the other, are only tested.
+  just a slot's length if it's judged sunlit, and otherwise nothing. That judging is only tested, and
+  speckle can earn hours for a wall that the sun barely grazes ([REVIEWS.md](REVIEWS.md)).
+- **The maps and the table are made from the same hours.** That a map shows them rightly, widened or
+  not, is only tested. So is working out the table's rows: which surfaces are listed, their times,
+  their sunniest places and their largest areas.
 - **The day's sharpest depth has the highest of the day's contrasts,** and is the one that its line
   names.
 
