@@ -60,3 +60,53 @@ A round `period` brings this on for other pairs. In the same pool, with both wav
   had a byte order mark or a repeated field.
 - The scene inside the output folder, by links and by `..`. Two runs into one folder, and output to a
   full device.
+
+## 2027-01-08, a second look, at 989c2c8
+
+### One more bug
+
+**3. Two similar ripples can get a sharpest depth that's meters out, with no note.** A designer would
+type such a pair for a light chop from one side. With every default:
+
+    { "basin": { "length": 20, "width": 6, "depth": 10 },
+      "sun": { "elevation": 70, "azimuth": 180 },
+      "ripples": [ { "wavelength": 1, "height": 0.03, "heading": 90 },
+                   { "wavelength": 0.95, "height": 0.03, "heading": 90, "phase": 120 } ] }
+
+- Right answer: about 4.50 m. A separate tracer, over the whole 20 × 6 m in open water, reads 1.13
+  there and 0.89 at 10 m. So does the program, nearly, with a `gauge.patch` of 19: 1.156 and 0.860.
+  Its own views of a floor at 4.25 m show thin bright lines over most of the pool, and at 10 m broad
+  bands. The spec's command finds where the net is sharpest.
+- The program: 0.224 at 4.50 m, and "Sharpest at 10.00 m, where the contrast is 0.647. That's the
+  floor, so the light may come to a focus deeper still." The strip shows almost no net down to 5 m.
+- The same pool mirrored east to west (both headings 270, and a second phase of 139) should get the
+  same answer. It gets 5.00 m, at 1.403.
+- It needs no phase. Two ripples 1 m long and 0.03 high, with headings of 85 and 95, get 6.25 m. The
+  separate tracer gives 4.50 m.
+
+This isn't bug 1 again. These nets don't come and go, and one frame names 10.00 m as 48 do.
+
+### For the owner to decide
+- **A wall's peak and hours can come from the dry strip above the water.** NOTES.md counts that light
+  as landed, but the tables don't tell it apart. In a 10 × 6 × 3 m pool with the sun 5° high in the
+  east, the west wall's peak is 0.5× under still water. One gentle ripple (2 m long, 0.04 high, heading
+  0) makes it 11.5×, which is just the bare sun on dry tile. And a west wall that's wholly behind a
+  step of depth 0 gets 8.00 hours on 21 June in Nice, under a ripple 0.06 high. Should the tables keep
+  to what's under water?
+- **Time and memory don't follow just the pool's area, as README.md has it.** A tank of
+  0.6 × 0.4 × 0.3 m, with one ripple 0.02 m long, is told to try a finer grain. At 0.002 it takes 99 s
+  and 5.3 GB, where a `gauge.patch` of 0.4 gives the same last line in 11 s and 0.1 GB. And a sloping
+  floor of 80 steps in a 25 × 12 × 6 m pool takes 81 s for a one-frame run, against 9 s with none.
+- **Under a low sun, a focus above the first gauged depth earns no note.** NOTES.md names the gap. With
+  the sun 10° high in the south, a ripple 0.3 m long and 0.04 high, heading 0, gets 0.25 m at 1.275.
+  A spacing of 0.05 finds 0.15 m at 1.447. It was never out by more than one spacing.
+
+### Tried, with nothing found
+- The gauge against the separate tracer on the same square, with reflection and absorption, for 40
+  mixtures of up to six ripples, suns from 3° to 60°, and depths to 30 m. The named depth always had
+  96% or more of the best contrast. The example names 4.75 m with a patch of 4 or of 12.
+- Twelve views, looked at: an island, an L-shaped pool, a deep shaft, straight up, a low sun, and only
+  `from` or only `toward`, even at a place where the camera might itself be put.
+- The example at six frames, built before and after the last ticket: the same report and files.
+- Runs stopped by Ctrl-C and by a kill, and then a shorter one, which left no stray file.
+- 100 ripples, 4,000 gauged depths, and names with invisible characters, noncharacters or `]]>`.
