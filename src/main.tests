@@ -1059,3 +1059,94 @@ test "the day's line says so if its sharpest depth is the floor" with scenarios 
     """
   with_tool(() => { expect report_of(source) == "{expected}\n" })
 }
+
+// Returns a deep basin with these ripples, in the usual loop of 48 frames.
+fn echoing(ripples: [Str]) -> Text {
+  snapshot([
+    `"basin": {"length": 4, "width": 3, "depth": 8}`,
+    `"sun": {"elevation": 70, "azimuth": 135}`,
+    "\"ripples\": [{ripples.join(", ")}]",
+    coarse,
+  ]).replace(`"frames": 1`, "")
+}
+
+test "a ripple and its echo have a sharpest depth, though every sixth frame is flat"
+    with scenarios {
+  source = echoing([
+    `{"wavelength": 1.5, "height": 0.06, "heading": 90}`,
+    `{"wavelength": 1.5, "height": 0.06, "heading": 270}`,
+  ]).replace(`"patch": 2`, `"patch": 3`)
+  expected = """
+    Ripples, in a loop of 4 s and 48 frames
+    wavelength  cycles   period  natural period
+    1.5 m            4  1.000 s         0.980 s
+    1.5 m            4  1.000 s         0.980 s
+
+    Bundles of light
+    fate         bundles   share
+    reflected     56,592    2.0%
+    absorbed     930,052   33.6%
+    landed     1,778,300   64.3%
+    all        2,764,944  100.0%
+
+    Where the light lands (the peak is compared with sunlight on the deck)
+    surface     bundles  sunlit area  peak
+    floor       423,372      4.03 m²  2.8×
+    west wall   556,732     16.00 m²  1.6×
+    north wall  798,196     23.32 m²  0.7×
+
+    Contrast in open water
+    depth   contrast
+    1.00 m     0.132
+    2.00 m     0.281
+    3.00 m     0.473
+    4.00 m     0.699
+    5.00 m     0.834
+    6.00 m     0.863
+    7.00 m     0.871  sharpest
+    8.00 m     0.869
+
+    Sharpest at 7.00 m, where the contrast is 0.871.
+    """
+  with_tool(() => { expect report_of(source) == "{expected}\n" })
+}
+
+test "a ripple and a weaker echo are sharpest above the floor" with scenarios {
+  source = echoing([
+    `{"wavelength": 1, "height": 0.04, "heading": 90, "period": 1}`,
+    `{"wavelength": 1, "height": 0.02, "heading": 270, "period": 1}`,
+  ])
+  expected = """
+    Ripples, in a loop of 4 s and 48 frames
+    wavelength  cycles   period  natural period
+    1 m              4  1.000 s         0.800 s
+    1 m              4  1.000 s         0.800 s
+
+    Bundles of light
+    fate         bundles   share
+    reflected     57,140    2.1%
+    absorbed     934,988   33.8%
+    landed     1,772,816   64.1%
+    all        2,764,944  100.0%
+
+    Where the light lands (the peak is compared with sunlight on the deck)
+    surface     bundles  sunlit area  peak
+    floor       427,624      3.98 m²  2.0×
+    west wall   553,588     15.22 m²  1.0×
+    north wall  791,604     22.59 m²  0.6×
+
+    Contrast in open water
+    depth   contrast
+    1.00 m     0.165
+    2.00 m     0.350
+    3.00 m     0.562
+    4.00 m     0.765
+    5.00 m     0.885
+    6.00 m     0.887
+    7.00 m     0.897  sharpest
+    8.00 m     0.872
+
+    Sharpest at 7.00 m, where the contrast is 0.897.
+    """
+  with_tool(() => { expect report_of(source) == "{expected}\n" })
+}
