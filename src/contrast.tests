@@ -267,3 +267,32 @@ test "far below a short, steep ripple, the usual sun leaves little speckle to pa
   gauge = Gauge.at(Study.of(scene), 0)
   for depth in 20..=40 { expect gauge.pattern(F64(depth)).contrast() < 0.1 }
 }
+
+type LoopFrames = Int where 1 <= it <= 50
+type Pace = Int where 1 <= it <= 12
+
+test "whatever the ripples' paces, a loop's contrast is the average of a still of each frame" (
+  frames: LoopFrames,
+  waves: [(Pace, u8); 2],
+) {
+  ripples = waves.map(((cycles, turn)) => {
+    Ripple { ..ripple, heading: 1.4 * F64(turn), period: 1.0 / F64(cycles) }
+  })
+
+  scene = Scene { ..rippled(0.5, ripples), grain: 0.125 }
+  stills = List.filled_by(frames, frame => {
+    moved = List.filled_by(2, at => {
+      Ripple { ..ripples[at], phase: -360.0 * F64(waves[at].0 * frame % frames) / F64(frames) }
+    })
+
+    measure(Study.of(Scene { ..scene, ripples: moved }))
+  })
+
+  looped = measure(Study.of(Scene { ..scene, timing: Timing { seconds: 1.0, frames } }))
+  expect looped.readings.size == 3
+  for at, reading in looped.readings {
+    // Both sides were rounded to a millionth.
+    total = stills.sum(still => still.readings[at].millionths)
+    expect (reading.millionths * frames - total).abs() <= frames
+  }
+}
