@@ -55,13 +55,13 @@
 - The gauge's patch is rounded to whole cells, and it's those that may number 4,000 across.
 - Contrast is the standard deviation of the brightness over its mean, on a level sheet in open water.
   Steps, ledges and walls are left out of it.
-- Contrast is measured with green light at the scene's grain, and averaged over up to eight frames.
+- Contrast is measured with green light at the scene's grain, and averaged over all the frames.
   The gauge has rays of its own, which are bent but not dimmed, and aren't among the counted bundles.
   They come from the sun's middle, and their net is blurred by the disc as it's seen through level
   water. Under a sun less than 1° high, that can read up to a tenth too sharp.
   A patch that gets no light at all, as a tiny one can under a low sun, reads as a contrast of 0.
 - A tile in the strip shows the first frame, with north at the top. The contrast on its label is the
-  average over the frames that were gauged.
+  average over all the frames.
 - The floor's depth is always measured, and no other within a millimeter of it.
 - Contrasts are compared to a millionth, and the shallowest wins a tie.
   If every depth reads 0, as under still water, no depth is named.

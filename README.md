@@ -154,9 +154,7 @@ proof stops.
   its light only to places on that same surface, with nothing in the way through the water. Working
   out where a ray meets each part, and where it meets the water, is only tested.
 - **The depth that's named has the highest of the measured contrasts.** The report's last line names
-  that depth, and it's among those chosen for the strip. Measuring the contrasts is only tested. It
-  looks at no more than eight frames, or just the first for a day, so it can miss a net that comes and
-  goes, as under two ripples that meet head on ([REVIEWS.md](REVIEWS.md)).
+  that depth, and it's among those chosen for the strip. Measuring the contrasts is only tested.
 - **The loop closes.** After as many frames as there are views, the surface is exactly as it began.
   Each ripple moves through the same share of its cycle at every frame, even from the last to the
   first. That it moves at the right pace, and the water's height that results, are only tested.

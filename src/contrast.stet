@@ -21,9 +21,6 @@ const rays_per_cell = ray_rows.size
 // Rays also fall on a margin around the patch, which is this many times narrower.
 pub const margins_per_patch = 4
 
-// Contrast is averaged over this many frames, spread evenly through the loop.
-const moments = 8
-
 // Contrast is the standard deviation of the brightness over its mean. It's kept in millionths.
 pub data Reading { depth: F64, millionths: Int }
 
@@ -65,18 +62,18 @@ pub fn Survey.of(take readings: List<Reading>) -> Survey {
   Survey { readings, sharpest }
 }
 
+// Each reading is the average over all the frames, since a net can come and go between any few.
 pub fn measure(study: Study) -> Survey {
   depths = depths_to_measure(study.scene)
   frames = study.water.frames
-  count = min(moments, frames)
   var sums = List.filled(depths.size, 0.0)
-  for moment in 0..count {
-    gauge = Gauge.at(study, moment * frames / count)
+  for frame in 0..frames {
+    gauge = Gauge.at(study, frame)
     sums.parallel_each((at, edit sum) => { sum += gauge.pattern(depths[at]).contrast() })
   }
 
   Survey.of(List.filled_by(depths.size, at => {
-    millionths = (sums[at] / F64(count) * 1e6).round().to_int() else panic("contrast is finite")
+    millionths = (sums[at] / F64(frames) * 1e6).round().to_int() else panic("contrast is finite")
     Reading { depth: depths[at], millionths }
   }))
 }

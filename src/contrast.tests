@@ -104,13 +104,9 @@ test "cell by cell, the gauge shows the net that a mixture of ripples casts on a
   expect (dimming / 6400.0 - 0.98 * (-0.06 * depth.hypot(slide)).exp()).abs() < 0.01
 }
 
-test "each reading is the average over up to eight frames, spread through the loop" {
-  (frames, gauged): (Int, List<Int>) = each(
-    (1, [0]),
-    (3, [0, 1, 2]),
-    (12, [0, 1, 3, 4, 6, 7, 9, 10]),
-    (48, [0, 6, 12, 18, 24, 30, 36, 42]),
-  )
+test "each reading is the average over all the loop's frames" {
+  frames = each(1, 3, 12, 48)
+  gauged = List.filled_by(frames, frame => frame)
   timing = Timing { seconds: 2.0, frames }
   study = Study.of(Scene { ..rippled(0.5, mixture), timing, grain: 0.1 })
   readings = measure(study).readings

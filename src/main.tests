@@ -884,12 +884,12 @@ test "ripples with and without a period can be mixed" with scenarios {
     Contrast in open water
     depth   contrast
     1.00 m     0.355
-    2.00 m     0.814
-    3.00 m     1.359
-    4.00 m     1.567  sharpest
-    5.00 m     1.525
+    2.00 m     0.822
+    3.00 m     1.364
+    4.00 m     1.578  sharpest
+    5.00 m     1.526
 
-    Sharpest at 4.00 m, where the contrast is 1.567.
+    Sharpest at 4.00 m, where the contrast is 1.578.
     """
   with_tool(() => { expect report_of(source) == "{expected}\n" })
 }
@@ -918,12 +918,12 @@ test "periods that go evenly into the loop as they're written are kept" with sce
     Contrast in open water
     depth   contrast
     1.00 m     0.355
-    2.00 m     0.822
-    3.00 m     1.369
-    4.00 m     1.572  sharpest
-    5.00 m     1.527
+    2.00 m     0.820
+    3.00 m     1.359
+    4.00 m     1.570  sharpest
+    5.00 m     1.521
 
-    Sharpest at 4.00 m, where the contrast is 1.572.
+    Sharpest at 4.00 m, where the contrast is 1.570.
     """
   with_tool(() => { expect report_of(source) == "{expected}\n" })
 }
