@@ -109,6 +109,9 @@ is too low. It's marked `rough` if the crests' shadows are too long for the gaug
 slot's length whenever it's sunlit. The day's contrast weighs each slot by its length times the sine
 of its elevation.
 
+Two ripples that meet head on make a net that comes and goes, which the first frame can miss. So a day
+has a note if two headings are within 10° of opposite, and the longer ripple is at most a tenth longer.
+
 `hours.svg` maps each surface in that table but the undersides, on one scale of hours. Tops and the
 floor have north up, and walls and sides are as a diver facing them sees them. Shade is black, and
 what's buried in a step or a ledge is hatched. Since the ripples stand still, their net shows in the

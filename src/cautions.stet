@@ -4,7 +4,7 @@ import ./contrast
 import ./optics { Color }
 import ./pool { Part }
 import ./ripples { Water, Wave }
-import ./scene { Scene, is_less }
+import ./scene { Ripple, Scene, is_less }
 
 pub table Caution | message: Str {
   retimed         | "had its speed changed by over a fifth to fit the loop. Try more loop.seconds."
@@ -36,6 +36,17 @@ pub fn about(wave: Wave, scene: Scene) -> List<Caution> {
 pub fn is_sun_too_low(water: Water, scene: Scene) -> Bool {
   shadow = water.highest_crest() / scene.sun.elevation.to_radians().tan()
   shadow > scene.gauge.patch / F64(contrast.margins_per_patch)
+}
+
+// Such a pair makes a standing wave, whose net comes and goes.
+pub fn has_head_on_pair(ripples: [Ripple]) -> Bool {
+  ripples.any(one => ripples.any(other => meet_head_on(one, other)))
+}
+
+fn meet_head_on(one: Ripple, other: Ripple) -> Bool {
+  from_opposite = ((one.heading - other.heading).abs() % 360.0 - 180.0).abs()
+  (shorter, longer) = (min(one.wavelength, other.wavelength), max(one.wavelength, other.wavelength))
+  not is_less(10.0, from_opposite) and not is_less(1.1 * shorter, longer)
 }
 
 pub table Thinness | message: Str {

@@ -68,3 +68,24 @@ test "a period is cautioned if the loop changes its pace by over a fifth, and no
   // That's so even if the loop brings it back to nature's pace.
   expect cautions_for(1.0, 0.8, 48, period: 2.0) == [:retimed]
 }
+
+test "ripples meet head on within 10 degrees and a tenth of their length, both inclusive" {
+  (headings, is_opposed) = each(
+    ((90.0, 270.0), true),
+    ((0.1, 170.1), true),
+    ((66.1, 256.1), true),
+    ((-355.0, 175.0), true),
+    ((-180.0, 360.0), true),
+    ((0.0, 169.9), false),
+    ((0.0, 190.1), false),
+    ((-180.0, 180.0), false),
+  )
+  (lengths, is_alike) =
+    each(((1.0, 1.0), true), ((1.0, 1.1), true), ((1.13, 1.243), true), ((1.0, 1.101), false))
+  one = Ripple { wavelength: lengths.0, height: 0.01, heading: headings.0 }
+  other = Ripple { wavelength: lengths.1, height: 0.01, heading: headings.1 }
+  apart = Ripple { wavelength: 0.3, height: 0.01, heading: 270.0 }
+  expect has_head_on_pair(each([one, apart, other], [other, one, apart]))
+    == (is_opposed and is_alike)
+  expect not has_head_on_pair([one]) and not has_head_on_pair([])
+}

@@ -11,7 +11,13 @@ import ./study { Study }
 pub data Finding { slot: Slot, sharpest: Reading?, is_rough: Bool }
 
 // `survey` has the contrasts averaged over the day.
-pub data Daylight { date: site.Date, findings: List<Finding>, hours: Hours, survey: Survey }
+pub data Daylight {
+  date: site.Date,
+  findings: List<Finding>,
+  hours: Hours,
+  survey: Survey,
+  has_head_on_pair: Bool,
+}
 
 // Slots aren't traced side by side as frames are, since more of them mustn't take more memory.
 pub fn follow(study: Study, place: Site, day: Day) -> Daylight {
@@ -53,7 +59,13 @@ pub fn follow(study: Study, place: Site, day: Day) -> Daylight {
     })
   }
 
-  Daylight { date: place.date, findings, hours: tally, survey: average.survey() }
+  Daylight {
+    date: place.date,
+    findings,
+    hours: tally,
+    survey: average.survey(),
+    has_head_on_pair: cautions.has_head_on_pair(study.scene.ripples),
+  }
 }
 
 fn one_frame(scene: Scene, sun: Sun) -> Study {

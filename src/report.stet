@@ -23,13 +23,13 @@ pub fn text(study: Study, account: Account, survey: Survey) -> Text {
 
 // This goes before the usual report.
 pub fn of_day(pool: Pool, day: Daylight) -> Text {
-  claim result.ends_with("\n{day_verdict(day.survey)}\n\n")
+  claim result.ends_with("\n{day_verdict(day.survey)}\n{day_note(day)}\n")
 
   [
     slots(day),
     hours_of_sun(pool, day.hours),
     contrasts("Contrast over the day", day.survey),
-    "{day_verdict(day.survey)}\n\n",
+    "{day_verdict(day.survey)}\n{day_note(day)}\n",
   ].join("\n")
 }
 
@@ -82,6 +82,11 @@ fn day_verdict(survey: Survey) -> Text {
   figure = reading.contrast().to_fixed(3)
   found = "Over the day, sharpest at {meters(reading.depth)}, where the contrast is {figure}."
   found + floor_remark(survey, at)
+}
+
+fn day_note(day: Daylight) -> Text {
+  if not day.has_head_on_pair { return "" }
+  "Note: two ripples meet head on, so their net comes and goes, and a day sees only the first frame.\n"
 }
 
 fn moment(scene: Scene) -> Text {
