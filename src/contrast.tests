@@ -1,6 +1,6 @@
 import math { tau }
-import ./samples
-import ./scene { Gauging, Ripple, Sun, Timing }
+import ./samples { Block }
+import ./scene { Gauging, Ledge, Ripple, Sun, Timing }
 
 // A crest of this ripple is a lens whose focal length is 1 / ((1 - 1/n) a k²), or about a meter.
 const ripple: Ripple = Ripple { wavelength: 0.5, height: 0.05, heading: 90.0 }
@@ -291,4 +291,35 @@ test "whatever the ripples' paces, a loop's contrast is the average of a still o
     total = stills.sum(still => still.readings[at].millionths)
     expect (reading.millionths * frames - total).abs() <= frames
   }
+}
+
+type Cut = Int where 0 <= it <= 7
+type Seam = Int where 0 <= it <= 2
+
+test "in any pool, the gauged depths end at the deepest water" (
+  cuts: (Cut, Cut),
+  seams: (Seam, Seam),
+  depths: [Cut; 3],
+  others: [Block; 3],
+) {
+  // Three steps overlap, meet or leave a gap, and the ledges are thick enough to rest on them.
+  (east, north) = (cuts.0 + seams.0, cuts.1 + seams.1)
+  steps: List<Block> = [
+    Block { x: (0, cuts.0), y: (0, 9), depth: depths[0] + 2, is_step: true },
+    Block { x: (east, 9), y: (0, cuts.1), depth: depths[1] + 2, is_step: true },
+    Block { x: (east, 9), y: (north, 9), depth: depths[2] + 2, is_step: true },
+  ]
+  var scene = Scene { ..samples.cluttered(steps + others), grain: 1.0 }
+  scene.ledges =
+    scene.ledges.map(ledge => Ledge { ..ledge, thickness: min(0.3, 0.97 - ledge.depth) })
+
+  // This feels for water just above each tenth of a meter.
+  var deepest = 0.0
+  for at in 0..1000 {
+    place = vec(F64(at % 10) + 0.5, F64(at / 10 % 10) + 0.5, F64(at / 100) + 0.9) / 10.0
+    if not samples.is_solid(scene, place, 1e-9) { deepest = F64(at / 100 + 1) / 10.0 }
+  }
+
+  expect measure(Study.of(scene)).readings.map(reading => reading.depth)
+    == [0.25, 0.5, 0.75].filter(depth => depth < deepest) + [deepest]
 }
