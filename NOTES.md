@@ -25,6 +25,7 @@
 11. More slots take no more memory, beyond their lines in the report.
 12. A period changes only how fast its ripple moves, so the first view and a day's tables and maps are
     the same with or without it.
+13. No depth is named below the deepest water.
 
 ## Other rules
 - A bundle is red, green or blue, and 16 of each color set out for each cell of the surface. The
@@ -62,7 +63,8 @@
   A patch that gets no light at all, as a tiny one can under a low sun, reads as a contrast of 0.
 - A tile in the strip shows the first frame, with north at the top. The contrast on its label is the
   average over all the frames.
-- The floor's depth is always measured, and no other within a millimeter of it.
+- The deepest water is always measured, and no other depth within a millimeter of it. A ledge that
+  rests on a step leaves no water between them.
 - Contrasts are compared to a millionth, and the shallowest wins a tie.
   If every depth reads 0, as under still water, no depth is named.
 - If no `view.from` is given, a place is found wherever there's open water below the troughs.

@@ -52,6 +52,9 @@ of cycles is used: in a loop of 4 s, a period of 1.5 s becomes 1.333 s, and one 
 The report's `cycles` and `period` say what the views show, and a note says if the loop changed a
 ripple's speed by over a fifth.
 
+If steps cover the whole floor, the deepest water counts as the floor for the gauged depths, the strip
+and the last line, in a day too. The ripples' speeds still come from the basin's `depth`.
+
 If the view has neither `from` nor `toward`, it shows the net on a sunlit top or floor, if there is one.
 
 For a quick look, set `frames` to 1. Time and memory grow with the pool's area over the grain

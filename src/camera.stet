@@ -1,5 +1,4 @@
 // Where the underwater views are seen from.
-import vectors { Axis }
 import ./pool { Pool }
 import ./scene { Misfit, Pixels, Point, View }
 import ./space { Ray, Vec, bearing, unit, vec }
@@ -31,7 +30,9 @@ pub fn Camera.of(study: Study) -> Camera {
   basin = study.pool.basin()
   target = view.toward.map(point) else basin.high.times(vec(0.5, 0.5, 0.55))
   eye = view.from.map(point) else choose_eye(study, target)
-  if not study.pool.is_water(eye) { fail Misfit { name: "view.from", problem: :out_of_water } }
+  if not study.pool.is_water(eye) or eye.z >= study.pool.deepest_water() {
+    fail Misfit { name: "view.from", problem: :out_of_water }
+  }
 
   camera = Camera.aimed(view, eye, target)
   if view.from is not none or view.toward is not none { return camera }
@@ -131,7 +132,7 @@ fn open_places(pool: Pool) -> List<Vec> {
   if not usual.is_empty() { return usual }
 
   troughs = -pool.basin().low.z
-  open_level(pool, gaps(pool, 0, 0.0), gaps(pool, 1, 0.0), gaps(pool, 2, troughs))
+  open_level(pool, pool.gaps(0, 0.0), pool.gaps(1, 0.0), pool.gaps(2, troughs))
 }
 
 // Returns the places on a grid that are in open water, at the first of `depths` that has any.
@@ -149,18 +150,6 @@ fn open_level(pool: Pool, xs: [F64], ys: [F64], depths: [F64]) -> List<Vec> {
   }
 
   places
-}
-
-// Returns the middle of each stretch between the parts' edges along an axis, from `start` on.
-fn gaps(pool: Pool, axis: Axis, start: F64) -> List<F64> {
-  var edges = List<F64>()
-  for part in pool.parts {
-    for corner in [part.low, part.high] { edges.push(max(corner.component(axis), start)) }
-  }
-
-  edges.sort_by(edge => edge)
-  edges.dedup()
-  List.filled_by(edges.size - 1, at => (edges[at] + edges[at + 1]) / 2.0)
 }
 
 // Returns the line of sight through a place in the picture, in pixels from its top left corner.

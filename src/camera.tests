@@ -193,3 +193,11 @@ test "if one end of the view is given, the other isn't moved toward the light" {
   expect (camera.eye - point(from)).length() < 1e-9
   expect points_along(camera.ray(320.0, 200.0), point(toward) - point(from))
 }
+
+test "a crack of under a nanometer is no place for the camera" {
+  steps = [[0.0, 2.0 - 1e-10], [2.0 + 1e-10, 4.0]].map(x => Step { ..step, x, depth: 0.0 })
+  expect Camera.of(Study.of(Scene { ..with_view(View {}), steps })) fails Misfit {
+    problem: :out_of_water,
+    ..,
+  }
+}

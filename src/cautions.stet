@@ -2,7 +2,7 @@
 import math { tau }
 import ./contrast
 import ./optics { Color }
-import ./pool { Part }
+import ./pool { Part, Pool }
 import ./ripples { Water, Wave }
 import ./scene { Ripple, Scene, is_less }
 
@@ -22,12 +22,13 @@ pub fn about(wave: Wave, scene: Scene) -> List<Caution> {
   // A crest is a lens, and this is one over its focal length with the sun overhead.
   power = (1.0 - 1.0 / Color.green.index) * wave.ripple.height / 2.0
     * (tau / wave.ripple.wavelength).powi(2)
+  first_depth = min(scene.gauge.spacing, Pool.of(scene, 0.0).deepest_water())
   Caution.all.filter(caution => match caution {
     :retimed => is_less(0.2, (speed - 1.0).abs())
     :flickers => 1 < scene.timing.frames < 3 * wave.cycles
     :blurred => wave.ripple.wavelength < 4.0 * scene.grain
     :too_long => 2.0 * wave.ripple.wavelength > scene.gauge.patch
-    :focus_missed => power * min(scene.gauge.spacing, scene.basin.depth) > 1.0
+    :focus_missed => power * first_depth > 1.0
   })
 }
 

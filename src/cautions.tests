@@ -1,6 +1,6 @@
 import ./ripples { Water }
 import ./samples
-import ./scene { Gauging, Ripple, Seconds, Timing }
+import ./scene { Gauging, Ripple, Seconds, Step, Timing }
 
 fn cautions_for(
   wavelength: F64,
@@ -52,6 +52,11 @@ test "a ripple is cautioned if its focus is above the first depth that's gauged"
   }
 
   expect about(Water.of(scene).waves[0], scene).has(:focus_missed) == is_missed
+
+  // It's the same if that floor is the top of a step.
+  cover = Step { name: "cover", x: [0.0, 5.0], y: [0.0, 5.0], depth: floor }
+  covered = Scene { ..scene, basin: samples.still(5.0, 5.0, 9.0).basin, steps: [cover] }
+  expect about(Water.of(covered).waves[0], covered).has(:focus_missed) == is_missed
 }
 
 test "a period earns no caution for being far from nature's, and the others apply as before" {

@@ -7,7 +7,7 @@ import random
 import ./blur { Blur }
 import ./optics { Color }
 import ./ripples { Frame }
-import ./scene { Scene, is_less }
+import ./scene { is_less }
 import ./sheet { Sheet }
 import ./space { Ray, Vec, vec }
 import ./study { Study }
@@ -64,7 +64,7 @@ pub fn Survey.of(take readings: List<Reading>) -> Survey {
 
 // Each reading is the average over all the frames, since a net can come and go between any few.
 pub fn measure(study: Study) -> Survey {
-  depths = depths_to_measure(study.scene)
+  depths = depths_to_measure(study)
   frames = study.water.frames
   var sums = List.filled(depths.size, 0.0)
   for frame in 0..frames {
@@ -79,12 +79,13 @@ pub fn measure(study: Study) -> Survey {
 }
 
 // Returns each multiple of the spacing that's a millimeter or more above the floor, and then the
-// floor.
-fn depths_to_measure(scene: Scene) -> List<F64> {
+// floor. The deepest water counts as the floor.
+fn depths_to_measure(study: Study) -> List<F64> {
+  floor = study.pool.deepest_water()
   var depths = List<F64>()
   loop {
-    depth = (F64(depths.size + 1) * scene.gauge.spacing).round_to(3)
-    if is_less(scene.basin.depth - depth, 0.001) { return depths + [F64(scene.basin.depth)] }
+    depth = (F64(depths.size + 1) * study.scene.gauge.spacing).round_to(3)
+    if is_less(floor - depth, 0.001) { return depths + [floor] }
     depths.push(depth)
   }
 }

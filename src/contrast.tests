@@ -1,6 +1,6 @@
 import math { tau }
 import ./samples { Block }
-import ./scene { Gauging, Ledge, Ripple, Sun, Timing }
+import ./scene { Gauging, Ledge, Ripple, Scene, Sun, Timing }
 
 // A crest of this ripple is a lens whose focal length is 1 / ((1 - 1/n) a k²), or about a meter.
 const ripple: Ripple = Ripple { wavelength: 0.5, height: 0.05, heading: 90.0 }
@@ -27,9 +27,9 @@ test "the highest reading is named, and the shallowest wins a tie" {
 }
 
 test "the floor is always measured, and just once" {
-  expect depths_to_measure(rippled(0.6, [])) == [0.2, 0.4, 0.6]
-  expect depths_to_measure(rippled(0.5, [])) == [0.2, 0.4, 0.5]
-  expect depths_to_measure(rippled(0.1, [])) == [0.1]
+  expect depths_to_measure(Study.of(rippled(0.6, []))) == [0.2, 0.4, 0.6]
+  expect depths_to_measure(Study.of(rippled(0.5, []))) == [0.2, 0.4, 0.5]
+  expect depths_to_measure(Study.of(rippled(0.1, []))) == [0.1]
 }
 
 test "still water has no contrast, and so no sharpest depth" {
@@ -126,7 +126,7 @@ test "light that strays out of the gauge is made up by light that strays in" {
 
 test "the gauge has the size and the spacing that the scene asks for, to the millimeter" {
   scene = Scene { ..rippled(0.4, []), gauge: Gauging { spacing: 0.125, patch: 0.3 } }
-  expect depths_to_measure(scene) == [0.125, 0.25, 0.375, 0.4]
+  expect depths_to_measure(Study.of(scene)) == [0.125, 0.25, 0.375, 0.4]
   expect Gauge.at(Study.of(scene), 0).pattern(0.4)
     == Pattern { side: 12, brightness: List.filled(144, 1.0) }
 }

@@ -1,7 +1,7 @@
 // The pool's shape, and what a ray runs into. Every part is a box: the basin is seen from inside,
 // and the others from outside.
 import vectors { Axis }
-import ./scene { Scene, Span, line_name }
+import ./scene { Scene, Span, is_less, line_name }
 import ./space { Ray, Vec, vec }
 
 pub type Kind = basin | step | ledge | line
@@ -74,6 +74,44 @@ pub fn Pool.is_water(self, point: Vec) -> Bool {
   point.z > -@basin().low.z
     and @basin().clearance(point) < 0.0
     and @parts[1..].all(part => part.clearance(point) > 0.0)
+}
+
+// This is the basin's depth, unless the other parts cover all of its floor.
+pub fn Pool.deepest_water(self) -> F64 {
+  floor = @basin().high.z
+  from_below = @parts[1..].sorted_by(part => -part.low.z)
+  ys = @gaps(1, 0.0)
+  var deepest = 0.0
+  for x in @gaps(0, 0.0) {
+    in_line = from_below.filter(part => part.low.x < x < part.high.x)
+    for y in ys {
+      var bottom = floor
+      for part in in_line {
+        if part.low.y < y < part.high.y and not is_less(part.high.z, bottom) {
+          bottom = min(bottom, part.low.z)
+        }
+      }
+
+      deepest = max(deepest, bottom)
+    }
+  }
+
+  deepest
+}
+
+// Returns the middle of each stretch between the parts' edges along an axis, from `start` on.
+pub fn Pool.gaps(self, axis: Axis, start: F64) -> List<F64> {
+  var edges = List<F64>(), middles = List<F64>()
+  for part in @parts {
+    for corner in [part.low, part.high] { edges.push(max(corner.component(axis), start)) }
+  }
+
+  edges.sort_by(edge => edge)
+  for at in 1..edges.size {
+    if is_less(edges[at - 1], edges[at]) { middles.push((edges[at - 1] + edges[at]) / 2.0) }
+  }
+
+  middles
 }
 
 // This is positive outside the box, and negative inside it.

@@ -1,5 +1,5 @@
 import ./samples { Block, Tenths }
-import ./scene { Ledge }
+import ./scene { Ledge, Step }
 import ./space { unit }
 
 type Lean = Int where -3 <= it <= 3
@@ -47,4 +47,20 @@ test "where two tops are level and overlap, the first that's listed gets the lig
   ledge = Ledge { name: "shelf", x: [1.0, 3.0], y: [1.0, 3.0], depth: 1.0, thickness: 0.5 }
   pool = Pool.of(Scene { ..samples.still(4.0, 4.0, 4.0), ledges: [ledge, ledge] }, 0.0)
   expect pool.first_hit(Ray { origin: vec(2.0, 2.0, 0.0), direction: vec(0.0, 0.0, 1.0) }).part == 1
+}
+
+test "a millimeter between steps is water, a rounding error isn't, and a ledge can fill a hollow" {
+  (from, thickness, deepest) =
+    each((0.301, 0.9, 4.0), (0.1 + 0.2, 0.9, 3.0), (0.3, 1.0, 2.0), (0.3, 1.5, 2.0))
+  whole = [0.0, 4.0]
+  scene = Scene {
+    ..samples.still(4.0, 4.0, 4.0),
+    steps: [
+      Step { name: "high", x: [0.0, 0.3], y: whole, depth: 1.0 },
+      Step { name: "low", x: [from, 4.0], y: whole, depth: 3.0 },
+    ],
+    ledges: [Ledge { name: "slab", x: whole, y: whole, depth: 2.0, thickness }],
+  }
+
+  expect Pool.of(scene, 0.0).deepest_water() == deepest
 }
