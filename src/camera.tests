@@ -201,3 +201,31 @@ test "a crack of under a nanometer is no place for the camera" {
     ..,
   }
 }
+
+test "wherever one end of the view is given, even where the other would go, the camera sees water" (
+  blocks: [Block; 2],
+  cover: Meters,
+) {
+  // In the shaft, there's just one place that the camera would choose.
+  walls = [[0.0, 0.3], [0.4, 4.0]].map(x => Step { ..step, x, depth: 0.0 })
+  whole = [0.0, 4.0]
+  lid = Ledge { name: "lid", x: whole, y: whole, depth: 0.0, thickness: F64(cover) / 10.0 }
+  scene = each(
+    Scene { ..with_view(View {}), steps: walls, ledges: [lid] },
+    Scene { ..with_view(View {}), ledges: samples.cluttered(blocks).ledges },
+  )
+  pool = Study.of(scene).pool
+  place = each(open_places(pool)[0], vec(2.0, 2.0, 2.2))
+  given: Point = [place.x, place.y, place.z]
+  view = each(View { from: given }, View { toward: given })
+  if view.from is not none and not pool.is_water(place) { return }
+
+  camera = Camera.of(Study.of(Scene { ..scene, view }))
+  sight = camera.ray(320.0, 200.0)
+  expect pool.is_water(camera.eye) and pool.is_water(sight.at(0.01))
+  if view.from is none {
+    expect points_along(sight, place - camera.eye)
+  } else {
+    expect camera.eye == place and not pool.first_hit(sight).is_open_top()
+  }
+}
