@@ -72,6 +72,8 @@
   much net as a close view would. Otherwise the camera moves to the sunlit top or floor whose net is
   largest, brightest and sharpest. A top above the troughs doesn't count, and a sliver of light
   that's far narrower than a hundredth of the basin can be missed.
+- A `view.from` with no `toward` looks at the middle of the basin. If it's at that very place, it looks
+  the way that the sunlight goes.
 - A time has two digits on each side of its colon, and "24:00" is the midnight that ends the date.
 - The sun at a time is found to 0.02°, with no bending by the air. `turn` is taken from its bearing,
   and both angles are rounded to a tenth of a degree before they're used or judged too low. A typed

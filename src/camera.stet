@@ -1,4 +1,5 @@
 // Where the underwater views are seen from.
+import ./optics { Color }
 import ./pool { Pool }
 import ./scene { Misfit, Pixels, Point, View }
 import ./space { Ray, Vec, bearing, unit, vec }
@@ -34,7 +35,10 @@ pub fn Camera.of(study: Study) -> Camera {
     fail Misfit { name: "view.from", problem: :out_of_water }
   }
 
-  camera = Camera.aimed(view, eye, target)
+  // A camera that's in the middle of the basin itself looks the way that the sunlight goes.
+  sunlight = Color.green.refract(study.sunlight.disc.middle, vec(0.0, 0.0, 1.0))
+  is_in_middle = view.toward is none and eye == target
+  camera = Camera.aimed(view, eye, if is_in_middle { eye + sunlight } else { target })
   if view.from is not none or view.toward is not none { return camera }
   sunlit = Sunlit.of(study)
   close = close_view(study, sunlit) else return camera
@@ -112,11 +116,18 @@ fn Camera.net(self, sunlit: Sunlit) -> F64 {
 // faces the walls that are lit.
 fn choose_eye(study: Study, target: Vec) -> Vec {
   places = open_places(study.pool)
+    .map(place => if place == target { beside(study.pool, place) } else { place })
   places.max_by(eye => {
     ray = Ray { origin: eye, direction: unit(target - eye) }
     clear = min(study.pool.first_hit(ray).distance, (target - eye).length())
     clear * (2.0 + ray.direction.dot(study.sunlight.disc.middle))
   }) else fail Misfit { name: "view.from", problem: :out_of_water }
+}
+
+// Returns a place in open water, half way to whatever is east of this one.
+fn beside(pool: Pool, place: Vec) -> Vec {
+  east = Ray { origin: place, direction: vec(1.0, 0.0, 0.0) }
+  east.at(pool.first_hit(east).distance / 2.0)
 }
 
 // Tries a grid of places that show the basin well, and then every gap between its parts.
