@@ -1,6 +1,7 @@
 import math { tau }
 import ./samples { Block }
 import ./scene { Gauging, Ledge, Ripple, Scene, Sun, Timing }
+import ./space
 
 // A crest of this ripple is a lens whose focal length is 1 / ((1 - 1/n) a k²), or about a meter.
 const ripple: Ripple = Ripple { wavelength: 0.5, height: 0.05, heading: 90.0 }
@@ -322,4 +323,56 @@ test "in any pool, the gauged depths end at the deepest water" (
 
   expect measure(Study.of(scene)).readings.map(reading => reading.depth)
     == [0.25, 0.5, 0.75].filter(depth => depth < deepest) + [deepest]
+}
+
+type Long = Int where 1 <= it <= 20
+type Short = Int where 1 <= it <= 6
+
+test "with no patch, however two ripples beat, the contrast is that of a real floor of the whole plan" (
+  size: (Long, Short),
+  is_eastward: Bool,
+  heading: u8,
+  apart: (Lean, Lean),
+  phase: u8,
+) {
+  (length, width) = if is_eastward {
+    (Int(size.0), Int(size.1))
+  } else {
+    (Int(size.1), Int(size.0))
+  }
+
+  first = Ripple { wavelength: 1.8, height: 0.1, heading: F64(heading) }
+  second = Ripple {
+    wavelength: 1.8 + 0.05 * F64(apart.0),
+    height: 0.1,
+    heading: F64(heading) + 4.0 * F64(apart.1),
+    phase: 1.4 * F64(phase),
+  }
+
+  scene = Scene {
+    ..samples.still(F64(length), F64(width), 4.0),
+    ripples: [first, second],
+    gauge: Gauging { spacing: 4.0 },
+    grain: 0.25,
+  }
+
+  // This has the same water, and its walls are a meter further out.
+  (columns, rows) = (4 * max(length, 4), 4 * max(width, 4))
+  open = Study.of(Scene {
+    ..scene,
+    basin: samples.still(F64(columns + 8) / 4.0, F64(rows + 8) / 4.0, 4.0).basin,
+    ripples: scene.ripples.map(one => {
+      behind = space.bearing(one.heading).dot(vec(1.0, 1.0, 0.0)) / one.wavelength
+      Ripple { ..one, phase: (one.phase - 360.0 * behind) % 360.0 }
+    }),
+  })
+
+  exposure = open.expose(0)
+  floor = exposure.sheet(0, :green, :up)
+  cells = List.filled_by(columns * rows, at => F64(floor.cell(4 + at % columns, 4 + at / columns)))
+  variance = cells.sum(cell => cell * cell) * F64(cells.size) / cells.sum().powi(2) - 1.0
+
+  // The floor's own speckle adds up to 0.01.
+  gauged = measure(Study.of(scene)).readings[0].contrast()
+  expect (gauged * gauged - variance).abs() < 0.01 + 0.04 * variance
 }
