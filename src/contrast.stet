@@ -5,11 +5,11 @@
 import parallel
 import random
 import ./blur { Blur }
-import ./optics { Color }
+import ./lens { Lens, Stray }
 import ./ripples { Frame }
 import ./scene { is_less }
 import ./sheet { Sheet }
-import ./space { Ray, Vec, vec }
+import ./space { Vec, vec }
 import ./study { Study }
 
 // Each cell is divided into 16 columns and 16 rows, and this is the row of each column's ray. No
@@ -90,10 +90,6 @@ fn depths_to_measure(study: Study) -> List<F64> {
   }
 }
 
-// A ray in the water, as it's seen from a patch that slides down along the light of still water. It
-// starts at (x, y), and strays by (east, north) for each meter of depth.
-data Stray { x: F64, y: F64, east: F64, north: F64 }
-
 // The rays from the sun's middle that fall on the patch, and on a margin around it, at one moment.
 // `side` and `margin` count cells.
 pub type Gauge { rays: List<Stray>, blur: Blur?, side: Int, margin: Int, grain: F64 }
@@ -106,23 +102,16 @@ pub fn Gauge.at(study: Study, frame: Frame) -> Gauge {
   side = sheet.cells_in(study.scene.gauge.patch, grain)
   margin = side.ceil_div(margins_per_patch)
   across = side + 2 * margin
-  surface = study.water.surface(frame)
+  lens = Lens.at(study, frame)
   sun = study.sunlight.disc
-  beam = sun.middle
-  lift = per_meter_of_depth(beam) * study.water.highest_crest()
-  still = blur.slide(beam)
   rays = parallel.filled_by(across * across * rays_per_cell, at => {
     (cell, column) = (at / rays_per_cell, at % rays_per_cell)
     (turn, nudge) = if sun.is_point { (0, vec(0.0, 0.0, 0.0)) } else { scatter(at, cell / across) }
     turned = (column + turn) % rays_per_cell
     in_cell = vec(F64(turned) + 0.5, F64(ray_rows[column]) + 0.5, 0.0) / F64(rays_per_cell)
     aim = (vec(F64(cell % across), F64(cell / across), 0.0) + in_cell) * grain
-    ray = Ray { origin: aim + nudge * grain - lift, direction: beam }
-    contact = surface.meet(ray)
-    entry = ray.at(contact.distance)
-    drift = per_meter_of_depth(Color.green.refract(beam, contact.normal))
-    start = entry - drift * entry.z - nudge * grain
-    Stray { x: start.x, y: start.y, east: drift.x - still.x, north: drift.y - still.y }
+    ray = lens.bend(aim + nudge * grain)
+    Stray { ..ray, x: ray.x - nudge.x * grain, y: ray.y - nudge.y * grain }
   })
 
   Gauge { rays, blur: Blur.of(sun), side, margin, grain }
@@ -140,8 +129,6 @@ fn scatter(ray: Int, row: Int) -> (Int, Vec) {
 
 // Returns the patch's side in meters. It's the whole number of cells that's nearest to the scene's.
 pub fn Gauge.patch(self) -> F64 { F64(@side) * @grain }
-
-fn per_meter_of_depth(direction: Vec) -> Vec { direction / direction.z }
 
 pub fn Gauge.pattern(self, depth: F64) -> Pattern {
   light = if @blur is some(wide) {
