@@ -26,6 +26,8 @@
 12. A period changes only how fast its ripple moves, so the first view and a day's tables and maps are
     the same with or without it.
 13. No depth is named below the deepest water.
+14. With no typed patch, the sharpest depth speaks for the whole pool over the whole loop, within the
+    limits that README.md gives.
 
 ## Other rules
 - A bundle is red, green or blue, and 16 of each color set out for each cell of the surface. The
@@ -50,9 +52,10 @@
 - In the first frame, a ripple raises the southwest corner by half its height times the sine of its
   `phase`, so a phase of 90° puts a crest there.
 - The report has a note for a ripple that the loop, the frames, the grain or the gauge doesn't suit.
-  It judges a ripple's focus as if it were alone under an overhead sun.
+  It judges a ripple's focus as if it were alone under an overhead sun. With no patch, a ripple is too
+  long for the gauge if it doesn't fit twice across the gauged plan.
 - It has a note too for a step or a ledge under four cells thick, a line under half a cell thick, and
-  a sun so low that a crest's shadow can be over a quarter of the gauge's patch.
+  a sun so low that a crest's shadow can be over a quarter of the gauge's patch, or 1 m if there's none.
 - The gauge's patch is rounded to whole cells, and it's those that may number 4,000 across.
 - Contrast is the standard deviation of the brightness over its mean, on a level sheet in open water.
   Steps, ledges and walls are left out of it.

@@ -39,7 +39,7 @@ still surface, and bearings go clockwise from north. Only `basin`, `sun` and `ri
 | `ripples` | A list: `wavelength`, `height` from trough to crest, the `heading` it travels toward, `phase` (0), and `period`, from 0.001 to 86400 seconds (its natural one) |
 | `loop` | `seconds` (4) and `frames` (48) |
 | `view` | `from` and `toward` as `[x, y, depth]` (chosen for you), `angle` (75), `width` (640) and `height` (400) |
-| `gauge` | Contrast is measured at every `spacing` (0.25) of depth, on a square whose side is `patch` (4) |
+| `gauge` | Contrast is measured at every `spacing` (0.25) of depth, over the whole plan, or else on a square whose side is `patch` |
 | `grain` | The size of the cells that gather light (0.025) |
 
 A ripple's `period` is the time from one crest to the next at a fixed place. Give one if you've timed
@@ -64,6 +64,21 @@ sun of width 0 is up to twice as quick, but makes a deep net look far too sharp.
 A scene is refused if the basin's six faces, counting its open top, have an area of over 200 million
 times the grain squared, or if the gauge's patch is over 4,000 cells across. A scene within these
 limits can still be too large for your machine.
+
+## Where contrast is measured
+
+Contrast is the average over all the loop's frames. With no `gauge.patch`, it stands for open water
+over the basin's whole plan, which is stretched east and north to at least 4 m each way.
+
+A plan of over 4 × 4 m is gauged all over, but with fewer rays for each cell. Near the sharpest depth,
+its readings were within about 1% of a full gauging, so of two depths that close, either may be named.
+A large plan with many depths, such as 50 × 25 m with over 100, gets fewer rays again, and was within
+about 3%.
+
+A typed `patch` is just one square, a quarter of its side in from the southwest corner. **It can miss
+the pool's net.** Two ripples of similar length and heading cancel in some places and add up in
+others, which may be many meters apart, and a square in either can name a depth that's meters out.
+So leave `patch` out, or if a note asks for a larger one, make it about as large as the pool.
 
 ## Following the sun through a day
 

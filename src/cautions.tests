@@ -1,6 +1,6 @@
 import ./ripples { Water }
 import ./samples
-import ./scene { Gauging, Ripple, Seconds, Step, Timing }
+import ./scene { Gauging, Length, Ripple, Seconds, Step, Timing }
 
 fn cautions_for(
   wavelength: F64,
@@ -34,7 +34,19 @@ test "each caution begins just where its message says" {
 
   expect cautions_for(1.0, 4.0, 15) == [] and cautions_for(1.0, 4.0, 14) == [:flickers]
   expect cautions_for(0.2, 4.0, 48) == [] and cautions_for(0.199, 4.0, 48) == [:blurred]
-  expect cautions_for(2.0, 4.0, 48) == [] and cautions_for(2.01, 4.0, 48) == [:too_long]
+}
+
+test "a ripple is too long if it doesn't fit twice in the patch, or else across the plan" {
+  (width, patch, longest): (F64, Length?, F64) =
+    each((5.0, 4.0, 2.0), (5.0, none, 2.5), (1.0, none, 2.0))
+  wavelength = each(longest, longest + 0.01)
+  scene = Scene {
+    ..samples.still(20.0, width, 5.0),
+    ripples: [Ripple { wavelength, height: 0.01, heading: 0.0 }],
+    gauge: Gauging { patch },
+  }
+
+  expect about(Water.of(scene).waves[0], scene).has(:too_long) == (wavelength > longest)
 }
 
 test "a ripple is cautioned if its focus is above the first depth that's gauged" {

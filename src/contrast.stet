@@ -6,20 +6,19 @@ import parallel
 import random
 import ./blur { Blur }
 import ./lens { Lens, Stray }
+import ./plan { Plan, margins_per_patch }
 import ./ripples { Frame }
-import ./scene { is_less }
+import ./scene { Scene, is_less }
 import ./sheet { Sheet }
 import ./space { Vec, vec }
 import ./study { Study }
+import ./sweep { Area }
 
 // Each cell is divided into 16 columns and 16 rows, and this is the row of each column's ray. No
 // two pairs of rays are offset alike (it's a Costas array). If they stood in lines, a crest that
 // ran along one would bend it all together, and far below the focus the lines would pass for a net.
 const ray_rows: [Int; 16] = [0, 2, 8, 9, 12, 4, 14, 10, 15, 13, 7, 6, 3, 11, 1, 5]
 const rays_per_cell = ray_rows.size
-
-// Rays also fall on a margin around the patch, which is this many times narrower.
-pub const margins_per_patch = 4
 
 // Contrast is the standard deviation of the brightness over its mean. It's kept in millionths.
 pub data Reading { depth: F64, millionths: Int }
@@ -68,14 +67,31 @@ pub fn measure(study: Study) -> Survey {
   frames = study.water.frames
   var sums = List.filled(depths.size, 0.0)
   for frame in 0..frames {
-    gauge = Gauge.at(study, frame)
-    sums.parallel_each((at, edit sum) => { sum += gauge.pattern(depths[at]).contrast() })
+    for at, contrast in contrasts(study, frame, depths) { sums[at] += contrast }
   }
 
   Survey.of(List.filled_by(depths.size, at => {
     millionths = (sums[at] / F64(frames) * 1e6).round().to_int() else panic("contrast is finite")
     Reading { depth: depths[at], millionths }
   }))
+}
+
+fn contrasts(study: Study, frame: Frame, depths: [F64]) -> List<F64> {
+  square = only_square(study.scene) else return Plan.of(study.scene).contrasts(study, frame, depths)
+  gauge = Gauge.over(study, frame, square)
+  parallel.map(depths, depth => gauge.pattern(depth).contrast())
+}
+
+// Returns the patch that was given, or a plan that's no larger than the usual patch.
+fn only_square(scene: Scene) -> Area? {
+  if scene.gauge.patch is none { Plan.of(scene).as_one_patch() } else { patch_of(scene) }
+}
+
+// A patch's margin begins at the basin's southwest corner.
+fn patch_of(scene: Scene) -> Area {
+  side = sheet.cells_in(scene.gauge.side(), scene.grain)
+  margin = side.ceil_div(margins_per_patch)
+  Area { west: margin, south: margin, columns: side, rows: side }
 }
 
 // Returns each multiple of the spacing that's a millimeter or more above the floor, and then the
@@ -98,9 +114,15 @@ pub type Gauge { rays: List<Stray>, blur: Blur?, side: Int, margin: Int, grain: 
 pub data Pattern { side: Int, brightness: List<F64> }
 
 pub fn Gauge.at(study: Study, frame: Frame) -> Gauge {
-  grain = study.scene.grain
-  side = sheet.cells_in(study.scene.gauge.patch, grain)
+  Gauge.over(study, frame, patch_of(study.scene))
+}
+
+fn Gauge.over(study: Study, frame: Frame, square: Area) -> Gauge {
+  require square.columns == square.rows
+
+  (grain, side) = (study.scene.grain, square.columns)
   margin = side.ceil_div(margins_per_patch)
+  corner = vec(F64(square.west - margin), F64(square.south - margin), 0.0)
   across = side + 2 * margin
   lens = Lens.at(study, frame)
   sun = study.sunlight.disc
@@ -110,8 +132,9 @@ pub fn Gauge.at(study: Study, frame: Frame) -> Gauge {
     turned = (column + turn) % rays_per_cell
     in_cell = vec(F64(turned) + 0.5, F64(ray_rows[column]) + 0.5, 0.0) / F64(rays_per_cell)
     aim = (vec(F64(cell % across), F64(cell / across), 0.0) + in_cell) * grain
-    ray = lens.bend(aim + nudge * grain)
-    Stray { ..ray, x: ray.x - nudge.x * grain, y: ray.y - nudge.y * grain }
+    moved = (corner + nudge) * grain
+    ray = lens.bend(aim + moved)
+    Stray { ..ray, x: ray.x - moved.x, y: ray.y - moved.y }
   })
 
   Gauge { rays, blur: Blur.of(sun), side, margin, grain }

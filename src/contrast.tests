@@ -376,3 +376,18 @@ test "with no patch, however two ripples beat, the contrast is that of a real fl
   gauged = measure(Study.of(scene)).readings[0].contrast()
   expect (gauged * gauged - variance).abs() < 0.01 + 0.04 * variance
 }
+
+test "over a whole plan too, a net that comes and goes is averaged over the loop" {
+  ripples = [90.0, 270.0].map(heading => Ripple { wavelength: 1.0, height: 0.04, heading })
+  [whole, square] = [none, 2.0].map(patch => measure(Study.of(Scene {
+    ..samples.still(9.0, 5.0, 6.0),
+    ripples,
+    timing: Timing { seconds: 0.8, frames: 12 },
+    gauge: Gauging { spacing: 2.0, patch },
+    grain: 0.1,
+  }))) else panic("there are two")
+
+  for at, reading in square.readings {
+    expect (whole.readings[at].contrast() / reading.contrast() - 1.0).abs() < 0.02
+  }
+}

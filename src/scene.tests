@@ -132,7 +132,7 @@ test "the defaults are those that README.md gives" {
   scene = Scene.read(with_parts(`"line":{"x":2,"y":1,"length":5}`))
   expect scene.line == Line { x: 2.0, y: 1.0, length: 5.0, thickness: 0.02 }
   expect scene.view == View { from: none, toward: none, angle: 75.0, width: 640, height: 400 }
-  expect scene.gauge == Gauging { spacing: 0.25, patch: 4.0 }
+  expect scene.gauge == Gauging { spacing: 0.25, patch: none }
   expect scene.grain == 0.025
   expect scene.sun.width == 0.53
 }
@@ -315,4 +315,8 @@ test "a ripple's period may be from a millisecond to a day" {
   period = each(0.001, 2.0, 86_400.0)
   ripples = `"ripples":[{"wavelength":1,"height":0.02,"heading":90,"period":P}]`
   expect Scene.read(source(ripples.replace("P", "{period}"))).ripples[0].period == period
+}
+
+test "a patch of null isn't a number, and is refused" {
+  expect Scene.read(with_parts(`"gauge":{"patch":null}`)) fails json.Error { .. }
 }

@@ -32,5 +32,7 @@ FANNED = {"heading": 85}, {"heading": 95}
 for pair in [SIMILAR, MIRRORED, FANNED]:
     check(run(*pair))
 
+check(run(*SIMILAR, loop={"frames": 5}))
+
 nice = {"latitude": 43.7, "longitude": 7.3, "utc_offset": 2, "date": "2027-06-21"}
 check(run(*SIMILAR, site=nice, day={"from": "13:15", "to": "13:45"}), "Over the day, sharpest")

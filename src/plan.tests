@@ -1,0 +1,24 @@
+import ./samples
+import ./scene { Ripple }
+
+type Meters = Int where 1 <= it <= 70
+
+test "the panels hold each cell of the plan once, and the plan is at least 4 m each way" (
+  length: Meters,
+  width: Meters,
+  wavelength: Meters,
+) {
+  ripple = Ripple { wavelength: F64(wavelength), height: 0.1, heading: 0.0 }
+  plan =
+    Plan.of(Scene { ..samples.still(F64(length), F64(width), 1.0), ripples: [ripple], grain: 1.0 })
+  (columns, rows) = (max(length, 4), max(width, 4))
+  var counts = List.filled(rows, List.filled(columns, 0))
+  for panel in plan.panels() {
+    expect min(panel.columns, panel.rows) >= 4
+    for row in 0..panel.rows {
+      for column in 0..panel.columns { counts[panel.south + row][panel.west + column] += 1 }
+    }
+  }
+
+  expect counts == List.filled(rows, List.filled(columns, 1))
+}
