@@ -64,8 +64,9 @@
   They come from the sun's middle, and their net is blurred by the disc as it's seen through level
   water. Under a sun less than 1° high, that can read up to a tenth too sharp.
   A patch that gets no light at all, as a tiny one can under a low sun, reads as a contrast of 0.
-- A tile in the strip shows the first frame, with north at the top. The contrast on its label is the
-  average over all the frames.
+- The strip's tiles have north at the top. They show the first frame that has three quarters of the
+  named contrast at the sharpest depth. With no patch, they show the 4 m square, of those that cover the
+  plan, whose contrast there is nearest to it. A tile's label gives the table's contrast.
 - The deepest water is always measured, and no other depth within a millimeter of it. A ledge that
   rests on a step leaves no water between them.
 - Contrasts are compared to a millionth, and the shallowest wins a tie.

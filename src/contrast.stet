@@ -20,6 +20,9 @@ import ./sweep { Area }
 const ray_rows: [Int; 16] = [0, 2, 8, 9, 12, 4, 14, 10, 15, 13, 7, 6, 3, 11, 1, 5]
 const rays_per_cell = ray_rows.size
 
+// A frame shows the net if it has this share of the loop's contrast.
+const fair_share = 0.75
+
 // Contrast is the standard deviation of the brightness over its mean. It's kept in millionths.
 pub data Reading { depth: F64, millionths: Int }
 
@@ -115,6 +118,24 @@ pub data Pattern { side: Int, brightness: List<F64> }
 
 pub fn Gauge.at(study: Study, frame: Frame) -> Gauge {
   Gauge.over(study, frame, patch_of(study.scene))
+}
+
+// Returns a gauge at a place and a moment that show the net at the sharpest depth.
+pub fn Gauge.showing(study: Study, survey: Survey) -> Gauge {
+  sharpest = survey.sharpest else return Gauge.at(study, 0)
+  named = survey.readings[sharpest]
+  for frame in 0..study.water.frames {
+    gauge = Gauge.most_like(study, frame, named)
+    if gauge.pattern(named.depth).contrast() >= fair_share * named.contrast() { return gauge }
+  }
+
+  Gauge.most_like(study, 0, named)
+}
+
+fn Gauge.most_like(study: Study, frame: Frame, reading: Reading) -> Gauge {
+  square = only_square(study.scene)
+    else Plan.of(study.scene).square_nearest(study, frame, reading.depth, reading.contrast())
+  Gauge.over(study, frame, square)
 }
 
 fn Gauge.over(study: Study, frame: Frame, square: Area) -> Gauge {

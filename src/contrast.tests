@@ -391,3 +391,30 @@ test "over a whole plan too, a net that comes and goes is averaged over the loop
     expect (whole.readings[at].contrast() / reading.contrast() - 1.0).abs() < 0.02
   }
 }
+
+test "wherever and whenever two ripples cancel, the strip's gauge has the net that was named" (
+  length: Long,
+  is_head_on: Bool,
+  apart: Lean,
+  phase: u8,
+) {
+  first = Ripple { wavelength: 1.8, height: 0.1, heading: 90.0 }
+  second = Ripple {
+    wavelength: 1.8 + 0.05 * F64(apart),
+    height: 0.1,
+    heading: if is_head_on { 270.0 } else { 90.0 },
+    phase: 1.4 * F64(phase),
+  }
+
+  study = Study.of(Scene {
+    ..samples.still(F64(length), 1.0, 4.0),
+    ripples: [first, second],
+    timing: Timing { seconds: 1.0, frames: 4 },
+    gauge: Gauging { spacing: 2.0 },
+    grain: 0.25,
+  })
+
+  survey = measure(study)
+  named = survey.readings[survey.sharpest else panic("there's a net")]
+  expect Gauge.showing(study, survey).pattern(named.depth).contrast() >= 0.75 * named.contrast()
+}

@@ -53,6 +53,32 @@ pub fn Plan.contrasts(self, study: Study, frame: Frame, depths: [F64]) -> List<F
   tallies.map(tally => tally.contrast())
 }
 
+// Returns the square, as large as the usual patch, whose contrast at a depth is nearest to
+// `wanted`.
+pub fn Plan.square_nearest(self, study: Study, frame: Frame, depth: F64, wanted: F64) -> Area {
+  var misses = List<(Area, F64)>()
+  for panel in @panels() {
+    nets = Sweep.at(study, frame, panel, @margin, @density(study.water.frames, 1)).nets(depth)
+    for south in spread(panel.south, panel.rows, @side) {
+      for west in spread(panel.west, panel.columns, @side) {
+        square = Area { west, south, columns: @side, rows: @side }
+        var tally = Tally()
+        tally.add(nets, square)
+        misses.push((square, (tally.contrast() - wanted).abs()))
+      }
+    }
+  }
+
+  (nearest, _) = misses.min_by(((_, miss)) => miss) else panic("a plan has a square")
+  nearest
+}
+
+// Returns where pieces of one size start, if they're to cover a row of cells and end at its ends.
+fn spread(first: Int, cells: Int, size: Int) -> List<Int> {
+  count = cells.ceil_div(size)
+  List.filled_by(count, at => first + at * (cells - size) / max(count - 1, 1))
+}
+
 fn Plan.density(self, frames: Int, depths: Int) -> F64 {
   cells = @whole.columns * @whole.rows
   least = if depths > most_work / cells { 0.5 } else { 1.0 }

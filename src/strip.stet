@@ -25,7 +25,7 @@ pub fn svg(study: Study, survey: Survey) -> Text {
   // The tiles are chosen around the survey's own sharpest depth.
   claim choose(readings: survey.readings.size, sharpest: survey.sharpest) called
 
-  gauge = Gauge.at(study, 0)
+  gauge = Gauge.showing(study, survey)
   graph = Graph.of(survey)
   shown = choose(survey.readings.size, survey.sharpest)
   tiles = List.filled_by(shown.size, slot => {

@@ -78,7 +78,7 @@ test "each tile shows the pattern and the contrast of the depth on its label" {
   ]
   expect tiles.size == expected.size
   for at, (depth, figure) in expected {
-    pattern = Gauge.at(study, 0).pattern(depth.to_float() else panic("not a number"))
+    pattern = Gauge.showing(study, peaked()).pattern(depth.to_float() else panic("not a number"))
     expect tiles[at].contains(">{depth} m</text>") and tiles[at].contains(">{figure}</text>")
     expect between(tiles[at], `href="`, `"`) == [Text(Str(embedding.data_url(paint(pattern))))]
     expect tiles[at].contains(gold) == (depth == "1.50")
@@ -134,4 +134,20 @@ fn mark(drawn: Str, label: Str) -> (F64, F64) {
 test "the caption gives the side that was gauged, which is a whole number of cells" {
   scene = Scene { ..samples.still(1.0, 1.0, 3.0), gauge: Gauging { patch: 1.0 }, grain: 0.3 }
   expect svg(Study.of(scene), peaked()).contains("Each square is 0.9 m across")
+}
+
+test "the sharpest tile shows a net even if the first frame is flat" {
+  ripples = [90.0, 270.0].map(heading => Ripple { wavelength: 0.5, height: 0.03, heading })
+  study = Study.of(Scene { ..rippled().scene, ripples })
+  survey = contrast.measure(study)
+  pattern = Gauge.showing(study, survey)
+    .pattern(survey.readings[survey.sharpest else panic("there's a net")].depth)
+  expect pattern.contrast() > 0.5
+  expect svg(study, survey).contains(Str(embedding.data_url(paint(pattern))))
+}
+
+test "under a steady net, the tiles show the patch in the first frame" {
+  study = rippled()
+  expect Gauge.showing(study, contrast.measure(study)).pattern(1.0)
+    == Gauge.at(study, 0).pattern(1.0)
 }
