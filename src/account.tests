@@ -1,5 +1,5 @@
 import ./samples { Block }
-import ./scene { Ledge, Ripple, Scene, Sun, Timing }
+import ./scene { Ledge, Ripple, Scene, Step, Sun, Timing }
 import ./study { Study }
 
 fn account_of(scene: Scene) -> Account {
@@ -71,4 +71,78 @@ test "a face adds up its bundles and its sunlit cells over the frames, and keeps
   expect account.frames == 5 and floor.landed == landed
   expect (floor.sunlit_area - F64(sunlit_cells) * 0.01).abs() < 1e-9
   expect (floor.peak - peak).abs() < 1e-9
+}
+
+type Elevation = Int where 5 <= it <= 80
+type Thousandths = Int where 5 <= it <= 24
+type Centimeters = Int where 5 <= it <= 30
+
+// Returns a sun that gives a wall this share of a level surface's light, under still water.
+// The wall looks toward the bearing `outward`.
+fn grazing(share: F64, elevation: F64, outward: F64, width: F64) -> Sun {
+  slant = (elevation.to_radians().cos() / 1.332).asin().tan()
+  Sun { elevation, azimuth: outward - (share / slant).acos().to_degrees(), width }
+}
+
+test "at any grain, a wall or a side with under 2.5% is never sunlit, and one with over 5% is" (
+  elevation: Elevation,
+  dim: Thousandths,
+  grain: Centimeters,
+  turn: u8,
+  is_point: Bool,
+) {
+  facing = [Facing.north, Facing.east, Facing.south, Facing.west][Int(turn) % 4]
+
+  // Even a sun that's 5° high gets 40% of its light in.
+  share = each(F64(dim) / 1000.0, 0.13)
+  scene = Scene {
+    ..samples.still(2.0, 2.0, 1.0),
+    steps: [Step { name: "block", x: [0.5, 1.5], y: [0.9, 1.0], depth: 0.1 }],
+    sun: grazing(share, F64(elevation), 90.0 * F64(turn % 4), if is_point { 0.0 } else { 0.53 }),
+    grain: F64(grain) / 100.0,
+  }
+
+  [wall, side] =
+    account_of(scene).faces.filter(face => face.facing == facing) else panic("there are two parts")
+  if share < 0.025 {
+    expect wall.sunlit_area == side.sunlit_area == 0.0
+  } else {
+    expect wall.sunlit_area > 0.0
+  }
+}
+
+// Returns the share of the deck's light in each of a face's cells.
+fn shares_on(study: Study, exposure: Exposure, face: FaceLight) -> List<F64> {
+  sheets = Color.all.map(color => exposure.sheet(face.part, color, face.facing))
+  List.filled_by(sheets[0].cells.size, at => {
+    sheets.sum(sheet => sheet.density(sheet.cells[at])) / (3.0 * study.sunlight.deck_density())
+  })
+}
+
+test "a face keeps all its sunlit cells if ripples really light a little of it, and else has none" {
+  (height, depth, share, facing, is_sunlit) = each(
+    // This ripple runs along the wall. By the lens formula, it gives the foot 1.1 or 3.4 times its
+    // share.
+    (0.005, 0.72, 0.02, Facing.north, false),
+    (0.05, 0.72, 0.007, Facing.north, false),
+    (0.05, 0.72, 0.02, Facing.north, true),
+    // The water leaves 1.7% for this floor, and 6% for the next, far below the focus.
+    (0.0005, 120.0, 0.0, Facing.up, false),
+    (0.005, 70.0, 0.0, Facing.up, true),
+  )
+  study = Study.of(Scene {
+    ..samples.still(6.0, if facing == :up { 3.0 } else { 0.2 }, depth),
+    sun: grazing(share, if facing == :up { 89.9 } else { 85.0 }, 0.0, 0.53),
+    ripples: [Ripple { wavelength: 0.5, height, heading: 90.0 }],
+    grain: if facing == :up { 0.1 } else { 0.02 },
+  })
+
+  exposure = study.expose(0)
+  var account = Account(study.pool)
+  account.add(exposure, study.sunlight.deck_density())
+  face = account.faces[Int(facing)]
+  cells = shares_on(study, exposure, face).count(light => light >= 0.05)
+  expect cells > 0
+  expect (face.sunlit_area / study.scene.grain.powi(2)).round()
+    == if is_sunlit { F64(cells) } else { 0.0 }
 }
