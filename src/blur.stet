@@ -9,7 +9,7 @@ import ./space { Vec, vec }
 
 // This many places are spread over the disc, like the seeds of a sunflower.
 const places = 512
-const golden_turn = 0.3819660112501051
+pub const golden_turn = 0.3819660112501051
 
 // How far each place's net is moved from the middle's, for each meter of depth.
 pub type Blur { shifts: List<Vec> }

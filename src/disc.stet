@@ -16,11 +16,12 @@ pub fn place(area: F64, turns: F64) -> Place {
   vec2((tau * turns).cos(), (tau * turns).sin()) * area.sqrt()
 }
 
-// `middle` is the light from the disc's middle. The rest are the ellipse's center and its two
-// radii.
+// `middle` is the light from the disc's middle, and `radius` is in radians. The rest are the
+// ellipse's center and its two radii.
 pub type Disc {
   pub readonly is_point: Bool,
   pub readonly middle: Vec,
+  pub readonly radius: F64,
   center: Vec,
   across: Vec,
   along: Vec,
@@ -32,6 +33,7 @@ pub fn Disc.of(sun: Sun) -> Disc {
   Disc {
     is_point: sun.width == 0.0,
     middle,
+    radius,
     center: vec(middle.x, middle.y, 0.0) * radius.cos(),
     across: bearing(sun.azimuth + 90.0) * radius.sin(),
     along: bearing(sun.azimuth) * (radius.sin() * middle.z),

@@ -37,6 +37,14 @@ pub fn Color.refract(self, beam: Vec, normal: Vec) -> Vec {
   (beam + normal * pull) / @index
 }
 
+// Returns the beam in the air that's refracted into this direction, if there's one.
+pub fn Color.unbend(self, direction: Vec, normal: Vec) -> Vec? {
+  inward = @index * direction.dot(normal)
+  squared = 1.0 - @index * @index + inward * inward
+  if inward <= 0.0 or squared <= 0.0 { return none }
+  direction * @index - normal * (inward - squared.sqrt())
+}
+
 // Returns the cosine of the angle of incidence. A beam that skims the back of a crest is grazing.
 fn incidence(beam: Vec, normal: Vec) -> F64 {
   cosine = beam.dot(normal)
@@ -44,7 +52,9 @@ fn incidence(beam: Vec, normal: Vec) -> F64 {
 }
 
 // Returns the index times the cosine of the angle of refraction.
-fn Color.inward_speed(self, cosine: F64) -> F64 { (@index * @index - 1.0 + cosine * cosine).sqrt() }
+pub fn Color.inward_speed(self, cosine: F64) -> F64 {
+  (@index * @index - 1.0 + cosine * cosine).sqrt()
+}
 
 // Returns the share of light that's left after `distance` meters of water.
 pub fn Color.survival(self, distance: F64) -> F64 { (-@absorption * distance).exp() }

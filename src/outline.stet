@@ -70,7 +70,7 @@ pub fn buried(pool: Pool, part: Size, facing: Facing) -> List<Area> {
   areas
 }
 
-table outward(facing: Facing) -> Vec {
+pub table outward(facing: Facing) -> Vec {
   :up    => vec(0.0, 0.0, -1.0)
   :down  => vec(0.0, 0.0, 1.0)
   :north => vec(0.0, 1.0, 0.0)

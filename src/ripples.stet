@@ -132,6 +132,20 @@ fn Surface.shape(self, point: Vec) -> (F64, Vec) {
 
 pub fn Surface.normal(self, point: Vec) -> Vec { downward_normal(@shape(point).1) }
 
+// Returns the place on the surface that's straight above or below a point, and the normal there.
+pub fn Surface.above(self, point: Vec) -> (Vec, Vec) {
+  (height, slope) = @shape(point)
+  (vec(point.x, point.y, -height), downward_normal(slope))
+}
+
+// Returns a slope and a curvature that the surface never exceeds.
+pub fn Surface.extremes(self) -> (F64, F64) {
+  (
+    @sines.sum(sine => sine.amplitude * sine.wave_vector.length()),
+    @sines.sum(sine => sine.amplitude * sine.wave_vector.length_squared()),
+  )
+}
+
 fn downward_normal(slope: Vec) -> Vec { unit(vec(slope.x, slope.y, 1.0)) }
 
 // Finds where a ray that descends from above the crests first meets the water. Each stride is the
