@@ -43,8 +43,8 @@
   waterline has landed.
 - The guide line is square in section. Steps and ledges may overlap. Where two share a surface, its
   light is counted for the one that comes first, with steps before ledges.
-- A place is "sunlit" if it gets 5% or more of the light on the deck. The report gives the average
-  area over the frames, and leaves out dark surfaces, except for a ledge's top and underside.
+- The report gives the average sunlit area over the frames. It leaves out surfaces that no bundle
+  reached, except for a ledge's top and underside.
 - A ripple's speed comes from its `period`, or else from its wavelength and the basin's full depth.
   It's then changed to the nearest whole number of cycles in the loop, and at least one. Only that
   change can earn a note, and not how far a period is from nature's. Ripples don't bounce off walls.

@@ -65,6 +65,22 @@ A scene is refused if the basin's six faces, counting its open top, have an area
 times the grain squared, or if the gauge's patch is over 4,000 cells across. A scene within these
 limits can still be too large for your machine.
 
+## What counts as sunlit
+
+A cell is sunlit if it gathers 5% of the light on the deck. That's only three bundles, so chance alone
+can do it. A surface whose true light is everywhere under 2.5%, in a frame or a slot, therefore has no
+sunlit area and earns no hours in it, whatever the grain. One that really has 5% somewhere keeps all
+its sunlit cells. These limits are left:
+
+- If a surface's brightest place has between 2.5% and 5%, it may be counted or not.
+- A surface is judged as a whole. If a little of it is really sunlit, even a line that's narrower than
+  a cell, chance can still add to its area and its hours elsewhere.
+- The true light is found where a thousand or two of the surface's bundles landed, and at 128 other
+  places, so a spot that none of them touches is missed. Far below a focus, only the shallowest are tried.
+- That leaves out shadows in the air, such as the rim's, so it can err toward counting a surface.
+- Peaks are just the brightest cell's, and so include its speckle.
+- A wall's peak and hours can come from the dry strip above the water.
+
 ## Where contrast is measured
 
 Contrast is the average over all the loop's frames. With no `gauge.patch`, it stands for open water

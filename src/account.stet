@@ -72,19 +72,23 @@ fn FaceLight.add(edit self, exposure: Exposure, deck_density: F64) {
   lighting = Lighting.of(exposure, @part, @facing, deck_density)
   @landed += lighting.red.bundles + lighting.green.bundles + lighting.blue.bundles
 
-  var sunlit_cells = 0, brightest = 0
+  var sunlit_cells = 0
   for at in 0..lighting.cells() {
     if lighting.is_sunlit(at) { sunlit_cells += 1 }
-    brightest = max(brightest, lighting.light(at))
   }
 
   @sunlit_area += lighting.area(sunlit_cells)
-  @peak = max(@peak, F64(brightest) * lighting.share_per_unit)
+  @peak = max(@peak, lighting.peak().0)
 }
 
 // The light of all three colors on one face, at one moment.
-pub type Lighting { red: read Sheet, green: read Sheet, blue: read Sheet, share_per_unit: F64 }
-  where red.cells.size == green.cells.size == blue.cells.size
+pub type Lighting {
+  red: read Sheet,
+  green: read Sheet,
+  blue: read Sheet,
+  share_per_unit: F64,
+  is_speckled: Bool,
+} where red.cells.size == green.cells.size == blue.cells.size
 
 pub fn Lighting.of(exposure: Exposure, part: Size, facing: Facing, deck_density: F64) -> Lighting {
   claim if facing == :down {
@@ -97,6 +101,7 @@ pub fn Lighting.of(exposure: Exposure, part: Size, facing: Facing, deck_density:
     green: exposure.sheet(part, :green, facing),
     blue: exposure.sheet(part, :blue, facing),
     share_per_unit: red.density(1) / (F64(Color.all.size) * deck_density),
+    is_speckled: exposure.speckled.has((part, facing)),
   }
 }
 
@@ -108,8 +113,15 @@ fn Lighting.light(self, cell: Int) -> Int {
   @red.cells[cell] + @green.cells[cell] + @blue.cells[cell]
 }
 
+// Returns the brightest cell's share of the light on the deck, and how many bundles that is.
+pub fn Lighting.peak(self) -> (F64, F64) {
+  var brightest = 0
+  for cell in 0..@cells() { brightest = max(brightest, @light(cell)) }
+  (F64(brightest) * @share_per_unit, F64(brightest) / F64(sheet.bundle_weight))
+}
+
 pub fn Lighting.is_sunlit(self, cell: Int) -> Bool {
   claim if result { @light(cell) != 0 }
 
-  F64(@light(cell)) * @share_per_unit >= sunlit_share
+  not @is_speckled and F64(@light(cell)) * @share_per_unit >= sunlit_share
 }

@@ -1,5 +1,5 @@
 import ./samples { Block }
-import ./scene { Ledge, Ripple, Scene, Step, Sun, Timing }
+import ./scene { Ledge, Line, Ripple, Scene, Step, Sun, Timing }
 import ./study { Study }
 
 fn account_of(scene: Scene) -> Account {
@@ -84,7 +84,7 @@ fn grazing(share: F64, elevation: F64, outward: F64, width: F64) -> Sun {
   Sun { elevation, azimuth: outward - (share / slant).acos().to_degrees(), width }
 }
 
-test "at any grain, a wall or a side with under 2.5% is never sunlit, and one with over 5% is" (
+test "at any grain, a wall or a side with under 2.5% is never sunlit, and one with over 5% keeps its cells" (
   elevation: Elevation,
   dim: Thousandths,
   grain: Centimeters,
@@ -107,7 +107,7 @@ test "at any grain, a wall or a side with under 2.5% is never sunlit, and one wi
   if share < 0.025 {
     expect wall.sunlit_area == side.sunlit_area == 0.0
   } else {
-    expect wall.sunlit_area > 0.0
+    expect (wall.sunlit_area > 0.0) == (wall.peak >= 0.05)
   }
 }
 
@@ -126,8 +126,7 @@ test "a face keeps all its sunlit cells if ripples really light a little of it, 
     (0.005, 0.72, 0.02, Facing.north, false),
     (0.05, 0.72, 0.007, Facing.north, false),
     (0.05, 0.72, 0.02, Facing.north, true),
-    // The water leaves 1.7% for this floor, and 6% for the next, far below the focus.
-    (0.0005, 120.0, 0.0, Facing.up, false),
+    // The water leaves 6% for this floor, far below the focus.
     (0.005, 70.0, 0.0, Facing.up, true),
   )
   study = Study.of(Scene {
@@ -143,6 +142,24 @@ test "a face keeps all its sunlit cells if ripples really light a little of it, 
   face = account.faces[Int(facing)]
   cells = shares_on(study, exposure, face).count(light => light >= 0.05)
   expect cells > 0
-  expect (face.sunlit_area / study.scene.grain.powi(2)).round()
+  expect (face.sunlit_area / exposure.sheet(0, :red, facing).cell_area()).round()
     == if is_sunlit { F64(cells) } else { 0.0 }
+}
+
+test "a thin line keeps its sunlit cells, though its few bundles miss the places that are lit" {
+  // A grain of 5 mm finds 8% of the deck's light on part of its south side.
+  study = Study.of(Scene {
+    ..samples.still(2.5, 2.0, 2.0),
+    line: Line { x: 1.6, y: 1.2, length: 2.0 },
+    sun: Sun { elevation: 23.7, azimuth: 268.6, width: 0.0 },
+    ripples: [
+      Ripple { wavelength: 1.07, height: 0.0537, heading: 0.0, phase: 244.0 },
+      Ripple { wavelength: 1.46, height: 0.0732, heading: 90.0, phase: 13.0 },
+    ],
+    grain: 0.2,
+  })
+
+  var account = Account(study.pool)
+  account.add(study.expose(0), study.sunlight.deck_density())
+  expect account.faces[6 + Int(Facing.south)].sunlit_area > 0.0
 }

@@ -44,13 +44,15 @@ fn day_of(from: Int, to: Int, slot_minutes: Int) -> Day {
   Day { from: LocalTime { minutes: from }, to: LocalTime { minutes: to }, slot_minutes }
 }
 
-// Returns which of a face's cells have 5% of the deck's light, from the light that they hold.
+// Returns which of a face's cells have 5% of the deck's light, from the light that they hold. None
+// do if the face is only speckled, which account.tests checks.
 fn sunlit_cells(study: Study, exposure: Exposure, face: FaceHours) -> List<Bool> {
   sheets = Color.all.map(color => exposure.sheet(face.part, color, face.facing))
+  is_real = not exposure.speckled.has((face.part, face.facing))
   on_deck = 48.0 * 65_536.0 * sheets[0].cell_area() / study.scene.grain.powi(2)
   List.filled_by(
     sheets[0].cells.size,
-    at => F64(sheets.sum(sheet => sheet.cells[at])) / on_deck >= 0.05,
+    at => is_real and F64(sheets.sum(sheet => sheet.cells[at])) / on_deck >= 0.05,
   )
 }
 

@@ -1,20 +1,25 @@
 // What became of all the sunlight at one moment.
+import ./account { Lighting }
 import ./optics { Color }
 import ./pool { Facing, Pool }
+import ./probe { Place, Probe }
 import ./ripples { Surface }
 import ./sheet { Sheet }
-import ./sunlight { Fate, Sunlight }
+import ./speckle { Selection }
+import ./sunlight { Fate, Landing, Sunlight }
 
 const colors = Color.all.size
 const facings = Facing.all.size
 
-// `sheets` has a sheet for each part, facing and color, in that order.
+// `sheets` has a sheet for each part, facing and color, in that order. `speckled` has the faces
+// that aren't sunlit anywhere, though some of their cells hold enough light to be.
 pub type Exposure {
   pub readonly bundles: Int = 0,
   pub readonly reflected: Int = 0,
   pub readonly absorbed: Int = 0,
   pub readonly landed: Int = 0,
   sheets: List<Sheet>,
+  pub readonly speckled: List<(Size, Facing)> = [],
 }
   // Every bundle is counted exactly once, and each that landed is on just one sheet.
   claim @bundles == @reflected + @absorbed + @landed
@@ -37,14 +42,42 @@ pub fn Exposure.of(pool: Pool, sunlight: Sunlight, surface: Surface) -> Exposure
   }
 
   var exposure = Exposure.dark(pool, sunlight.grain)
+  var selections = List.filled(exposure.faces(), Selection())
   for spot in sunlight.spots {
     arrival = sunlight.arrive(pool, surface, spot)
     for color in Color.all {
-      exposure.record(pool, color, sunlight.fate(pool, arrival, spot, color))
+      fate = sunlight.fate(pool, arrival, spot, color)
+      exposure.record(pool, color, fate)
+      if fate is :landed(Landing { part, facing, point, .. }) {
+        selections[face_index(part, facing)].offer(Place { part, facing, point, color })
+      }
     }
   }
 
+  exposure.speckled = exposure.find_speckled(pool, sunlight, surface, selections)
   exposure
+}
+
+fn Exposure.find_speckled(
+  self,
+  pool: Pool,
+  sunlight: Sunlight,
+  surface: Surface,
+  selections: [Selection],
+) -> List<(Size, Facing)> {
+  var speckled = List<(Size, Facing)>()
+  for part in 0..pool.parts.size {
+    for facing in Facing.all {
+      (share, bundles) = Lighting.of(self, part, facing, sunlight.deck_density()).peak()
+      if not speckle.is_doubtful(share, bundles) { continue }
+      places = selections[face_index(part, facing)].landings + speckle.all_over(pool, part, facing)
+      if not speckle.has_real_light(places, Probe(pool, surface, sunlight.disc)) {
+        speckled.push((part, facing))
+      }
+    }
+  }
+
+  speckled
 }
 
 fn Exposure.dark(pool: Pool, grain: F64) -> Exposure {
@@ -105,8 +138,10 @@ fn Exposure.record(edit self, pool: Pool, color: Color, fate: Fate) {
   }
 }
 
+fn face_index(part: Size, facing: Facing) -> Int { part * facings + Int(facing) }
+
 fn sheet_index(part: Size, color: Color, facing: Facing) -> Int {
-  (part * facings + Int(facing)) * colors + Int(color)
+  face_index(part, facing) * colors + Int(color)
 }
 
 pub fn Exposure.sheet(self, part: Size, color: Color, facing: Facing) -> read Sheet {

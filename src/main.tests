@@ -1377,6 +1377,8 @@ test "a wall that the sun barely grazes has no sunlit area, no hours and no map"
   with_tool(() => {
     expect report_of(source) == "{expected}\n"
     drawn = read_file("out/hours.svg") else panic("there are maps")
-    expect drawn.count("<image") == 3 and not drawn.contains("south wall")
+
+    // There are three maps, and their key.
+    expect drawn.count("<image") == 4 and not drawn.contains("south wall")
   })
 }

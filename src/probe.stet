@@ -17,8 +17,8 @@ const least_radius: F64 = 0.05.to_radians()
 // The light is known to a twentieth once this many samples of the surface have glinted.
 const enough_glints = 400
 
-// Where a bundle of one color landed.
-pub data Place { facing: Facing, point: Vec, color: Color }
+// A place on a face, and the color whose path to it is followed.
+pub data Place { part: Size, facing: Facing, point: Vec, color: Color }
 
 // `work` counts the places on the surface that have been looked at. `bend` is the most that a ray
 // turns, as a share of how far the surface tilts.
@@ -115,7 +115,9 @@ fn Probe.glint(self, place: Place, from: Vec) -> F64? {
   far_corner = @pool.basin().high
   if not (0.0 < entry.x < far_corner.x and 0.0 < entry.y < far_corner.y) { return none }
   hit = @pool.first_hit(Ray { origin: entry, direction })
-  if hit.facing != place.facing or is_less(hit.distance, distance) { return none }
+  if (hit.part, hit.facing) != (place.part, place.facing) or is_less(hit.distance, distance) {
+    return none
+  }
 
   left = (1.0 - color.reflectance(beam, normal)) * Color.all.sum(each => each.survival(distance))
     / F64(Color.all.size)

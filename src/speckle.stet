@@ -1,0 +1,74 @@
+// Tells a face that's really sunlit somewhere from one whose cells only pass for it by chance.
+//
+// Three bundles are enough to make a cell sunlit, and even on a dim face, some cell will get three.
+import random
+import ./account { sunlit_share }
+import ./blur { golden_turn }
+import ./outline { outward }
+import ./pool { Facing, Pool }
+import ./probe { Place, Probe }
+import ./space { vec }
+
+// A probe is sure to tell this share of the deck's light from both 2.5% and 5%.
+const real_share = 0.03
+
+// No dim face has a cell with this share and this many bundles.
+const sure_share = 0.25
+const sure_bundles = 12.0
+
+const least_landings = 1024
+const spread_places = 128
+
+// Only far below a focus do probes take this much work, and the light is even there.
+const most_work = 3_000_000
+
+// An even selection of the bundles that landed on a face: all of them, or `least_landings` or more.
+pub type Selection { pub readonly landings: List<Place> = [], stride: Int = 1, to_skip: Int = 0 }
+
+pub fn Selection.new() -> Selection { Selection {} }
+
+pub fn Selection.offer(edit self, landing: Place) {
+  if @to_skip > 0 {
+    @to_skip -= 1
+    return
+  }
+
+  if @landings.size == 2 * least_landings {
+    @landings = List.filled_by(least_landings, at => @landings[2 * at])
+    @stride *= 2
+  }
+
+  @landings.push(landing)
+  @to_skip = @stride - 1
+}
+
+// Says whether a face's brightest cell, with this share and these bundles, may be sunlit by chance.
+pub fn is_doubtful(share: F64, bundles: F64) -> Bool {
+  share >= sunlit_share and (share < sure_share or bundles < sure_bundles)
+}
+
+// Returns places that are spread over a face, since a thin one may have no bundle where it's lit.
+pub fn all_over(pool: Pool, part: Size, facing: Facing) -> List<Place> {
+  box = pool.parts[part]
+  to_face = outward(facing) * if box.kind == :basin { -1.0 } else { 1.0 }
+  in_face = to_face.map(side => 1.0 - side.abs())
+  List.filled_by(spread_places, at => {
+    (across, along) = ((0.5 + F64(at) * golden_turn) % 1.0, (F64(at) + 0.5) / F64(spread_places))
+    spread = vec(across, if facing is :up | :down { along } else { across }, along)
+    shares = spread.times(in_face) + to_face.map(side => max(side, 0.0))
+    Place { part, facing, point: box.low + (box.high - box.low).times(shares), color: :green }
+  })
+}
+
+// The shallowest places come first, since they're the brightest and the quickest to probe.
+pub fn has_real_light(take places: List<Place>, take probe: Probe) -> Bool {
+  var lots = random.new(0)
+  lots.shuffle(edit places)
+  places.sort_by(place => place.point.z.round_to(3))
+  for place in places {
+    if probe.finds(real_share, place) { return true }
+    if probe.work > most_work { break }
+  }
+
+  false
+}
