@@ -66,6 +66,9 @@ pub fn Survey.of(take readings: List<Reading>) -> Survey {
 
 // Each reading is the average over all the frames, since a net can come and go between any few.
 pub fn measure(study: Study) -> Survey {
+  // No depth is gauged below the deepest water, so none can be named there.
+  claim every reading in result.readings { not (reading.depth > study.pool.deepest_water()) }
+
   depths = depths_to_measure(study)
   frames = study.water.frames
   var sums = List.filled(depths.size, 0.0)
@@ -100,6 +103,8 @@ fn patch_of(scene: Scene) -> Area {
 // Returns each multiple of the spacing that's a millimeter or more above the floor, and then the
 // floor. The deepest water counts as the floor.
 fn depths_to_measure(study: Study) -> List<F64> {
+  claim every depth in result { not (depth > study.pool.deepest_water()) }
+
   floor = study.pool.deepest_water()
   var depths = List<F64>()
   loop {
