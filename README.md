@@ -76,7 +76,8 @@ its sunlit cells. These limits are left:
 - A surface is judged as a whole. If a little of it is really sunlit, even a line that's narrower than
   a cell, chance can still add to its area and its hours elsewhere.
 - The true light is found where a thousand or two of the surface's bundles landed, and at 128 other
-  places, so a spot that none of them touches is missed. Far below a focus, only the shallowest are tried.
+  places, so a spot that none of them touches is missed. Far below a focus, or under steep ripples
+  and a very low sun, there's time for fewer places. If that's under 32, the surface is counted.
 - That leaves out shadows in the air, such as the rim's, so it can err toward counting a surface.
 - Peaks are just the brightest cell's, and so include its speckle.
 - A wall's peak and hours can come from the dry strip above the water.

@@ -71,7 +71,7 @@ fn Exposure.find_speckled(
       (share, bundles) = Lighting.of(self, part, facing, sunlight.deck_density()).peak()
       if not speckle.is_doubtful(share, bundles) { continue }
       places = selections[face_index(part, facing)].landings + speckle.all_over(pool, part, facing)
-      if not speckle.has_real_light(places, Probe(pool, surface, sunlight.disc)) {
+      if speckle.is_dim(places, Probe(pool, surface, sunlight.disc)) {
         speckled.push((part, facing))
       }
     }

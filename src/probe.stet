@@ -17,13 +17,16 @@ const least_radius: F64 = 0.05.to_radians()
 // The light is known to a twentieth once this many samples of the surface have glinted.
 const enough_glints = 400
 
+// A probe looks at no more of the surface than this many places, which take about a second.
+const most_work = 5_000_000
+
 // A place on a face, and the color whose path to it is followed.
 pub data Place { part: Size, facing: Facing, point: Vec, color: Color }
 
 // `work` counts the places on the surface that have been looked at. `bend` is the most that a ray
 // turns, as a share of how far the surface tilts.
 pub type Probe {
-  pub readonly work: Int = 0,
+  work: Int = 0,
   pool: read Pool,
   surface: read Surface,
   sun: Disc,
@@ -42,15 +45,18 @@ pub fn Probe.new(pool: Pool, surface: Surface, sun: Disc) -> Probe {
   Probe { pool, surface, sun, radius, steepest, most_curved, bend, lots: random.new(0) }
 }
 
-// Says whether a place gets this share of the light on the deck.
+pub fn Probe.is_spent(self) -> Bool { @work >= most_work }
+
+// Says whether a place gets this share of the light on the deck, by the last search that finished.
 pub fn Probe.finds(edit self, share: F64, place: Place) -> Bool {
   depth = place.point.z - @surface.above(place.point).0.z
   if not is_less(0.0, depth) { return @dry_light(place) >= share }
 
   // Some fifty samples glint at first, and then there are more for as long as they find the light.
   var spacing = depth * @radius * @sun.middle.z.sqrt() / 5.0
-  for _ in 0..4 {
+  for finished in 0..4 {
     search = @search(place, spacing)
+    if @is_spent() { return finished > 0 }
     if search.light < share { return false }
     if search.glints >= enough_glints { break }
     spacing /= 3.0
@@ -78,6 +84,7 @@ fn Probe.search(edit self, place: Place, spacing: F64) -> Search {
 
 // Searches a square of the surface by its quarters, unless no part of it could glint.
 fn Probe.look(edit self, edit search: Search, middle: Vec, side: F64) {
+  if @is_spent() { return }
   @work += 1
   if side <= search.spacing {
     nudge = vec(@lots.float() - 0.5, @lots.float() - 0.5, 0.0)

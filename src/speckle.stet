@@ -19,8 +19,8 @@ const sure_bundles = 12.0
 const least_landings = 1024
 const spread_places = 128
 
-// Only far below a focus do probes take this much work, and the light is even there.
-const most_work = 3_000_000
+// A face isn't judged dim by fewer places than this.
+const least_probed = 32
 
 // An even selection of the bundles that landed on a face: all of them, or `least_landings` or more.
 pub type Selection { pub readonly landings: List<Place> = [], stride: Int = 1, to_skip: Int = 0 }
@@ -60,15 +60,15 @@ pub fn all_over(pool: Pool, part: Size, facing: Facing) -> List<Place> {
   })
 }
 
-// The shallowest places come first, since they're the brightest and the quickest to probe.
-pub fn has_real_light(take places: List<Place>, take probe: Probe) -> Bool {
+// Steep ripples or a low sun can spend the probe early. So the places are tried by lot, in a way
+// that favors the shallow ones, which are the brightest and the quickest.
+pub fn is_dim(places: [Place], take probe: Probe) -> Bool {
   var lots = random.new(0)
-  lots.shuffle(edit places)
-  places.sort_by(place => place.point.z.round_to(3))
-  for place in places {
-    if probe.finds(real_share, place) { return true }
-    if probe.work > most_work { break }
+  turns = places.map(place => (place.point.z * lots.float(), place))
+  for probed, (_, place) in turns.sorted_by(turn => turn.0) {
+    if probe.finds(real_share, place) { return false }
+    if probe.is_spent() { return probed >= least_probed }
   }
 
-  false
+  true
 }
