@@ -1,10 +1,7 @@
 # Notes
 
 ## Open questions
-- What should become of a `period` that doesn't go evenly into `loop.seconds`? Its exact pace would put
-  a jump in the loop, against rule 5, and no case shows one. For now the ripple makes the nearest whole
-  number of cycles, so 1.5 s in a loop of 4 s is shown and reported as 1.333 s, and any period longer
-  than the loop as the loop's length. Such a scene could be refused instead, or its loop lengthened.
+None.
 
 ## Rules that must always hold
 1. At any width of the sun, every bundle is counted exactly once: as reflected, absorbed or landed.
@@ -28,6 +25,8 @@
 13. No depth is named below the deepest water.
 14. With no typed patch, the sharpest depth speaks for the whole pool over the whole loop, within the
     limits that README.md gives.
+15. A surface whose true light is everywhere under 2.5% has no sunlit area and earns no hours, and one
+    that's really sunlit somewhere keeps its numbers, within the limits that README.md gives.
 
 ## Other rules
 - A bundle is red, green or blue, and 16 of each color set out for each cell of the surface. The

@@ -16,7 +16,7 @@ That takes a minute or so on four cores, and saves these in pictures/:
 It prints each ripple's cycles, how many bundles of light were reflected, absorbed and landed, the
 sunlit area and peak brightness of each surface, and the contrast at each depth. The last line is
 
-    Sharpest at 4.75 m, where the contrast is 1.661.
+    Sharpest at 5.00 m, where the contrast is 1.682.
 
 It exits with 2 if the scene can't be used, and then writes nothing. It exits with 1 if the output
 can't be written. A run that would replace or remove its own scene file is refused too, with 2.
@@ -59,7 +59,9 @@ If the view has neither `from` nor `toward`, it shows the net on a sunlit top or
 
 For a quick look, set `frames` to 1. Time and memory grow with the pool's area over the grain
 squared: a pool of 50 × 25 × 60 m takes about 10 s a frame and 2 GB, so give it a coarser grain. A
-sun of width 0 is up to twice as quick, but makes a deep net look far too sharp.
+sun of width 0 is up to twice as quick, but makes a deep net look far too sharp. Time also grows with
+the number of steps and ledges, and both time and memory with the gauge's patch over the grain. With no
+patch, at least 4 × 4 m is gauged, so give a small tank at a fine grain a small `patch`.
 
 A scene is refused if the basin's six faces, counting its open top, have an area of over 200 million
 times the grain squared, or if the gauge's patch is over 4,000 cells across. A scene within these
@@ -112,12 +114,12 @@ and prints this, with some rows left out here:
 
     The sun on 2027-06-21
     slot         elevation  bearing  sharpest  contrast
-    08:00-10:00      31.5°    86.5°    2.25 m     1.741
-    10:00-12:00      52.8°   110.4°    3.75 m     1.751
-    12:00-14:00      68.7°   159.1°    5.00 m     1.672
-    14:00-16:00      62.9°   228.6°    4.75 m     1.639
-    16:00-18:00      43.2°   261.8°    3.25 m     1.696
-    18:00-20:00      21.6°   282.3°    1.75 m     1.688
+    08:00-10:00      31.5°    86.5°    2.50 m     1.727
+    10:00-12:00      52.8°   110.4°    4.00 m     1.727
+    12:00-14:00      68.7°   159.1°    5.25 m     1.685
+    14:00-16:00      62.9°   228.6°    5.00 m     1.698
+    16:00-18:00      43.2°   261.8°    3.50 m     1.750
+    18:00-20:00      21.6°   282.3°    2.00 m     1.695
 
     Hours of sun (at the sunniest place on each surface)
     surface                       from  until  hours  largest area      in slot
@@ -129,11 +131,11 @@ and prints this, with some rows left out here:
 
     Contrast over the day
     depth   contrast
-    3.75 m     1.533
-    4.00 m     1.537  sharpest
-    4.25 m     1.533
+    3.75 m     1.569
+    4.00 m     1.578  sharpest
+    4.25 m     1.577
 
-    Over the day, sharpest at 4.00 m, where the contrast is 1.537.
+    Over the day, sharpest at 4.00 m, where the contrast is 1.578.
 
     At 12:30 the sun is 66.0° high, on a bearing of 142.5°.
 
@@ -161,8 +163,8 @@ whole day in half hours takes about two minutes.
 
 The gauge has only so many rays and so much water, so far below a ripple's focus it reads some
 contrast that isn't there. These are the most that it added in 160 scenes, against a separate tracer
-with no edge to its water. Each had one ripple, a sun 10° or more high, the default grain and patch,
-and depths down to 40 m. They're measurements, and not limits.
+with no edge to its water. Each had one ripple, a sun 10° or more high, the default grain, a patch
+of 4, and depths down to 40 m. They're measurements, and not limits.
 
 | Ripple | The usual sun | A width of 0 |
 |-|-|-|
@@ -172,6 +174,11 @@ and depths down to 40 m. They're measurements, and not limits.
 Under the usual sun, the depth that was named always had at least nine tenths of the highest true
 contrast. With a width of 0, it fell short of that in 8 of the scenes. So doubt a sharpest depth
 whose contrast is no higher than these figures, and try a finer `gauge.spacing`.
+
+Over a larger plan, readings far below a focus scatter both ways, by up to about 0.15, and a faint one
+can be 0.
+
+Under a low sun, a focus above the first gauged depth may earn no note.
 
 ## What's proved, and what's only tested
 
@@ -193,6 +200,8 @@ proof stops.
   out where a ray meets each part, and where it meets the water, is only tested.
 - **The depth that's named has the highest of the measured contrasts.** The report's last line names
   that depth, and it's among those chosen for the strip. Measuring the contrasts is only tested.
+- **No depth is gauged below the deepest water that was found.** Finding it is only tested, and so is
+  that a day's average keeps the same depths.
 - **The loop closes.** After as many frames as there are views, the surface is exactly as it began.
   Each ripple moves through the same share of its cycle at every frame, even from the last to the
   first. That it moves at the right pace, and the water's height that results, are only tested.
@@ -207,8 +216,7 @@ proof stops.
   run with its sun would find them. Finding that sun, choosing which slots to leave out, and working
   out the day's average contrasts are only tested.
 - **No place gets more hours than the listed slots last, and an underside gets none.** A cell earns
-  just a slot's length if it's judged sunlit, and otherwise nothing. That judging is only tested, and
-  speckle can earn hours for a wall that the sun barely grazes ([REVIEWS.md](REVIEWS.md)).
+  just a slot's length if it's judged sunlit, and otherwise nothing. That judging is only tested.
 - **The maps and the table are made from the same hours.** That a map shows them rightly, widened or
   not, is only tested. So is working out the table's rows: which surfaces are listed, their times,
   their sunniest places and their largest areas.
@@ -224,6 +232,10 @@ Only tested, against something other than the code itself:
 - The gauge, against the lens formula, and cell by cell against a traced floor under crossing ripples,
   which is how the gauge and the views are shown to have the same sun. Far below the focus, it's only
   tested that the net stays fainter than at the focus, and that a short ripple leaves little speckle.
+- A whole plan's contrast, against a traced floor of that plan under ripples that beat, and a loop's,
+  against a still of each frame.
+- The deepest water, against feeling for it point by point.
+- Which surfaces are really sunlit, against Snell's law and the lens formula.
 - The sun's disc, against the share of light from each part of it, the soft edge of a ledge's shadow,
   and the fading of a faint net.
 - That the example's ripples leave a floor no grainier than a point sun does, against a finer tracing.

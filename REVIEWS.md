@@ -1,5 +1,8 @@
 # Reviews
 
+The ticket "Five faults that mislead a designer" fixed bugs 1 to 3 below, and settled each question
+for the owner.
+
 ## 2027-01-08, at ec70f90
 
 ### Bugs, worst first
