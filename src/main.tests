@@ -1,10 +1,11 @@
 // These tests run the real main on a simulated machine.
 import server/scenarios { CommandResult, read_file, read_file_bytes, run_command, write_file }
+import ./cases { SceneFile }
 import ./exposure { Exposure }
 import ./optics { Color }
 import ./scene { Frames }
 
-const small_scene: Str = embed "../test/small.json"
+const small_scene: Str = embed "../test/scenes/small.json"
 
 fn with_tool(steps: fn()) {
   scenarios.run(main, autostart: false, files: [("pool.json", small_scene)], steps)
@@ -146,7 +147,7 @@ test "view N shows the light and the surface of frame N, in its own file and in 
 
 // One ripple travels east, an eighth of a meter in each of eight frames. In the first, its crests
 // are 3/16 of a meter past each whole meter.
-const marching_scene: Str = embed "../test/marching.json"
+const marching_scene: Str = embed "../test/scenes/marching.json"
 
 // Returns the red in each pixel of each saved view.
 fn marching_views(view_fields: Str) -> List<List<Int>> {
@@ -312,46 +313,7 @@ test "a sun whose lower edge is too low is refused" with scenarios {
 }
 
 test "a sun of no width gives exactly the report of a point" with scenarios {
-  source = snapshot([
-    `"basin": {"length": 2, "width": 2, "depth": 8}`,
-    `"sun": {"elevation": 70, "azimuth": 90, "width": 0}`,
-    `"ripples": [{"wavelength": 1, "height": 0.04, "heading": 90}]`,
-    `"gauge": {"spacing": 1}, "grain": 0.05`,
-  ])
-  expected = """
-    Ripples, in a loop of 4 s and 1 frame
-    wavelength  cycles   period  natural period
-    1 m              5  0.800 s         0.800 s
-
-    Bundles of light
-    fate       bundles   share
-    reflected    1,588    2.1%
-    absorbed    21,803   28.4%
-    landed      53,409   69.5%
-    all         76,800  100.0%
-
-    Where the light lands (the peak is compared with sunlight on the deck)
-    surface    bundles  sunlit area  peak
-    floor        1,914      0.40 m²  0.3×
-    west wall   51,495     14.39 m²  2.5×
-
-    Contrast in open water
-    depth   contrast
-    1.00 m     0.164
-    2.00 m     0.349
-    3.00 m     0.589
-    4.00 m     0.909
-    5.00 m     1.216
-    6.00 m     1.409  sharpest
-    7.00 m     1.225
-    8.00 m     1.161
-
-    Sharpest at 6.00 m, where the contrast is 1.409.
-    """
-  with_tool(() => {
-    write_file("pool.json", source)
-    expect run_command("pool.json out").stdout == "{expected}\n"
-  })
+  with_tool(() => expect_whole_report("point_sun"))
 }
 
 test "a scene that the strip would replace is refused, and is left as it was" with scenarios {
@@ -432,49 +394,17 @@ fn report_of(source: Str, folder: Str = "out") -> Text {
   outcome.stdout
 }
 
+// Runs a scene in test/scenes/, and expects just the report of that name in test/reports/.
+fn expect_whole_report(name: Str) {
+  expect report_of(SceneFile(name).json()) == cases.report(name)
+}
+
 test "a sun that's given by its time is as if its angles were typed, with one more line"
     with scenarios {
-  source = snapshot([
-    `"basin": {"length": 3, "width": 2, "depth": 4}`,
-    `"site": {"latitude": 27.65, "longitude": 34.27, "utc_offset": 2, "date": "2028-02-29"`,
-    `"turn": 250}, "sun": {"time": "14:20"}`,
-    two_ripples,
-    coarse,
-  ])
-  expected = """
-    At 14:20 the sun is 40.3° high, on a bearing of 340.1°.
-
-    Ripples, in a loop of 4 s and 1 frame
-    wavelength  cycles   period  natural period
-    1 m              5  0.800 s         0.800 s
-    0.8 m            6  0.667 s         0.716 s
-
-    Bundles of light
-    fate       bundles   share
-    reflected      975    3.4%
-    absorbed     4,234   14.7%
-    landed      23,588   81.9%
-    all         28,797  100.0%
-
-    Where the light lands (the peak is compared with sunlight on the deck)
-    surface     bundles  sunlit area  peak
-    south wall   20,926      7.85 m²  8.6×
-    east wall     2,662      2.86 m²  0.5×
-
-    Contrast in open water
-    depth   contrast
-    1.00 m     0.544
-    2.00 m     1.410
-    3.00 m     1.798  sharpest
-    4.00 m     1.435
-
-    Sharpest at 3.00 m, where the contrast is 1.798.
-    """
   with_tool(() => {
-    timed = report_of(source)
-    expect timed == "{expected}\n"
-    typed = source.replace(`"time": "14:20"`, `"elevation": 40.3, "azimuth": 340.1`)
-    expect report_of(typed, "typed") == timed.cut_text("\n\n").1
+    expect_whole_report("timed_sun")
+    typed = SceneFile("timed_sun").set("sun", `{"elevation": 40.3, "azimuth": 340.1}`)
+    expect report_of(typed.json(), "typed") == cases.report("timed_sun").cut_text("\n\n").1
     for name in ["view-000.ppm", "loop.svg", "strip.svg"] {
       expect read_file_bytes("out/{name}") is some(saved)
         and read_file_bytes("typed/{name}") == saved
@@ -567,154 +497,11 @@ test "each slot has the sharpest depth of a one-frame run with its printed sun, 
 }
 
 test "a day's slots, hours and contrasts come before the usual report" with scenarios {
-  source = snapshot([
-    `"basin": {"length": 4, "width": 3, "depth": 5}`,
-    `"steps": [{"name": "step", "x": [0, 1], "y": [0, 3], "depth": 2}]`,
-    `"ledges": [{"name": "rest", "x": [2, 3.5], "y": [2, 3], "depth": 1, "thickness": 0.4}]`,
-    `"line": {"x": 2.5, "y": 1, "length": 4, "thickness": 0.1}`,
-    `"site": {"latitude": 42.78, "longitude": 8.75, "utc_offset": 2, "date": "2027-06-21"}`,
-    `"day": {"from": "01:45", "to": "16:15", "every": 180}, "sun": {"time": "12:15"}`,
-    two_ripples,
-    coarse,
-  ]).replace(`"frames": 1`, `"frames": 2`)
-  expected = """
-    The sun on 2027-06-21
-    slot         elevation  bearing  sharpest  contrast
-    04:45-07:45       3.6°    61.0°    1.00 m     1.811  rough
-    07:45-10:45      35.2°    89.4°    2.00 m     1.267
-    10:45-13:45      65.6°   136.8°    4.00 m     1.676
-    13:45-16:15      62.7°   232.3°    4.00 m     1.496
-
-    Hours of sun (at the sunniest place on each surface)
-    surface                  from  until  hours  largest area      in slot
-    floor                   10:45  16:15   5.50       4.43 m²  13:45-16:15
-    south wall              04:45  10:45   6.00       2.54 m²  04:45-07:45
-    west wall               04:45  13:45   9.00       6.28 m²  07:45-10:45
-    north wall              07:45  16:15   8.50       8.54 m²  10:45-13:45
-    east wall               13:45  16:15   2.50       9.89 m²  13:45-16:15
-    step, top               04:45  16:15  11.50       2.99 m²  07:45-10:45
-    step, east side         04:45  13:45   9.00       4.41 m²  07:45-10:45
-    rest, top               04:45  16:15  11.50       1.50 m²  10:45-13:45
-    rest, underside             -      -   0.00       0.00 m²            -
-    rest, east side         10:45  13:45   3.00       0.40 m²  10:45-13:45
-    rest, south side        10:45  16:15   5.50       0.60 m²  10:45-13:45
-    rest, west side         13:45  16:15   2.50       0.40 m²  13:45-16:15
-    guide line, north side  04:45  07:45   3.00       0.04 m²  04:45-07:45
-    guide line, east side   04:45  13:45   9.00       0.37 m²  10:45-13:45
-    guide line, south side  07:45  16:15   8.50       0.37 m²  10:45-13:45
-    guide line, west side   13:45  16:15   2.50       0.30 m²  13:45-16:15
-
-    Contrast over the day
-    depth   contrast
-    1.00 m     0.484
-    2.00 m     0.893
-    3.00 m     1.263
-    4.00 m     1.415  sharpest
-    5.00 m     1.313
-
-    Over the day, sharpest at 4.00 m, where the contrast is 1.415.
-
-    At 12:15 the sun is 65.6° high, on a bearing of 136.8°.
-
-    Ripples, in a loop of 4 s and 2 frames
-    wavelength  cycles   period  natural period
-    1 m              5  0.800 s         0.800 s
-    0.8 m            6  0.667 s         0.716 s
-    Note: the 1 m ripple has under three frames for each cycle, so its motion won't show. Try more loop.frames.
-    Note: the 0.8 m ripple has under three frames for each cycle, so its motion won't show. Try more loop.frames.
-
-    Bundles of light
-    fate       bundles   share
-    reflected    2,405    2.1%
-    absorbed    25,117   21.8%
-    landed      87,684   76.1%
-    all        115,206  100.0%
-
-    Where the light lands (the peak is compared with sunlight on the deck)
-    surface                 bundles  sunlit area  peak
-    floor                    17,394      3.40 m²  6.8×
-    west wall                11,123      5.68 m²  0.5×
-    north wall               15,408      8.16 m²  2.5×
-    step, top                19,343      2.60 m²  3.1×
-    step, east side           8,329      4.47 m²  3.7×
-    rest, top                12,611      1.50 m²  1.7×
-    rest, underside               0      0.00 m²  0.0×
-    rest, east side             924      0.40 m²  0.5×
-    rest, south side          1,048      0.60 m²  0.4×
-    guide line, top              90      0.01 m²  0.9×
-    guide line, east side       711      0.36 m²  1.4×
-    guide line, south side      703      0.35 m²  0.5×
-
-    Contrast in open water
-    depth   contrast
-    1.00 m     0.316
-    2.00 m     0.719
-    3.00 m     1.306
-    4.00 m     1.669  sharpest
-    5.00 m     1.615
-
-    Sharpest at 4.00 m, where the contrast is 1.669.
-    """
-  with_tool(() => { expect report_of(source) == "{expected}\n" })
+  with_tool(() => expect_whole_report("summer_day"))
 }
 
 test "a southern winter's day on still water has hours, but no sharpest depth" with scenarios {
-  source = snapshot([
-    `"basin": {"length": 3, "width": 3, "depth": 3}`,
-    `"ledges": [{"name": "shelf", "x": [0, 3], "y": [2, 3], "depth": 1, "thickness": 0.4}]`,
-    `"site": {"latitude": -33.8, "longitude": 140.02, "utc_offset": 9.5, "date": "2027-07-01"}`,
-    `"day": {"every": 240}, "sun": {"elevation": 90, "azimuth": 0, "width": 0}`,
-    no_ripples,
-    coarse,
-  ])
-  expected = """
-    The sun on 2027-07-01
-    slot         elevation  bearing  sharpest  contrast
-    08:00-12:00      24.8°    33.9°         -         -
-    12:00-16:00      27.7°   332.3°         -         -
-
-    Hours of sun (at the sunniest place on each surface)
-    surface            from  until  hours  largest area      in slot
-    floor             08:00  16:00   8.00       0.90 m²  12:00-16:00
-    south wall        08:00  16:00   8.00       7.32 m²  12:00-16:00
-    west wall         08:00  12:00   4.00       5.26 m²  08:00-12:00
-    east wall         12:00  16:00   4.00       5.19 m²  12:00-16:00
-    shelf, top        08:00  16:00   8.00       0.80 m²  12:00-16:00
-    shelf, underside      -      -   0.00       0.00 m²            -
-
-    Contrast over the day
-    depth   contrast
-    1.00 m     0.000
-    2.00 m     0.000
-    3.00 m     0.000
-
-    Over the day, no depth is sharpest.
-
-    Ripples, in a loop of 4 s and 1 frame
-    wavelength  cycles  period  natural period
-
-    Bundles of light
-    fate       bundles   share
-    reflected      902    2.1%
-    absorbed     8,942   20.7%
-    landed      33,353   77.2%
-    all         43,197  100.0%
-
-    Where the light lands (the peak is compared with sunlight on the deck)
-    surface           bundles  sunlit area  peak
-    floor              20,750      6.30 m²  0.8×
-    shelf, top         12,603      3.00 m²  0.9×
-    shelf, underside        0      0.00 m²  0.0×
-
-    Contrast in open water
-    depth   contrast
-    1.00 m     0.000
-    2.00 m     0.000
-    3.00 m     0.000
-
-    No depth is sharpest: the gauge found no contrast at any of them.
-    """
-  with_tool(() => { expect report_of(source) == "{expected}\n" })
+  with_tool(() => expect_whole_report("southern_winter"))
 }
 
 fn polar_night() -> Text {
@@ -729,49 +516,7 @@ fn polar_night() -> Text {
 }
 
 test "a polar night has no slots, no hours and no depths" with scenarios {
-  source = polar_night()
-  expected = """
-    The sun on 2027-12-21
-    slot  elevation  bearing  sharpest  contrast
-
-    Hours of sun (at the sunniest place on each surface)
-    surface           from  until  hours  largest area  in slot
-    shelf, top           -      -   0.00       0.00 m²        -
-    shelf, underside     -      -   0.00       0.00 m²        -
-
-    Contrast over the day
-    depth  contrast
-
-    Over the day, no depth is sharpest.
-
-    Ripples, in a loop of 4 s and 1 frame
-    wavelength  cycles   period  natural period
-    1 m              5  0.800 s         0.800 s
-    0.8 m            6  0.667 s         0.716 s
-
-    Bundles of light
-    fate       bundles   share
-    reflected      432    2.3%
-    absorbed     2,448   12.8%
-    landed      16,320   85.0%
-    all         19,200  100.0%
-
-    Where the light lands (the peak is compared with sunlight on the deck)
-    surface           bundles  sunlit area  peak
-    floor               4,011      1.30 m²  4.1×
-    north wall          5,568      3.16 m²  0.9×
-    east wall             639      0.91 m²  0.1×
-    shelf, top          6,102      1.63 m²  1.8×
-    shelf, underside        0      0.00 m²  0.0×
-
-    Contrast in open water
-    depth   contrast
-    1.00 m     0.341
-    2.00 m     0.792  sharpest
-
-    Sharpest at 2.00 m, where the contrast is 0.792. That's the floor, so the light may come to a focus deeper still.
-    """
-  with_tool(() => { expect report_of(source) == "{expected}\n" })
+  with_tool(() => expect_whole_report("polar_night"))
 }
 
 test "a day saves its maps, and a run without one removes them" with scenarios {
@@ -826,106 +571,15 @@ test "a period that's out of range, or isn't a number, is refused by name" with 
 }
 
 test "a ripple keeps a period that's far from nature's, with no note" with scenarios {
-  ripple = `"ripples": [{"wavelength": 1, "height": 0.06, "heading": 90, "period": 2}]`
-  source = morning([ripple], `"frames": 6`)
-  expected = """
-    Ripples, in a loop of 4 s and 6 frames
-    wavelength  cycles   period  natural period
-    1 m              2  2.000 s         0.800 s
-
-    Bundles of light
-    fate       bundles   share
-    reflected    3,778    2.2%
-    absorbed    42,118   24.4%
-    landed     126,886   73.4%
-    all        172,782  100.0%
-
-    Where the light lands (the peak is compared with sunlight on the deck)
-    surface     bundles  sunlit area  peak
-    floor        24,054      1.61 m²  1.6×
-    west wall    70,538      8.42 m²  1.7×
-    north wall   32,294      8.24 m²  0.5×
-
-    Contrast in open water
-    depth   contrast
-    1.00 m     0.294
-    2.00 m     0.663
-    3.00 m     1.033
-    4.00 m     1.069  sharpest
-    5.00 m     0.913
-
-    Sharpest at 4.00 m, where the contrast is 1.069.
-    """
-  with_tool(() => { expect report_of(source) == "{expected}\n" })
+  with_tool(() => expect_whole_report("slow_period"))
 }
 
 test "ripples with and without a period can be mixed" with scenarios {
-  source = morning([paced("0.5", none)], `"seconds": 4, "frames": 18`)
-  expected = """
-    Ripples, in a loop of 4 s and 18 frames
-    wavelength  cycles   period  natural period
-    1 m              8  0.500 s         0.800 s
-    0.8 m            6  0.667 s         0.716 s
-    Note: the 1 m ripple has under three frames for each cycle, so its motion won't show. Try more loop.frames.
-
-    Bundles of light
-    fate       bundles   share
-    reflected   11,264    2.2%
-    absorbed   126,152   24.3%
-    landed     380,930   73.5%
-    all        518,346  100.0%
-
-    Where the light lands (the peak is compared with sunlight on the deck)
-    surface     bundles  sunlit area  peak
-    floor        71,754      1.63 m²  5.5×
-    west wall   212,268      7.95 m²  4.5×
-    north wall   96,908      7.37 m²  1.7×
-
-    Contrast in open water
-    depth   contrast
-    1.00 m     0.355
-    2.00 m     0.822
-    3.00 m     1.364
-    4.00 m     1.578  sharpest
-    5.00 m     1.526
-
-    Sharpest at 4.00 m, where the contrast is 1.578.
-    """
-  with_tool(() => { expect report_of(source) == "{expected}\n" })
+  with_tool(() => expect_whole_report("mixed_periods"))
 }
 
 test "periods that go evenly into the loop as they're written are kept" with scenarios {
-  source = morning([paced("0.4", "1.2")], `"seconds": 1.2, "frames": 9`)
-  expected = """
-    Ripples, in a loop of 1.2 s and 9 frames
-    wavelength  cycles   period  natural period
-    1 m              3  0.400 s         0.800 s
-    0.8 m            1  1.200 s         0.716 s
-
-    Bundles of light
-    fate       bundles   share
-    reflected    5,621    2.2%
-    absorbed    62,996   24.3%
-    landed     190,556   73.5%
-    all        259,173  100.0%
-
-    Where the light lands (the peak is compared with sunlight on the deck)
-    surface     bundles  sunlit area  peak
-    floor        35,330      1.61 m²  5.2×
-    west wall   106,596      7.97 m²  4.5×
-    north wall   48,630      7.38 m²  1.5×
-
-    Contrast in open water
-    depth   contrast
-    1.00 m     0.355
-    2.00 m     0.820
-    3.00 m     1.359
-    4.00 m     1.570  sharpest
-    5.00 m     1.521
-
-    Sharpest at 4.00 m, where the contrast is 1.570.
-    """
-  with_tool(() => { expect report_of(source) == "{expected}\n" })
+  with_tool(() => expect_whole_report("even_periods"))
 }
 
 const summer_day: Str =
@@ -933,61 +587,7 @@ const summer_day: Str =
     + `"day": {"from": "07:45", "to": "16:15", "every": 180}`
 
 test "a day is followed through ripples that have periods" with scenarios {
-  source = morning([paced("4", "2"), summer_day], `"frames": 6`)
-  expected = """
-    The sun on 2027-06-21
-    slot         elevation  bearing  sharpest  contrast
-    07:45-10:45      35.2°    89.4°    2.00 m     1.267
-    10:45-13:45      65.6°   136.8°    4.00 m     1.676
-    13:45-16:15      62.7°   232.3°    4.00 m     1.496
-
-    Hours of sun (at the sunniest place on each surface)
-    surface      from  until  hours  largest area      in slot
-    floor       10:45  16:15   5.50       2.02 m²  10:45-13:45
-    south wall  07:45  10:45   3.00       0.93 m²  07:45-10:45
-    west wall   07:45  13:45   6.00       7.97 m²  07:45-10:45
-    north wall  07:45  16:15   8.50      10.94 m²  10:45-13:45
-    east wall   13:45  16:15   2.50       6.63 m²  13:45-16:15
-
-    Contrast over the day
-    depth   contrast
-    1.00 m     0.447
-    2.00 m     0.882
-    3.00 m     1.275
-    4.00 m     1.438  sharpest
-    5.00 m     1.334
-
-    Over the day, sharpest at 4.00 m, where the contrast is 1.438.
-
-    Ripples, in a loop of 4 s and 6 frames
-    wavelength  cycles   period  natural period
-    1 m              1  4.000 s         0.800 s
-    0.8 m            2  2.000 s         0.716 s
-
-    Bundles of light
-    fate       bundles   share
-    reflected    3,750    2.2%
-    absorbed    42,075   24.4%
-    landed     126,957   73.5%
-    all        172,782  100.0%
-
-    Where the light lands (the peak is compared with sunlight on the deck)
-    surface     bundles  sunlit area  peak
-    floor        23,744      1.63 m²  5.6×
-    west wall    70,905      7.98 m²  5.2×
-    north wall   32,308      7.35 m²  1.5×
-
-    Contrast in open water
-    depth   contrast
-    1.00 m     0.357
-    2.00 m     0.828
-    3.00 m     1.373
-    4.00 m     1.586  sharpest
-    5.00 m     1.531
-
-    Sharpest at 4.00 m, where the contrast is 1.586.
-    """
-  with_tool(() => { expect report_of(source) == "{expected}\n" })
+  with_tool(() => expect_whole_report("day_with_periods"))
 }
 
 test "a period changes the later views, but not the first, nor a day's tables and maps"
@@ -1007,211 +607,20 @@ test "a period changes the later views, but not the first, nor a day's tables an
 }
 
 test "the day's line says so if its sharpest depth is the floor" with scenarios {
-  source = morning([two_ripples, summer_day], `"frames": 1`).replace(`"depth": 5`, `"depth": 3`)
-  expected = """
-    The sun on 2027-06-21
-    slot         elevation  bearing  sharpest  contrast
-    07:45-10:45      35.2°    89.4°    2.00 m     1.267
-    10:45-13:45      65.6°   136.8°    3.00 m     1.304
-    13:45-16:15      62.7°   232.3°    3.00 m     1.332
-
-    Hours of sun (at the sunniest place on each surface)
-    surface      from  until  hours  largest area      in slot
-    floor       07:45  16:15   8.50       3.47 m²  10:45-13:45
-    south wall  07:45  10:45   3.00       0.95 m²  07:45-10:45
-    west wall   07:45  13:45   6.00       6.09 m²  07:45-10:45
-    north wall  07:45  16:15   8.50       8.33 m²  10:45-13:45
-    east wall   13:45  16:15   2.50       5.17 m²  13:45-16:15
-
-    Contrast over the day
-    depth   contrast
-    1.00 m     0.447
-    2.00 m     0.882
-    3.00 m     1.275  sharpest
-
-    Over the day, sharpest at 3.00 m, where the contrast is 1.275. That's the floor, so the light may come to a focus deeper still.
-
-    Ripples, in a loop of 4 s and 1 frame
-    wavelength  cycles   period  natural period
-    1 m              5  0.800 s         0.800 s
-    0.8 m            6  0.667 s         0.716 s
-
-    Bundles of light
-    fate       bundles   share
-    reflected      619    2.1%
-    absorbed     5,935   20.6%
-    landed      22,243   77.2%
-    all         28,797  100.0%
-
-    Where the light lands (the peak is compared with sunlight on the deck)
-    surface     bundles  sunlit area  peak
-    floor        11,298      3.49 m²  5.5×
-    west wall     7,498      5.62 m²  0.6×
-    north wall    3,447      5.77 m²  0.4×
-
-    Contrast in open water
-    depth   contrast
-    1.00 m     0.354
-    2.00 m     0.834
-    3.00 m     1.438  sharpest
-
-    Sharpest at 3.00 m, where the contrast is 1.438. That's the floor, so the light may come to a focus deeper still.
-    """
-  with_tool(() => { expect report_of(source) == "{expected}\n" })
-}
-
-// Returns a deep basin with these ripples, in the usual loop of 48 frames.
-fn echoing(ripples: [Str]) -> Text {
-  snapshot([
-    `"basin": {"length": 4, "width": 3, "depth": 8}`,
-    `"sun": {"elevation": 70, "azimuth": 135}`,
-    "\"ripples\": [{ripples.join(", ")}]",
-    coarse,
-  ]).replace(`"frames": 1`, "")
+  with_tool(() => expect_whole_report("shallow_day"))
 }
 
 test "a ripple and its echo have a sharpest depth, though every sixth frame is flat"
     with scenarios {
-  source = echoing([
-    `{"wavelength": 1.5, "height": 0.06, "heading": 90}`,
-    `{"wavelength": 1.5, "height": 0.06, "heading": 270}`,
-  ]).replace(`"patch": 2`, `"patch": 3`)
-  expected = """
-    Ripples, in a loop of 4 s and 48 frames
-    wavelength  cycles   period  natural period
-    1.5 m            4  1.000 s         0.980 s
-    1.5 m            4  1.000 s         0.980 s
-
-    Bundles of light
-    fate         bundles   share
-    reflected     56,592    2.0%
-    absorbed     930,052   33.6%
-    landed     1,778,300   64.3%
-    all        2,764,944  100.0%
-
-    Where the light lands (the peak is compared with sunlight on the deck)
-    surface     bundles  sunlit area  peak
-    floor       423,372      4.03 m²  2.8×
-    west wall   556,732     16.00 m²  1.6×
-    north wall  798,196     23.32 m²  0.7×
-
-    Contrast in open water
-    depth   contrast
-    1.00 m     0.132
-    2.00 m     0.281
-    3.00 m     0.473
-    4.00 m     0.699
-    5.00 m     0.834
-    6.00 m     0.863
-    7.00 m     0.871  sharpest
-    8.00 m     0.869
-
-    Sharpest at 7.00 m, where the contrast is 0.871.
-    """
-  with_tool(() => { expect report_of(source) == "{expected}\n" })
+  with_tool(() => expect_whole_report("echo"))
 }
 
 test "a ripple and a weaker echo are sharpest above the floor" with scenarios {
-  source = echoing([
-    `{"wavelength": 1, "height": 0.04, "heading": 90, "period": 1}`,
-    `{"wavelength": 1, "height": 0.02, "heading": 270, "period": 1}`,
-  ])
-  expected = """
-    Ripples, in a loop of 4 s and 48 frames
-    wavelength  cycles   period  natural period
-    1 m              4  1.000 s         0.800 s
-    1 m              4  1.000 s         0.800 s
-
-    Bundles of light
-    fate         bundles   share
-    reflected     57,140    2.1%
-    absorbed     934,988   33.8%
-    landed     1,772,816   64.1%
-    all        2,764,944  100.0%
-
-    Where the light lands (the peak is compared with sunlight on the deck)
-    surface     bundles  sunlit area  peak
-    floor       427,624      3.98 m²  2.0×
-    west wall   553,588     15.22 m²  1.0×
-    north wall  791,604     22.59 m²  0.6×
-
-    Contrast in open water
-    depth   contrast
-    1.00 m     0.165
-    2.00 m     0.350
-    3.00 m     0.562
-    4.00 m     0.765
-    5.00 m     0.885
-    6.00 m     0.887
-    7.00 m     0.897  sharpest
-    8.00 m     0.872
-
-    Sharpest at 7.00 m, where the contrast is 0.897.
-    """
-  with_tool(() => { expect report_of(source) == "{expected}\n" })
+  with_tool(() => expect_whole_report("weaker_echo"))
 }
 
 test "a day warns that it can't see the net of two ripples that meet head on" with scenarios {
-  pair = echoing([
-    `{"wavelength": 1, "height": 0.04, "heading": 90}`,
-    `{"wavelength": 1, "height": 0.04, "heading": 270}`,
-  ])
-  source = pair
-    .replace(`"depth": 8}`, `"depth": 5}, ` + summer_day.replace("07:45", "10:45"))
-    .replace(`"elevation": 70`, `"elevation": 60`)
-  expected = """
-    The sun on 2027-06-21
-    slot         elevation  bearing  sharpest  contrast
-    10:45-13:45      65.6°   136.8°         -         -
-    13:45-16:15      62.7°   232.3°         -         -
-
-    Hours of sun (at the sunniest place on each surface)
-    surface      from  until  hours  largest area      in slot
-    floor       10:45  16:15   5.50       5.51 m²  10:45-13:45
-    west wall   10:45  13:45   3.00      12.20 m²  10:45-13:45
-    north wall  10:45  16:15   5.50      17.45 m²  10:45-13:45
-    east wall   13:45  16:15   2.50      12.44 m²  13:45-16:15
-
-    Contrast over the day
-    depth   contrast
-    1.00 m     0.000
-    2.00 m     0.000
-    3.00 m     0.000
-    4.00 m     0.000
-    5.00 m     0.000
-
-    Over the day, no depth is sharpest.
-    Note: two ripples meet head on, so their net comes and goes, and a day sees only the first frame.
-
-    Ripples, in a loop of 4 s and 48 frames
-    wavelength  cycles   period  natural period
-    1 m              5  0.800 s         0.800 s
-    1 m              5  0.800 s         0.800 s
-
-    Bundles of light
-    fate         bundles   share
-    reflected     59,402    2.1%
-    absorbed     724,907   26.2%
-    landed     1,980,635   71.6%
-    all        2,764,944  100.0%
-
-    Where the light lands (the peak is compared with sunlight on the deck)
-    surface     bundles  sunlit area  peak
-    floor       551,767      4.23 m²  2.7×
-    west wall   585,541     11.37 m²  1.4×
-    north wall  843,327     16.61 m²  0.9×
-
-    Contrast in open water
-    depth   contrast
-    1.00 m     0.236
-    2.00 m     0.504
-    3.00 m     0.727
-    4.00 m     0.780  sharpest
-    5.00 m     0.756
-
-    Sharpest at 4.00 m, where the contrast is 0.780.
-    """
-  with_tool(() => { expect report_of(source) == "{expected}\n" })
+  with_tool(() => expect_whole_report("head_on_day"))
 }
 
 test "the warning comes once, under the day's line, however many pairs meet" with scenarios {
@@ -1238,36 +647,7 @@ fn terraced() -> Text {
 }
 
 test "where steps cover the floor, the deepest water counts as the floor" with scenarios {
-  source = terraced()
-  expected = """
-    Ripples, in a loop of 4 s and 1 frame
-    wavelength  cycles   period  natural period
-    1 m              5  0.800 s         0.800 s
-
-    Bundles of light
-    fate       bundles   share
-    reflected      602    2.1%
-    absorbed     4,832   16.8%
-    landed      23,363   81.1%
-    all         28,797  100.0%
-
-    Where the light lands (the peak is compared with sunlight on the deck)
-    surface             bundles  sunlit area  peak
-    west wall             2,337      2.88 m²  0.2×
-    north wall            4,533      5.88 m²  0.2×
-    shallow, top          6,800      1.80 m²  1.1×
-    shallow, east side    1,368      1.49 m²  0.3×
-    deep, top             8,325      2.72 m²  1.2×
-
-    Contrast in open water
-    depth   contrast
-    1.00 m     0.115
-    2.00 m     0.235
-    2.40 m     0.286  sharpest
-
-    Sharpest at 2.40 m, where the contrast is 0.286. That's the floor, so the light may come to a focus deeper still.
-    """
-  with_tool(() => { expect report_of(source) == "{expected}\n" })
+  with_tool(() => expect_whole_report("terraced"))
 }
 
 test "so it does in a day, and in the strip" with scenarios {
@@ -1281,101 +661,17 @@ test "so it does in a day, and in the strip" with scenarios {
 }
 
 test "a view from the middle of the basin is accepted" with scenarios {
-  source = snapshot([
-    `"basin": {"length": 10, "width": 10, "depth": 10}`,
-    `"sun": {"elevation": 60, "azimuth": 135}`,
-    no_ripples,
-    `"gauge": {"spacing": 5, "patch": 2}, "grain": 0.2`,
-  ]).replace(`"height": 8`, `"height": 8, "from": [5, 5, 5.5]`)
-  expected = """
-    Ripples, in a loop of 4 s and 1 frame
-    wavelength  cycles  period  natural period
-
-    Bundles of light
-    fate       bundles   share
-    reflected    2,622    2.2%
-    absorbed    52,690   43.9%
-    landed      64,691   53.9%
-    all        120,003  100.0%
-
-    Where the light lands (the peak is compared with sunlight on the deck)
-    surface     bundles  sunlit area  peak
-    floor        26,820     51.84 m²  0.5×
-    west wall    18,914     86.20 m²  0.3×
-    north wall   18,957     86.16 m²  0.3×
-
-    Contrast in open water
-    depth    contrast
-    5.00 m      0.000
-    10.00 m     0.000
-
-    No depth is sharpest: the gauge found no contrast at any of them.
-    """
   with_tool(() => {
-    expect refusal(source.replace(`"from"`, `"toward": [5, 5, 5.5], "from"`))
+    expect refusal(SceneFile("view_from_middle").set("view.toward", "[5, 5, 5.5]").json())
       == "poollight: \"view.toward\" must differ from the place that the view is seen from\n"
-    expect report_of(source) == "{expected}\n"
+    expect_whole_report("view_from_middle")
   })
 }
 
 test "a wall that the sun barely grazes has no sunlit area, no hours and no map" with scenarios {
   set_time_limit(120s)
-  source = snapshot([
-    `"basin": {"length": 10, "width": 4, "depth": 3}`,
-    `"site": {"latitude": 0, "longitude": 0, "utc_offset": 0, "date": "2027-03-24"}`,
-    `"day": {"from": "09:00", "to": "15:00", "every": 120}, "sun": {"time": "12:00"}`,
-    no_ripples,
-    `"gauge": {"spacing": 1, "patch": 2}`,
-  ])
-  expected = """
-    The sun on 2027-03-24
-    slot         elevation  bearing  sharpest  contrast
-    09:00-11:00      58.4°    87.3°         -         -
-    11:00-13:00      87.9°    47.7°         -         -
-    13:00-15:00      61.5°   273.1°         -         -
-
-    Hours of sun (at the sunniest place on each surface)
-    surface     from  until  hours  largest area      in slot
-    floor      09:00  15:00   6.00      39.34 m²  11:00-13:00
-    west wall  09:00  11:00   2.00      11.94 m²  09:00-11:00
-    east wall  13:00  15:00   2.00      11.94 m²  13:00-15:00
-
-    Contrast over the day
-    depth   contrast
-    1.00 m     0.000
-    2.00 m     0.000
-    3.00 m     0.000
-
-    Over the day, no depth is sharpest.
-
-    At 12:00 the sun is 87.9° high, on a bearing of 47.7°.
-
-    Ripples, in a loop of 4 s and 1 frame
-    wavelength  cycles  period  natural period
-
-    Bundles of light
-    fate         bundles   share
-    reflected     63,164    2.1%
-    absorbed     787,726   25.6%
-    landed     2,221,113   72.3%
-    all        3,072,003  100.0%
-
-    Where the light lands (the peak is compared with sunlight on the deck)
-    surface       bundles  sunlit area  peak
-    floor       2,170,079     39.34 m²  0.8×
-    south wall     35,530      0.00 m²  0.1×
-    west wall      15,504      0.00 m²  0.1×
-
-    Contrast in open water
-    depth   contrast
-    1.00 m     0.000
-    2.00 m     0.000
-    3.00 m     0.000
-
-    No depth is sharpest: the gauge found no contrast at any of them.
-    """
   with_tool(() => {
-    expect report_of(source) == "{expected}\n"
+    expect_whole_report("grazed_wall")
     drawn = read_file("out/hours.svg") else panic("there are maps")
 
     // There are three maps, and their key.
