@@ -18,6 +18,18 @@ pub fn SceneFile.set(self, field: Str, value: Str) -> SceneFile {
   SceneFile { tree }
 }
 
+pub fn SceneFile.without(self, field: Str) -> SceneFile {
+  var tree = @tree
+  _ = tree.remove_at(field.split('.').list()) else panic("no such field")
+  SceneFile { tree }
+}
+
+// Returns the JSON that's in a field.
+pub fn SceneFile.get(self, field: Str) -> Text {
+  var tree = copy @tree
+  (tree.remove_at(field.split('.').list()) else panic("no such field")).json()
+}
+
 pub fn SceneFile.json(self) -> Text { @tree.json() }
 
 pub fn report(name: Str) -> Text { text_of(reports, "{name}.txt") }

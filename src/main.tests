@@ -5,29 +5,52 @@ import ./exposure { Exposure }
 import ./optics { Color }
 import ./scene { Frames }
 
-const small_scene: Str = embed "../test/scenes/small.json"
+fn with_tool(steps: fn()) { scenarios.run(main, autostart: false, steps) }
 
-fn with_tool(steps: fn()) {
-  scenarios.run(main, autostart: false, files: [("pool.json", small_scene)], steps)
+fn outcome_of(scene: SceneFile, folder: Str = "out") -> CommandResult {
+  write_file("pool.json", scene.json())
+  run_command("pool.json {folder}")
+}
+
+// Runs a scene that has to be accepted, and returns the report.
+fn report_of(scene: SceneFile, folder: Str = "out") -> Text {
+  outcome = outcome_of(scene, folder)
+  expect outcome.exit_code == 0 and outcome.stderr == ""
+  outcome.stdout
+}
+
+// Runs a scene that has to be refused, and returns the reason.
+fn refusal(scene: SceneFile) -> Text {
+  outcome = outcome_of(scene)
+  expect outcome.exit_code == 2 and outcome.stdout == ""
+  expect read_file("out/loop.svg") is none
+  outcome.stderr
+}
+
+// Runs a scene in test/scenes/, and expects just the report of that name in test/reports/.
+fn expect_whole_report(name: Str) { expect report_of(SceneFile(name)) == cases.report(name) }
+
+// Expects each of these files to be in out/, and to be the same in another folder.
+fn expect_same_files(folder: Str, names: [Str]) {
+  for name in names {
+    expect read_file_bytes("out/{name}") is some(saved)
+      and read_file_bytes("{folder}/{name}") == saved
+  }
 }
 
 test "a scene that can't be used is refused with the reason" with scenarios {
+  small = SceneFile("small")
   with_tool(() => {
-    expect run_command("pool.json out").exit_code == 0
     expect run_command("none.json out") == CommandResult {
       exit_code: 2,
       stderr: "poollight: \"none.json\": no such file or folder\n",
     }
 
-    write_file("night.json", small_scene.replace(`"elevation": 50`, `"elevation": -10`))
-    expect run_command("night.json out") == CommandResult {
-      exit_code: 2,
-      stderr: "poollight: \"sun.elevation\": must be 0.1 to 90 degrees above the horizon\n",
-    }
-
-    write_file("narrow.json", small_scene.replace(`"width": 1,`, `"width": 0.9,`))
-    expect run_command("narrow.json out")
-      == CommandResult { exit_code: 2, stderr: "poollight: \"step\" reaches outside the basin\n" }
+    expect refusal(small.set("sun.elevation", "-10"))
+      == "poollight: \"sun.elevation\": must be 0.1 to 90 degrees above the horizon\n"
+    expect refusal(small.set("basin.width", "0.9"))
+      == "poollight: \"step\" reaches outside the basin\n"
+    _ = report_of(small)
   })
 }
 
@@ -44,10 +67,10 @@ fn count_of(printed: Str, label: Str) -> Int {
 
 test "the report accounts for every bundle of every frame" with scenarios {
   frames = each(1, 4, 5)
+  small = SceneFile("small")
   with_tool(() => {
-    write_file("pool.json", small_scene.replace(`"frames": 3`, "\"frames\": {frames}"))
-    printed = run_command("pool.json out").stdout
-    sent = Study.of(Scene.read(small_scene)).sunlight.spots.size * 3 * frames
+    printed = report_of(small.set("loop.frames", "{frames}"))
+    sent = Study.of(Scene.read(small.json())).sunlight.spots.size * 3 * frames
     expect count_of(printed, "all") == sent
     expect ["reflected", "absorbed", "landed"].sum(fate => count_of(printed, fate)) == sent
     expect count_of(printed, "reflected")
@@ -61,18 +84,18 @@ test "the report accounts for every bundle of every frame" with scenarios {
 
 test "under still water, a shelf at the surface has the deck's light on all of its top"
     with scenarios {
+  scene = SceneFile("small")
+    .set("ripples.0.height", "0")
+    .set("sun.elevation", "90")
+    .set("ledges.0.depth", "0")
   with_tool(() => {
-    still = small_scene
-      .replace(`"height": 0.05`, `"height": 0`)
-      .replace(`"elevation": 50`, `"elevation": 90`)
-    write_file("pool.json", still.replace(`"depth": 1, "thickness"`, `"depth": 0, "thickness"`))
-    expect row_of(run_command("pool.json out").stdout, "shelf, top")[1..] == ["0.25", "m²", "1.0×"]
+    expect row_of(report_of(scene), "shelf, top")[1..] == ["0.25", "m²", "1.0×"]
   })
 }
 
 test "the depth that's named has the highest contrast in the report" with scenarios {
   with_tool(() => {
-    printed = run_command("pool.json out").stdout
+    printed = report_of(SceneFile("small"))
     rows = printed.split_text("\n\n").get(3) else panic("there's a table of contrasts")
     lines = rows.lines()
     readings = lines[2..].map(line => line.words().list())
@@ -92,14 +115,13 @@ test "the verdict says so if the water is still, or the focus is below the floor
     ("0.002", "That's the floor, so the light may come to a focus deeper still.\n"),
   )
   with_tool(() => {
-    write_file("pool.json", small_scene.replace(`"height": 0.05`, "\"height\": {height}"))
-    expect run_command("pool.json out").stdout.ends_with(ending)
+    expect report_of(SceneFile("small").set("ripples.0.height", height)).ends_with(ending)
   })
 }
 
 test "there's a view for each frame, and the light moves between them" with scenarios {
   with_tool(() => {
-    expect run_command("pool.json out").exit_code == 0
+    _ = report_of(SceneFile("small"))
     views = [0, 1, 2].map(frame => read_file_bytes("out/view-00{frame}.ppm") else panic("no view"))
     header = "P6\n16 10\n255\n"
     for saved in views {
@@ -114,21 +136,19 @@ test "there's a view for each frame, and the light moves between them" with scen
 test "view N shows the light and the surface of frame N, in its own file and in the loop"
     with scenarios {
   // Frames are traced four at a time, so this has two whole batches and part of another.
-  source = small_scene
-    .replace(`"frames": 3`, `"frames": 9`)
-    .replace(
-      `"view": {`,
-      `"view": { "from": [0.7, 0.2, 0.8], "toward": [1.5, 0.9, 0.5], "angle": 130,`,
-    )
-  study = Study.of(Scene.read(source))
+  scene = SceneFile("small")
+    .set("loop.frames", "9")
+    .set("view.from", "[0.7, 0.2, 0.8]")
+    .set("view.toward", "[1.5, 0.9, 0.5]")
+    .set("view.angle", "130")
+  study = Study.of(Scene.read(scene.json()))
   camera = Camera.of(study)
   exposures = List.filled_by(9, frame => {
     Exposure.of(study.pool, study.sunlight, study.water.surface(frame))
   })
 
   with_tool(() => {
-    write_file("pool.json", source)
-    printed = run_command("pool.json out").stdout
+    printed = report_of(scene)
     var played = flipbook.opening(16, 10)
     for frame, exposure in exposures {
       picture = view.draw(study, camera, frame, exposure)
@@ -145,14 +165,11 @@ test "view N shows the light and the surface of frame N, in its own file and in 
   })
 }
 
-// One ripple travels east, an eighth of a meter in each of eight frames. In the first, its crests
-// are 3/16 of a meter past each whole meter.
-const marching_scene: Str = embed "../test/scenes/marching.json"
-
-// Returns the red in each pixel of each saved view.
-fn marching_views(view_fields: Str) -> List<List<Int>> {
-  write_file("pool.json", marching_scene.replace(`"height": 1 `, `"height": 1, ` + view_fields))
-  expect run_command("pool.json out").exit_code == 0
+// Returns the red in each pixel of each saved view. One ripple travels east, an eighth of a meter
+// in each of eight frames. In the first, its crests are 3/16 of a meter past each whole meter.
+fn marching_views(from: Str, toward: Str, angle: Str) -> List<List<Int>> {
+  scene = SceneFile("marching").set("view.from", from).set("view.toward", toward)
+  _ = report_of(scene.set("view.angle", angle))
   List.filled_by(8, frame => {
     saved = read_file_bytes("out/view-00{frame}.ppm") else panic("no view")
     saved.last_items(8 * 3).chunks(3).map(pixel => Int(pixel[0]))
@@ -162,7 +179,7 @@ fn marching_views(view_fields: Str) -> List<List<Int>> {
 test "in each saved view, the floor is brightest below where a crest has got to" with scenarios {
   with_tool(() => {
     // This takes in the floor from 1 to 2 m east, so each pixel is an eighth of a meter.
-    views = marching_views(`"from": [1.5, 0.3, 1.5], "toward": [1.5, 0.3, 2.5], "angle": 53.13`)
+    views = marching_views("[1.5, 0.3, 1.5]", "[1.5, 0.3, 2.5]", "53.13")
     brightest = views.map(reds => reds.find_max_by(red => red) else panic("there are pixels"))
     expect brightest == [1, 2, 3, 4, 5, 6, 7, 0]
   })
@@ -172,7 +189,7 @@ test "in each saved view, the surface overhead tilts as it does in that frame" w
   with_tool(() => {
     // This looks east and up at the angle where level water turns from a window to a mirror. So
     // it sees the sky only while a crest is coming toward the place, which is 1.5 m east.
-    views = marching_views(`"from": [0.5, 0.5, 0.852], "toward": [1.5, 0.5, -0.03], "angle": 1`)
+    views = marching_views("[0.5, 0.5, 0.852]", "[1.5, 0.5, -0.03]", "1")
     expect views.map(reds => reds[4] > 150) == [true, true, true, false, false, false, false, true]
   })
 }
@@ -180,7 +197,7 @@ test "in each saved view, the surface overhead tilts as it does in that frame" w
 test "a folder that can't be written is a failure, with no report" with scenarios {
   with_tool(() => {
     write_file("out", "a file is in the way")
-    outcome = run_command("pool.json out")
+    outcome = outcome_of(SceneFile("small"))
     expect outcome.exit_code == 1 and outcome.stdout == ""
     expect outcome.stderr.starts_with("poollight: the output is incomplete: ")
   })
@@ -188,15 +205,14 @@ test "a folder that can't be written is a failure, with no report" with scenario
 
 test "a shorter loop removes the views of a longer one, and nothing else" with scenarios {
   with_tool(() => {
-    write_file("long.json", small_scene.replace(`"frames": 3`, `"frames": 4`))
-    expect run_command("long.json out").exit_code == 0
+    _ = report_of(SceneFile("small").set("loop.frames", "4"))
     others = ["notes.txt", "view-9.ppm", "view-best.ppm", "view-004.png", "view-20270107.ppm"]
     for name in others { write_file("out/{name}", "mine") }
     for frame in 0..2 {
       write_file("out/view-000{frame}.ppm", "from a loop of over a thousand frames")
     }
 
-    expect run_command("pool.json out").exit_code == 0
+    _ = report_of(SceneFile("small"))
     expect read_file_bytes("out/view-002.ppm") is not none
     expect read_file_bytes("out/view-003.ppm") is none
     expect read_file_bytes("out/view-0001.ppm") is none
@@ -205,10 +221,11 @@ test "a shorter loop removes the views of a longer one, and nothing else" with s
 }
 
 test "the report notes a setting that doesn't suit a ripple" with scenarios {
+  small = SceneFile("small")
   with_tool(() => {
-    expect not run_command("pool.json out").stdout.contains("Note:")
-    write_file("pool.json", small_scene.replace(`"frames": 3`, `"frames": 2`))
-    expect run_command("pool.json out").stdout.contains("Note: the 0.7 m ripple has under three")
+    expect not report_of(small).contains("Note:")
+    expect report_of(small.set("loop.frames", "2"))
+      .contains("Note: the 0.7 m ripple has under three")
   })
 }
 
@@ -223,11 +240,11 @@ test "the views of any loop sort in order, and a later run knows them" (frames: 
 
 test "a picture that the designer kept under a number of his own isn't removed" with scenarios {
   with_tool(() => {
-    expect run_command("pool.json out").exit_code == 0
+    _ = report_of(SceneFile("small"))
     kept = ["view-100.ppm", "view-2027.ppm", "view-270107.ppm"]
     for name in kept { write_file("out/{name}", "mine") }
 
-    expect run_command("pool.json out").exit_code == 0
+    _ = report_of(SceneFile("small"))
     for name in kept { expect read_file("out/{name}") == "mine" }
   })
 }
@@ -244,10 +261,9 @@ test "a run removes what's left of an earlier loop, and no file that's apart fro
   own = List.filled_by(3, frame => "out/view-00{frame}.ppm")
   kept = others.map(((gap, width)) => "out/view-{(max(earlier, 3) + 1 + gap).zero_pad(width)}.ppm")
   with_tool(() => {
-    write_file("pool.json", small_scene.replace(`"grain": 0.05`, `"grain": 0.5`))
     for name in left + kept { write_file(name, "old") }
 
-    expect run_command("pool.json out").exit_code == 0
+    _ = report_of(SceneFile("small").set("grain", "0.5"))
     for name in own {
       expect read_file_bytes(name) is some(saved) and saved.starts_with("P6")
     }
@@ -265,49 +281,29 @@ test "if the removal of old views is cut short, the next run finishes it" {
 }
 
 test "a gauge that sees nothing doesn't call rippled light even" with scenarios {
-  one_cell = small_scene.replace(`"patch": 1.4`, `"patch": 0.05`)
+  one_cell = SceneFile("small").set("gauge.patch", "0.05")
   with_tool(() => {
-    write_file("pool.json", one_cell)
-    printed = run_command("pool.json out").stdout
+    printed = report_of(one_cell)
     expect printed.ends_with("No depth is sharpest: the gauge found no contrast at any of them.\n")
   })
 }
 
 test "the report notes a part that's too thin for the grain" with scenarios {
-  (usual, limit, past, note) = each(
-    (`"thickness": 0.2`, `"thickness": 0.2`, `"thickness": 0.199`, `"shelf" is under four cells`),
-    ("[1.5, 2]", "[1.8, 2]", "[1.801, 2]", `"shelf" is under four cells`),
-    ("[0, 1]", "[0, 0.2]", "[0, 0.199]", `"step" is under four cells`),
-    ("0.03", "0.025", "0.024", `"guide line" is under half`),
+  (field, limit, past, note) = each(
+    ("ledges.0.thickness", "0.2", "0.199", `"shelf" is under four cells`),
+    ("ledges.0.x", "[1.8, 2]", "[1.801, 2]", `"shelf" is under four cells`),
+    ("steps.0.y", "[0, 0.2]", "[0, 0.199]", `"step" is under four cells`),
+    ("line.thickness", "0.025", "0.024", `"guide line" is under half`),
   )
   with_tool(() => {
-    write_file("pool.json", small_scene.replace(usual, limit))
-    expect not run_command("pool.json out").stdout.contains(note)
-    write_file("pool.json", small_scene.replace(usual, past))
-    expect run_command("pool.json out").stdout.contains("Note: {note}")
+    expect not report_of(SceneFile("small").set(field, limit)).contains(note)
+    expect report_of(SceneFile("small").set(field, past)).contains("Note: {note}")
   })
-}
-
-// Returns a scene with these fields, and one tiny view.
-fn snapshot(fields: [Str]) -> Text {
-  `{"loop": {"frames": 1}, "view": {"width": 8, "height": 8}, ` + fields.join(", ") + `}`
-}
-
-const shaft: Str = `"basin": {"length": 1, "width": 1, "depth": 40}`
-const no_ripples: Str = `"ripples": []`
-
-// Runs a scene that has to be refused, and returns the reason.
-fn refusal(source: Str) -> Text {
-  write_file("pool.json", source)
-  outcome = run_command("pool.json out")
-  expect outcome.exit_code == 2 and outcome.stdout == ""
-  expect read_file("out/loop.svg") is none
-  outcome.stderr
 }
 
 test "a sun whose lower edge is too low is refused" with scenarios {
   with_tool(() => {
-    expect refusal(snapshot([shaft, `"sun": {"elevation": 0.36, "azimuth": 90}`, no_ripples]))
+    expect refusal(SceneFile("shaft").set("sun", `{"elevation": 0.36, "azimuth": 90}`))
       == "poollight: \"sun\": must have its lower edge 0.1 degrees or more above the horizon\n"
   })
 }
@@ -317,10 +313,11 @@ test "a sun of no width gives exactly the report of a point" with scenarios {
 }
 
 test "a scene that the strip would replace is refused, and is left as it was" with scenarios {
+  source = SceneFile("small").json()
   with_tool(() => {
-    write_file("out/strip.svg", small_scene)
+    write_file("out/strip.svg", source)
     outcome = run_command("out/strip.svg out")
-    expect read_file("out/strip.svg") == small_scene
+    expect read_file("out/strip.svg") == source
     expect outcome == CommandResult {
       exit_code: 2,
       stderr: "poollight: \"out/strip.svg\" is the scene, and this run would replace or remove it. Try another folder.\n",
@@ -345,7 +342,7 @@ test "wherever in the folder a scene is, it's kept, and it's refused just if ano
     "pool.json",
   )
   (spelling, folder) = each(("out", "out"), ("./out", "/here/out/"), ("out/../out", "out/."))
-  source = small_scene.replace(`"grain": 0.05`, `"grain": 0.5`)
+  source = SceneFile("small").set("grain", "0.5").json()
   with_tool(() => {
     for place in ["trial", "out"] {
       write_file("{place}/view-003.ppm", "from a longer loop")
@@ -363,78 +360,55 @@ test "wherever in the folder a scene is, it's kept, and it's refused just if ano
 }
 
 test "a misspelled field is named, at any level of the scene" with scenarios {
-  (right, wrong, parent) = each(
-    ("grain", "gian", ""),
-    ("basin", "basn", ""),
-    ("elevation", "elevaton", "sun."),
-    ("frames", "frame count", "loop."),
-    ("thickness", "épaisseur", "ledges[0]."),
-    ("heading", "headng", "ripples[0]."),
+  (right, wrong, named) = each(
+    ("grain", "gian", "gian"),
+    ("basin", "basn", "basn"),
+    ("sun.elevation", "sun.elevaton", "sun.elevaton"),
+    ("loop.frames", "loop.frame count", "loop.frame count"),
+    ("ledges.0.thickness", "ledges.0.épaisseur", "ledges[0].épaisseur"),
+    ("ripples.0.heading", "ripples.0.headng", "ripples[0].headng"),
   )
+  small = SceneFile("small")
   with_tool(() => {
-    reason = refusal(small_scene.replace(right, wrong))
-    expect reason.starts_with("poollight: \"{parent}{wrong}\": line ")
+    reason = refusal(small.without(right).set(wrong, small.get(right)))
+    expect reason.starts_with("poollight: \"{named}\": line ")
     expect reason.contains(" isn't allowed here")
   })
 }
 
-const two_ripples: Str = `"ripples": [{"wavelength": 1, "height": 0.06, "heading": 90}, `
-  + `{"wavelength": 0.8, "height": 0.03, "heading": 10, "phase": 40}]`
-
-const coarse: Str = `"gauge": {"spacing": 1, "patch": 2}, "grain": 0.1`
-
-const nice: Str =
-  `"site": {"latitude": 43.7, "longitude": 7.3, "utc_offset": 2, "date": "2027-06-21"}`
-
-// Runs a scene that has to be accepted, and returns the report.
-fn report_of(source: Str, folder: Str = "out") -> Text {
-  write_file("pool.json", source)
-  outcome = run_command("pool.json {folder}")
-  expect outcome.exit_code == 0 and outcome.stderr == ""
-  outcome.stdout
-}
-
-// Runs a scene in test/scenes/, and expects just the report of that name in test/reports/.
-fn expect_whole_report(name: Str) {
-  expect report_of(SceneFile(name).json()) == cases.report(name)
-}
+const nice: Str = `{"latitude": 43.7, "longitude": 7.3, "utc_offset": 2, "date": "2027-06-21"}`
 
 test "a sun that's given by its time is as if its angles were typed, with one more line"
     with scenarios {
   with_tool(() => {
     expect_whole_report("timed_sun")
     typed = SceneFile("timed_sun").set("sun", `{"elevation": 40.3, "azimuth": 340.1}`)
-    expect report_of(typed.json(), "typed") == cases.report("timed_sun").cut_text("\n\n").1
-    for name in ["view-000.ppm", "loop.svg", "strip.svg"] {
-      expect read_file_bytes("out/{name}") is some(saved)
-        and read_file_bytes("typed/{name}") == saved
-    }
+    expect report_of(typed, "typed") == cases.report("timed_sun").cut_text("\n\n").1
+    expect_same_files("typed", ["view-000.ppm", "loop.svg", "strip.svg"])
   })
 }
 
 test "a site or a time that can't be used is refused, and its field is named" with scenarios {
-  source = snapshot([shaft, no_ripples, nice, `"sun": {"time": "12:00"}`])
-  (right, wrong, start) = each(
-    (nice, `"site": null`, `"sun.time" needs a "site"`),
-    (`"12:00"`, `"12:00", "elevation": 60`, `"sun.time" can't be given together`),
-    (`"12:00"`, `"12:00", "azimuth": 60`, `"sun.time" can't be given together`),
-    (`"time": "12:00"`, `"azimuth": 60`, `"sun.elevation": is needed`),
-    (`"time": "12:00"`, `"elevation": 60`, `"sun.azimuth": is needed`),
-    ("12:00", "23:00", `"sun.time" is when the sun's lower edge is under 0.1 degrees`),
-    ("12:00", "12:60", `"sun.time": must be a time from 00:00 to 24:00`),
-    ("2027-06-21", "2027-02-29", `"site.date": `),
-    ("2027-06-21", "2027-06-21T12:00", `"site.date": `),
+  timed = SceneFile("shaft").set("site", nice).set("sun", `{"time": "12:00"}`)
+  (field, wrong, start) = each(
+    ("site", "null", `"sun.time" needs a "site"`),
+    ("sun.elevation", "60", `"sun.time" can't be given together`),
+    ("sun.azimuth", "60", `"sun.time" can't be given together`),
+    ("sun", `{"azimuth": 60}`, `"sun.elevation": is needed`),
+    ("sun", `{"elevation": 60}`, `"sun.azimuth": is needed`),
+    ("sun.time", `"23:00"`, `"sun.time" is when the sun's lower edge is under 0.1 degrees`),
+    ("sun.time", `"12:60"`, `"sun.time": must be a time from 00:00 to 24:00`),
+    ("site.date", `"2027-02-29"`, `"site.date": `),
+    ("site.date", `"2027-06-21T12:00"`, `"site.date": `),
   )
   with_tool(() => {
-    expect refusal(source.replace(right, wrong)).starts_with("poollight: {start}")
+    expect refusal(timed.set(field, wrong)).starts_with("poollight: {start}")
   })
 }
 
 test "a day without a site is refused" with scenarios {
   with_tool(() => {
-    sun = `"sun": {"elevation": 60, "azimuth": 180}`
-    expect refusal(snapshot([shaft, no_ripples, `"day": {}`, sun]))
-      == "poollight: \"day\" needs a \"site\"\n"
+    expect refusal(SceneFile("shaft").set("day", `{}`)) == "poollight: \"day\" needs a \"site\"\n"
   })
 }
 
@@ -451,26 +425,24 @@ fn number(word: Str) -> F64 { word.trim_suffix("°").to_float() else panic("not 
 test "each slot has the sharpest depth of a one-frame run with its printed sun, and counts once"
     with scenarios {
   width = each("0", "0.9")
-  usual = small_scene
-    .replace(`"grain": 0.05`, `"grain": 0.2`)
-    .replace("200 }", "200, \"width\": {width} }")
-  day = `"day": {"from": "02:45", "to": "13:00", "every": 131}, "sun"`
+  usual = SceneFile("small").set("grain", "0.2").set("sun.width", width)
+  day = `{"from": "02:45", "to": "13:00", "every": 131}`
   with_tool(() => {
-    printed = report_of(usual.replace(`"sun"`, "{nice}, {day}"))
+    printed = report_of(usual.set("site", nice).set("day", day))
     expect printed.ends_with("\n\n" + report_of(usual, "usual"))
-    for name in ["view-002.ppm", "loop.svg", "strip.svg"] {
-      expect read_file_bytes("out/{name}") is some(saved)
-        and read_file_bytes("usual/{name}") == saved
-    }
+    expect_same_files("usual", ["view-002.ppm", "loop.svg", "strip.svg"])
 
     rows = table_of(printed, "The sun on 2027-06-21")
     expect rows.map(row => row[0]) == ["04:56-07:07", "07:07-09:18", "09:18-11:29", "11:29-13:00"]
     expect rows.map(row => row.has("rough")) == [true, false, false, false]
     var sums = List.filled(12, 0.0), weights = 0.0
     for at, row in rows {
-      sun = "{number(row[1])}, \"azimuth\": {number(row[2])}"
-      alone =
-        report_of(usual.replace(`50, "azimuth": 200`, sun).replace(`"frames": 3`, `"frames": 1`))
+      alone = report_of(
+        usual
+          .set("sun.elevation", "{number(row[1])}")
+          .set("sun.azimuth", "{number(row[2])}")
+          .set("loop.frames", "1")
+      )
       expect alone.contains("Sharpest at {row[3]} m, where the contrast is {row[5]}.")
       expect alone.contains("the crests' shadows") == row.has("rough")
       weight = [131.0, 131.0, 131.0, 91.0][at] * number(row[1]).to_radians().sin()
@@ -504,34 +476,24 @@ test "a southern winter's day on still water has hours, but no sharpest depth" w
   with_tool(() => expect_whole_report("southern_winter"))
 }
 
-fn polar_night() -> Text {
-  snapshot([
-    `"basin": {"length": 2, "width": 2, "depth": 2}`,
-    `"ledges": [{"name": "shelf", "x": [0, 1], "y": [0, 2], "depth": 1, "thickness": 0.4}]`,
-    `"site": {"latitude": 78.2, "longitude": 15.6, "utc_offset": 1, "date": "2027-12-21"}`,
-    `"day": {}, "sun": {"elevation": 60, "azimuth": 180}`,
-    two_ripples,
-    coarse,
-  ])
-}
-
 test "a polar night has no slots, no hours and no depths" with scenarios {
   with_tool(() => expect_whole_report("polar_night"))
 }
 
 test "a day saves its maps, and a run without one removes them" with scenarios {
   with_tool(() => {
-    _ = report_of(polar_night())
+    _ = report_of(SceneFile("polar_night"))
     drawn = read_file("out/hours.svg") else panic("there are maps")
     expect drawn.contains(">Nothing is sunlit in the chosen hours of 2027-12-21</text>")
     expect drawn.contains(">shelf, top</text>") and drawn.count("<image") == 1
-    _ = report_of(polar_night().replace(`"day": {}, `, ""))
+    _ = report_of(SceneFile("polar_night").without("day"))
     expect read_file("out/hours.svg") is none
   })
 }
 
 test "a scene that's named hours.svg is refused and kept, with or without a day" with scenarios {
-  source = polar_night().replace(`"day": {}, `, each(`"day": {}, `, ""))
+  night = SceneFile("polar_night")
+  source = each(night.json(), night.without("day").json())
   with_tool(() => {
     write_file("out/hours.svg", source)
     outcome = run_command("out/hours.svg out")
@@ -540,32 +502,10 @@ test "a scene that's named hours.svg is refused and kept, with or without a day"
   })
 }
 
-// Returns two_ripples, with these periods.
-fn paced(first: Str?, second: Str?) -> Text {
-  var ripples = Text(two_ripples)
-  for (field, period) in [(`"heading": 90`, first), (`"phase": 40`, second)] {
-    if period is some(seconds) {
-      ripples = ripples.replace(field, "{field}, \"period\": {seconds}")
-    }
-  }
-
-  ripples
-}
-
-// Returns a small basin under a morning sun, with these fields, and `timing` in its loop.
-fn morning(fields: [Str], timing: Str) -> Text {
-  snapshot([
-    `"basin": {"length": 3, "width": 2, "depth": 5}`,
-    `"sun": {"elevation": 60, "azimuth": 110}`,
-    coarse,
-    fields.join(", "),
-  ]).replace(`"frames": 1`, timing)
-}
-
 test "a period that's out of range, or isn't a number, is refused by name" with scenarios {
   period = each("0", "-2", "0.0009", "86400.1", "1e999", `"slow"`, `"2"`, `"NaN"`, "true", "null")
   with_tool(() => {
-    reason = refusal(morning([paced(none, period)], `"frames": 1`))
+    reason = refusal(SceneFile("mixed_periods").set("ripples.1.period", period))
     expect reason.starts_with(`poollight: "ripples[1].period": `)
   })
 }
@@ -582,10 +522,6 @@ test "periods that go evenly into the loop as they're written are kept" with sce
   with_tool(() => expect_whole_report("even_periods"))
 }
 
-const summer_day: Str =
-  `"site": {"latitude": 42.78, "longitude": 8.75, "utc_offset": 2, "date": "2027-06-21"}, `
-    + `"day": {"from": "07:45", "to": "16:15", "every": 180}`
-
 test "a day is followed through ripples that have periods" with scenarios {
   with_tool(() => expect_whole_report("day_with_periods"))
 }
@@ -593,15 +529,15 @@ test "a day is followed through ripples that have periods" with scenarios {
 test "a period changes the later views, but not the first, nor a day's tables and maps"
     with scenarios {
   (first, second) = each(("4", "2"), ("1.5", "0.37"), ("0.001", "86400"))
+  paced = SceneFile("day_with_periods")
+    .set("loop.frames", "3")
+    .set("ripples.0.period", first)
+    .set("ripples.1.period", second)
+  untimed = paced.without("ripples.0.period").without("ripples.1.period")
   with_tool(() => {
-    natural = report_of(morning([two_ripples, summer_day], `"frames": 3`), "natural")
-    timed = report_of(morning([paced(first, second), summer_day], `"frames": 3`))
+    (natural, timed) = (report_of(untimed, "natural"), report_of(paced))
     expect timed.cut_text("Ripples, in").0 == natural.cut_text("Ripples, in").0
-    for name in ["view-000.ppm", "hours.svg"] {
-      expect read_file_bytes("out/{name}") is some(saved)
-        and read_file_bytes("natural/{name}") == saved
-    }
-
+    expect_same_files("natural", ["view-000.ppm", "hours.svg"])
     expect read_file_bytes("out/view-001.ppm") != read_file_bytes("natural/view-001.ppm")
   })
 }
@@ -624,35 +560,28 @@ test "a day warns that it can't see the net of two ripples that meet head on" wi
 }
 
 test "the warning comes once, under the day's line, however many pairs meet" with scenarios {
+  day = SceneFile("day_with_periods").set("loop.frames", "1")
   ripples = [0, 90, 180, 270].map(heading => {
     "\{\"wavelength\": 1, \"height\": 0.01, \"heading\": {heading}, \"phase\": 90}"
   })
 
   with_tool(() => {
-    printed = report_of(morning(["\"ripples\": [{ripples.join(", ")}]", summer_day], `"frames": 1`))
+    printed = report_of(day.set("ripples", "[{ripples.join(", ")}]"))
     expect printed.count("head on") == 1
     expect printed.contains("a focus deeper still.\nNote: two ripples meet head on")
   })
-}
-
-fn terraced() -> Text {
-  snapshot([
-    `"basin": {"length": 3, "width": 2, "depth": 7}`,
-    `"steps": [{"name": "shallow", "x": [0, 1], "y": [0, 2], "depth": 1.5}`,
-    `{"name": "deep", "x": [1, 3], "y": [0, 2], "depth": 2.4}]`,
-    `"sun": {"elevation": 70, "azimuth": 135}`,
-    `"ripples": [{"wavelength": 1, "height": 0.03, "heading": 90}]`,
-    coarse,
-  ])
 }
 
 test "where steps cover the floor, the deepest water counts as the floor" with scenarios {
   with_tool(() => expect_whole_report("terraced"))
 }
 
-test "so it does in a day, and in the strip" with scenarios {
+test "where steps cover the floor, a day and the strip end at the deepest water too"
+    with scenarios {
+  summer = SceneFile("shallow_day")
+  scene = SceneFile("terraced").set("site", summer.get("site")).set("day", summer.get("day"))
   with_tool(() => {
-    printed = report_of(terraced().replace(`"sun"`, "{summer_day}, \"sun\""))
+    printed = report_of(scene)
     expect table_of(printed, "Contrast over the day").map(row => row[0]) == ["1.00", "2.00", "2.40"]
     expect printed.count("harpest at 2.40 m") == printed.count("That's the floor") == 2
     drawn = read_file("out/strip.svg") else panic("there's a strip")
@@ -662,7 +591,7 @@ test "so it does in a day, and in the strip" with scenarios {
 
 test "a view from the middle of the basin is accepted" with scenarios {
   with_tool(() => {
-    expect refusal(SceneFile("view_from_middle").set("view.toward", "[5, 5, 5.5]").json())
+    expect refusal(SceneFile("view_from_middle").set("view.toward", "[5, 5, 5.5]"))
       == "poollight: \"view.toward\" must differ from the place that the view is seen from\n"
     expect_whole_report("view_from_middle")
   })
