@@ -4,6 +4,7 @@ import ./cases { SceneFile }
 import ./exposure { Exposure }
 import ./optics { Color }
 import ./scene { Frames }
+import ./tables { bundles, labeled, number }
 
 fn with_tool(steps: fn()) { scenarios.run(main, autostart: false, steps) }
 
@@ -54,31 +55,21 @@ test "a scene that can't be used is refused with the reason" with scenarios {
   })
 }
 
-// Returns the words after `label` in the report's row that begins with it.
-fn row_of(printed: Str, label: Str) -> List<Text> {
-  lines = printed.lines()
-  line = lines.first_where(each => each.starts_with("{label}  ")) else panic("no such row")
-  line.trim_prefix(label).words().map(word => word.replace(",", ""))
-}
-
-fn count_of(printed: Str, label: Str) -> Int {
-  row_of(printed, label)[0].to_int() else panic("not a count")
-}
-
 test "the report accounts for every bundle of every frame" with scenarios {
   frames = each(1, 4, 5)
   small = SceneFile("small")
   with_tool(() => {
     printed = report_of(small.set("loop.frames", "{frames}"))
     sent = Study.of(Scene.read(small.json())).sunlight.spots.size * 3 * frames
-    expect count_of(printed, "all") == sent
-    expect ["reflected", "absorbed", "landed"].sum(fate => count_of(printed, fate)) == sent
-    expect count_of(printed, "reflected")
-      < count_of(printed, "absorbed")
-      < count_of(printed, "landed")
-    expect count_of(printed, "shelf, top") > 0
-    expect row_of(printed, "shelf, underside") == ["0", "0.00", "m²", "0.0×"]
-    expect row_of(printed, "0.7 m") == ["1", "0.700", "s", "0.669", "s"]
+    (fates, surfaces) = (tables.rows(printed, "Bundles"), tables.rows(printed, "Where"))
+    [reflected, absorbed, landed, all] = ["reflected", "absorbed", "landed", "all"].map(
+      fate => bundles(labeled(fates, fate))
+    ) else panic("there are four")
+    expect reflected + absorbed + landed == all == sent
+    expect reflected < absorbed < landed
+    expect bundles(labeled(surfaces, "shelf, top")) > 0
+    expect labeled(surfaces, "shelf, underside")[1..] == ["0", "0.00 m²", "0.0×"]
+    expect labeled(tables.rows(printed, "Ripples"), "0.7 m")[1..] == ["1", "0.700 s", "0.669 s"]
   })
 }
 
@@ -89,23 +80,21 @@ test "under still water, a shelf at the surface has the deck's light on all of i
     .set("sun.elevation", "90")
     .set("ledges.0.depth", "0")
   with_tool(() => {
-    expect row_of(report_of(scene), "shelf, top")[1..] == ["0.25", "m²", "1.0×"]
+    surfaces = tables.rows(report_of(scene), "Where")
+    expect labeled(surfaces, "shelf, top")[2..] == ["0.25 m²", "1.0×"]
   })
 }
 
 test "the depth that's named has the highest contrast in the report" with scenarios {
   with_tool(() => {
     printed = report_of(SceneFile("small"))
-    rows = printed.split_text("\n\n").get(3) else panic("there's a table of contrasts")
-    lines = rows.lines()
-    readings = lines[2..].map(line => line.words().list())
+    readings = tables.rows(printed, "Contrast in")
     expect readings.size == 12
-    best = readings.max_by(words => words[2].to_float() else panic("not a number"))
-      else panic("there are readings")
-    expect printed.ends_with("\nSharpest at {best[0]} m, where the contrast is {best[2]}.\n")
-    expect readings.filter(words => words.has("sharpest")) == [best]
+    best = readings.max_by(row => number(row[1])) else panic("there are readings")
+    expect printed.ends_with("\nSharpest at {best[0]}, where the contrast is {best[1]}.\n")
+    expect readings.filter(row => row.has("sharpest")) == [best]
     drawn = read_file("out/strip.svg") else panic("there's a strip")
-    expect drawn.contains("Sharpest at {best[0]} m")
+    expect drawn.contains("Sharpest at {best[0]}")
   })
 }
 
@@ -157,9 +146,10 @@ test "view N shows the light and the surface of frame N, in its own file and in 
     }
 
     expect read_file("out/loop.svg") == played + flipbook.closing
-    expect count_of(printed, "reflected") == exposures.sum(exposure => exposure.reflected)
-    expect count_of(printed, "absorbed") == exposures.sum(exposure => exposure.absorbed)
-    expect count_of(printed, "shelf, top") == exposures.sum(exposure => {
+    (fates, surfaces) = (tables.rows(printed, "Bundles"), tables.rows(printed, "Where"))
+    expect bundles(labeled(fates, "reflected")) == exposures.sum(exposure => exposure.reflected)
+    expect bundles(labeled(fates, "absorbed")) == exposures.sum(exposure => exposure.absorbed)
+    expect bundles(labeled(surfaces, "shelf, top")) == exposures.sum(exposure => {
       Color.all.sum(color => exposure.sheet(2, color, :up).bundles)
     })
   })
@@ -412,16 +402,6 @@ test "a day without a site is refused" with scenarios {
   })
 }
 
-// Returns the words in each row of the table whose title begins with `title`.
-fn table_of(printed: Str, title: Str) -> List<List<Text>> {
-  found = printed.split_text("\n\n").first_where(each => each.starts_with(title))
-    else panic("no such table")
-  lines = found.lines()
-  lines[2..].map(line => line.words().map(word => Text(word)))
-}
-
-fn number(word: Str) -> F64 { word.trim_suffix("°").to_float() else panic("not a number") }
-
 test "each slot has the sharpest depth of a one-frame run with its printed sun, and counts once"
     with scenarios {
   width = each("0", "0.9")
@@ -432,7 +412,7 @@ test "each slot has the sharpest depth of a one-frame run with its printed sun, 
     expect printed.ends_with("\n\n" + report_of(usual, "usual"))
     expect_same_files("usual", ["view-002.ppm", "loop.svg", "strip.svg"])
 
-    rows = table_of(printed, "The sun on 2027-06-21")
+    rows = tables.rows(printed, "The sun on 2027-06-21")
     expect rows.map(row => row[0]) == ["04:56-07:07", "07:07-09:18", "09:18-11:29", "11:29-13:00"]
     expect rows.map(row => row.has("rough")) == [true, false, false, false]
     var sums = List.filled(12, 0.0), weights = 0.0
@@ -443,27 +423,27 @@ test "each slot has the sharpest depth of a one-frame run with its printed sun, 
           .set("sun.azimuth", "{number(row[2])}")
           .set("loop.frames", "1")
       )
-      expect alone.contains("Sharpest at {row[3]} m, where the contrast is {row[5]}.")
+      expect alone.contains("Sharpest at {row[3]}, where the contrast is {row[4]}.")
       expect alone.contains("the crests' shadows") == row.has("rough")
       weight = [131.0, 131.0, 131.0, 91.0][at] * number(row[1]).to_radians().sin()
-      for depth, reading in table_of(alone, "Contrast in") {
-        sums[depth] += weight * number(reading[2])
+      for depth, reading in tables.rows(alone, "Contrast in") {
+        sums[depth] += weight * number(reading[1])
       }
 
       weights += weight
     }
 
     // Both sides were rounded for print.
-    averages = table_of(printed, "Contrast over the day")
+    averages = tables.rows(printed, "Contrast over the day")
     expect averages.size == 12
     for depth, row in averages {
-      expect (number(row[2]) - sums[depth] / weights).abs() <= 0.001
+      expect (number(row[1]) - sums[depth] / weights).abs() <= 0.001
     }
 
     [best] = averages.filter(row => row.has("sharpest")) else panic("one depth is marked")
-    expect averages.all(row => number(row[2]) <= number(best[2]))
+    expect averages.all(row => number(row[1]) <= number(best[1]))
     expect printed.contains(
-      "Over the day, sharpest at {best[0]} m, where the contrast is {best[2]}.\n"
+      "Over the day, sharpest at {best[0]}, where the contrast is {best[1]}.\n"
     )
   })
 }
@@ -582,7 +562,8 @@ test "where steps cover the floor, a day and the strip end at the deepest water 
   scene = SceneFile("terraced").set("site", summer.get("site")).set("day", summer.get("day"))
   with_tool(() => {
     printed = report_of(scene)
-    expect table_of(printed, "Contrast over the day").map(row => row[0]) == ["1.00", "2.00", "2.40"]
+    expect tables.rows(printed, "Contrast over the day").map(row => row[0])
+      == ["1.00 m", "2.00 m", "2.40 m"]
     expect printed.count("harpest at 2.40 m") == printed.count("That's the floor") == 2
     drawn = read_file("out/strip.svg") else panic("there's a strip")
     expect drawn.count("<image") == 3 and drawn.contains(">2.40 m<")

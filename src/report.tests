@@ -1,6 +1,7 @@
 import ./contrast { Reading }
 import ./samples
 import ./scene { Gauging, Ledge, Line, Ripple, Scene, Step, Sun, Timing }
+import ./tables { bundles }
 
 fn account_of(study: Study) -> Account {
   var account = Account(study.pool)
@@ -11,17 +12,9 @@ fn account_of(study: Study) -> Account {
   account
 }
 
-// Returns the cells of a table, without its title or its headings.
-fn rows_of(printed: Str) -> List<List<Text>> {
-  lines = printed.lines()
-  lines[2..].map(line => {
-    line.split_text("  ").filter(cell => not cell.is_blank()).map(cell => Text(cell.trim()))
-  })
-}
-
 fn surfaces_of(scene: Scene) -> List<List<Text>> {
   study = Study.of(scene)
-  rows_of(faces(study.pool, account_of(study)))
+  tables.rows(faces(study.pool, account_of(study)), "Where")
 }
 
 test "the sun lights the wall that's across from it, and the side of a solid that's toward it" {
@@ -66,7 +59,7 @@ test "under still water, a longer loop has more bundles, but the same sunlit are
   looped = surfaces_of(Scene { ..scene, timing: Timing { frames } })
   expect looped.size == once.size == 5
   for at, row in looped {
-    expect count_in(row) == frames * count_in(once[at])
+    expect bundles(row) == frames * bundles(once[at])
     expect row[2..] == once[at][2..]
   }
 
@@ -74,8 +67,6 @@ test "under still water, a longer loop has more bundles, but the same sunlit are
   expect looped[1][0] == "north wall" and looped[1][2] == "3.00 m²"
   expect looped[2][0] == "shelf, top" and looped[2][2..] == ["0.50 m²", "1.0×"]
 }
-
-fn count_in(row: [Text]) -> Int { row[1].replace(",", "").to_int() else panic("not a count") }
 
 test "a ledge's top is listed even in the dark, and a step's isn't" {
   rows = surfaces_of(Scene {
@@ -96,15 +87,15 @@ test "each fate is listed with its own count and share" {
   // The three colors average 2.06% reflected, and 32.3% of the rest is absorbed in four meters.
   account =
     account_of(Study.of(Scene { ..samples.still(2.0, 2.0, 4.0), sun: samples.point_overhead }))
-  rows = rows_of(fates(account))
+  rows = tables.rows(fates(account), "Bundles")
   expect rows.map(row => "{row[0]} {row[2]}")
     == ["reflected 2.1%", "absorbed 31.6%", "landed 66.3%", "all 100.0%"]
-  expect rows.map(row => count_in(row))
+  expect rows.map(row => bundles(row))
     == [account.reflected, account.absorbed, account.landed, account.bundles]
 }
 
 test "a basin that's too small to catch a bundle has no shares" {
-  rows = rows_of(fates(account_of(Study.of(samples.still(0.001, 0.001, 1.0)))))
+  rows = tables.rows(fates(account_of(Study.of(samples.still(0.001, 0.001, 1.0)))), "Bundles")
   expect rows.size == 4 and rows.all(row => row[1..] == ["0", "-"])
 }
 
@@ -116,7 +107,7 @@ test "a ripple's period is the loop's length over its cycles" {
   })
 
   expect ripples(study).starts_with("Ripples, in a loop of 3.3 s and 30 frames\n")
-  expect rows_of(ripples(study)).map(row => row.join("|"))
+  expect tables.rows(ripples(study), "Ripples").map(row => row.join("|"))
     == ["1.56 m|3|1.100 s|1.000 s", "0.39 m|7|0.471 s|0.499 s"]
 }
 
@@ -137,7 +128,8 @@ test "each verdict names the sharpest depth, and only speaks of the floor when t
 // Returns the depths in the table of contrasts.
 fn depth_labels(floor: F64, spacing: F64) -> List<Text> {
   scene = Scene { ..samples.still(0.1, 0.1, floor), gauge: Gauging { spacing, patch: 0.1 } }
-  rows_of(contrasts("Contrast", contrast.measure(Study.of(scene)))).map(row => row[0])
+  printed = contrasts("Contrast", contrast.measure(Study.of(scene)))
+  tables.rows(printed, "Contrast").map(row => row[0])
 }
 
 test "a floor that's a hair below a gauged depth isn't listed twice" {
@@ -172,5 +164,5 @@ test "a wide sun also grazes the walls that run toward it, but never the one tha
   sun = Sun { elevation: 45.0, azimuth: 180.0 }
   rows = surfaces_of(Scene { ..samples.still(3.0, 3.0, 1.0), sun })
   expect rows.map(row => row[0]) == ["floor", "west wall", "north wall", "east wall"]
-  expect count_in(rows[1]) + count_in(rows[3]) < count_in(rows[2]) / 100
+  expect bundles(rows[1]) + bundles(rows[3]) < bundles(rows[2]) / 100
 }
