@@ -1,8 +1,10 @@
 // The scenes in test/scenes/, and the whole reports in test/reports/ that most of them give.
 import json
 
-const scenes = embed "../test/scenes/"
-const reports = embed "../test/reports/"
+const scenes = embed "../../test/scenes/"
+const reports = embed "../../test/reports/"
+
+pub const nice: Str = `{"latitude": 43.7, "longitude": 7.3, "utc_offset": 2, "date": "2027-06-21"}`
 
 // A scene as the designer writes it, which needn't be one that the program accepts.
 pub type SceneFile { tree: json.Tree }
