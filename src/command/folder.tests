@@ -5,9 +5,10 @@ import ./cases { SceneFile }
 import ./runs { outcome_of, report_of }
 
 test "a folder that can't be written is a failure, with no report" with scenarios {
+  scene = SceneFile(each("small", "still"))
   with_tool(() => {
     write_file("out", "a file is in the way")
-    outcome = outcome_of(SceneFile("small"))
+    outcome = outcome_of(scene)
     expect outcome.exit_code == 1 and outcome.stdout == ""
     expect outcome.stderr.starts_with("poollight: the output is incomplete: ")
   })

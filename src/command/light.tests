@@ -48,6 +48,10 @@ test "a wall that the sun barely grazes has no sunlit area, no hours and no map"
   })
 }
 
+test "a gentle ripple gives a grazed wall no sunlit area" with scenarios {
+  with_tool(() => expect_whole_report("grazed_under_ripple"))
+}
+
 test "a sun of no width gives exactly the report of a point" with scenarios {
   with_tool(() => expect_whole_report("point_sun"))
 }

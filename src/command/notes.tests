@@ -26,6 +26,10 @@ test "the report notes a part that's too thin for the grain" with scenarios {
   })
 }
 
+test "the notes on long shadows and on thin parts each follow their own table" with scenarios {
+  with_tool(() => expect_whole_report("low_sun"))
+}
+
 test "a day warns that it can't see the net of two ripples that meet head on" with scenarios {
   with_tool(() => expect_whole_report("head_on_day"))
 }

@@ -16,6 +16,11 @@ test "periods that go evenly into the loop as they're written are kept" with sce
   with_tool(() => expect_whole_report("even_periods"))
 }
 
+test "periods that don't go evenly into the loop give way to it, with a note if that's far"
+    with scenarios {
+  with_tool(() => expect_whole_report("retimed_periods"))
+}
+
 test "a day is followed through ripples that have periods" with scenarios {
   with_tool(() => expect_whole_report("day_with_periods"))
 }

@@ -37,6 +37,18 @@ test "a misspelled field is named, at any level of the scene" with scenarios {
   })
 }
 
+test "a step that's a centimeter too wide is refused, and so is a view from inside one"
+    with scenarios {
+  terrace = `[{"name": "terrace", "x": [0, 1], "y": [0, 2], "depth": 1}]`
+  scene = SceneFile("still").set("steps", terrace)
+  with_tool(() => {
+    expect refusal(scene.set("steps.0.y", "[0, 2.01]"))
+      == "poollight: \"terrace\" reaches outside the basin\n"
+    expect refusal(scene.set("view.from", "[0.5, 1, 2]"))
+      == "poollight: \"view.from\" must be a place in open water, below the ripples\n"
+  })
+}
+
 test "a sun whose lower edge is too low is refused" with scenarios {
   with_tool(() => {
     expect refusal(SceneFile("shaft").set("sun", `{"elevation": 0.36, "azimuth": 90}`))

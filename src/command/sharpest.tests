@@ -36,6 +36,10 @@ test "a gauge that sees nothing doesn't call rippled light even" with scenarios 
   })
 }
 
+test "with no patch, ripples that beat are gauged over the whole plan" with scenarios {
+  with_tool(() => expect_whole_report("whole_plan"))
+}
+
 test "a ripple and its echo have a sharpest depth, though every sixth frame is flat"
     with scenarios {
   with_tool(() => expect_whole_report("echo"))
@@ -61,4 +65,8 @@ test "where steps cover the floor, a day and the strip end at the deepest water 
     drawn = read_file("out/strip.svg") else panic("there's a strip")
     expect drawn.count("<image") == 3 and drawn.contains(">2.40 m<")
   })
+}
+
+test "a ledge that rests on a step counts as the floor, among steps that overlap" with scenarios {
+  with_tool(() => expect_whole_report("resting_ledge"))
 }
