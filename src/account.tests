@@ -2,10 +2,11 @@ import ./samples { Block }
 import ./scene { Ledge, Line, Ripple, Scene, Step, Sun, Timing }
 import ./study { Study }
 
-fn account_of(scene: Scene) -> Account {
-  study = Study.of(Scene { ..scene, timing: Timing { frames: 2 } })
+const two_frames: Timing = Timing { frames: 2 }
+
+pub fn account_of(study: Study) -> Account {
   var account = Account(study.pool)
-  for frame in 0..2 {
+  for frame in 0..study.water.frames {
     account.add(study.expose(frame), study.sunlight.deck_density())
   }
 
@@ -14,11 +15,12 @@ fn account_of(scene: Scene) -> Account {
 
 test "under an overhead sun, a ledge takes its own area of light from the floor" {
   ledge = Ledge { name: "shelf", x: [0.5, 1.5], y: [0.5, 1.5], depth: 0.0, thickness: 0.1 }
-  account = account_of(Scene {
+  account = account_of(Study.of(Scene {
     ..samples.still(2.0, 2.0, 1.0),
     ledges: [ledge],
     sun: samples.point_overhead,
-  })
+    timing: two_frames,
+  }))
 
   [floor, top] = account.faces.filter(face => face.landed > 0) else panic("two faces are lit")
   expect (floor.part, floor.facing, top.part, top.facing) == (0, :up, 1, :up)
@@ -31,7 +33,8 @@ test "under an overhead sun, a ledge takes its own area of light from the floor"
 
 test "the faces share all the landed bundles, and no underside has any" (blocks: [Block; 3]) {
   sun = Sun { elevation: 20.0, azimuth: 130.0 }
-  account = account_of(Scene { ..samples.cluttered(blocks), sun, grain: 0.2 })
+  scene = Scene { ..samples.cluttered(blocks), sun, timing: two_frames, grain: 0.2 }
+  account = account_of(Study.of(scene))
   expect account.faces.sum(face => face.landed) == account.landed
   for face in account.faces.filter(face => face.facing == :down) {
     expect face == FaceLight { part: face.part, facing: :down }
@@ -99,11 +102,13 @@ test "at any grain, a wall or a side with under 2.5% is never sunlit, and one wi
     ..samples.still(2.0, 2.0, 1.0),
     steps: [Step { name: "block", x: [0.5, 1.5], y: [0.9, 1.0], depth: 0.1 }],
     sun: grazing(share, F64(elevation), 90.0 * F64(turn % 4), if is_point { 0.0 } else { 0.53 }),
+    timing: two_frames,
     grain: F64(grain) / 100.0,
   }
 
+  account = account_of(Study.of(scene))
   [wall, side] =
-    account_of(scene).faces.filter(face => face.facing == facing) else panic("there are two parts")
+    account.faces.filter(face => face.facing == facing) else panic("there are two parts")
   if share < 0.025 {
     expect wall.sunlit_area == side.sunlit_area == 0.0
   } else {

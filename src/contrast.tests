@@ -76,33 +76,58 @@ const mixture: List<Ripple> = [
   Ripple { wavelength: 0.35, height: 0.01, heading: 230.0, phase: 200.0 },
 ]
 
-test "cell by cell, the gauge shows the net that a mixture of ripples casts on a real floor" {
-  // The sun is placed so that unrippled light slides a whole number of cells on its way down.
-  (depth, frame, east, north) = each((0.7, 0, 0, 0), (1.5, 2, 6, 8), (1.0, 5, -3, 2))
-  slide = F64(east).hypot(F64(north)) * 0.05
-  sun = Sun {
-    elevation: (1.334 * (slide / depth).atan().sin()).acos().to_degrees(),
-    azimuth: F64(-east).atan2(F64(-north)).to_degrees(),
+// Unrippled light slides this many cells of 5 cm on its way down to `depth`.
+data Slide { depth: F64, east: Int, north: Int }
+
+fn Slide.meters(self) -> F64 { F64(@east).hypot(F64(@north)) * 0.05 }
+
+fn Slide.sun(self, width: F64) -> Sun {
+  Sun {
+    elevation: (1.334 * (@meters() / @depth).atan().sin()).acos().to_degrees(),
+    azimuth: F64(-@east).atan2(F64(-@north)).to_degrees(),
+    width,
   }
+}
 
-  timing = Timing { seconds: 2.0, frames: 7 }
-  study = Study.of(Scene { ..rippled(depth, mixture), sun, timing, grain: 0.05 })
-
-  // The patch is 20 cells across, and begins inside a margin of 5.
+// Returns the green light that's traced to the floor below a patch, as shares of the deck's. The
+// patch is `side` cells across, and begins inside a margin of a quarter of that.
+fn Slide.floor(self, study: Study, frame: Frame, side: Int) -> Pattern {
   exposure = study.expose(frame)
   floor = exposure.sheet(0, :green, :up)
-  traced = List.filled_by(400, at => {
-    floor.density(floor.cell(5 + east + at % 20, 5 + north + at / 20))
+  (west, south) = (side / 4 + @east, side / 4 + @north)
+  brightness = List.filled_by(side * side, at => {
+    floor.density(floor.cell(west + at % side, south + at / side)) / 6400.0
   })
 
-  pattern = Gauge.at(study, frame).pattern(depth)
-  dimming = traced.sum() / pattern.brightness.sum()
+  Pattern { side, brightness }
+}
+
+fn dimming(gauged: Pattern, traced: Pattern) -> F64 {
+  traced.brightness.sum() / gauged.brightness.sum()
+}
+
+// Returns how far apart two patterns' cells are, once they're equally bright.
+fn mean_error(gauged: Pattern, traced: Pattern) -> F64 {
+  scale = dimming(gauged, traced)
   var error = 0.0
-  for at, brightness in pattern.brightness { error += (traced[at] / dimming - brightness).abs() }
-  expect error / 400.0 < 0.05 * pattern.contrast()
+  for at, brightness in gauged.brightness {
+    error += (traced.brightness[at] / scale - brightness).abs()
+  }
+
+  error / F64(gauged.brightness.size)
+}
+
+test "cell by cell, the gauge shows the net that a mixture of ripples casts on a real floor" {
+  (depth, frame, east, north) = each((0.7, 0, 0, 0), (1.5, 2, 6, 8), (1.0, 5, -3, 2))
+  slide = Slide { depth, east, north }
+  timing = Timing { seconds: 2.0, frames: 7 }
+  study = Study.of(Scene { ..rippled(depth, mixture), sun: slide.sun(0.53), timing, grain: 0.05 })
+  (gauged, traced) = (Gauge.at(study, frame).pattern(depth), slide.floor(study, frame, side: 20))
+  expect mean_error(gauged, traced) < 0.05 * gauged.contrast()
 
   // The gauge leaves out just the 2% that's reflected, and what's absorbed on the way.
-  expect (dimming / 6400.0 - 0.98 * (-0.06 * depth.hypot(slide)).exp()).abs() < 0.01
+  left = 0.98 * (-0.06 * depth.hypot(slide.meters())).exp()
+  expect (dimming(gauged, traced) - left).abs() < 0.01
 }
 
 test "each reading is the average over all the loop's frames" {
@@ -212,34 +237,19 @@ test "at any depth, a sun of any width fades a faint net as averaging over its d
 }
 
 test "under a wide sun, high or low, a deep floor shows the net that the gauge measured" {
-  // The sun is placed so that unrippled light slides a whole number of cells on its way down.
   (width, depth, east, north) =
     each((0.53, 20.0, 0, 0), (1.0, 10.0, 40, 30), (1.0, 8.0, 0, 160), (0.2, 20.0, 90, 0))
-  slide = F64(east).hypot(F64(north)) * 0.05
-  sun = Sun {
-    elevation: (1.334 * (slide / depth).atan().sin()).acos().to_degrees(),
-    azimuth: F64(-east).atan2(F64(-north)).to_degrees(),
-    width,
-  }
-
+  slide = Slide { depth, east, north }
   study = Study.of(Scene {
     ..samples.still(3.0 + F64(east) * 0.05, 3.0 + F64(north) * 0.05, depth),
-    sun,
+    sun: slide.sun(width),
     ripples: mixture.map(one => Ripple { ..one, height: one.height * 1.5 / depth }),
     gauge: Gauging { patch: 2.0 },
   })
 
-  // The patch is 40 cells across, and begins inside a margin of 10.
-  exposure = study.expose(0)
-  floor = exposure.sheet(0, :green, :up)
-  traced = List.filled_by(1600, at => F64(floor.cell(10 + east + at % 40, 10 + north + at / 40)))
-  pattern = Gauge.at(study, 0).pattern(depth)
-  dimming = traced.sum() / pattern.brightness.sum()
-  var error = 0.0
-  for at, brightness in pattern.brightness { error += (traced[at] / dimming - brightness).abs() }
-  expect error / 1600.0 < 0.08 * pattern.contrast()
-  expect (Pattern { side: 40, brightness: traced }.contrast() / pattern.contrast() - 1.0).abs()
-    < 0.02
+  (gauged, traced) = (Gauge.at(study, 0).pattern(depth), slide.floor(study, 0, side: 40))
+  expect mean_error(gauged, traced) < 0.08 * gauged.contrast()
+  expect (traced.contrast() / gauged.contrast() - 1.0).abs() < 0.02
 }
 
 type Millimeters = Int where 100 <= it <= 140

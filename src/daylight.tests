@@ -2,7 +2,7 @@ import ./exposure { Exposure }
 import ./hours { FaceHours }
 import ./local_time { LocalTime }
 import ./optics { Color }
-import ./samples { Block }
+import ./samples { Block, day_of }
 import ./scene { Gauging, Ledge }
 import ./site { Turn }
 import ./slots { Period }
@@ -38,10 +38,6 @@ test "the day's contrasts are compared to a millionth, and the shallowest wins a
 
 test "a day with no slots has no depths" {
   expect Average {}.survey().readings.is_empty() and Average {}.survey().sharpest is none
-}
-
-fn day_of(from: Int, to: Int, slot_minutes: Int) -> Day {
-  Day { from: LocalTime { minutes: from }, to: LocalTime { minutes: to }, slot_minutes }
 }
 
 // Returns which of a face's cells have 5% of the deck's light, from the light that they hold. None

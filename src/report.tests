@@ -1,16 +1,8 @@
+import ./account { account_of }
 import ./contrast { Reading }
 import ./samples
 import ./scene { Gauging, Ledge, Line, Ripple, Scene, Step, Sun, Timing }
 import ./tables { bundles }
-
-fn account_of(study: Study) -> Account {
-  var account = Account(study.pool)
-  for frame in 0..study.water.frames {
-    account.add(study.expose(frame), study.sunlight.deck_density())
-  }
-
-  account
-}
 
 fn surfaces_of(scene: Scene) -> List<List<Text>> {
   study = Study.of(scene)

@@ -1,6 +1,7 @@
 // Scenes for the other modules' tests.
 import time
-import ./scene { Basin, Ledge, Line, Ripple, Scene, Span, Step, Sun, Timing }
+import ./local_time { LocalTime }
+import ./scene { Basin, Day, Ledge, Line, Ripple, Scene, Span, Step, Sun, Timing }
 import ./site { Site }
 import ./space { Vec }
 
@@ -18,6 +19,10 @@ pub const nice: Site = Site {
   longitude: 7.3,
   utc_offset: 2.0,
   date: time.Date { year: 2027, month: 6, day: 21 },
+}
+
+pub fn day_of(from: Int, to: Int, slot_minutes: Int) -> Day {
+  Day { from: LocalTime { minutes: from }, to: LocalTime { minutes: to }, slot_minutes }
 }
 
 // An empty basin of still water, with the sun overhead.

@@ -1,8 +1,4 @@
-import ./samples { nice }
-
-fn day_of(from: Int, to: Int, slot_minutes: Int) -> Day {
-  Day { from: LocalTime { minutes: from }, to: LocalTime { minutes: to }, slot_minutes }
-}
+import ./samples { day_of, nice }
 
 fn printed(day: Day) -> List<Text> { periods(day).map(period => "{period}") }
 
