@@ -1,16 +1,10 @@
 #!/usr/bin/env python3
 """Runs the built program through whole days, and reads the maps by their own key and rulers."""
-import base64
-import json
-import os
 import re
-import struct
-import subprocess
-import zlib
-from pathlib import Path
 from xml.etree import ElementTree
 
-SVG = "{http://www.w3.org/2000/svg}"
+from tool import SVG, png_rows, run
+
 SCENE = {
     "basin": {"length": 6, "width": 4, "depth": 3},
     "steps": [{"name": "step", "x": [0, 1], "y": [0, 3], "depth": 2}],
@@ -27,20 +21,14 @@ SCENE = {
 }
 
 
-def run(scene):
+def tables_of(scene):
     """Returns the rows of each table in the report, by the table's first word."""
-    Path("pool.json").write_text(json.dumps(scene))
-    report = subprocess.check_output([os.environ["PROGRAM"], "pool.json", "out"]).decode()
-    tables = [table.splitlines() for table in report.split("\n\n")]
+    tables = [table.splitlines() for table in run(scene).split("\n\n")]
     return {lines[0].split()[0]: [re.split(r"  +", row) for row in lines[2:]] for lines in tables}
 
 
 def pixels(image):
-    """Returns the rows of a PNG that has one unfiltered chunk of data."""
-    png = base64.b64decode(image.get("href").split(",")[1])
-    width, height = struct.unpack_from(">II", png, 16)
-    data, stride = zlib.decompress(png[41:-16]), 1 + 3 * width
-    return [[data[y * stride + 1 + 3 * x :][:3] for x in range(width)] for y in range(height)]
+    return [[row[at : at + 3] for at in range(0, len(row), 3)] for row in png_rows(image)]
 
 
 def ruler(texts, unit, axis):
@@ -58,7 +46,7 @@ def middles(image, count, axis):
     return [float(image.get(axis)) + size * (at + 0.5) / count for at in range(count)]
 
 
-tables = run(SCENE)
+tables = tables_of(SCENE)
 page = ElementTree.parse("out/hours.svg").getroot()
 maps = {group.find(SVG + "text").text: group for group in page.findall(SVG + "g")}
 listed = {row[0]: float(row[3]) for row in tables["Hours"] if row[0] != "shelf, underside"}
@@ -137,7 +125,7 @@ for name in widened:
 assert {hours for _, _, hours, _ in cells("guide line, east side")} == {4}
 
 # The most slots that a day can have, all lit by the midnight sun.
-tables = run(
+tables = tables_of(
     {
         **SCENE,
         "site": {**SCENE["site"], "latitude": 90},

@@ -1,10 +1,8 @@
 #!/usr/bin/env python3
 """Runs the built program's full-size gauge down a pool that's 40 m deep."""
-import json
-import os
 import re
-import subprocess
-from pathlib import Path
+
+from tool import run
 
 
 def survey(elevation, wavelength, height):
@@ -16,8 +14,7 @@ def survey(elevation, wavelength, height):
         "loop": {"frames": 1},
         "view": {"width": 8, "height": 8},
     }
-    Path("pool.json").write_text(json.dumps(scene))
-    report = subprocess.check_output([os.environ["PROGRAM"], "pool.json", "out"]).decode()
+    report = run(scene)
     rows = re.findall(r"^([\d.]+) m +([\d.]+)", report.split("Contrast in")[1], re.MULTILINE)
     named = float(re.search(r"Sharpest at ([\d.]+) m", report)[1])
     return named, {float(depth): float(contrast) for depth, contrast in rows}

@@ -1,15 +1,10 @@
 #!/usr/bin/env python3
 """Runs the built program on a full-size pool, and reads its pictures with Python's own decoders."""
-import base64
-import json
-import os
-import struct
-import subprocess
-import zlib
 from pathlib import Path
 from xml.etree import ElementTree
 
-SVG = "{http://www.w3.org/2000/svg}"
+from tool import SVG, png_rows, run
+
 FRAMES, SECONDS = 5, 1.5
 SCENE = {
     "basin": {"length": 21, "width": 18, "depth": 42},
@@ -26,26 +21,9 @@ SCENE = {
 }
 
 
-def png_pixels(png):
-    assert png[:8] == b"\x89PNG\r\n\x1a\n"
-    chunks, at = {}, 8
-    while at < len(png):
-        (size,) = struct.unpack_from(">I", png, at)
-        chunk = png[at + 4 : at + 8 + size]
-        assert struct.unpack_from(">I", png, at + 8 + size) == (zlib.crc32(chunk),)
-        chunks[chunk[:4]] = chunk[4:]
-        at += 12 + size
-    width, height = struct.unpack_from(">II", chunks[b"IHDR"])
-    assert chunks[b"IHDR"][8:] == bytes([8, 2, 0, 0, 0]), "it's 8-bit RGB, and not interlaced"
-    rows, stride = zlib.decompress(chunks[b"IDAT"]), 1 + 3 * width
-    assert len(rows) == stride * height
-    assert not any(rows[::stride]), "no row is filtered"
-    return b"".join(rows[y * stride + 1 : (y + 1) * stride] for y in range(height))
-
-
 def images_in(path):
     images = ElementTree.parse(path).iter(SVG + "image")
-    return [png_pixels(base64.b64decode(image.get("href").split(",")[1])) for image in images]
+    return [b"".join(png_rows(image)) for image in images]
 
 
 def is_showing(page, time):
@@ -60,13 +38,12 @@ def is_showing(page, time):
     return [value for start, value in changes if float(start) <= share][-1] == "visible"
 
 
-def run(folder):
-    report = subprocess.check_output([os.environ["PROGRAM"], "pool.json", folder]).decode()
+def output(folder):
+    report = run(SCENE, folder)
     return report, {file.name: file.read_bytes() for file in Path(folder).iterdir()}
 
 
-Path("pool.json").write_text(json.dumps(SCENE))
-report, files = run("out")
+report, files = output("out")
 assert "\nSharpest at " in report
 
 pages = images_in("out/loop.svg")
@@ -87,4 +64,4 @@ for turn in range(2 * FRAMES):
         assert max(at for at, page in enumerate(loop) if is_showing(page, time)) == turn % FRAMES
 
 # The frames are traced on several threads, and yet a second run gives the very same bytes.
-assert run("again") == (report, files)
+assert output("again") == (report, files)
