@@ -1,13 +1,19 @@
 // The strip: the pattern at several depths side by side, above a graph of contrast against depth.
 import markup
-import ./contrast { Gauge, Pattern, Reading, Survey }
+import ./contrast { Reading, Survey }
 import ./embedding
+import ./gauge { Gauge, Pattern }
 import ./picture { Picture, develop }
+import ./plan { Plan }
 import ./report { meters, verdict }
+import ./ripples { Frame }
 import ./space { vec }
 import ./study { Study }
 
 const most_tiles = 7
+
+// A frame shows the net if it has this share of the loop's contrast.
+const fair_share = 0.75
 
 // The layout, in pixels.
 const tile_size = 180.0
@@ -25,7 +31,7 @@ pub fn svg(study: Study, survey: Survey) -> Text {
   // The tiles are chosen around the survey's own sharpest depth.
   claim choose(readings: survey.readings.size, sharpest: survey.sharpest) called
 
-  gauge = Gauge.showing(study, survey)
+  gauge = gauge_for_tiles(study, survey)
   graph = Graph.of(survey)
   shown = choose(survey.readings.size, survey.sharpest)
   tiles = List.filled_by(shown.size, slot => {
@@ -48,6 +54,24 @@ pub fn svg(study: Study, survey: Survey) -> Text {
     </svg>
     """
   page.xml() + "\n"
+}
+
+// Returns a gauge at a place and a moment that show the net at the sharpest depth.
+fn gauge_for_tiles(study: Study, survey: Survey) -> Gauge {
+  sharpest = survey.sharpest else return Gauge.at(study, 0)
+  named = survey.readings[sharpest]
+  for frame in 0..study.water.frames {
+    gauge = gauge_nearest(study, frame, named)
+    if gauge.pattern(named.depth).contrast() >= fair_share * named.contrast() { return gauge }
+  }
+
+  gauge_nearest(study, 0, named)
+}
+
+fn gauge_nearest(study: Study, frame: Frame, reading: Reading) -> Gauge {
+  square = contrast.only_square(study.scene)
+    else Plan.of(study.scene).square_nearest(study, frame, reading.depth, reading.contrast())
+  Gauge.over(study, frame, square)
 }
 
 // Chooses the readings to show. They're spread evenly, except that the nearest moves to the

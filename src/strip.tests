@@ -78,7 +78,7 @@ test "each tile shows the pattern and the contrast of the depth on its label" {
   ]
   expect tiles.size == expected.size
   for at, (depth, figure) in expected {
-    pattern = Gauge.showing(study, peaked()).pattern(depth.to_float() else panic("not a number"))
+    pattern = gauge_for_tiles(study, peaked()).pattern(depth.to_float() else panic("not a number"))
     expect tiles[at].contains(">{depth} m</text>") and tiles[at].contains(">{figure}</text>")
     expect between(tiles[at], `href="`, `"`) == [Text(Str(embedding.data_url(paint(pattern))))]
     expect tiles[at].contains(gold) == (depth == "1.50")
@@ -140,7 +140,7 @@ test "the sharpest tile shows a net even if the first frame is flat" {
   ripples = [90.0, 270.0].map(heading => Ripple { wavelength: 0.5, height: 0.03, heading })
   study = Study.of(Scene { ..rippled().scene, ripples })
   survey = contrast.measure(study)
-  pattern = Gauge.showing(study, survey)
+  pattern = gauge_for_tiles(study, survey)
     .pattern(survey.readings[survey.sharpest else panic("there's a net")].depth)
   expect pattern.contrast() > 0.5
   expect svg(study, survey).contains(Str(embedding.data_url(paint(pattern))))
@@ -148,6 +148,36 @@ test "the sharpest tile shows a net even if the first frame is flat" {
 
 test "under a steady net, the tiles show the patch in the first frame" {
   study = rippled()
-  expect Gauge.showing(study, contrast.measure(study)).pattern(1.0)
+  expect gauge_for_tiles(study, contrast.measure(study)).pattern(1.0)
     == Gauge.at(study, 0).pattern(1.0)
+}
+
+type Long = Int where 1 <= it <= 20
+type Lean = Int where -4 <= it <= 4
+
+test "wherever and whenever two ripples cancel, the strip's gauge has the net that was named" (
+  length: Long,
+  is_head_on: Bool,
+  apart: Lean,
+  phase: u8,
+) {
+  first = Ripple { wavelength: 1.8, height: 0.1, heading: 90.0 }
+  second = Ripple {
+    wavelength: 1.8 + 0.05 * F64(apart),
+    height: 0.1,
+    heading: if is_head_on { 270.0 } else { 90.0 },
+    phase: 1.4 * F64(phase),
+  }
+
+  study = Study.of(Scene {
+    ..samples.still(F64(length), 1.0, 4.0),
+    ripples: [first, second],
+    timing: Timing { seconds: 1.0, frames: 4 },
+    gauge: Gauging { spacing: 2.0 },
+    grain: 0.25,
+  })
+
+  survey = contrast.measure(study)
+  named = survey.readings[survey.sharpest else panic("there's a net")]
+  expect gauge_for_tiles(study, survey).pattern(named.depth).contrast() >= 0.75 * named.contrast()
 }

@@ -1,7 +1,7 @@
 // Finds where the net plays on the floor and the tops, so that a view of it can be chosen.
 import ./account { sunlit_share }
-import ./contrast { Gauge }
 import ./exposure { Exposure }
+import ./gauge { Gauge }
 import ./optics { Color }
 import ./pool { Pool }
 import ./scene { Scene }

@@ -1,4 +1,4 @@
-import ./contrast { Gauge }
+import ./gauge { Gauge }
 import ./samples
 import ./scene { Gauging, Ripple, Sun }
 
