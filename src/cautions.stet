@@ -1,10 +1,10 @@
 // Finds what a scene's settings can't do justice to.
 import math { tau }
+import ./coverage { Coverage }
 import ./optics { Color }
-import ./plan
 import ./pool { Part, Pool }
 import ./ripples { Water, Wave }
-import ./scene { Ripple, Scene, is_less, usual_patch }
+import ./scene { Ripple, Scene, is_less }
 
 pub table Caution | message: Str {
   retimed         | "had its speed changed by over a fifth to fit the loop. Try more loop.seconds."
@@ -22,14 +22,12 @@ pub fn about(wave: Wave, scene: Scene) -> List<Caution> {
   // A crest is a lens, and this is one over its focal length with the sun overhead.
   power = (1.0 - 1.0 / Color.green.index) * wave.ripple.height / 2.0
     * (tau / wave.ripple.wavelength).powi(2)
-  gauged_width: F64 =
-    scene.gauge.patch else max(min(scene.basin.length, scene.basin.width), usual_patch)
   first_depth = min(scene.gauge.spacing, Pool.of(scene, 0.0).deepest_water())
   Caution.all.filter(caution => match caution {
     :retimed => is_less(0.2, (speed - 1.0).abs())
     :flickers => 1 < scene.timing.frames < 3 * wave.cycles
     :blurred => wave.ripple.wavelength < 4.0 * scene.grain
-    :too_long => 2.0 * wave.ripple.wavelength > gauged_width
+    :too_long => 2.0 * wave.ripple.wavelength > Coverage.of(scene).narrower_side
     :focus_missed => power * first_depth > 1.0
   })
 }
@@ -38,7 +36,7 @@ pub fn about(wave: Wave, scene: Scene) -> List<Caution> {
 // crests far short of there.
 pub fn is_sun_too_low(water: Water, scene: Scene) -> Bool {
   shadow = water.highest_crest() / scene.sun.elevation.to_radians().tan()
-  shadow > scene.gauge.side() / F64(plan.margins_per_patch)
+  shadow > Coverage.of(scene).least_margin
 }
 
 // Such a pair makes a standing wave, whose net comes and goes.

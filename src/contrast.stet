@@ -1,11 +1,11 @@
 // Surveys how sharp the net of light is at each depth, over the whole loop.
 import parallel
-import ./gauge { Gauge, patch_of }
-import ./plan { Plan }
+import ./coverage { Coverage }
+import ./gauge { Gauge }
+import ./plan
 import ./ripples { Frame }
-import ./scene { Scene, is_less }
+import ./scene { is_less }
 import ./study { Study }
-import ./sweep { Area }
 
 // Contrast is the standard deviation of the brightness over its mean. It's kept in millionths.
 pub data Reading { depth: F64, millionths: Int }
@@ -67,14 +67,13 @@ pub fn measure(study: Study) -> Survey {
 }
 
 fn contrasts(study: Study, frame: Frame, depths: [F64]) -> List<F64> {
-  square = only_square(study.scene) else return Plan.of(study.scene).contrasts(study, frame, depths)
-  gauge = Gauge.over(study, frame, square)
-  parallel.map(depths, depth => gauge.pattern(depth).contrast())
-}
-
-// Returns the patch that was given, or a plan that's no larger than the usual patch.
-pub fn only_square(scene: Scene) -> Area? {
-  if scene.gauge.patch is none { Plan.of(scene).as_one_patch() } else { patch_of(scene) }
+  match Coverage.of(study.scene).extent {
+    :square(square) => {
+      gauge = Gauge.over(study, frame, square)
+      parallel.map(depths, depth => gauge.pattern(depth).contrast())
+    }
+    :plan(plan) => plan.contrasts(study, frame, depths)
+  }
 }
 
 // Returns each multiple of the spacing that's a millimeter or more above the floor, and then the

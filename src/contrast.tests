@@ -53,7 +53,7 @@ test "each reading is the average over all the loop's frames" {
   readings = measure(study).readings
   expect readings.map(reading => reading.depth) == [0.2, 0.4, 0.5]
   for reading in readings {
-    total = gauged.sum(frame => Gauge.at(study, frame).pattern(reading.depth).contrast())
+    total = gauged.sum(frame => Gauge.on_sample(study, frame).pattern(reading.depth).contrast())
     expect (reading.contrast() - total / F64(gauged.size)).abs() < 0.51e-6
   }
 }
@@ -61,7 +61,7 @@ test "each reading is the average over all the loop's frames" {
 test "the gauge has the size and the spacing that the scene asks for, to the millimeter" {
   scene = Scene { ..rippled(0.4, []), gauge: Gauging { spacing: 0.125, patch: 0.3 } }
   expect depths_to_measure(Study.of(scene)) == [0.125, 0.25, 0.375, 0.4]
-  expect Gauge.at(Study.of(scene), 0).pattern(0.4)
+  expect Gauge.on_sample(Study.of(scene), 0).pattern(0.4)
     == Pattern { side: 12, brightness: List.filled(144, 1.0) }
 }
 

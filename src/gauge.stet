@@ -5,14 +5,14 @@
 import parallel
 import random
 import ./blur { Blur }
+import ./coverage { Coverage }
 import ./lens { Lens, Stray }
-import ./plan { margins_per_patch }
+import ./region { Square, margin_around }
 import ./ripples { Frame }
-import ./scene { Scene }
+import ./scene
 import ./sheet { Sheet }
 import ./space { Vec, vec }
 import ./study { Study }
-import ./sweep { Area }
 
 // Each cell is divided into 16 columns and 16 rows, and this is the row of each column's ray. No
 // two pairs of rays are offset alike (it's a Costas array). If they stood in lines, a crest that
@@ -20,29 +20,21 @@ import ./sweep { Area }
 const ray_rows: [Int; 16] = [0, 2, 8, 9, 12, 4, 14, 10, 15, 13, 7, 6, 3, 11, 1, 5]
 const rays_per_cell = ray_rows.size
 
-// The rays from the sun's middle that fall on the patch, and on a margin around it, at one moment.
+// The rays from the sun's middle that fall on the square, and on a margin around it, at one moment.
 // `side` and `margin` count cells.
 pub type Gauge { rays: List<Stray>, blur: Blur?, side: Int, margin: Int, grain: F64 }
 
 // A square of cells, row by row from the south. Evenly spread light has a brightness of 1.
 pub data Pattern { side: Int, brightness: List<F64> }
 
-pub fn Gauge.at(study: Study, frame: Frame) -> Gauge {
-  Gauge.over(study, frame, patch_of(study.scene))
+// With no patch, this isn't where the survey measures, as Coverage explains.
+pub fn Gauge.on_sample(study: Study, frame: Frame) -> Gauge {
+  Gauge.over(study, frame, Coverage.of(study.scene).sample)
 }
 
-// A patch's margin begins at the basin's southwest corner.
-pub fn patch_of(scene: Scene) -> Area {
-  side = sheet.cells_in(scene.gauge.side(), scene.grain)
-  margin = side.ceil_div(margins_per_patch)
-  Area { west: margin, south: margin, columns: side, rows: side }
-}
-
-pub fn Gauge.over(study: Study, frame: Frame, square: Area) -> Gauge {
-  require square.columns == square.rows
-
-  (grain, side) = (study.scene.grain, square.columns)
-  margin = side.ceil_div(margins_per_patch)
+pub fn Gauge.over(study: Study, frame: Frame, square: Square) -> Gauge {
+  (grain, side) = (study.scene.grain, square.side)
+  margin = margin_around(side)
   corner = vec(F64(square.west - margin), F64(square.south - margin), 0.0)
   across = side + 2 * margin
   lens = Lens.at(study, frame)
@@ -64,15 +56,19 @@ pub fn Gauge.over(study: Study, frame: Frame, square: Area) -> Gauge {
 // Rays that repeat from cell to cell beat against a short ripple, in bands too broad for the sun to
 // blur. So each row of cells has its rays turned round by some columns, and each ray is bent as it
 // would be a nudge away, in cells. It still starts from its own place, so still water is exactly
-// even. A point sun's rays aren't scattered, since its readings have to stay exactly as they are.
+// even.
+//
+// A point sun's rays aren't scattered. It has no blur to smooth the speckle that scattering leaves,
+// and a width of 0 is meant to repeat the numbers that designers got before the sun had a width.
+// test/reports/point_sun.txt holds it to those.
 fn scatter(ray: Int, row: Int) -> (Int, Vec) {
   var for_row = random.stream(0, row), for_ray = random.stream(1, ray)
   nudge = vec(for_ray.float() - 0.5, for_ray.float() - 0.5, 0.0) / F64(rays_per_cell)
   (for_row.below(rays_per_cell), nudge)
 }
 
-// Returns the patch's side in meters. It's the whole number of cells that's nearest to the scene's.
-pub fn Gauge.patch(self) -> F64 { F64(@side) * @grain }
+// Returns the square's side, which was rounded to whole cells.
+pub fn Gauge.meters_across(self) -> F64 { F64(@side) * @grain }
 
 pub fn Gauge.pattern(self, depth: F64) -> Pattern {
   light = if @blur is some(wide) {

@@ -29,7 +29,7 @@ test "the gauge agrees with the light that lands on a real floor" {
   exposure = study.expose(0)
   floor = exposure.sheet(0, :green, :up)
   brightness = List.filled_by(1600, at => F64(floor.cell(10 + at % 40, 20 + at / 40)))
-  gauged = Gauge.at(study, 0).pattern(scene.basin.depth).contrast()
+  gauged = Gauge.on_sample(study, 0).pattern(scene.basin.depth).contrast()
   expect (Pattern { side: 40, brightness }.contrast() / gauged - 1.0).abs() < 0.02
 }
 
@@ -79,7 +79,8 @@ test "cell by cell, the gauge shows the net that a mixture of ripples casts on a
   slide = Slide { depth, east, north }
   timing = Timing { seconds: 2.0, frames: 7 }
   study = Study.of(Scene { ..rippled(depth, mixture), sun: slide.sun(0.53), timing, grain: 0.05 })
-  (gauged, traced) = (Gauge.at(study, frame).pattern(depth), slide.floor(study, frame, side: 20))
+  (gauged, traced) =
+    (Gauge.on_sample(study, frame).pattern(depth), slide.floor(study, frame, side: 20))
   expect mean_error(gauged, traced) < 0.05 * gauged.contrast()
 
   // The gauge leaves out just the 2% that's reflected, and what's absorbed on the way.
@@ -98,7 +99,7 @@ test "under a wide sun, high or low, a deep floor shows the net that the gauge m
     gauge: Gauging { patch: 2.0 },
   })
 
-  (gauged, traced) = (Gauge.at(study, 0).pattern(depth), slide.floor(study, 0, side: 40))
+  (gauged, traced) = (Gauge.on_sample(study, 0).pattern(depth), slide.floor(study, 0, side: 40))
   expect mean_error(gauged, traced) < 0.08 * gauged.contrast()
   expect (traced.contrast() / gauged.contrast() - 1.0).abs() < 0.02
 }
@@ -106,14 +107,14 @@ test "under a wide sun, high or low, a deep floor shows the net that the gauge m
 test "light that strays out of the gauge is made up by light that strays in" {
   // Far below the focus, a whole number of ripples still gives the patch its full share of light.
   turned = Ripple { ..ripple, heading: each(0.0, 90.0) }
-  pattern = Gauge.at(Study.of(rippled(30.0, [turned])), 0).pattern(30.0)
+  pattern = Gauge.on_sample(Study.of(rippled(30.0, [turned])), 0).pattern(30.0)
   expect (pattern.brightness.sum() / F64(pattern.brightness.size) - 1.0).abs() < 0.001
 }
 
 test "the gauge's rays are green" {
   // At the ripple's steepest, its slope is its amplitude times its wavenumber.
   steepest = (0.025 * tau / 0.5).atan()
-  rays = Gauge.at(Study.of(rippled(1.0, [ripple])), 0).rays
+  rays = Gauge.on_sample(Study.of(rippled(1.0, [ripple])), 0).rays
   widest = rays.map(ray => ray.east).max() else panic("there are rays")
   expect (widest - (steepest - (steepest.sin() / 1.334).asin()).tan()).abs() < 0.0002
 }
@@ -132,7 +133,7 @@ test "whichever way a ripple heads, its net fades far below the focus, and never
   heading = F64(east).atan2(F64(north)).to_degrees()
   scaled = Ripple { wavelength, height: wavelength / 10.0, heading, phase: F64(phase) }
   focus = focal_length * wavelength / ripple.wavelength
-  gauge = Gauge.at(
+  gauge = Gauge.on_sample(
     Study.of(Scene {
       ..samples.still(0.1, 0.1, 60.0),
       ripples: [scaled],
@@ -175,7 +176,7 @@ test "at any depth, a sun of any width fades a faint net as averaging over its d
     sun = Sun { elevation: 90.0, azimuth: 20.0, width: F64(tenths) / 10.0 }
     gauge = Gauging { patch: 2.0 * wavelength }
     scene = Scene { ..samples.still(0.1, 0.1, 60.0), sun, ripples: [faint], gauge, grain: 0.025 }
-    Gauge.at(Study.of(scene), 0).pattern(F64(depth)).contrast()
+    Gauge.on_sample(Study.of(scene), 0).pattern(F64(depth)).contrast()
   }) else panic("there are two")
 
   radius = F64(depth) * (F64(width) / 20.0).to_radians() / 1.334
@@ -201,6 +202,6 @@ test "far below a short, steep ripple, the usual sun leaves little speckle to pa
     grain: 0.025,
   }
 
-  gauge = Gauge.at(Study.of(scene), 0)
+  gauge = Gauge.on_sample(Study.of(scene), 0)
   for depth in 20..=40 { expect gauge.pattern(F64(depth)).contrast() < 0.1 }
 }

@@ -1,15 +1,13 @@
-// The open water that's gauged if no patch is given, which is the basin's whole plan.
+// Measures the contrast over a basin's whole plan, by sweeping it a panel at a time.
+import ./region { Region, Square, margin_around, margins_per_side }
 import ./ripples { Frame }
-import ./scene { Scene, usual_patch }
+import ./scene { Scene }
 import ./sheet
 import ./study { Study }
-import ./sweep { Area, Sweep, Tally }
+import ./sweep { Sweep, Tally }
 
-// Rays also fall on a margin around a patch, which is this many times narrower.
-pub const margins_per_patch = 4
-
-// The plan is swept in panels of up to this many usual patches each way, to spare the memory.
-const patches_per_panel = 4
+// The plan is swept in panels of up to this many squares each way, to spare the memory.
+const squares_per_panel = 4
 
 // Each of a sweep's sets has about this many rays on the plan, and 1 to 8 for each cell. A loop's
 // errors average out, so up to `frames_sharing` of its frames share them.
@@ -20,26 +18,14 @@ const frames_sharing = 4
 // gets only half a ray for each cell.
 const most_work = 200_000_000
 
-// `side` is the usual patch's. It and `margin` count cells.
-pub type Plan { whole: Area, side: Int, margin: Int }
+// `side` is that of the squares that the strip can show. It and `margin` count cells.
+pub type Plan { whole: Region, side: Int, margin: Int }
 
-pub fn Plan.of(scene: Scene) -> Plan {
-  side = sheet.cells_in(usual_patch, scene.grain)
-  columns = max(sheet.cells_in(scene.basin.length, scene.grain), side)
-  rows = max(sheet.cells_in(scene.basin.width, scene.grain), side)
-
-  // The margin is that of a patch that fits the longest ripple twice, if the plan does.
+pub fn Plan.over(whole: Region, side: Int, scene: Scene) -> Plan {
+  // The margin is that of a square that fits the longest ripple twice, if the plan does.
   longest = scene.ripples.map(ripple => F64(ripple.wavelength)).max() else 0.0
-  patch = sheet.cells_in(2.0 * longest, scene.grain).clamp(side, min(columns, rows))
-  Plan {
-    whole: Area { west: 0, south: 0, columns, rows },
-    side,
-    margin: patch.ceil_div(margins_per_patch),
-  }
-}
-
-pub fn Plan.as_one_patch(self) -> Area? {
-  if @whole.columns == @whole.rows == @side { @whole } else { none }
+  fitting = sheet.cells_in(2.0 * longest, scene.grain).clamp(side, min(whole.columns, whole.rows))
+  Plan { whole, side, margin: margin_around(fitting) }
 }
 
 // Returns the whole plan's contrast at each depth.
@@ -53,17 +39,16 @@ pub fn Plan.contrasts(self, study: Study, frame: Frame, depths: [F64]) -> List<F
   tallies.map(tally => tally.contrast())
 }
 
-// Returns the square, as large as the usual patch, whose contrast at a depth is nearest to
-// `wanted`.
-pub fn Plan.square_nearest(self, study: Study, frame: Frame, depth: F64, wanted: F64) -> Area {
-  var misses = List<(Area, F64)>()
+// Returns the square whose contrast at a depth is nearest to `wanted`.
+pub fn Plan.square_nearest(self, study: Study, frame: Frame, depth: F64, wanted: F64) -> Square {
+  var misses = List<(Square, F64)>()
   for panel in @panels() {
     nets = Sweep.at(study, frame, panel, @margin, @density(study.water.frames, 1)).nets(depth)
     for south in spread(panel.south, panel.rows, @side) {
       for west in spread(panel.west, panel.columns, @side) {
-        square = Area { west, south, columns: @side, rows: @side }
+        square = Square { west, south, side: @side }
         var tally = Tally()
-        tally.add(nets, square)
+        tally.add(nets, square.region())
         misses.push((square, (tally.contrast() - wanted).abs()))
       }
     }
@@ -85,12 +70,12 @@ fn Plan.density(self, frames: Int, depths: Int) -> F64 {
   F64(rays_wanted / min(frames, frames_sharing) / cells).clamp(least, 8.0)
 }
 
-fn Plan.panels(self) -> List<Area> {
-  most = max(patches_per_panel * @side, margins_per_patch * @margin)
-  var panels = List<Area>()
+fn Plan.panels(self) -> List<Region> {
+  most = max(squares_per_panel * @side, margins_per_side * @margin)
+  var panels = List<Region>()
   for (south, rows) in divide(@whole.rows, most) {
     for (west, columns) in divide(@whole.columns, most) {
-      panels.push(Area { west, south, columns, rows })
+      panels.push(Region { west, south, columns, rows })
     }
   }
 

@@ -13,9 +13,6 @@ const most_patch_cells = 4000
 const usual_sun_width = 0.53
 const usual_grain = 0.025
 
-// With no patch given, this is the side of the strip's squares, and the least that's gauged.
-pub const usual_patch = 4.0
-
 // These ranges are far wider than any pool. They keep the geometry clear of overflow and rounding.
 pub type Length = F64 where 0.001 <= it <= 1000.0, "must be 0.001 to 1000 meters"
 pub type Position = F64 where 0.0 <= it <= 1000.0, "must be 0 to 1000 meters"
@@ -77,8 +74,6 @@ pub data Timing { seconds: Seconds = 4.0, frames: Frames = 48 }
 pub data Gauging { spacing: Length = 0.25, patch: Length? = none }
 
 Gauging is Json { null_is_none = false }
-
-pub fn Gauging.side(self) -> F64 { @patch else usual_patch }
 
 // The hours to follow the sun through, in slots of `slot_minutes`.
 pub data Day {
@@ -201,7 +196,7 @@ pub fn Scene.read(source: [u8]) -> Scene {
     fail Misfit { name: "basin", problem: :too_large }
   }
 
-  if sheet.cells_in(scene.gauge.side(), scene.grain) > most_patch_cells {
+  if scene.gauge.patch is some(patch) and sheet.cells_in(patch, scene.grain) > most_patch_cells {
     fail Misfit { name: "gauge.patch", problem: :too_wide }
   }
 

@@ -1,10 +1,11 @@
 // The strip: the pattern at several depths side by side, above a graph of contrast against depth.
 import markup
 import ./contrast { Reading, Survey }
+import ./coverage { Coverage }
 import ./embedding
 import ./gauge { Gauge, Pattern }
 import ./picture { Picture, develop }
-import ./plan { Plan }
+import ./plan
 import ./report { meters, verdict }
 import ./ripples { Frame }
 import ./space { vec }
@@ -46,7 +47,7 @@ pub fn svg(study: Study, survey: Survey) -> Text {
     <title>Contrast at each depth</title>
     <rect width="100%" height="100%" fill="#06202f"/>
     <text x="{left}" y="48" font-size="22" fill="#ffffff">{verdict(survey)}</text>
-    <text x="{left}" y="74">Each square is {gauge.patch().round_to(3)} m across, in open water,
+    <text x="{left}" y="74">Each square is {gauge.meters_across().round_to(3)} m across, in open water,
       and all are shown at the same average brightness.</text>
     {graph.axes()}
     {tiles}
@@ -58,7 +59,7 @@ pub fn svg(study: Study, survey: Survey) -> Text {
 
 // Returns a gauge at a place and a moment that show the net at the sharpest depth.
 fn gauge_for_tiles(study: Study, survey: Survey) -> Gauge {
-  sharpest = survey.sharpest else return Gauge.at(study, 0)
+  sharpest = survey.sharpest else return Gauge.on_sample(study, 0)
   named = survey.readings[sharpest]
   for frame in 0..study.water.frames {
     gauge = gauge_nearest(study, frame, named)
@@ -69,8 +70,11 @@ fn gauge_for_tiles(study: Study, survey: Survey) -> Gauge {
 }
 
 fn gauge_nearest(study: Study, frame: Frame, reading: Reading) -> Gauge {
-  square = contrast.only_square(study.scene)
-    else Plan.of(study.scene).square_nearest(study, frame, reading.depth, reading.contrast())
+  square = match Coverage.of(study.scene).extent {
+    :square(only) => only
+    :plan(plan) => plan.square_nearest(study, frame, reading.depth, reading.contrast())
+  }
+
   Gauge.over(study, frame, square)
 }
 

@@ -149,7 +149,7 @@ test "the sharpest tile shows a net even if the first frame is flat" {
 test "under a steady net, the tiles show the patch in the first frame" {
   study = rippled()
   expect gauge_for_tiles(study, contrast.measure(study)).pattern(1.0)
-    == Gauge.at(study, 0).pattern(1.0)
+    == Gauge.on_sample(study, 0).pattern(1.0)
 }
 
 type Long = Int where 1 <= it <= 20

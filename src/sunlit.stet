@@ -39,7 +39,7 @@ pub fn Sunlit.of(study: Study) -> Sunlit {
     deck_density: rough.sunlight.deck_density(),
   }
 
-  gauge = Gauge.at(study, 0)
+  gauge = Gauge.on_sample(study, 0)
   for part in 0..study.pool.parts.size {
     middle = sunlit.middle(part) else continue
     sunlit.tops[part] = Top {

@@ -1,4 +1,5 @@
-// Measures the contrast over a large area of open water, with far fewer rays than the gauge needs.
+// Measures the contrast over a large region of open water, with far fewer rays than the gauge
+// needs.
 //
 // So few rays leave speckle that would pass for contrast. But two separate sets of them have the
 // same net and different speckle, so the covariance of their light is the variance of the net's.
@@ -8,6 +9,7 @@ import vectors { vec2 }
 import ./blur
 import ./disc
 import ./lens { Lens }
+import ./region { Region }
 import ./ripples { Frame }
 import ./scene { Scene }
 import ./sheet
@@ -17,18 +19,6 @@ import ./study { Study }
 // In cells. Wider plots would be too few to average out.
 const widest_plot = 16
 
-// A rectangle of cells, which are counted from the basin's southwest corner.
-pub data Area { west: Int, south: Int, columns: Int, rows: Int }
-
-fn Area.widened(self, margin: Int) -> Area {
-  Area {
-    west: @west - margin,
-    south: @south - margin,
-    columns: @columns + 2 * margin,
-    rows: @rows + 2 * margin,
-  }
-}
-
 // East and north, in cells.
 type Cells = vectors.Vec2<F32>
 
@@ -36,12 +26,12 @@ type Cells = vectors.Vec2<F32>
 // for each meter of depth. The ripples move its start by `offset`, and add `stray` for each meter.
 data Track { aim: Cells, shift: Cells, offset: Cells, stray: Cells }
 
-// The rays that fall on an area and its margin at one moment. `field` is the two together.
-pub type Sweep { field: Area, density: F64, first: List<Track>, second: List<Track> }
+// The rays that fall on a region and its margin at one moment. `field` is the two together.
+pub type Sweep { field: Region, density: F64, first: List<Track>, second: List<Track> }
 
 // Each set has `density` rays for each cell.
-pub fn Sweep.at(study: Study, frame: Frame, area: Area, margin: Int, density: F64) -> Sweep {
-  field = area.widened(margin)
+pub fn Sweep.at(study: Study, frame: Frame, region: Region, margin: Int, density: F64) -> Sweep {
+  field = region.widened(margin)
   Sweep {
     field,
     density,
@@ -53,7 +43,7 @@ pub fn Sweep.at(study: Study, frame: Frame, area: Area, margin: Int, density: F6
 // The rays come in layers of one for each cell. All through a square plot, a layer's rays have one
 // place in their cells and one on the sun. That keeps a faint net's speckle to the seams between
 // plots, and the two sets' seams are half a plot apart. A thin layer leaves out plots by lot.
-fn trace(study: Study, frame: Frame, field: Area, density: F64, set: Int) -> List<Track> {
+fn trace(study: Study, frame: Frame, field: Region, density: F64, set: Int) -> List<Track> {
   (grain, sun) = (study.scene.grain, study.sunlight.disc)
   (lens, still) = (Lens.at(study, frame), blur.slide(sun.middle))
   half = half_plot(study.scene)
@@ -118,7 +108,7 @@ fn half_plot(scene: Scene) -> Int {
 }
 
 // How much the ripples add to each set's light in each cell, where even light is 1.
-pub type Nets { field: Area, first: List<F32>, second: List<F32> }
+pub type Nets { field: Region, first: List<F32>, second: List<F32> }
 
 pub fn Sweep.nets(self, depth: F64) -> Nets {
   Nets { field: @field, first: @gather(@first, F32(depth)), second: @gather(@second, F32(depth)) }
@@ -126,7 +116,7 @@ pub fn Sweep.nets(self, depth: F64) -> Nets {
 
 // Taking away what the same rays would give through still water leaves that exactly even.
 fn Sweep.gather(self, tracks: [Track], depth: F32) -> List<F32> {
-  var light = List.filled(@field.index(0, @field.rows + 1), F32(0))
+  var light = List.filled(index_in(@field, 0, @field.rows + 1), F32(0))
   weight = F32(1.0 / @density)
   for track in tracks {
     unbent = track.aim + track.shift * depth
@@ -138,13 +128,13 @@ fn Sweep.gather(self, tracks: [Track], depth: F32) -> List<F32> {
 }
 
 // There's a spare column and a spare row, for the light that's shared past the last.
-fn Area.index(self, column: Int, row: Int) -> Int { row * (@columns + 1) + column }
+fn index_in(field: Region, column: Int, row: Int) -> Int { row * (field.columns + 1) + column }
 
 // Shares a weight among the four cells around a place.
-inline fn share(edit light: [F32], field: Area, place: Cells, weight: F32) {
+inline fn share(edit light: [F32], field: Region, place: Cells, weight: F32) {
   (column, east) = neighbor(place.x, field.columns)
   (row, north) = neighbor(place.y, field.rows)
-  (at, above) = (field.index(column, row), field.index(column, row + 1))
+  (at, above) = (index_in(field, column, row), index_in(field, column, row + 1))
   light[at] += weight * (1.0 - north) * (1.0 - east)
   light[above] += weight * north * (1.0 - east)
   light[at + 1] += weight * (1.0 - north) * east
@@ -164,11 +154,12 @@ pub type Tally { cells: Int = 0, first: F64 = 0.0, second: F64 = 0.0, product: F
 
 pub fn Tally.new() -> Tally { Tally {} }
 
-pub fn Tally.add(edit self, nets: Nets, area: Area) {
-  @cells += area.columns * area.rows
-  for row in 0..area.rows {
-    start = nets.field.index(area.west - nets.field.west, area.south - nets.field.south + row)
-    for at in start..start + area.columns {
+pub fn Tally.add(edit self, nets: Nets, region: Region) {
+  @cells += region.columns * region.rows
+  for row in 0..region.rows {
+    start =
+      index_in(nets.field, region.west - nets.field.west, region.south - nets.field.south + row)
+    for at in start..start + region.columns {
       (first, second) = (F64(nets.first[at]), F64(nets.second[at]))
       @first += first
       @second += second
