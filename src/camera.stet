@@ -2,9 +2,9 @@
 import ./optics { Color }
 import ./pool { Pool }
 import ./scene { Misfit, Pixels, Point, View }
+import ./scout { Scout }
 import ./space { Ray, Vec, bearing, unit, vec }
 import ./study { Study }
-import ./sunlit { Sunlit }
 
 // A view of the whole basin is kept if it shows this share of the net that a close one would.
 const enough_net = 0.1
@@ -40,9 +40,9 @@ pub fn Camera.of(study: Study) -> Camera {
   is_in_middle = view.toward is none and eye == target
   camera = Camera.aimed(view, eye, if is_in_middle { eye + sunlight } else { target })
   if view.from is not none or view.toward is not none { return camera }
-  sunlit = Sunlit.of(study)
-  close = close_view(study, sunlit) else return camera
-  if camera.net(sunlit) >= enough_net * close.net(sunlit) { camera } else { close }
+  scout = Scout.of(study)
+  close = close_view(study, scout) else return camera
+  if camera.net(scout) >= enough_net * close.net(scout) { camera } else { close }
 }
 
 fn Camera.aimed(view: View, eye: Vec, target: Vec) -> Camera {
@@ -64,12 +64,12 @@ fn Camera.aimed(view: View, eye: Vec, target: Vec) -> Camera {
 fn point(place: Point) -> Vec { vec(place[0], place[1], place[2]) }
 
 // Looks all round each sunlit top, for a view that stands well back and is still full of its net.
-fn close_view(study: Study, sunlit: Sunlit) -> Camera? {
+fn close_view(study: Study, scout: Scout) -> Camera? {
   var best: Camera? = none, highest = 0.0
-  for _, top in sunlit.tops {
+  for _, top in scout.tops {
     for (eye, liking) in places_around(study, top.middle) {
       camera = Camera.aimed(study.scene.view, eye, top.middle)
-      score = liking * camera.net(sunlit)
+      score = liking * camera.net(scout)
       if score > highest {
         best = camera
         highest = score
@@ -102,11 +102,11 @@ fn places_around(study: Study, target: Vec) -> List<(Vec, F64)> {
 }
 
 // Adds up the net that shows at 8 by 8 places in the picture.
-fn Camera.net(self, sunlit: Sunlit) -> F64 {
+fn Camera.net(self, scout: Scout) -> F64 {
   var total = 0.0
   for at in 0..64 {
     (right, down) = ((F64(at % 8) + 0.5) / 8.0, (F64(at / 8) + 0.5) / 8.0)
-    total += sunlit.net_along(@ray(right * F64(@width), down * F64(@height)))
+    total += scout.net_along(@ray(right * F64(@width), down * F64(@height)))
   }
 
   total

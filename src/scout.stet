@@ -1,4 +1,4 @@
-// Finds where the net plays on the floor and the tops, so that a view of it can be chosen.
+// Scouts for the camera: finds roughly where the net plays on the floor and the tops.
 import ./account { sunlit_share }
 import ./exposure { Exposure }
 import ./gauge { Gauge }
@@ -21,38 +21,39 @@ const sight = 20.0
 pub data Top { middle: Vec, contrast: F64 }
 
 // `tops` has each part whose top is sunlit. The basin's is its floor.
-pub type Sunlit {
+pub type Scout {
   pub readonly tops: Map<Size, Top>,
   pool: Pool,
   exposure: Exposure,
   deck_density: F64,
 }
 
-pub fn Sunlit.of(study: Study) -> Sunlit {
+pub fn Scout.of(study: Study) -> Scout {
   basin = study.scene.basin
   grain = max(study.scene.grain, (basin.length * basin.width / rough_cells).sqrt())
   rough = Study.of(Scene { ..study.scene, grain })
-  var sunlit = Sunlit {
+  var scout = Scout {
     tops: Map(),
     pool: rough.pool,
     exposure: rough.expose(0),
     deck_density: rough.sunlight.deck_density(),
   }
 
+  // Ranking the tops needs no survey, so one square of the first frame will do.
   gauge = Gauge.on_sample(study, 0)
   for part in 0..study.pool.parts.size {
-    middle = sunlit.middle(part) else continue
-    sunlit.tops[part] = Top {
+    middle = scout.middle(part) else continue
+    scout.tops[part] = Top {
       middle,
       contrast: max(gauge.pattern(middle.z).contrast(), least_contrast),
     }
   }
 
-  sunlit
+  scout
 }
 
 // Returns none if no cell of the top is both sunlit and under open water.
-fn Sunlit.middle(self, part: Size) -> Vec? {
+fn Scout.middle(self, part: Size) -> Vec? {
   box = @pool.parts[part]
   sheet = @exposure.sheet(part, :green, :up)
   down = if box.kind == :basin { 1.0 } else { 0.0 }
@@ -75,8 +76,11 @@ fn Sunlit.middle(self, part: Size) -> Vec? {
   bright.map(cell => cell.0).min_by(place => (place - moment / total).length())
 }
 
-// Returns the light at a place on a top, as a share of the deck's, or 0 if it isn't sunlit.
-fn Sunlit.light(self, part: Size, place: Vec) -> F64 {
+// Returns the light at a place on a top, as a share of the deck's, or 0 if it's too dim.
+//
+// This is looser than the report's test for sunlit. It blends the cells around the place, and lets
+// speckle pass, since it only weighs one view against another.
+fn Scout.light(self, part: Size, place: Vec) -> F64 {
   (x, y) = @pool.parts[part].on_face(:up, place)
   density = Color.all.sum(color => @exposure.sheet(part, color, :up).density_at(x, y))
   share = density / (F64(Color.all.size) * @deck_density)
@@ -84,7 +88,7 @@ fn Sunlit.light(self, part: Size, place: Vec) -> F64 {
 }
 
 // Returns how strongly the net on a top shows along a line of sight.
-pub fn Sunlit.net_along(self, ray: Ray) -> F64 {
+pub fn Scout.net_along(self, ray: Ray) -> F64 {
   hit = @pool.first_hit(ray)
   top = @tops.get(hit.part) else return 0.0
   if hit.facing != :up or hit.distance > sight { return 0.0 }
