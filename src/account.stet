@@ -1,11 +1,6 @@
 // What became of the sunlight over the whole loop, and where it played.
 import ./exposure { Exposure }
-import ./optics { Color }
 import ./pool { Facing, Pool }
-import ./sheet { Sheet }
-
-// A place counts as sunlit if it gets at least this share of the light on the deck.
-pub const sunlit_share = 0.05
 
 // `sunlit_area` is summed over the frames. `peak` is a multiple of the light on the deck.
 pub data FaceLight {
@@ -44,7 +39,7 @@ pub fn Account.new(pool: Pool) -> Account {
   Account { faces }
 }
 
-pub fn Account.add(edit self, exposure: Exposure, deck_density: F64) {
+pub fn Account.add(edit self, exposure: Exposure) {
   require exposure.faces() == @faces.size
 
   claim @frames == old @frames + 1
@@ -64,13 +59,13 @@ pub fn Account.add(edit self, exposure: Exposure, deck_density: F64) {
   for at, edit face in @faces {
     invariant @faces.sum(each => each.landed) == old @landed + exposure.landed_on_first(at)
 
-    face.add(exposure, deck_density)
+    face.add(exposure)
   }
 }
 
-fn FaceLight.add(edit self, exposure: Exposure, deck_density: F64) {
-  lighting = Lighting.of(exposure, @part, @facing, deck_density)
-  @landed += lighting.red.bundles + lighting.green.bundles + lighting.blue.bundles
+fn FaceLight.add(edit self, exposure: Exposure) {
+  lighting = exposure.lighting(@part, @facing)
+  @landed += lighting.bundles()
 
   var sunlit_cells = 0
   for at in 0..lighting.cells() {
@@ -78,50 +73,5 @@ fn FaceLight.add(edit self, exposure: Exposure, deck_density: F64) {
   }
 
   @sunlit_area += lighting.area(sunlit_cells)
-  @peak = max(@peak, lighting.peak().0)
-}
-
-// The light of all three colors on one face, at one moment.
-pub type Lighting {
-  red: read Sheet,
-  green: read Sheet,
-  blue: read Sheet,
-  share_per_unit: F64,
-  is_speckled: Bool,
-} where red.cells.size == green.cells.size == blue.cells.size
-
-pub fn Lighting.of(exposure: Exposure, part: Size, facing: Facing, deck_density: F64) -> Lighting {
-  claim if facing == :down {
-    every cell in 0..result.cells() { not result.is_sunlit(cell) }
-  }
-
-  red = exposure.sheet(part, :red, facing)
-  Lighting {
-    red,
-    green: exposure.sheet(part, :green, facing),
-    blue: exposure.sheet(part, :blue, facing),
-    share_per_unit: red.density(1) / (F64(Color.all.size) * deck_density),
-    is_speckled: exposure.speckled.has((part, facing)),
-  }
-}
-
-pub fn Lighting.cells(self) -> Size { @red.cells.size }
-
-pub fn Lighting.area(self, cells: Int) -> F64 { F64(cells) * @red.cell_area() }
-
-fn Lighting.light(self, cell: Int) -> Int {
-  @red.cells[cell] + @green.cells[cell] + @blue.cells[cell]
-}
-
-// Returns the brightest cell's share of the light on the deck, and how many bundles that is.
-pub fn Lighting.peak(self) -> (F64, F64) {
-  var brightest = 0
-  for cell in 0..@cells() { brightest = max(brightest, @light(cell)) }
-  (F64(brightest) * @share_per_unit, F64(brightest) / F64(sheet.bundle_weight))
-}
-
-pub fn Lighting.is_sunlit(self, cell: Int) -> Bool {
-  claim if result { @light(cell) != 0 }
-
-  not @is_speckled and F64(@light(cell)) * @share_per_unit >= sunlit_share
+  @peak = max(@peak, lighting.peak().share)
 }

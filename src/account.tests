@@ -1,3 +1,4 @@
+import ./optics { Color }
 import ./samples { Block }
 import ./scene { Ledge, Line, Ripple, Scene, Step, Sun, Timing }
 import ./study { Study }
@@ -6,9 +7,7 @@ const two_frames: Timing = Timing { frames: 2 }
 
 pub fn account_of(study: Study) -> Account {
   var account = Account(study.pool)
-  for frame in 0..study.water.frames {
-    account.add(study.expose(frame), study.sunlight.deck_density())
-  }
+  for frame in 0..study.water.frames { account.add(study.expose(frame)) }
 
   account
 }
@@ -56,7 +55,7 @@ test "a face adds up its bundles and its sunlit cells over the frames, and keeps
   // Frame 4 has the highest peak, so it's added neither first nor last.
   for frame in [0, 1, 4, 2, 3] {
     exposure = study.expose(frame)
-    account.add(exposure, study.sunlight.deck_density())
+    account.add(exposure)
     landed += Color.all.sum(color => exposure.sheet(0, color, :up).bundles)
 
     // On the deck, 48 bundles would fall on each cell.
@@ -143,7 +142,7 @@ test "a face keeps all its sunlit cells if ripples really light a little of it, 
 
   exposure = study.expose(0)
   var account = Account(study.pool)
-  account.add(exposure, study.sunlight.deck_density())
+  account.add(exposure)
   face = account.faces[Int(facing)]
   cells = shares_on(study, exposure, face).count(light => light >= 0.05)
   expect cells > 0
@@ -165,6 +164,6 @@ test "a thin line keeps its sunlit cells, though its few bundles miss the places
   })
 
   var account = Account(study.pool)
-  account.add(study.expose(0), study.sunlight.deck_density())
+  account.add(study.expose(0))
   expect account.faces[6 + Int(Facing.south)].sunlit_area > 0.0
 }

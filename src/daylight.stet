@@ -27,12 +27,11 @@ pub fn follow(study: Study, place: Site, day: Day) -> Daylight {
   // one-frame run of its own sun.
   claim result.findings.size == Hours.add.calls.size == Average.add.calls.size == listed.size
   claim every at, finding in result.findings { identical(finding.slot, listed[at]) }
-  claim before Hours.add(_, period, exposure, deck_density) {
+  claim before Hours.add(_, period, exposure) {
     at = Hours.add.calls.size
     at < listed.size
       and period == listed[at].period
       and identical(exposure, one_frame(study.scene, listed[at].sun).expose(0))
-      and identical(deck_density, one_frame(study.scene, listed[at].sun).sunlight.deck_density())
   }
 
   claim before Average.add(_, slot, survey) {
@@ -49,7 +48,7 @@ pub fn follow(study: Study, place: Site, day: Day) -> Daylight {
   var tally = Hours(study.pool, study.scene.grain)
   for slot in slots.lit(place, day, study.scene.sun.width) {
     moment = one_frame(study.scene, slot.sun)
-    tally.add(slot.period, moment.expose(0), moment.sunlight.deck_density())
+    tally.add(slot.period, moment.expose(0))
     survey = contrast.measure(moment)
     average.add(slot, survey)
     findings.push(Finding {

@@ -1,5 +1,4 @@
 // What became of all the sunlight at one moment.
-import ./account { Lighting }
 import ./optics { Color }
 import ./pool { Facing, Pool }
 import ./probe { Place, Probe }
@@ -7,6 +6,7 @@ import ./ripples { Surface }
 import ./sheet { Sheet }
 import ./speckle { Selection }
 import ./sunlight { Fate, Landing, Sunlight }
+import ./sunlit { Lighting }
 
 const colors = Color.all.size
 const facings = Facing.all.size
@@ -18,6 +18,7 @@ pub type Exposure {
   pub readonly reflected: Int = 0,
   pub readonly absorbed: Int = 0,
   pub readonly landed: Int = 0,
+  pub readonly deck_density: F64,  // the bundles of one color for a square meter of the deck
   sheets: List<Sheet>,
   pub readonly speckled: List<(Size, Facing)> = [],
 }
@@ -33,6 +34,7 @@ pub type Exposure {
 pub fn Exposure.of(pool: Pool, sunlight: Sunlight, surface: Surface) -> Exposure {
   claim result.bundles == sunlight.spots.size * colors
   claim result.faces() == pool.parts.size * facings
+  claim identical(result.deck_density, sunlight.deck_density())
 
   // Each color of each spot is recorded in its turn, with the fate that it was traced to.
   claim before Exposure.record(so_far, _, color, fate) {
@@ -41,7 +43,7 @@ pub fn Exposure.of(pool: Pool, sunlight: Sunlight, surface: Surface) -> Exposure
       and identical(fate, sunlight.fate(pool, sunlight.arrive(pool, surface, spot), spot, color))
   }
 
-  var exposure = Exposure.dark(pool, sunlight.grain)
+  var exposure = Exposure.dark(pool, sunlight)
   var selections = List.filled(exposure.faces(), Selection())
   for spot in sunlight.spots {
     arrival = sunlight.arrive(pool, surface, spot)
@@ -68,8 +70,7 @@ fn Exposure.find_speckled(
   var speckled = List<(Size, Facing)>()
   for part in 0..pool.parts.size {
     for facing in Facing.all {
-      (share, bundles) = Lighting.of(self, part, facing, sunlight.deck_density()).peak()
-      if not speckle.is_doubtful(share, bundles) { continue }
+      if not speckle.is_doubtful(@lighting(part, facing).peak()) { continue }
       places = selections[face_index(part, facing)].landings + speckle.all_over(pool, part, facing)
       if speckle.is_dim(places, Probe(pool, surface, sunlight.disc)) {
         speckled.push((part, facing))
@@ -80,7 +81,7 @@ fn Exposure.find_speckled(
   speckled
 }
 
-fn Exposure.dark(pool: Pool, grain: F64) -> Exposure {
+fn Exposure.dark(pool: Pool, sunlight: Sunlight) -> Exposure {
   claim result.bundles == 0
   claim result.sheets.size == pool.parts.size * facings * colors
 
@@ -88,11 +89,11 @@ fn Exposure.dark(pool: Pool, grain: F64) -> Exposure {
   for part in pool.parts {
     for facing in Facing.all {
       (width, height) = part.on_face(facing, part.high)
-      for _ in Color.all { sheets.push(Sheet(width, height, grain)) }
+      for _ in Color.all { sheets.push(Sheet(width, height, sunlight.grain)) }
     }
   }
 
-  Exposure { sheets }
+  Exposure { deck_density: sunlight.deck_density(), sheets }
 }
 
 fn Exposure.record(edit self, pool: Pool, color: Color, fate: Fate) {
@@ -150,6 +151,20 @@ pub fn Exposure.sheet(self, part: Size, color: Color, facing: Facing) -> read Sh
   }
 
   @sheets[sheet_index(part, color, facing)]
+}
+
+pub fn Exposure.lighting(self, part: Size, facing: Facing) -> Lighting {
+  claim if facing == :down {
+    every cell in 0..result.cells() { not result.is_sunlit(cell) }
+  }
+
+  Lighting(
+    @sheet(part, :red, facing),
+    @sheet(part, :green, facing),
+    @sheet(part, :blue, facing),
+    @deck_density,
+    @speckled.has((part, facing)),
+  )
 }
 
 pub fn Exposure.faces(self) -> Int { @sheets.size / colors }

@@ -1,10 +1,10 @@
 // How long each cell of each face is sunlit over a day.
-import ./account { Lighting }
 import ./exposure { Exposure }
 import ./local_time { LocalTime }
 import ./pool { Facing, Pool }
 import ./sheet
 import ./slots { Period }
+import ./sunlit { Lighting }
 
 // When a face is sunlit, from first to last, and the earliest slot in which the most of it is.
 pub data Sunshine { from: LocalTime, until: LocalTime, largest_area: F64, largest_in: Period }
@@ -45,14 +45,14 @@ pub fn Hours.new(pool: Pool, grain: F64) -> Hours {
 }
 
 // Slots have to be added in order.
-pub fn Hours.add(edit self, period: Period, exposure: Exposure, deck_density: F64) {
+pub fn Hours.add(edit self, period: Period, exposure: Exposure) {
   claim @minutes == old @minutes + period.minutes()
 
   // Each cell earns the slot's length if it's sunlit, and otherwise nothing.
   claim @faces.size == old @faces.size
   claim every at, face in @faces {
     was = (old @faces)[at]
-    face.has_earned(was, period, Lighting.of(exposure, was.part, was.facing, deck_density))
+    face.has_earned(was, period, exposure.lighting(was.part, was.facing))
   }
 
   @minutes += period.minutes()
@@ -60,10 +60,10 @@ pub fn Hours.add(edit self, period: Period, exposure: Exposure, deck_density: F6
     invariant every at in done..@faces.size { identical(@faces[at], (old @faces)[at]) }
     invariant every at in 0..done {
       was = (old @faces)[at]
-      @faces[at].has_earned(was, period, Lighting.of(exposure, was.part, was.facing, deck_density))
+      @faces[at].has_earned(was, period, exposure.lighting(was.part, was.facing))
     }
 
-    face.add(period, Lighting.of(exposure, face.part, face.facing, deck_density))
+    face.add(period, exposure.lighting(face.part, face.facing))
   }
 }
 

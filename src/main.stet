@@ -114,9 +114,7 @@ fn save_loop(study: Study, camera: Camera, folder: Path) -> Account {
   claim if succeeds { flipbook.page.calls.size == frames }
 
   // Each frame's light is added to the account once.
-  claim before Account.add(account, exposure, _) {
-    identical(exposure, study.expose(account.frames))
-  }
+  claim before Account.add(account, exposure) { identical(exposure, study.expose(account.frames)) }
 
   claim if succeeds { result.frames == frames }
 
@@ -151,7 +149,7 @@ fn save_frames(
     for at, (exposure, picture) in batch {
       invariant account.frames == io.save.calls.size == flipbook.page.calls.size == first + at
 
-      account.add(exposure, study.sunlight.deck_density())
+      account.add(exposure)
       io.save(view_path(folder, first + at, timing.frames), picture.ppm())
       add(flipbook.page(picture, first + at, timing))
     }

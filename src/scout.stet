@@ -1,5 +1,4 @@
 // Scouts for the camera: finds roughly where the net plays on the floor and the tops.
-import ./account { sunlit_share }
 import ./exposure { Exposure }
 import ./gauge { Gauge }
 import ./optics { Color }
@@ -7,6 +6,7 @@ import ./pool { Pool }
 import ./scene { Scene }
 import ./space { Ray, Vec, vec }
 import ./study { Study }
+import ./sunlit
 
 // The first frame is traced at a grain that gives the floor no more cells than this.
 const rough_cells = 10_000.0
@@ -21,23 +21,13 @@ const sight = 20.0
 pub data Top { middle: Vec, contrast: F64 }
 
 // `tops` has each part whose top is sunlit. The basin's is its floor.
-pub type Scout {
-  pub readonly tops: Map<Size, Top>,
-  pool: Pool,
-  exposure: Exposure,
-  deck_density: F64,
-}
+pub type Scout { pub readonly tops: Map<Size, Top>, pool: Pool, exposure: Exposure }
 
 pub fn Scout.of(study: Study) -> Scout {
   basin = study.scene.basin
   grain = max(study.scene.grain, (basin.length * basin.width / rough_cells).sqrt())
   rough = Study.of(Scene { ..study.scene, grain })
-  var scout = Scout {
-    tops: Map(),
-    pool: rough.pool,
-    exposure: rough.expose(0),
-    deck_density: rough.sunlight.deck_density(),
-  }
+  var scout = Scout { tops: Map(), pool: rough.pool, exposure: rough.expose(0) }
 
   // Ranking the tops needs no survey, so one square of the first frame will do.
   gauge = Gauge.on_sample(study, 0)
@@ -82,9 +72,8 @@ fn Scout.middle(self, part: Size) -> Vec? {
 // speckle pass, since it only weighs one view against another.
 fn Scout.light(self, part: Size, place: Vec) -> F64 {
   (x, y) = @pool.parts[part].on_face(:up, place)
-  density = Color.all.sum(color => @exposure.sheet(part, color, :up).density_at(x, y))
-  share = density / (F64(Color.all.size) * @deck_density)
-  if share >= sunlit_share { share } else { 0.0 }
+  share = @exposure.lighting(part, :up).share_at(x, y)
+  if sunlit.is_enough(share) { share } else { 0.0 }
 }
 
 // Returns how strongly the net on a top shows along a line of sight.

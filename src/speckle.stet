@@ -2,12 +2,12 @@
 //
 // Three bundles are enough to make a cell sunlit, and even on a dim face, some cell will get three.
 import random
-import ./account { sunlit_share }
 import ./blur { golden_turn }
 import ./outline { outward }
 import ./pool { Facing, Pool }
 import ./probe { Place, Probe }
 import ./space { vec }
+import ./sunlit { Peak }
 
 // A probe is sure to tell this share of the deck's light from both 2.5% and 5%.
 const real_share = 0.03
@@ -42,9 +42,9 @@ pub fn Selection.offer(edit self, landing: Place) {
   @to_skip = @stride - 1
 }
 
-// Says whether a face's brightest cell, with this share and these bundles, may be sunlit by chance.
-pub fn is_doubtful(share: F64, bundles: F64) -> Bool {
-  share >= sunlit_share and (share < sure_share or bundles < sure_bundles)
+// Says whether a face's brightest cell may be sunlit by chance.
+pub fn is_doubtful(peak: Peak) -> Bool {
+  sunlit.is_enough(peak.share) and (peak.share < sure_share or peak.bundles < sure_bundles)
 }
 
 // Returns places that are spread over a face, since a thin one may have no bundle where it's lit.

@@ -71,7 +71,7 @@ fn Sight.direct(self, hit: Hit, color: Color, x: F64, y: F64) -> F64 {
     density = (sheet.density_at(x, y - grain) + density + sheet.density_at(x, y + grain)) / 3.0
   }
 
-  density / @study.sunlight.deck_density()
+  density / @exposure.deck_density
 }
 
 fn soft_light(depth: F64) -> Light {
