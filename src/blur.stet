@@ -7,21 +7,15 @@ import ./optics { Color }
 import ./sheet { Sheet }
 import ./space { Vec, vec }
 
-// This many places are spread over the disc, like the seeds of a sunflower.
+// This many places are spread over the disc.
 const places = 512
-pub const golden_turn = 0.3819660112501051
 
 // How far each place's net is moved from the middle's, for each meter of depth.
 pub type Blur { shifts: List<Vec> }
 
 pub fn Blur.of(sun: Disc) -> Blur? {
   if sun.is_point { return none }
-  shifts = List.filled_by(places, at => {
-    place = disc.place((F64(at) + 0.5) / F64(places), F64(at) * golden_turn)
-    slide(sun.beam(place)) - slide(sun.middle)
-  })
-
-  Blur { shifts }
+  Blur { shifts: sun.spread_beams(places).map(beam => slide(beam) - slide(sun.middle)) }
 }
 
 // Returns how far a beam's green light moves under still water, for each meter of depth.

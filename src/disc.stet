@@ -6,7 +6,7 @@ import math { tau }
 import vectors { vec2 }
 import ./optics
 import ./scene { Sun }
-import ./space { Vec, bearing, vec }
+import ./space { Vec, bearing, golden_turn, vec }
 
 // A place on the disc, in a circle whose radius is one.
 pub type Place = vectors.Vec2<F64>
@@ -45,4 +45,9 @@ pub fn Disc.beam(self, from: Place) -> Vec {
   if @is_point { return @middle }
   level = @center + @across * from.x + @along * from.y
   vec(level.x, level.y, (1.0 - level.length_squared()).sqrt())
+}
+
+// Returns the light from places that are spread evenly over the disc, like a sunflower's seeds.
+pub fn Disc.spread_beams(self, count: Int) -> List<Vec> {
+  List.filled_by(count, at => @beam(place((F64(at) + 0.5) / F64(count), F64(at) * golden_turn)))
 }

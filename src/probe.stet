@@ -2,7 +2,6 @@
 // Unlike a cell's few bundles, that doesn't depend on the grain.
 import math { pi }
 import random
-import ./blur { golden_turn }
 import ./disc { Disc }
 import ./optics { Color }
 import ./outline { outward }
@@ -16,6 +15,18 @@ const least_radius: F64 = 0.05.to_radians()
 
 // The light is known to a twentieth once this many samples of the surface have glinted.
 const enough_glints = 400
+
+// A search is repeated with its samples this many times closer, so about nine times as many glint.
+const refinement = 3.0
+
+// One glint in the first search is enough by the fourth, at that rate.
+const most_searches = 4
+
+// The first search has this many samples along a glint's radius, so that some fifty of them glint.
+const samples_per_radius = 5.0
+
+// Above the waterline, the light is averaged over this many beams from the sun's disc.
+const dry_beams = 64
 
 // A probe looks at no more of the surface than this many places, which take about a second.
 const most_work = 5_000_000
@@ -52,23 +63,22 @@ pub fn Probe.finds(edit self, share: F64, place: Place) -> Bool {
   depth = place.point.z - @surface.above(place.point).0.z
   if not is_less(0.0, depth) { return @dry_light(place) >= share }
 
-  // Some fifty samples glint at first, and then there are more for as long as they find the light.
-  var spacing = depth * @radius * @sun.middle.z.sqrt() / 5.0
-  for finished in 0..4 {
+  // The samples get closer for as long as they find the light.
+  var spacing = depth * @radius * @sun.middle.z.sqrt() / samples_per_radius
+  for finished in 0..most_searches {
     search = @search(place, spacing)
     if @is_spent() { return finished > 0 }
     if search.light < share { return false }
     if search.glints >= enough_glints { break }
-    spacing /= 3.0
+    spacing /= refinement
   }
 
   true
 }
 
 fn Probe.dry_light(self, place: Place) -> F64 {
-  beams =
-    List.filled_by(64, at => @sun.beam(disc.place((F64(at) + 0.5) / 64.0, F64(at) * golden_turn)))
-  beams.sum(beam => max(-beam.dot(outward(place.facing)), 0.0) / beam.z) / 64.0
+  beams = @sun.spread_beams(dry_beams)
+  beams.sum(beam => max(-beam.dot(outward(place.facing)), 0.0) / beam.z) / F64(dry_beams)
 }
 
 // The light found so far at a place, by samples of the surface that are `spacing` apart.

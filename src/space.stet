@@ -3,6 +3,9 @@ import vectors
 
 pub type Vec = vectors.Vec3<F64>
 
+// Steps of this share of a turn never repeat, and any number of them are spread evenly around it.
+pub const golden_turn = 0.3819660112501051
+
 // `direction` has a length of one.
 pub data Ray { origin: Vec, direction: Vec }
 

@@ -2,11 +2,10 @@
 //
 // Three bundles are enough to make a cell sunlit, and even on a dim face, some cell will get three.
 import random
-import ./blur { golden_turn }
 import ./outline { outward }
 import ./pool { Facing, Pool }
 import ./probe { Place, Probe }
-import ./space { vec }
+import ./space { golden_turn, vec }
 import ./sunlit { Peak }
 
 // A probe is sure to tell this share of the deck's light from both 2.5% and 5%.
