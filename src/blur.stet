@@ -3,9 +3,9 @@
 // Each place on the disc casts nearly the same net, moved a little to one side. Adding up moved
 // copies of one net needs no more rays than a point does, and smooths their speckle too.
 import ./disc { Disc }
-import ./optics { Color }
+import ./optics { slide }
 import ./sheet { Sheet }
-import ./space { Vec, vec }
+import ./space { Vec }
 
 // This many places are spread over the disc.
 const places = 512
@@ -16,12 +16,6 @@ pub type Blur { shifts: List<Vec> }
 pub fn Blur.of(sun: Disc) -> Blur? {
   if sun.is_point { return none }
   Blur { shifts: sun.spread_beams(places).map(beam => slide(beam) - slide(sun.middle)) }
-}
-
-// Returns how far a beam's green light moves under still water, for each meter of depth.
-pub fn slide(beam: Vec) -> Vec {
-  bent = Color.green.refract(beam, vec(0.0, 0.0, 1.0))
-  bent / bent.z
 }
 
 // Returns the whole disc's light in each cell that's inside a square's margin, row by row. `depth`

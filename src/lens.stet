@@ -1,5 +1,4 @@
 // The surface at one moment, as a lens for green light from the sun's middle.
-import ./blur
 import ./optics { Color }
 import ./ripples { Frame, Surface }
 import ./space { Ray, Vec }
@@ -17,7 +16,7 @@ pub fn Lens.at(study: Study, frame: Frame) -> Lens {
     surface: study.water.surface(frame),
     beam,
     lift: per_meter_of_depth(beam) * study.water.highest_crest(),
-    still: blur.slide(beam),
+    still: optics.slide(beam),
   }
 }
 

@@ -1,6 +1,7 @@
 // The maps: each surface in the day's table, with every cell shaded by its hours of sun.
 import markup
 import unicode
+import ./chart { background, pale, ticks }
 import ./daylight { Daylight }
 import ./embedding
 import ./hours { FaceHours }
@@ -10,7 +11,6 @@ import ./pool { Pool }
 import ./report { in_hours }
 import ./scene { is_less }
 import ./space { vec }
-import ./strip { pale, ticks }
 
 // The layout, in pixels. Each map is as large as fits in a square box.
 const maps_per_row = 3
@@ -62,7 +62,7 @@ pub fn svg(pool: Pool, day: Daylight) -> Text {
     <title>{title}</title>
     <pattern id="buried" width="6" height="6" patternUnits="userSpaceOnUse"
       patternTransform="rotate(45)"><rect width="3" height="6" fill="#a39a94"/></pattern>
-    <rect width="100%" height="100%" fill="#06202f"/>
+    <rect width="100%" height="100%" fill="{background}"/>
     <text x="{left}" y="48" font-size="22" fill="#ffffff">{title}</text>
     {key(most)}
     {maps}

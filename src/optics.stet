@@ -37,6 +37,15 @@ pub fn Color.refract(self, beam: Vec, normal: Vec) -> Vec {
   (beam + normal * pull) / @index
 }
 
+// Returns the direction that a beam's green light takes under still water.
+pub fn under_still_water(beam: Vec) -> Vec { Color.green.refract(beam, vec(0.0, 0.0, 1.0)) }
+
+// Returns how far that light moves, for each meter of depth.
+pub fn slide(beam: Vec) -> Vec {
+  bent = under_still_water(beam)
+  bent / bent.z
+}
+
 // Returns the beam in the air that's refracted into this direction, if there's one.
 pub fn Color.unbend(self, direction: Vec, normal: Vec) -> Vec? {
   inward = @index * direction.dot(normal)

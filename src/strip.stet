@@ -1,5 +1,6 @@
 // The strip: the pattern at several depths side by side, above a graph of contrast against depth.
 import markup
+import ./chart { background, pale, ticks }
 import ./contrast { Reading, Survey }
 import ./coverage { Coverage }
 import ./embedding
@@ -26,7 +27,6 @@ const graph_top = 370.0
 const graph_bottom = 560.0
 
 const gold: Str = "#ffd166"
-pub const pale: Str = "#a9d6e5"
 
 pub fn svg(study: Study, survey: Survey) -> Text {
   // The tiles are chosen around the survey's own sharpest depth.
@@ -45,7 +45,7 @@ pub fn svg(study: Study, survey: Survey) -> Text {
     <svg xmlns="http://www.w3.org/2000/svg" viewBox="0 0 {width + 2.0 * left} 620"
       font-family="sans-serif" font-size="14" fill="{pale}">
     <title>Contrast at each depth</title>
-    <rect width="100%" height="100%" fill="#06202f"/>
+    <rect width="100%" height="100%" fill="{background}"/>
     <text x="{left}" y="48" font-size="22" fill="#ffffff">{verdict(survey)}</text>
     <text x="{left}" y="74">Each square is {gauge.meters_across().round_to(3)} m across, in open water,
       and all are shown at the same average brightness.</text>
@@ -154,16 +154,6 @@ fn Graph.axes(self) -> Html {
     <text x="{left + width / 2.0}" y="{graph_bottom + 46.0}" text-anchor="middle">Contrast
       (the standard deviation of the brightness over its mean) against depth</text>
     """
-}
-
-// Returns round numbers from `start` up to `end`, with at most `most` steps between them.
-pub fn ticks(end: F64, most: F64, start: F64 = 0.0) -> List<F64> {
-  span = end - start
-  power = 10.0.pow((span / most).log10().floor())
-  step = power * ([1.0, 2.0, 5.0].first_where(factor => power * factor * most >= span) else 10.0)
-  first = (start / step - 1e-9).ceil().to_int() else panic("an axis has a length")
-  last = (end / step + 1e-9).floor().to_int() else panic("an axis has a length")
-  List.filled_by(last - first + 1, at => (F64(first + at) * step).round_to(6))
 }
 
 fn Graph.curve(self, survey: Survey) -> Html {

@@ -10,15 +10,6 @@ test "the tiles run from shallow to deep, with none twice" (readings: Count, pic
   expect shown.all(at => 0 <= at < readings)
 }
 
-test "an axis is marked at round numbers" {
-  expect ticks(1.9, 5.0) == [0.0, 0.5, 1.0, 1.5]
-  expect ticks(0.3, 5.0) == [0.0, 0.1, 0.2, 0.3]
-  expect ticks(40.0, 5.0) == [0.0, 10.0, 20.0, 30.0, 40.0]
-  expect ticks(9.0, 4.0, start: 5.5) == [6.0, 7.0, 8.0, 9.0]
-  expect ticks(2.0, 5.0, start: -0.05) == [0.0, 0.5, 1.0, 1.5, 2.0]
-  expect ticks(0.9, 1.0, start: 0.1).is_empty()
-}
-
 test "the sharpest depth is named, and is the only one in gold" {
   study = Study.of(Scene { ..samples.still(1.0, 1.0, 3.0), gauge: Gauging { patch: 0.2 } })
   readings = [(1.0, 200_000), (2.0, 900_000), (3.0, 500_000)].map(((depth, millionths)) => Reading {

@@ -6,9 +6,9 @@
 import parallel
 import random
 import vectors { vec2 }
-import ./blur
 import ./disc
 import ./lens { Lens }
+import ./optics
 import ./region { Region }
 import ./ripples { Frame }
 import ./scene { Scene }
@@ -45,7 +45,7 @@ pub fn Sweep.at(study: Study, frame: Frame, region: Region, margin: Int, density
 // plots, and the two sets' seams are half a plot apart. A thin layer leaves out plots by lot.
 fn trace(study: Study, frame: Frame, field: Region, density: F64, set: Int) -> List<Track> {
   (grain, sun) = (study.scene.grain, study.sunlight.disc)
-  (lens, still) = (Lens.at(study, frame), blur.slide(sun.middle))
+  (lens, still) = (Lens.at(study, frame), optics.slide(sun.middle))
   half = half_plot(study.scene)
   layers = density.ceil().to_int() else panic("the density is finite")
   seed = mixed([frame, field.west, field.south, set])
@@ -62,7 +62,7 @@ fn trace(study: Study, frame: Frame, field: Region, density: F64, set: Int) -> L
       beam = sun.beam(disc.place(lots.float(), lots.float()))
       tracks.push(Track {
         aim: level(in_field),
-        shift: level((blur.slide(beam) - still) / grain),
+        shift: level((optics.slide(beam) - still) / grain),
         offset: level((vec(ray.x, ray.y, 0.0) - aim) / grain),
         stray: level(vec(ray.east, ray.north, 0.0) / grain),
       })
