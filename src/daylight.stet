@@ -27,10 +27,10 @@ pub fn follow(study: Study, place: Site, day: Day) -> Daylight {
   // one-frame run of its own sun.
   claim result.findings.size == Hours.add.calls.size == Average.add.calls.size == listed.size
   claim every at, finding in result.findings { identical(finding.slot, listed[at]) }
-  claim before Hours.add(_, period, exposure) {
+  claim before Hours.add(_, interval, exposure) {
     at = Hours.add.calls.size
     at < listed.size
-      and period == listed[at].period
+      and interval == listed[at].interval
       and identical(exposure, one_frame(study.scene, listed[at].sun).expose(0))
   }
 
@@ -42,13 +42,13 @@ pub fn follow(study: Study, place: Site, day: Day) -> Daylight {
   }
 
   // So no place gets more hours than the listed slots last, by the claim on Hours.
-  claim result.hours.minutes == result.findings.sum(finding => finding.slot.period.minutes())
+  claim result.hours.minutes == result.findings.sum(finding => finding.slot.interval.minutes())
 
   var findings = List<Finding>(), average = Average {}
   var tally = Hours(study.pool, study.scene.grain)
   for slot in slots.lit(place, day, study.scene.sun.width) {
     moment = one_frame(study.scene, slot.sun)
-    tally.add(slot.period, moment.expose(0))
+    tally.add(slot.interval, moment.expose(0))
     survey = contrast.measure(moment)
     average.add(slot, survey)
     findings.push(Finding {
@@ -80,7 +80,7 @@ type Average { sums: List<(F64, F64)> = [], weight: F64 = 0.0 }
 
 // A slot weighs as much as the light that falls on the pool in it.
 fn Average.add(edit self, slot: Slot, survey: Survey) {
-  weight = F64(slot.period.minutes()) * slot.sun.elevation.to_radians().sin()
+  weight = F64(slot.interval.minutes()) * slot.sun.elevation.to_radians().sin()
   if @sums.is_empty() { @sums = survey.readings.map(reading => (reading.depth, 0.0)) }
   for at, reading in survey.readings { @sums[at].1 += weight * F64(reading.millionths) }
   @weight += weight

@@ -5,11 +5,11 @@ import ./optics { Color }
 import ./samples { Block, day_of }
 import ./scene { Gauging, Ledge }
 import ./site { Turn }
-import ./slots { Period }
+import ./slots { Interval }
 
 fn slot_of(minutes: Int, elevation: F64) -> Slot {
-  period = Period { from: LocalTime { minutes: 0 }, to: LocalTime { minutes } }
-  Slot { period, sun: Sun { elevation, azimuth: 0.0 } }
+  interval = Interval { from: LocalTime { minutes: 0 }, to: LocalTime { minutes } }
+  Slot { interval, sun: Sun { elevation, azimuth: 0.0 } }
 }
 
 fn survey_of(millionths: [Int]) -> Survey {
@@ -65,7 +65,7 @@ test "in any pool, a cell's minutes are those of the one-frame runs in which it'
 
   day = follow(Study.of(scene), Site { ..samples.nice, turn }, day_of(0, 1150, 250))
   lengths = [250, 250, 250, 150]
-  expect day.findings.map(finding => finding.slot.period.minutes()) == lengths
+  expect day.findings.map(finding => finding.slot.interval.minutes()) == lengths
   runs = day.findings.map(finding => {
     Study.of(Scene { ..scene, sun: finding.slot.sun, timing: Timing { seconds: 1.0, frames: 1 } })
   })
@@ -81,10 +81,10 @@ test "in any pool, a cell's minutes are those of the one-frame runs in which it'
 
     counts = lit.map(cells => cells.count(is_lit => is_lit))
     sunny = [0, 1, 2, 3].filter(slot => counts[slot] > 0)
-    expect face.sunshine?.from == sunny.first().map(slot => day.findings[slot].slot.period.from)
-    expect face.sunshine?.until == sunny.last().map(slot => day.findings[slot].slot.period.to)
+    expect face.sunshine?.from == sunny.first().map(slot => day.findings[slot].slot.interval.from)
+    expect face.sunshine?.until == sunny.last().map(slot => day.findings[slot].slot.interval.to)
     largest = sunny.first_where(slot => counts[slot] == counts.max())
-    expect face.sunshine?.largest_in == largest.map(slot => day.findings[slot].slot.period)
+    expect face.sunshine?.largest_in == largest.map(slot => day.findings[slot].slot.interval)
   }
 }
 

@@ -1,7 +1,7 @@
 // What became of all the sunlight at one moment.
 import ./optics { Color }
 import ./pool { Facing, Pool }
-import ./probe { Place, Probe }
+import ./probe { Probe, Target }
 import ./ripples { Surface }
 import ./sheet { Sheet }
 import ./speckle { Selection }
@@ -51,7 +51,7 @@ pub fn Exposure.of(pool: Pool, sunlight: Sunlight, surface: Surface) -> Exposure
       fate = sunlight.fate(pool, arrival, spot, color)
       exposure.record(pool, color, fate)
       if fate is :landed(Landing { part, facing, point, .. }) {
-        selections[face_index(part, facing)].offer(Place { part, facing, point, color })
+        selections[face_index(part, facing)].offer(Target { part, facing, point, color })
       }
     }
   }
@@ -71,8 +71,8 @@ fn Exposure.find_speckled(
   for part in 0..pool.parts.size {
     for facing in Facing.all {
       if not speckle.is_doubtful(@lighting(part, facing).peak()) { continue }
-      places = selections[face_index(part, facing)].landings + speckle.all_over(pool, part, facing)
-      if speckle.is_dim(places, Probe(pool, surface, sunlight.disc)) {
+      targets = selections[face_index(part, facing)].landings + speckle.all_over(pool, part, facing)
+      if speckle.is_dim(targets, Probe(pool, surface, sunlight.disc)) {
         speckled.push((part, facing))
       }
     }

@@ -3,11 +3,11 @@ import ./exposure { Exposure }
 import ./local_time { LocalTime }
 import ./pool { Facing, Pool }
 import ./sheet
-import ./slots { Period }
+import ./slots { Interval }
 import ./sunlit { Lighting }
 
 // When a face is sunlit, from first to last, and the earliest slot in which the most of it is.
-pub data Sunshine { from: LocalTime, until: LocalTime, largest_area: F64, largest_in: Period }
+pub data Sunshine { from: LocalTime, until: LocalTime, largest_area: F64, largest_in: Interval }
 
 // `minutes` has a count for each cell, laid out as the face's sheets are.
 pub data FaceHours {
@@ -45,55 +45,61 @@ pub fn Hours.new(pool: Pool, grain: F64) -> Hours {
 }
 
 // Slots have to be added in order.
-pub fn Hours.add(edit self, period: Period, exposure: Exposure) {
-  claim @minutes == old @minutes + period.minutes()
+pub fn Hours.add(edit self, interval: Interval, exposure: Exposure) {
+  claim @minutes == old @minutes + interval.minutes()
 
   // Each cell earns the slot's length if it's sunlit, and otherwise nothing.
   claim @faces.size == old @faces.size
   claim every at, face in @faces {
     was = (old @faces)[at]
-    face.has_earned(was, period, exposure.lighting(was.part, was.facing))
+    face.has_earned(was, interval, exposure.lighting(was.part, was.facing))
   }
 
-  @minutes += period.minutes()
+  @minutes += interval.minutes()
   for done, edit face in @faces {
     invariant every at in done..@faces.size { identical(@faces[at], (old @faces)[at]) }
     invariant every at in 0..done {
       was = (old @faces)[at]
-      @faces[at].has_earned(was, period, exposure.lighting(was.part, was.facing))
+      @faces[at].has_earned(was, interval, exposure.lighting(was.part, was.facing))
     }
 
-    face.add(period, exposure.lighting(face.part, face.facing))
+    face.add(interval, exposure.lighting(face.part, face.facing))
   }
 }
 
-spec fn FaceHours.has_earned(self, was: FaceHours, period: Period, lighting: Lighting) -> Bool {
+spec fn FaceHours.has_earned(self, was: FaceHours, interval: Interval, lighting: Lighting) -> Bool {
   (@part, @facing, @minutes.size) == (was.part, was.facing, was.minutes.size)
     and @minutes.size == lighting.cells()
     and every at, minutes in @minutes {
-      minutes == was.minutes[at] + if lighting.is_sunlit(at) { period.minutes() } else { 0 }
+      minutes == was.minutes[at] + if lighting.is_sunlit(at) { interval.minutes() } else { 0 }
     }
 }
 
-fn FaceHours.add(edit self, period: Period, lighting: Lighting) {
+fn FaceHours.add(edit self, interval: Interval, lighting: Lighting) {
   require lighting.cells() == @minutes.size
 
-  claim @has_earned(old self, period, lighting)
+  claim @has_earned(old self, interval, lighting)
 
   var sunlit_cells = 0
   for at, edit minutes in @minutes {
     if lighting.is_sunlit(at) {
-      minutes += u16(period.minutes())
+      minutes += u16(interval.minutes())
       sunlit_cells += 1
     }
   }
 
   if sunlit_cells == 0 { return }
   area = lighting.area(sunlit_cells)
-  alone = Sunshine { from: period.from, until: period.to, largest_area: area, largest_in: period }
+  alone = Sunshine {
+    from: interval.from,
+    until: interval.to,
+    largest_area: area,
+    largest_in: interval,
+  }
+
   so_far = @sunshine else alone
   largest = if area > so_far.largest_area { alone } else { so_far }
-  @sunshine = Sunshine { ..largest, from: so_far.from, until: period.to }
+  @sunshine = Sunshine { ..largest, from: so_far.from, until: interval.to }
 }
 
 // Returns the minutes of the sunniest cell.

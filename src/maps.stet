@@ -5,7 +5,7 @@ import ./chart { background, pale, ticks }
 import ./daylight { Daylight }
 import ./embedding
 import ./hours { FaceHours }
-import ./outline { Area, Edge, Outline }
+import ./outline { Rectangle, Edge, Outline }
 import ./picture { Light, Picture }
 import ./pool { Pool }
 import ./report { in_hours }
@@ -42,9 +42,9 @@ pub fn svg(pool: Pool, day: Daylight) -> Text {
   for row in mapped.chunks(maps_per_row) {
     var tallest = 0.0
     for column, face in row {
-      frame = Frame.of(pool, face, left + F64(column) * column_width, y + heading_height)
-      maps.push(map(pool, face, frame, most))
-      tallest = max(tallest, frame.height)
+      placed = Placement.of(pool, face, left + F64(column) * column_width, y + heading_height)
+      maps.push(map(pool, face, placed, most))
+      tallest = max(tallest, placed.height)
     }
 
     y += heading_height + tallest.ceil() + row_gap
@@ -72,9 +72,9 @@ pub fn svg(pool: Pool, day: Daylight) -> Text {
 }
 
 // Where a map is on the page.
-data Frame { outline: Outline, x: F64, y: F64, width: F64, height: F64 }
+data Placement { outline: Outline, x: F64, y: F64, width: F64, height: F64 }
 
-fn Frame.of(pool: Pool, face: FaceHours, x: F64, y: F64) -> Frame {
+fn Placement.of(pool: Pool, face: FaceHours, x: F64, y: F64) -> Placement {
   outline = Outline.of(pool.parts[face.part], face.facing)
   (wide, tall) = (outline.across.length(), outline.down.length())
 
@@ -82,7 +82,7 @@ fn Frame.of(pool: Pool, face: FaceHours, x: F64, y: F64) -> Frame {
   scale = max(box / max(wide, tall), min(1.0 / wide, tallest_map / tall))
   least = max(wide, tall) / most_slenderness
   (width, height) = (max(wide, least) * scale, max(tall, least) * scale)
-  Frame { outline, x, y, width: width.round_to(6), height: height.round_to(6) }
+  Placement { outline, x, y, width: width.round_to(6), height: height.round_to(6) }
 }
 
 // Says whether a map is widened along one of its edges.
@@ -90,38 +90,38 @@ fn is_stretched(edge: Edge, other: Edge) -> Bool {
   is_less(edge.length() * most_slenderness, other.length())
 }
 
-fn Frame.x_at(self, share: F64) -> F64 { (@x + @width * share).round_to(3) }
+fn Placement.x_at(self, share: F64) -> F64 { (@x + @width * share).round_to(3) }
 
-fn Frame.y_at(self, share: F64) -> F64 { (@y + @height * share).round_to(3) }
+fn Placement.y_at(self, share: F64) -> F64 { (@y + @height * share).round_to(3) }
 
-fn map(pool: Pool, face: FaceHours, frame: Frame, most: Int) -> Html {
+fn map(pool: Pool, face: FaceHours, placed: Placement, most: Int) -> Html {
   name = pool.parts[face.part].face_name(face.facing)
 
   // A long name shrinks to fit its column.
   name_size = min(17.0, box / (0.62 * F64(unicode.display_width(name)))).round_to(1)
-  (across, down) = (frame.outline.across, frame.outline.down)
-  hatching = outline.buried(pool, face.part, face.facing).map(area => frame.hatch(area))
+  (across, down) = (placed.outline.across, placed.outline.down)
+  hatching = outline.buried(pool, face.part, face.facing).map(rectangle => placed.hatch(rectangle))
 
   // The border stands clear of the map, so that it hides no cell.
   """
     <g>
-    <text x="{frame.x}" y="{frame.y - 30.0}" font-size="{name_size}" font-weight="bold"
+    <text x="{placed.x}" y="{placed.y - 30.0}" font-size="{name_size}" font-weight="bold"
       fill="#ffffff">{name}</text>
-    <text x="{frame.x}" y="{frame.y - 12.0}">{extent(across)} across, and {extent(down)} down</text>
-    <path d="M{frame.x - 3.0} {frame.y - 3.0} h{frame.width + 6.0} v{frame.height + 6.0}
-      H{frame.x - 3.0} Z" fill="none" stroke="#3d6a80"/>
-    <image x="{frame.x}" y="{frame.y}" width="{frame.width}" height="{frame.height}"
+    <text x="{placed.x}" y="{placed.y - 12.0}">{extent(across)} across, and {extent(down)} down</text>
+    <path d="M{placed.x - 3.0} {placed.y - 3.0} h{placed.width + 6.0} v{placed.height + 6.0}
+      H{placed.x - 3.0} Z" fill="none" stroke="#3d6a80"/>
+    <image x="{placed.x}" y="{placed.y}" width="{placed.width}" height="{placed.height}"
       preserveAspectRatio="none" image-rendering="pixelated"
-      href="{embedding.data_url(paint(face, frame.outline, most))}"/>
+      href="{embedding.data_url(paint(face, placed.outline, most))}"/>
     {hatching}
-    {frame.rulers()}{frame.scale_label()}
+    {placed.rulers()}{placed.scale_label()}
     </g>
 
     """
 }
 
 // This goes where a slender map leaves room: beside an upright one, or below a level one's ruler.
-fn Frame.scale_label(self) -> Html {
+fn Placement.scale_label(self) -> Html {
   (x, y) = if is_stretched(@outline.across, @outline.down) {
     (@x_at(1.0) + 14.0, @y + 14.0)
   } else if is_stretched(@outline.down, @outline.across) {
@@ -170,15 +170,15 @@ fn sunny(share: F64) -> Light {
 }
 
 // The cells show between the stripes, since light blurs into those at the edge.
-fn Frame.hatch(self, area: Area) -> Html {
+fn Placement.hatch(self, rectangle: Rectangle) -> Html {
   """
-    <path d="M{@x_at(area.left)} {@y_at(area.top)} H{@x_at(area.right)} V{@y_at(area.bottom)}
-      H{@x_at(area.left)} Z" fill="url(#buried)" stroke="#a39a94" stroke-width="0.5"/>
+    <path d="M{@x_at(rectangle.left)} {@y_at(rectangle.top)} H{@x_at(rectangle.right)} V{@y_at(rectangle.bottom)}
+      H{@x_at(rectangle.left)} Z" fill="url(#buried)" stroke="#a39a94" stroke-width="0.5"/>
     """
 }
 
 // A stretched edge has a scale of its own, which it takes two marks to show.
-fn Frame.rulers(self) -> List<Html> {
+fn Placement.rulers(self) -> List<Html> {
   var marks = List<Html>()
   (across, down) = (@outline.across, @outline.down)
   is_narrow = is_stretched(across, down)

@@ -51,12 +51,12 @@ test "a name is drawn as text, whatever is in it, and still water's rim is at 0"
   expect not drawn.contains("Nothing is sunlit") and not drawn.contains("underside")
 }
 
-fn wall_frame(length: F64, depth: F64) -> Frame {
+fn placed_wall(length: F64, depth: F64) -> Placement {
   face = FaceHours { part: 0, facing: :south, columns: 1, minutes: [0] }
-  Frame.of(Pool.of(samples.still(length, 1.0, depth), 0.0), face, 0.0, 0.0)
+  Placement.of(Pool.of(samples.still(length, 1.0, depth), 0.0), face, 0.0, 0.0)
 }
 
-fn Frame.is_labeled(self) -> Bool { @scale_label().xml().contains(">not to scale</text>") }
+fn Placement.is_labeled(self) -> Bool { @scale_label().xml().contains(">not to scale</text>") }
 
 test "a map fills its box, and a slender one is widened to a twentieth of its length" {
   (length, depth, expected) = each(
@@ -66,8 +66,8 @@ test "a map fills its box, and a slender one is widened to a twentieth of its le
     (0.02, 20.0, (50.0, 1000.0)),
     (0.02, 60.0, (84.0, 1680.0)),
   )
-  frame = wall_frame(length, depth)
-  expect (frame.width, frame.height) == expected
+  placed = placed_wall(length, depth)
+  expect (placed.width, placed.height) == expected
 }
 
 type Millimeters = Int where 1 <= it <= 40_000
@@ -78,15 +78,15 @@ test "either way up, a map is labeled just if it's over twenty to one, and is ot
 ) {
   long = each(short, short + extra, 20 * short - 1, 20 * short, 20 * short + 1, 1_000_000)
   (length, depth) = each((short, long), (long, short))
-  frame = wall_frame(F64(length) / 1e3, F64(depth) / 1e3)
-  ratio = if length > depth { frame.width / frame.height } else { frame.height / frame.width }
+  placed = placed_wall(F64(length) / 1e3, F64(depth) / 1e3)
+  ratio = if length > depth { placed.width / placed.height } else { placed.height / placed.width }
   expect (ratio - min(F64(long) / F64(short), 20.0)).abs() < 1e-6
-  expect frame.is_labeled() == (long > 20 * short)
+  expect placed.is_labeled() == (long > 20 * short)
 }
 
 test "a line that's just twenty times as long as it's thick isn't labeled, wherever it hangs" {
   line = Line { x: F64(each(1..30)) / 10.0, y: 1.0, length: 2.0, thickness: 0.1 }
   pool = Pool.of(Scene { ..samples.still(3.0, 3.0, 3.0), line }, 0.0)
   face = FaceHours { part: 1, facing: :south, columns: 1, minutes: [0] }
-  expect not Frame.of(pool, face, 0.0, 0.0).is_labeled()
+  expect not Placement.of(pool, face, 0.0, 0.0).is_labeled()
 }

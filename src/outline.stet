@@ -47,16 +47,16 @@ fn Edge.overlap(self, part: Part) -> (F64, F64)? {
 }
 
 // A rectangle on a map, in shares of its width and height.
-pub data Area { left: F64, top: F64, right: F64, bottom: F64 }
+pub data Rectangle { left: F64, top: F64, right: F64, bottom: F64 }
 
 // Returns where steps and ledges cover a face. That includes where one that comes first is flush
 // with it, since the light there is counted for that one.
-pub fn buried(pool: Pool, part: Size, facing: Facing) -> List<Area> {
+pub fn buried(pool: Pool, part: Size, facing: Facing) -> List<Rectangle> {
   own = pool.parts[part]
   outline = Outline.of(own, facing)
   (own_back, own_front) = extent(own, outward(facing))
   plane = if own.kind == :basin { own_back } else { own_front }
-  var areas = List<Area>()
+  var rectangles = List<Rectangle>()
   for at, other in pool.parts {
     if other.kind is :basin | :line { continue }
     (back, front) = extent(other, outward(facing))
@@ -64,10 +64,10 @@ pub fn buried(pool: Pool, part: Size, facing: Facing) -> List<Area> {
     if is_less(plane, back) or not stands_out { continue }
     (left, right) = outline.across.overlap(other) else continue
     (top, bottom) = outline.down.overlap(other) else continue
-    areas.push(Area { left, top, right, bottom })
+    rectangles.push(Rectangle { left, top, right, bottom })
   }
 
-  areas
+  rectangles
 }
 
 pub table outward(facing: Facing) -> Vec {

@@ -55,7 +55,7 @@ test "a place is buried just if light that's aimed at it from close by can't lan
   pool = Pool.of(Scene { ..samples.cluttered(blocks), line: none }, 0.05)
   for at, part in pool.parts {
     for facing in mapped {
-      areas = buried(pool, at, facing)
+      rectangles = buried(pool, at, facing)
       for spot in 0..25 {
         (x, y) = (F64(spot % 5) * 0.2 + 0.0731, F64(spot / 5) * 0.2 + 0.1137)
         origin = place_at(part, facing, x, y) + outward(facing) * 0.001
@@ -63,8 +63,9 @@ test "a place is buried just if light that's aimed at it from close by can't lan
         // A side that's against a wall is never sunlit, and so has no map.
         if not (0.0 < origin.x < 1.0 and 0.0 < origin.y < 1.0) { continue }
         hit = pool.first_hit(Ray { origin, direction: -outward(facing) })
-        expect areas.any(area => area.left < x < area.right and area.top < y < area.bottom)
-          == (hit.part != at)
+        expect rectangles.any(
+          rectangle => rectangle.left < x < rectangle.right and rectangle.top < y < rectangle.bottom
+        ) == (hit.part != at)
       }
     }
   }
@@ -78,6 +79,6 @@ test "a ledge that rests on a step buries it, and one a millimeter above doesn't
     ledges: [Ledge { name: "slab", x: [0.5, 1.0], y: [0.5, 2.0], depth: 0.7, thickness: 0.1 }],
   }
 
-  area = Area { left: 0.25, top: 0.0, right: 0.5, bottom: 0.5 }
-  expect buried(Pool.of(scene, 0.0), 1, :up) == List.filled(expected, area)
+  rectangle = Rectangle { left: 0.25, top: 0.0, right: 0.5, bottom: 0.5 }
+  expect buried(Pool.of(scene, 0.0), 1, :up) == List.filled(expected, rectangle)
 }

@@ -32,7 +32,7 @@ const dry_beams = 64
 const most_work = 5_000_000
 
 // A place on a face, and the color whose path to it is followed.
-pub data Place { part: Size, facing: Facing, point: Vec, color: Color }
+pub data Target { part: Size, facing: Facing, point: Vec, color: Color }
 
 // `work` counts the places on the surface that have been looked at. `bend` is the most that a ray
 // turns, as a share of how far the surface tilts.
@@ -59,14 +59,14 @@ pub fn Probe.new(pool: Pool, surface: Surface, sun: Disc) -> Probe {
 pub fn Probe.is_spent(self) -> Bool { @work >= most_work }
 
 // Says whether a place gets this share of the light on the deck, by the last search that finished.
-pub fn Probe.finds(edit self, share: F64, place: Place) -> Bool {
-  depth = place.point.z - @surface.above(place.point).0.z
-  if not is_less(0.0, depth) { return @dry_light(place) >= share }
+pub fn Probe.finds(edit self, share: F64, target: Target) -> Bool {
+  depth = target.point.z - @surface.above(target.point).0.z
+  if not is_less(0.0, depth) { return @dry_light(target) >= share }
 
   // The samples get closer for as long as they find the light.
   var spacing = depth * @radius * @sun.middle.z.sqrt() / samples_per_radius
   for finished in 0..most_searches {
-    search = @search(place, spacing)
+    search = @search(target, spacing)
     if @is_spent() { return finished > 0 }
     if search.light < share { return false }
     if search.glints >= enough_glints { break }
@@ -76,19 +76,19 @@ pub fn Probe.finds(edit self, share: F64, place: Place) -> Bool {
   true
 }
 
-fn Probe.dry_light(self, place: Place) -> F64 {
+fn Probe.dry_light(self, target: Target) -> F64 {
   beams = @sun.spread_beams(dry_beams)
-  beams.sum(beam => max(-beam.dot(outward(place.facing)), 0.0) / beam.z) / F64(dry_beams)
+  beams.sum(beam => max(-beam.dot(outward(target.facing)), 0.0) / beam.z) / F64(dry_beams)
 }
 
 // The light found so far at a place, by samples of the surface that are `spacing` apart.
-data Search { place: Place, spacing: F64, light: F64 = 0.0, glints: Int = 0 }
+data Search { target: Target, spacing: F64, light: F64 = 0.0, glints: Int = 0 }
 
-fn Probe.search(edit self, place: Place, spacing: F64) -> Search {
-  var search = Search { place, spacing }, side = spacing
+fn Probe.search(edit self, target: Target, spacing: F64) -> Search {
+  var search = Search { target, spacing }, side = spacing
   far_corner = @pool.basin().high
   while side < 2.0 * max(far_corner.x, far_corner.y) { side *= 2.0 }
-  @look(edit search, place.point, side)
+  @look(edit search, target.point, side)
   search
 }
 
@@ -98,7 +98,7 @@ fn Probe.look(edit self, edit search: Search, middle: Vec, side: F64) {
   @work += 1
   if side <= search.spacing {
     nudge = vec(@lots.float() - 0.5, @lots.float() - 0.5, 0.0)
-    light = @glint(search.place, middle + nudge * side) else return
+    light = @glint(search.target, middle + nudge * side) else return
     search.light += light * side * side
     search.glints += 1
   } else if @could_glint(search, middle, side / 2.0.sqrt()) {
@@ -111,28 +111,28 @@ fn Probe.look(edit self, edit search: Search, middle: Vec, side: F64) {
 // Within `reach` of the middle, the way to the place and the sun's way can each turn only so far.
 fn Probe.could_glint(self, search: Search, middle: Vec, reach: F64) -> Bool {
   (entry, normal) = @surface.above(middle)
-  path = search.place.point - entry
+  path = search.target.point - entry
   (distance, moved) = (path.length(), reach * (1.0 + @steepest))
   if distance <= moved { return true }
-  miss = (path / distance - search.place.color.refract(@sun.middle, normal)).length()
+  miss = (path / distance - search.target.color.refract(@sun.middle, normal)).length()
   tilt = min(@most_curved * reach, 2.0 * @steepest)
   miss <= @radius + moved / (distance - moved) + @bend * tilt
 }
 
 // Returns the share of the deck's light that a place gets from the surface at `from`, for each
 // square meter of the plan. It's bent as one color is, and dimmed as all three are.
-fn Probe.glint(self, place: Place, from: Vec) -> F64? {
-  color = place.color
+fn Probe.glint(self, target: Target, from: Vec) -> F64? {
+  color = target.color
   (entry, normal) = @surface.above(from)
-  distance = (place.point - entry).length()
-  direction = (place.point - entry) / distance
+  distance = (target.point - entry).length()
+  direction = (target.point - entry) / distance
   beam = try color.unbend(direction, normal)
   if (beam - @sun.middle).length() > @radius { return none }
 
   far_corner = @pool.basin().high
   if not (0.0 < entry.x < far_corner.x and 0.0 < entry.y < far_corner.y) { return none }
   hit = @pool.first_hit(Ray { origin: entry, direction })
-  if (hit.part, hit.facing) != (place.part, place.facing) or is_less(hit.distance, distance) {
+  if (hit.part, hit.facing) != (target.part, target.facing) or is_less(hit.distance, distance) {
     return none
   }
 
@@ -140,5 +140,5 @@ fn Probe.glint(self, place: Place, from: Vec) -> F64? {
     / F64(Color.all.size)
   radiance = left * color.index.powi(2) / (pi * @radius.powi(2) * @sun.middle.z)
   solid_angle = direction.dot(normal) / (normal.z * distance.powi(2))
-  radiance * solid_angle * -direction.dot(outward(place.facing))
+  radiance * solid_angle * -direction.dot(outward(target.facing))
 }

@@ -6,7 +6,7 @@ fn finds(scene: Scene, share: F64, facing: Facing, point: Vec) -> Bool {
   study = Study.of(Scene { ..scene, grain: 1.0 })
   surface = study.water.surface(0)
   var probe = Probe(study.pool, surface, study.sunlight.disc)
-  probe.finds(share, Place { part: 0, facing, point, color: :green })
+  probe.finds(share, Target { part: 0, facing, point, color: :green })
 }
 
 fn finds_about(scene: Scene, light: F64, facing: Facing, point: Vec) -> Bool {

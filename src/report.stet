@@ -38,7 +38,7 @@ fn slots(day: Daylight) -> Text {
   for finding in day.findings {
     slot = finding.slot
     var row: List<Text> = [
-      "{slot.period}",
+      "{slot.interval}",
       degrees(slot.sun.elevation),
       degrees(slot.sun.azimuth),
       finding.sharpest.map(reading => meters(reading.depth)) else "-",

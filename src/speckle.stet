@@ -4,7 +4,7 @@
 import random
 import ./outline { outward }
 import ./pool { Facing, Pool }
-import ./probe { Place, Probe }
+import ./probe { Probe, Target }
 import ./space { golden_turn, vec }
 import ./sunlit { Peak }
 
@@ -22,11 +22,11 @@ const spread_places = 128
 const least_probed = 32
 
 // An even selection of the bundles that landed on a face: all of them, or `least_landings` or more.
-pub type Selection { pub readonly landings: List<Place> = [], stride: Int = 1, to_skip: Int = 0 }
+pub type Selection { pub readonly landings: List<Target> = [], stride: Int = 1, to_skip: Int = 0 }
 
 pub fn Selection.new() -> Selection { Selection {} }
 
-pub fn Selection.offer(edit self, landing: Place) {
+pub fn Selection.offer(edit self, landing: Target) {
   if @to_skip > 0 {
     @to_skip -= 1
     return
@@ -47,7 +47,7 @@ pub fn is_doubtful(peak: Peak) -> Bool {
 }
 
 // Returns places that are spread over a face, since a thin one may have no bundle where it's lit.
-pub fn all_over(pool: Pool, part: Size, facing: Facing) -> List<Place> {
+pub fn all_over(pool: Pool, part: Size, facing: Facing) -> List<Target> {
   box = pool.parts[part]
   to_face = outward(facing) * if box.kind == :basin { -1.0 } else { 1.0 }
   in_face = to_face.map(side => 1.0 - side.abs())
@@ -55,17 +55,17 @@ pub fn all_over(pool: Pool, part: Size, facing: Facing) -> List<Place> {
     (across, along) = ((0.5 + F64(at) * golden_turn) % 1.0, (F64(at) + 0.5) / F64(spread_places))
     spread = vec(across, if facing is :up | :down { along } else { across }, along)
     shares = spread.times(in_face) + to_face.map(side => max(side, 0.0))
-    Place { part, facing, point: box.low + (box.high - box.low).times(shares), color: :green }
+    Target { part, facing, point: box.low + (box.high - box.low).times(shares), color: :green }
   })
 }
 
 // Steep ripples or a low sun can spend the probe early. So the places are tried by lot, in a way
 // that favors the shallow ones, which are the brightest and the quickest.
-pub fn is_dim(places: [Place], take probe: Probe) -> Bool {
+pub fn is_dim(targets: [Target], take probe: Probe) -> Bool {
   var lots = random.new(0)
-  turns = places.map(place => (place.point.z * lots.float(), place))
-  for probed, (_, place) in turns.sorted_by(turn => turn.0) {
-    if probe.finds(real_share, place) { return false }
+  turns = targets.map(target => (target.point.z * lots.float(), target))
+  for probed, (_, target) in turns.sorted_by(turn => turn.0) {
+    if probe.finds(real_share, target) { return false }
     if probe.is_spent() { return probed >= least_probed }
   }
 
