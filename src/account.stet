@@ -1,15 +1,9 @@
 // What became of the sunlight over the whole loop, and where it played.
 import ./exposure { Exposure }
-import ./pool { Facing, Pool }
+import ./pool { Face, Pool }
 
 // `sunlit_area` is summed over the frames. `peak` is a multiple of the light on the deck.
-pub data FaceLight {
-  part: Size,
-  facing: Facing,
-  landed: Int = 0,
-  sunlit_area: F64 = 0.0,
-  peak: F64 = 0.0,
-}
+pub data FaceLight { face: Face, landed: Int = 0, sunlit_area: F64 = 0.0, peak: F64 = 0.0 }
 
 pub type Account {
   pub readonly frames: Int = 0,
@@ -21,22 +15,17 @@ pub type Account {
 }
   claim @bundles == @reflected + @absorbed + @landed
   // Each face is listed once, and each bundle that landed is on just one of them.
-  claim every at, face in @faces { at == face.part * Facing.all.size + Int(face.facing) }
-  claim @landed == @faces.sum(face => face.landed)
+  claim every at, light in @faces { at == light.face.index() }
+  claim @landed == @faces.sum(light => light.landed)
   // No direct light is on any underside.
-  claim every face in @faces {
-    if face.facing == :down { face.landed == 0 }
+  claim every light in @faces {
+    if light.face.facing == :down { light.landed == 0 }
   }
 
 pub fn Account.new(pool: Pool) -> Account {
   claim result.frames == result.bundles == result.reflected == result.absorbed == 0
 
-  var faces = List<FaceLight>()
-  for part in 0..pool.parts.size {
-    for facing in Facing.all { faces.push(FaceLight { part, facing }) }
-  }
-
-  Account { faces }
+  Account { faces: pool.faces().map(face => FaceLight { face }) }
 }
 
 pub fn Account.add(edit self, exposure: Exposure) {
@@ -47,8 +36,8 @@ pub fn Account.add(edit self, exposure: Exposure) {
   claim @reflected == old @reflected + exposure.reflected
   claim @absorbed == old @absorbed + exposure.absorbed
   claim @faces.size == old @faces.size
-  claim every at, face in @faces {
-    face.landed == (old @faces)[at].landed + exposure.landed_on(face.part, face.facing)
+  claim every at, light in @faces {
+    light.landed == (old @faces)[at].landed + exposure.landed_on(light.face)
   }
 
   @frames += 1
@@ -56,15 +45,15 @@ pub fn Account.add(edit self, exposure: Exposure) {
   @reflected += exposure.reflected
   @absorbed += exposure.absorbed
   @landed += exposure.landed
-  for at, edit face in @faces {
+  for at, edit light in @faces {
     invariant @faces.sum(each => each.landed) == old @landed + exposure.landed_on_first(at)
 
-    face.add(exposure)
+    light.add(exposure)
   }
 }
 
 fn FaceLight.add(edit self, exposure: Exposure) {
-  lighting = exposure.lighting(@part, @facing)
+  lighting = exposure.lighting(@face)
   @landed += lighting.bundles()
 
   var sunlit_cells = 0

@@ -1,4 +1,5 @@
 import ./optics { Color }
+import ./pool { Facing }
 import ./samples { Block }
 import ./scene { Ledge, Line, Ripple, Scene, Step, Sun, Timing }
 import ./study { Study }
@@ -21,8 +22,8 @@ test "under an overhead sun, a ledge takes its own area of light from the floor"
     timing: two_frames,
   }))
 
-  [floor, top] = account.faces.filter(face => face.landed > 0) else panic("two faces are lit")
-  expect (floor.part, floor.facing, top.part, top.facing) == (0, :up, 1, :up)
+  [floor, top] = account.faces.filter(light => light.landed > 0) else panic("two faces are lit")
+  expect (floor.face, top.face) == (Face(0, :up), Face(1, :up))
   expect (top.sunlit_area / 2.0 - 1.0).abs() < 1e-9
   expect (top.peak - 1.0).abs() < 0.1
 
@@ -34,9 +35,9 @@ test "the faces share all the landed bundles, and no underside has any" (blocks:
   sun = Sun { elevation: 20.0, azimuth: 130.0 }
   scene = Scene { ..samples.cluttered(blocks), sun, timing: two_frames, grain: 0.2 }
   account = account_of(Study.of(scene))
-  expect account.faces.sum(face => face.landed) == account.landed
-  for face in account.faces.filter(face => face.facing == :down) {
-    expect face == FaceLight { part: face.part, facing: :down }
+  expect account.faces.sum(light => light.landed) == account.landed
+  for light in account.faces.filter(each => each.face.facing == :down) {
+    expect light == FaceLight { face: light.face }
   }
 }
 
@@ -56,11 +57,11 @@ test "a face adds up its bundles and its sunlit cells over the frames, and keeps
   for frame in [0, 1, 4, 2, 3] {
     exposure = study.expose(frame)
     account.add(exposure)
-    landed += Color.all.sum(color => exposure.sheet(0, color, :up).bundles)
+    landed += Color.all.sum(color => exposure.sheet(Face(0, :up), color).bundles)
 
     // On the deck, 48 bundles would fall on each cell.
     shares = List.filled_by(200, at => {
-      F64(Color.all.sum(color => exposure.sheet(0, color, :up).cells[at])) / (48.0 * 65_536.0)
+      F64(Color.all.sum(color => exposure.sheet(Face(0, :up), color).cells[at])) / (48.0 * 65_536.0)
     })
 
     sunlit_cells += shares.count(share => share >= 0.05)
@@ -107,7 +108,7 @@ test "at any grain, a wall or a side with under 2.5% is never sunlit, and one wi
 
   account = account_of(Study.of(scene))
   [wall, side] =
-    account.faces.filter(face => face.facing == facing) else panic("there are two parts")
+    account.faces.filter(light => light.face.facing == facing) else panic("there are two parts")
   if share < 0.025 {
     expect wall.sunlit_area == side.sunlit_area == 0.0
   } else {
@@ -116,8 +117,8 @@ test "at any grain, a wall or a side with under 2.5% is never sunlit, and one wi
 }
 
 // Returns the share of the deck's light in each of a face's cells.
-fn shares_on(study: Study, exposure: Exposure, face: FaceLight) -> List<F64> {
-  sheets = Color.all.map(color => exposure.sheet(face.part, color, face.facing))
+fn shares_on(study: Study, exposure: Exposure, face: Face) -> List<F64> {
+  sheets = Color.all.map(color => exposure.sheet(face, color))
   List.filled_by(sheets[0].cells.size, at => {
     sheets.sum(sheet => sheet.density(sheet.cells[at])) / (3.0 * study.sunlight.deck_density())
   })
@@ -143,10 +144,10 @@ test "a face keeps all its sunlit cells if ripples really light a little of it, 
   exposure = study.expose(0)
   var account = Account(study.pool)
   account.add(exposure)
-  face = account.faces[Int(facing)]
+  face = Face(0, facing)
   cells = shares_on(study, exposure, face).count(light => light >= 0.05)
   expect cells > 0
-  expect (face.sunlit_area / exposure.sheet(0, :red, facing).cell_area()).round()
+  expect (account.faces[Int(facing)].sunlit_area / exposure.sheet(face, :red).cell_area()).round()
     == if is_sunlit { F64(cells) } else { 0.0 }
 }
 

@@ -1,3 +1,4 @@
+import ./pool { Face }
 import ./samples { Block }
 import ./scene { Ledge, Ripple, Scene, Step, Sun, View }
 
@@ -126,13 +127,14 @@ const example: Str = embed "../examples/freediving.json"
 fn share_on_top(scene: Scene, part: Size) -> F64 {
   study = Study.of(scene)
   (camera, exposure) = (Camera.of(study), study.expose(0))
+  top = Face(part, :up)
   var lit = 0
   for at in 0..400 {
     ray = camera.ray(32.0 * (F64(at % 20) + 0.5), 20.0 * (F64(at / 20) + 0.5))
     hit = study.pool.first_hit(ray)
-    if hit.part != part or hit.facing != :up or hit.distance > 25.0 { continue }
-    (x, y) = study.pool.parts[part].on_face(:up, ray.at(hit.distance))
-    if exposure.sheet(part, :blue, :up).density_at(x, y) > 0.1 * study.sunlight.deck_density() {
+    if hit.face != top or hit.distance > 25.0 { continue }
+    (x, y) = study.pool.on_face(top, ray.at(hit.distance))
+    if exposure.sheet(top, :blue).density_at(x, y) > 0.1 * study.sunlight.deck_density() {
       lit += 1
     }
   }

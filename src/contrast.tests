@@ -1,4 +1,5 @@
 import ./gauge { Pattern, focal_length, mixture, ripple, rippled }
+import ./pool { Face }
 import ./samples { Block }
 import ./scene { Gauging, Ledge, Ripple, Scene, Sun, Timing }
 import ./space { vec }
@@ -176,7 +177,7 @@ test "with no patch, however two ripples beat, the contrast is that of a real fl
   })
 
   exposure = open.expose(0)
-  floor = exposure.sheet(0, :green, :up)
+  floor = exposure.sheet(Face(0, :up), :green)
   cells = List.filled_by(columns * rows, at => F64(floor.cell(4 + at % columns, 4 + at / columns)))
   variance = cells.sum(cell => cell * cell) * F64(cells.size) / cells.sum().powi(2) - 1.0
 

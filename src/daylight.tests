@@ -1,7 +1,7 @@
 import ./exposure { Exposure }
-import ./hours { FaceHours }
 import ./local_time { LocalTime }
 import ./optics { Color }
+import ./pool { Face }
 import ./samples { Block, day_of }
 import ./scene { Gauging, Ledge }
 import ./site { Turn }
@@ -42,9 +42,9 @@ test "a day with no slots has no depths" {
 
 // Returns which of a face's cells have 5% of the deck's light, from the light that they hold. None
 // do if the face is only speckled, which account.tests checks.
-fn sunlit_cells(study: Study, exposure: Exposure, face: FaceHours) -> List<Bool> {
-  sheets = Color.all.map(color => exposure.sheet(face.part, color, face.facing))
-  is_real = not exposure.speckled.has((face.part, face.facing))
+fn sunlit_cells(study: Study, exposure: Exposure, face: Face) -> List<Bool> {
+  sheets = Color.all.map(color => exposure.sheet(face, color))
+  is_real = not exposure.speckled.has(face)
   on_deck = 48.0 * 65_536.0 * sheets[0].cell_area() / study.scene.grain.powi(2)
   List.filled_by(
     sheets[0].cells.size,
@@ -72,19 +72,19 @@ test "in any pool, a cell's minutes are those of the one-frame runs in which it'
 
   exposures = runs.map(run => run.expose(0))
   expect day.hours.faces.size == 4 * 6
-  for face in day.hours.faces {
-    lit = List.filled_by(4, slot => sunlit_cells(runs[slot], exposures[slot], face))
-    for cell, minutes in face.minutes {
+  for hours in day.hours.faces {
+    lit = List.filled_by(4, slot => sunlit_cells(runs[slot], exposures[slot], hours.face))
+    for cell, minutes in hours.minutes {
       expect minutes == [0, 1, 2, 3].sum(slot => if lit[slot][cell] { lengths[slot] } else { 0 })
-      expect minutes <= if face.facing == :down { 0 } else { 900 }
+      expect minutes <= if hours.face.facing == :down { 0 } else { 900 }
     }
 
     counts = lit.map(cells => cells.count(is_lit => is_lit))
     sunny = [0, 1, 2, 3].filter(slot => counts[slot] > 0)
-    expect face.sunshine?.from == sunny.first().map(slot => day.findings[slot].slot.interval.from)
-    expect face.sunshine?.until == sunny.last().map(slot => day.findings[slot].slot.interval.to)
+    expect hours.sunshine?.from == sunny.first().map(slot => day.findings[slot].slot.interval.from)
+    expect hours.sunshine?.until == sunny.last().map(slot => day.findings[slot].slot.interval.to)
     largest = sunny.first_where(slot => counts[slot] == counts.max())
-    expect face.sunshine?.largest_in == largest.map(slot => day.findings[slot].slot.interval)
+    expect hours.sunshine?.largest_in == largest.map(slot => day.findings[slot].slot.interval)
   }
 }
 
@@ -100,6 +100,6 @@ test "under the midnight sun, a ledge at the surface has all 24 hours, and its f
   day = follow(Study.of(scene), Site { ..samples.nice, latitude: 90.0 }, day_of(0, 1440, 500))
   top = day.hours.faces[6]
   sunshine = top.sunshine else panic("it's sunlit")
-  expect (top.part, top.facing, top.most_minutes()) == (1, :up, 1440)
+  expect (top.face, top.most_minutes()) == (Face(1, :up), 1440)
   expect "{sunshine.from} {sunshine.until} {sunshine.largest_in}" == "00:00 24:00 00:00-08:20"
 }

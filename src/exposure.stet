@@ -1,6 +1,6 @@
 // What became of all the sunlight at one moment.
 import ./optics { Color }
-import ./pool { Facing, Pool }
+import ./pool { Face, Facing, Pool }
 import ./probe { Probe, Target }
 import ./ripples { Surface }
 import ./sheet { Sheet }
@@ -11,7 +11,7 @@ import ./sunlit { Lighting }
 const colors = Color.all.size
 const facings = Facing.all.size
 
-// `sheets` has a sheet for each part, facing and color, in that order. `speckled` has the faces
+// `sheets` has a sheet for each face and color, in that order. `speckled` has the faces
 // that aren't sunlit anywhere, though some of their cells hold enough light to be.
 pub type Exposure {
   pub readonly bundles: Int = 0,
@@ -20,7 +20,7 @@ pub type Exposure {
   pub readonly landed: Int = 0,
   pub readonly deck_density: F64,  // the bundles of one color for a square meter of the deck
   sheets: List<Sheet>,
-  pub readonly speckled: List<(Size, Facing)> = [],
+  pub readonly speckled: List<Face> = [],
 }
   // Every bundle is counted exactly once, and each that landed is on just one sheet.
   claim @bundles == @reflected + @absorbed + @landed
@@ -50,8 +50,8 @@ pub fn Exposure.of(pool: Pool, sunlight: Sunlight, surface: Surface) -> Exposure
     for color in Color.all {
       fate = sunlight.fate(pool, arrival, spot, color)
       exposure.record(pool, color, fate)
-      if fate is :landed(Landing { part, facing, point, .. }) {
-        selections[face_index(part, facing)].offer(Target { part, facing, point, color })
+      if fate is :landed(Landing { face, point, .. }) {
+        selections[face.index()].offer(Target { face, point, color })
       }
     }
   }
@@ -66,16 +66,12 @@ fn Exposure.find_speckled(
   sunlight: Sunlight,
   surface: Surface,
   selections: [Selection],
-) -> List<(Size, Facing)> {
-  var speckled = List<(Size, Facing)>()
-  for part in 0..pool.parts.size {
-    for facing in Facing.all {
-      if not speckle.is_doubtful(@lighting(part, facing).peak()) { continue }
-      targets = selections[face_index(part, facing)].landings + speckle.all_over(pool, part, facing)
-      if speckle.is_dim(targets, Probe(pool, surface, sunlight.disc)) {
-        speckled.push((part, facing))
-      }
-    }
+) -> List<Face> {
+  var speckled = List<Face>()
+  for face in pool.faces() {
+    if not speckle.is_doubtful(@lighting(face).peak()) { continue }
+    targets = selections[face.index()].landings + speckle.all_over(pool, face)
+    if speckle.is_dim(targets, Probe(pool, surface, sunlight.disc)) { speckled.push(face) }
   }
 
   speckled
@@ -86,18 +82,16 @@ fn Exposure.dark(pool: Pool, sunlight: Sunlight) -> Exposure {
   claim result.sheets.size == pool.parts.size * facings * colors
 
   var sheets = List<Sheet>()
-  for part in pool.parts {
-    for facing in Facing.all {
-      (width, height) = part.on_face(facing, part.high)
-      for _ in Color.all { sheets.push(Sheet(width, height, sunlight.grain)) }
-    }
+  for face in pool.faces() {
+    (width, height) = pool.on_face(face, pool.parts[face.part].high)
+    for _ in Color.all { sheets.push(Sheet(width, height, sunlight.grain)) }
   }
 
   Exposure { deck_density: sunlight.deck_density(), sheets }
 }
 
 fn Exposure.record(edit self, pool: Pool, color: Color, fate: Fate) {
-  proved require if fate is :landed(landing) { landing.facing != :down }
+  proved require if fate is :landed(landing) { landing.face.facing != :down }
 
   claim @bundles == old @bundles + 1
   claim @reflected == old @reflected + if fate is :reflected { 1 } else { 0 }
@@ -107,12 +101,12 @@ fn Exposure.record(edit self, pool: Pool, color: Color, fate: Fate) {
   claim every part in 0..@sheets.size / (facings * colors) {
     every facing: Facing {
       every tint: Color {
-        was = (old self).sheet(part, tint, facing)
-        if fate is :landed(landing)
-            and (landing.part, color, landing.facing) == (part, tint, facing) {
-          @sheet(part, tint, facing).bundles == was.bundles + 1
+        face = Face(part, facing)
+        was = (old self).sheet(face, tint)
+        if fate is :landed(landing) and (landing.face, color) == (face, tint) {
+          @sheet(face, tint).bundles == was.bundles + 1
         } else {
-          identical(@sheet(part, tint, facing), was)
+          identical(@sheet(face, tint), was)
         }
       }
     }
@@ -123,14 +117,13 @@ fn Exposure.record(edit self, pool: Pool, color: Color, fate: Fate) {
     :reflected => @reflected += 1
     :absorbed => @absorbed += 1
     :landed(landing) => {
-      part = pool.parts[landing.part]
-      edit sheet = @sheets[sheet_index(landing.part, color, landing.facing)]
+      edit sheet = @sheets[sheet_index(landing.face, color)]
       if landing.spread is some(spread) {
         var places = [(0.0, 0.0); 4]
-        for at, point in spread { places[at] = part.on_face(landing.facing, point) }
+        for at, point in spread { places[at] = pool.on_face(landing.face, point) }
         sheet.gather_spread(places)
       } else {
-        (x, y) = part.on_face(landing.facing, landing.point)
+        (x, y) = pool.on_face(landing.face, landing.point)
         sheet.gather(x, y)
       }
 
@@ -139,40 +132,34 @@ fn Exposure.record(edit self, pool: Pool, color: Color, fate: Fate) {
   }
 }
 
-fn face_index(part: Size, facing: Facing) -> Int { part * facings + Int(facing) }
+fn sheet_index(face: Face, color: Color) -> Int { face.index() * colors + Int(color) }
 
-fn sheet_index(part: Size, color: Color, facing: Facing) -> Int {
-  face_index(part, facing) * colors + Int(color)
-}
-
-pub fn Exposure.sheet(self, part: Size, color: Color, facing: Facing) -> read Sheet {
-  claim if facing == :down {
+pub fn Exposure.sheet(self, face: Face, color: Color) -> read Sheet {
+  claim if face.facing == :down {
     result.bundles == 0 and every cell in result.cells { cell == 0 }
   }
 
-  @sheets[sheet_index(part, color, facing)]
+  @sheets[sheet_index(face, color)]
 }
 
-pub fn Exposure.lighting(self, part: Size, facing: Facing) -> Lighting {
-  claim if facing == :down {
+pub fn Exposure.lighting(self, face: Face) -> Lighting {
+  claim if face.facing == :down {
     every cell in 0..result.cells() { not result.is_sunlit(cell) }
   }
 
   Lighting(
-    @sheet(part, :red, facing),
-    @sheet(part, :green, facing),
-    @sheet(part, :blue, facing),
+    @sheet(face, :red),
+    @sheet(face, :green),
+    @sheet(face, :blue),
     @deck_density,
-    @speckled.has((part, facing)),
+    @speckled.has(face),
   )
 }
 
 pub fn Exposure.faces(self) -> Int { @sheets.size / colors }
 
-pub spec fn Exposure.landed_on(self, part: Size, facing: Facing) -> Int {
-  @sheet(part, :red, facing).bundles
-    + @sheet(part, :green, facing).bundles
-    + @sheet(part, :blue, facing).bundles
+pub spec fn Exposure.landed_on(self, face: Face) -> Int {
+  @sheet(face, :red).bundles + @sheet(face, :green).bundles + @sheet(face, :blue).bundles
 }
 
 // The bundles that landed on the first `count` faces, of any color.

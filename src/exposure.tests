@@ -13,7 +13,7 @@ const deck = 6400.0
 fn expose(scene: Scene) -> Exposure { Study.of(scene).expose(0) }
 
 fn Exposure.floor_light(self, x: F64, y: F64) -> F64 {
-  @sheet(0, :blue, :up).density_at(x, y) / deck
+  @sheet(Face(0, :up), :blue).density_at(x, y) / deck
 }
 
 test "still water reflects and absorbs the shares that physics gives" {
@@ -22,7 +22,7 @@ test "still water reflects and absorbs the shares that physics gives" {
   expect (total / (3.0 * 6.0 * deck) - 1.0).abs() < 0.001
   expect (F64(exposure.reflected) / total - 0.0205).abs() < 0.001
   for (color, left) in [(Color.red, 0.3396), (Color.green, 0.7866), (Color.blue, 0.9048)] {
-    expect (F64(exposure.sheet(0, color, :up).bundles) / (total / 3.0) - 0.9795 * left).abs()
+    expect (F64(exposure.sheet(Face(0, :up), color).bundles) / (total / 3.0) - 0.9795 * left).abs()
       < 0.002
   }
 }
@@ -45,8 +45,8 @@ test "shadows fall where the bent light puts them" {
   }
 
   // The east wall is lit, and the west wall isn't.
-  expect exposure.sheet(0, :blue, :west).density_at(1.0, 1.0) / deck > 0.65
-  expect exposure.sheet(0, :blue, :east).bundles == 0
+  expect exposure.sheet(Face(0, :west), :blue).density_at(1.0, 1.0) / deck > 0.65
+  expect exposure.sheet(Face(0, :east), :blue).bundles == 0
 }
 
 test "light gathers below a crest, and thins below a trough" {
@@ -89,7 +89,7 @@ test "in any pool, the counts add up and no light is under or inside anything" (
   expect exposure.reflected == fates.count(fate => fate is :reflected)
   expect exposure.absorbed == fates.count(fate => fate is :absorbed)
   expect exposure.landed == fates.count(fate => fate is :landed(_))
-  for part in 0..pool.parts.size { expect exposure.sheet(part, :blue, :down).bundles == 0 }
+  for part in 0..pool.parts.size { expect exposure.sheet(Face(part, :down), :blue).bundles == 0 }
 }
 
 // A plain model of blue light from a sun 50° high, under still water. It works backward from a
@@ -135,7 +135,7 @@ test "each quarter of each face has the light that a plain model finds by lookin
   exposure = study.expose(0)
   for at, part in study.pool.parts {
     for facing in Facing.all {
-      sheet = exposure.sheet(at, :blue, facing)
+      sheet = exposure.sheet(Face(at, facing), :blue)
       var errors = [0.0; 4]
       for row in 0..sheet.rows {
         for column in 0..sheet.columns {
@@ -191,7 +191,7 @@ fn speckle(depth: F64, width: F64) -> List<F64> {
   usual = expose(Scene { ..scene, grain: 0.025 })
   fine = expose(Scene { ..scene, grain: 0.025 / 3.0 })
   Color.all.map(color => {
-    (floor, truth) = (usual.sheet(0, color, :up), fine.sheet(0, color, :up))
+    (floor, truth) = (usual.sheet(Face(0, :up), color), fine.sheet(Face(0, :up), color))
     var squares = 0.0
 
     // The light falls in the northwest corner.

@@ -1,4 +1,5 @@
 import math { tau }
+import ./pool { Face }
 import ./samples
 import ./scene { Gauging, Ripple, Scene, Sun, Timing }
 
@@ -27,7 +28,7 @@ test "the gauge agrees with the light that lands on a real floor" {
   scene = Scene { ..rippled(each(0.6, 1.4), [ripple]), sun: Sun { elevation: 70.0, azimuth: 90.0 } }
   study = Study.of(scene)
   exposure = study.expose(0)
-  floor = exposure.sheet(0, :green, :up)
+  floor = exposure.sheet(Face(0, :up), :green)
   brightness = List.filled_by(1600, at => F64(floor.cell(10 + at % 40, 20 + at / 40)))
   gauged = Gauge.on_sample(study, 0).pattern(scene.basin.depth).contrast()
   expect (Pattern { side: 40, brightness }.contrast() / gauged - 1.0).abs() < 0.02
@@ -50,7 +51,7 @@ fn Slide.sun(self, width: F64) -> Sun {
 // patch is `side` cells across, and begins inside a margin of a quarter of that.
 fn Slide.floor(self, study: Study, frame: Frame, side: Int) -> Pattern {
   exposure = study.expose(frame)
-  floor = exposure.sheet(0, :green, :up)
+  floor = exposure.sheet(Face(0, :up), :green)
   (west, south) = (side / 4 + @east, side / 4 + @north)
   brightness = List.filled_by(side * side, at => {
     floor.density(floor.cell(west + at % side, south + at / side)) / 6400.0

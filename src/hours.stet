@@ -1,7 +1,7 @@
 // How long each cell of each face is sunlit over a day.
 import ./exposure { Exposure }
 import ./local_time { LocalTime }
-import ./pool { Facing, Pool }
+import ./pool { Face, Pool }
 import ./sheet
 import ./slots { Interval }
 import ./sunlit { Lighting }
@@ -10,22 +10,16 @@ import ./sunlit { Lighting }
 pub data Sunshine { from: LocalTime, until: LocalTime, largest_area: F64, largest_in: Interval }
 
 // `minutes` has a count for each cell, laid out as the face's sheets are.
-pub data FaceHours {
-  part: Size,
-  facing: Facing,
-  columns: Int,
-  minutes: List<u16>,
-  sunshine: Sunshine? = none,
-}
+pub data FaceHours { face: Face, columns: Int, minutes: List<u16>, sunshine: Sunshine? = none }
 
 // `minutes` is how long the slots that were added last, all together.
 pub type Hours { pub readonly minutes: Int = 0, pub readonly faces: List<FaceHours> }
   // No place has more sun than the slots last, and an underside has none.
-  claim every face in @faces { face.is_within(@minutes) }
+  claim every hours in @faces { hours.is_within(@minutes) }
 
 pub spec fn FaceHours.is_within(self, limit: Int) -> Bool {
   every minutes in @minutes {
-    minutes <= if @facing == :down { 0 } else { limit }
+    minutes <= if @face.facing == :down { 0 } else { limit }
   }
 }
 
@@ -33,12 +27,10 @@ pub fn Hours.new(pool: Pool, grain: F64) -> Hours {
   claim result.minutes == 0
 
   var faces = List<FaceHours>()
-  for at, part in pool.parts {
-    for facing in Facing.all {
-      (width, height) = part.on_face(facing, part.high)
-      (columns, rows) = (sheet.cells_in(width, grain), sheet.cells_in(height, grain))
-      faces.push(FaceHours { part: at, facing, columns, minutes: List.filled(columns * rows, 0) })
-    }
+  for face in pool.faces() {
+    (width, height) = pool.on_face(face, pool.parts[face.part].high)
+    (columns, rows) = (sheet.cells_in(width, grain), sheet.cells_in(height, grain))
+    faces.push(FaceHours { face, columns, minutes: List.filled(columns * rows, 0) })
   }
 
   Hours { faces }
@@ -50,25 +42,25 @@ pub fn Hours.add(edit self, interval: Interval, exposure: Exposure) {
 
   // Each cell earns the slot's length if it's sunlit, and otherwise nothing.
   claim @faces.size == old @faces.size
-  claim every at, face in @faces {
+  claim every at, hours in @faces {
     was = (old @faces)[at]
-    face.has_earned(was, interval, exposure.lighting(was.part, was.facing))
+    hours.has_earned(was, interval, exposure.lighting(was.face))
   }
 
   @minutes += interval.minutes()
-  for done, edit face in @faces {
+  for done, edit hours in @faces {
     invariant every at in done..@faces.size { identical(@faces[at], (old @faces)[at]) }
     invariant every at in 0..done {
       was = (old @faces)[at]
-      @faces[at].has_earned(was, interval, exposure.lighting(was.part, was.facing))
+      @faces[at].has_earned(was, interval, exposure.lighting(was.face))
     }
 
-    face.add(interval, exposure.lighting(face.part, face.facing))
+    hours.add(interval, exposure.lighting(hours.face))
   }
 }
 
 spec fn FaceHours.has_earned(self, was: FaceHours, interval: Interval, lighting: Lighting) -> Bool {
-  (@part, @facing, @minutes.size) == (was.part, was.facing, was.minutes.size)
+  (@face, @minutes.size) == (was.face, was.minutes.size)
     and @minutes.size == lighting.cells()
     and every at, minutes in @minutes {
       minutes == was.minutes[at] + if lighting.is_sunlit(at) { interval.minutes() } else { 0 }
@@ -107,7 +99,6 @@ pub fn FaceHours.most_minutes(self) -> Int { @minutes.max() else panic("a face h
 
 // Says whether the face has a row in the table. The guide line's top is out of the water.
 pub fn FaceHours.is_listed(self, pool: Pool) -> Bool {
-  part = pool.parts[@part]
-  if part.kind == :line and @facing == :up { return false }
-  @sunshine is not none or part.is_always_listed(@facing)
+  if pool.parts[@face.part].kind == :line and @face.facing == :up { return false }
+  @sunshine is not none or pool.is_always_listed(@face)
 }

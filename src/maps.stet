@@ -7,7 +7,7 @@ import ./embedding
 import ./hours { FaceHours }
 import ./outline { Rectangle, Edge, Outline }
 import ./picture { Light, Picture }
-import ./pool { Pool }
+import ./pool { Face, Pool }
 import ./report { in_hours }
 import ./scene { is_less }
 import ./space { vec }
@@ -31,19 +31,19 @@ const axis_names: [Str; 3] = ["x", "y", "depth"]
 
 pub fn svg(pool: Pool, day: Daylight) -> Text {
   var mapped = List<read FaceHours>(), most = 0
-  for face in day.hours.faces {
-    if face.is_listed(pool) and face.facing != :down {
-      mapped.push(face)
-      most = max(most, face.most_minutes())
+  for hours in day.hours.faces {
+    if hours.is_listed(pool) and hours.face.facing != :down {
+      mapped.push(hours)
+      most = max(most, hours.most_minutes())
     }
   }
 
   var maps = List<Html>(), y = maps_top
   for row in mapped.chunks(maps_per_row) {
     var tallest = 0.0
-    for column, face in row {
-      placed = Placement.of(pool, face, left + F64(column) * column_width, y + heading_height)
-      maps.push(map(pool, face, placed, most))
+    for column, hours in row {
+      placed = Placement.of(pool, hours.face, left + F64(column) * column_width, y + heading_height)
+      maps.push(map(pool, hours, placed, most))
       tallest = max(tallest, placed.height)
     }
 
@@ -74,8 +74,8 @@ pub fn svg(pool: Pool, day: Daylight) -> Text {
 // Where a map is on the page.
 data Placement { outline: Outline, x: F64, y: F64, width: F64, height: F64 }
 
-fn Placement.of(pool: Pool, face: FaceHours, x: F64, y: F64) -> Placement {
-  outline = Outline.of(pool.parts[face.part], face.facing)
+fn Placement.of(pool: Pool, face: Face, x: F64, y: F64) -> Placement {
+  outline = Outline.of(pool, face)
   (wide, tall) = (outline.across.length(), outline.down.length())
 
   // A long guide line's map grows downward, past its box.
@@ -94,13 +94,13 @@ fn Placement.x_at(self, share: F64) -> F64 { (@x + @width * share).round_to(3) }
 
 fn Placement.y_at(self, share: F64) -> F64 { (@y + @height * share).round_to(3) }
 
-fn map(pool: Pool, face: FaceHours, placed: Placement, most: Int) -> Html {
-  name = pool.parts[face.part].face_name(face.facing)
+fn map(pool: Pool, hours: FaceHours, placed: Placement, most: Int) -> Html {
+  name = pool.face_name(hours.face)
 
   // A long name shrinks to fit its column.
   name_size = min(17.0, box / (0.62 * F64(unicode.display_width(name)))).round_to(1)
   (across, down) = (placed.outline.across, placed.outline.down)
-  hatching = outline.buried(pool, face.part, face.facing).map(rectangle => placed.hatch(rectangle))
+  hatching = outline.buried(pool, hours.face).map(rectangle => placed.hatch(rectangle))
 
   // The border stands clear of the map, so that it hides no cell.
   """
@@ -112,7 +112,7 @@ fn map(pool: Pool, face: FaceHours, placed: Placement, most: Int) -> Html {
       H{placed.x - 3.0} Z" fill="none" stroke="#3d6a80"/>
     <image x="{placed.x}" y="{placed.y}" width="{placed.width}" height="{placed.height}"
       preserveAspectRatio="none" image-rendering="pixelated"
-      href="{embedding.data_url(paint(face, placed.outline, most))}"/>
+      href="{embedding.data_url(paint(hours, placed.outline, most))}"/>
     {hatching}
     {placed.rulers()}{placed.scale_label()}
     </g>
@@ -143,11 +143,11 @@ fn extent(edge: Edge) -> Text {
 fn tidy(meters: F64) -> F64 { meters.round_to(4) + 0.0 }
 
 // There's a pixel for each cell.
-fn paint(face: FaceHours, lying: Outline, most: Int) -> Picture {
-  rows = face.minutes.size / face.columns
-  Picture.paint(face.columns, rows, (x, y) => {
+fn paint(hours: FaceHours, lying: Outline, most: Int) -> Picture {
+  rows = hours.minutes.size / hours.columns
+  Picture.paint(hours.columns, rows, (x, y) => {
     minutes =
-      face.minutes[lying.down.cell(y, rows) * face.columns + lying.across.cell(x, face.columns)]
+      hours.minutes[lying.down.cell(y, rows) * hours.columns + lying.across.cell(x, hours.columns)]
     if minutes == 0 { shade } else { sunny(F64(minutes) / F64(most)) }
   })
 }

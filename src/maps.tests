@@ -13,8 +13,8 @@ test "each cell is drawn where a diver sees it, on the scale that all the maps s
     (Facing.west, [20, 10, 0, 50, 40, 30]),
   )
   pool = Pool.of(samples.still(1.0, 1.0, 1.0), 0.0)
-  face = FaceHours { part: 0, facing, columns: 3, minutes: [0, 10, 20, 30, 40, 50] }
-  expect paint(face, Outline.of(pool.basin(), facing), 100).ppm()
+  hours = FaceHours { face: Face(0, facing), columns: 3, minutes: [0, 10, 20, 30, 40, 50] }
+  expect paint(hours, Outline.of(pool, hours.face), 100).ppm()
     == Picture
       .paint(3, 2, (x, y) => {
         minutes = expected[3 * y + x]
@@ -52,7 +52,7 @@ test "a name is drawn as text, whatever is in it, and still water's rim is at 0"
 }
 
 fn placed_wall(length: F64, depth: F64) -> Placement {
-  face = FaceHours { part: 0, facing: :south, columns: 1, minutes: [0] }
+  face = Face(0, :south)
   Placement.of(Pool.of(samples.still(length, 1.0, depth), 0.0), face, 0.0, 0.0)
 }
 
@@ -87,6 +87,6 @@ test "either way up, a map is labeled just if it's over twenty to one, and is ot
 test "a line that's just twenty times as long as it's thick isn't labeled, wherever it hangs" {
   line = Line { x: F64(each(1..30)) / 10.0, y: 1.0, length: 2.0, thickness: 0.1 }
   pool = Pool.of(Scene { ..samples.still(3.0, 3.0, 3.0), line }, 0.0)
-  face = FaceHours { part: 1, facing: :south, columns: 1, minutes: [0] }
+  face = Face(1, :south)
   expect not Placement.of(pool, face, 0.0, 0.0).is_labeled()
 }

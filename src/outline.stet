@@ -2,16 +2,19 @@
 //
 // A top or the floor has north up. A wall or a side stands upright, as a diver facing it sees it.
 import vectors { Axis }
-import ./pool { Facing, Part, Pool }
+import ./pool { Face, Part, Pool, outward }
 import ./scene { is_less }
-import ./space { Vec, vec }
+import ./space { Vec }
 
 // One of a map's edges, with the scene's meters at its left or top end, and at its other end.
 pub data Edge { axis: Axis, first: F64, last: F64 }
 
 pub data Outline { across: Edge, down: Edge }
 
-pub fn Outline.of(part: Part, facing: Facing) -> Outline {
+pub fn Outline.of(pool: Pool, face: Face) -> Outline {
+  part = pool.parts[face.part]
+  facing = face.facing
+
   // A diver who looks south has west on his right, and one who looks east has south.
   Outline {
     across: Edge.of(part, facing.across, facing is :north | :west),
@@ -51,16 +54,16 @@ pub data Rectangle { left: F64, top: F64, right: F64, bottom: F64 }
 
 // Returns where steps and ledges cover a face. That includes where one that comes first is flush
 // with it, since the light there is counted for that one.
-pub fn buried(pool: Pool, part: Size, facing: Facing) -> List<Rectangle> {
-  own = pool.parts[part]
-  outline = Outline.of(own, facing)
-  (own_back, own_front) = extent(own, outward(facing))
+pub fn buried(pool: Pool, face: Face) -> List<Rectangle> {
+  own = pool.parts[face.part]
+  outline = Outline.of(pool, face)
+  (own_back, own_front) = extent(own, outward(face.facing))
   plane = if own.kind == :basin { own_back } else { own_front }
   var rectangles = List<Rectangle>()
   for at, other in pool.parts {
     if other.kind is :basin | :line { continue }
-    (back, front) = extent(other, outward(facing))
-    stands_out = is_less(plane, front) or (at < part and not is_less(front, plane))
+    (back, front) = extent(other, outward(face.facing))
+    stands_out = is_less(plane, front) or (at < face.part and not is_less(front, plane))
     if is_less(plane, back) or not stands_out { continue }
     (left, right) = outline.across.overlap(other) else continue
     (top, bottom) = outline.down.overlap(other) else continue
@@ -68,15 +71,6 @@ pub fn buried(pool: Pool, part: Size, facing: Facing) -> List<Rectangle> {
   }
 
   rectangles
-}
-
-pub table outward(facing: Facing) -> Vec {
-  :up    => vec(0.0, 0.0, -1.0)
-  :down  => vec(0.0, 0.0, 1.0)
-  :north => vec(0.0, 1.0, 0.0)
-  :east  => vec(1.0, 0.0, 0.0)
-  :south => vec(0.0, -1.0, 0.0)
-  :west  => vec(-1.0, 0.0, 0.0)
 }
 
 // Returns where a part begins and ends, going in one direction.

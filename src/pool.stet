@@ -19,12 +19,29 @@ pub table Facing | across: Axis | along: Axis | of_basin: Str | of_solid: Str {
   west           | 1            | 2           | "east wall"   | "west side"
 }
 
+pub table outward(facing: Facing) -> Vec {
+  :up    => vec(0.0, 0.0, -1.0)
+  :down  => vec(0.0, 0.0, 1.0)
+  :north => vec(0.0, 1.0, 0.0)
+  :east  => vec(1.0, 0.0, 0.0)
+  :south => vec(0.0, -1.0, 0.0)
+  :west  => vec(-1.0, 0.0, 0.0)
+}
+
+// One of the six faces of a part, which is given by its position in the pool's parts.
+pub data Face { part: Size, facing: Facing }
+
+pub fn Face.new(part: Size, facing: Facing) -> Face { Face { part, facing } }
+
+// Returns its position in the pool's faces.
+pub fn Face.index(self) -> Int { @part * Facing.all.size + Int(@facing) }
+
 // The first part is the basin.
 pub type Pool { pub readonly parts: List<Part> } where parts.size >= 1
 
-pub data Hit { part: Size, facing: Facing, distance: F64 }
+pub data Hit { face: Face, distance: F64 }
 
-pub fn Hit.is_open_top(self) -> Bool { @part == 0 and @facing == :down }
+pub fn Hit.is_open_top(self) -> Bool { @face == Face(0, :down) }
 
 // The basin's walls rise `rim` above the still surface, to hold the crests.
 pub fn Pool.of(scene: Scene, rim: F64) -> Pool {
@@ -52,19 +69,32 @@ fn box(name: Str, kind: Kind, x: Span, y: Span, z: Span) -> Part {
   Part { name, kind, low: vec(x[0], y[0], z[0]), high: vec(x[1], y[1], z[1]) }
 }
 
-// Returns how far a point is from the first corner of one of the part's faces, across and along it.
-pub fn Part.on_face(self, facing: Facing, point: Vec) -> (F64, F64) {
-  offset = point - @low
-  (offset.component(facing.across), offset.component(facing.along))
+pub fn Pool.faces(self) -> List<Face> {
+  claim result.size == @parts.size * Facing.all.size
+  claim every at, face in result { at == face.index() }
+
+  var faces = List<Face>()
+  for part in 0..@parts.size {
+    for facing in Facing.all { faces.push(Face(part, facing)) }
+  }
+
+  faces
 }
 
-pub fn Part.face_name(self, facing: Facing) -> Text {
-  if @kind == :basin { facing.of_basin } else { "{@name}, {facing.of_solid}" }
+// Returns how far a point is from a face's first corner, across and along it.
+pub fn Pool.on_face(self, face: Face, point: Vec) -> (F64, F64) {
+  offset = point - @parts[face.part].low
+  (offset.component(face.facing.across), offset.component(face.facing.along))
+}
+
+pub fn Pool.face_name(self, face: Face) -> Text {
+  part = @parts[face.part]
+  if part.kind == :basin { face.facing.of_basin } else { "{part.name}, {face.facing.of_solid}" }
 }
 
 // A ledge's top and underside are reported even when they're dark.
-pub fn Part.is_always_listed(self, facing: Facing) -> Bool {
-  @kind == :ledge and facing is :up | :down
+pub fn Pool.is_always_listed(self, face: Face) -> Bool {
+  @parts[face.part].kind == :ledge and face.facing is :up | :down
 }
 
 pub fn Pool.basin(self) -> read Part { @parts[0] }
@@ -123,16 +153,16 @@ fn Part.clearance(self, point: Vec) -> F64 {
 // Returns the first face that a ray from inside the basin meets. There always is one, since the
 // basin's open top counts as a face.
 pub fn Pool.first_hit(self, ray: Ray) -> Hit {
-  claim result.part < @parts.size
+  claim result.face.part < @parts.size
 
   // Only a ray that's rising can meet an underside.
-  claim if result.facing == :down { ray.direction.z < 0.0 }
+  claim if result.face.facing == :down { ray.direction.z < 0.0 }
 
   // The ray stops at a face of the part that's named, and has passed through nothing before it.
-  claim if result.part == 0 {
+  claim if result.face.part == 0 {
     result.is_at(@basin().exit(ray))
   } else {
-    @parts[result.part].entry(ray) is some(entry) and result.is_at(entry)
+    @parts[result.face.part].entry(ray) is some(entry) and result.is_at(entry)
   }
 
   claim not (@basin().exit(ray).distance < result.distance)
@@ -141,10 +171,10 @@ pub fn Pool.first_hit(self, ray: Ray) -> Hit {
   }
 
   exit = @basin().exit(ray)
-  var nearest = Hit { part: 0, facing: exit.facing, distance: exit.distance }
+  var nearest = Hit { face: Face(0, exit.facing), distance: exit.distance }
   for part in 1..@parts.size {
     if @parts[part].entry(ray) is some(entry) and entry.distance < nearest.distance {
-      nearest = Hit { part, facing: entry.facing, distance: entry.distance }
+      nearest = Hit { face: Face(part, entry.facing), distance: entry.distance }
     }
   }
 
@@ -154,7 +184,7 @@ pub fn Pool.first_hit(self, ray: Ray) -> Hit {
 data Crossing { facing: Facing, distance: F64 }
 
 spec fn Hit.is_at(self, crossing: Crossing) -> Bool {
-  @facing == crossing.facing and identical(@distance, crossing.distance)
+  @face.facing == crossing.facing and identical(@distance, crossing.distance)
 }
 
 // The stretch of a ray that lies between two opposite sides of a box. `facing` looks back at the

@@ -20,9 +20,9 @@ test "each face is met by a ray that comes toward it" {
   )
   middle = vec(2.0, 2.0, 2.0)
   expect with_ledge().first_hit(Ray { origin: middle - direction * 1.5, direction })
-    == Hit { part: 1, facing, distance: 0.5 }
+    == Hit { face: Face(1, facing), distance: 0.5 }
   expect with_ledge().first_hit(Ray { origin: middle + direction * 1.25, direction })
-    == Hit { part: 0, facing, distance: 0.75 }
+    == Hit { face: Face(0, facing), distance: 0.75 }
 }
 
 test "a ray crosses only water, and stops at something solid or at the open top" (
@@ -46,7 +46,8 @@ test "a ray crosses only water, and stops at something solid or at the open top"
 test "where two tops are level and overlap, the first that's listed gets the light" {
   ledge = Ledge { name: "shelf", x: [1.0, 3.0], y: [1.0, 3.0], depth: 1.0, thickness: 0.5 }
   pool = Pool.of(Scene { ..samples.still(4.0, 4.0, 4.0), ledges: [ledge, ledge] }, 0.0)
-  expect pool.first_hit(Ray { origin: vec(2.0, 2.0, 0.0), direction: vec(0.0, 0.0, 1.0) }).part == 1
+  expect pool.first_hit(Ray { origin: vec(2.0, 2.0, 0.0), direction: vec(0.0, 0.0, 1.0) }).face.part
+    == 1
 }
 
 test "a millimeter between steps is water, a rounding error isn't, and a ledge can fill a hollow" {

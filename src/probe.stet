@@ -4,8 +4,7 @@ import math { pi }
 import random
 import ./disc { Disc }
 import ./optics { Color }
-import ./outline { outward }
-import ./pool { Facing, Pool }
+import ./pool { Face, Pool, outward }
 import ./ripples { Surface }
 import ./scene { is_less }
 import ./space { Ray, Vec, vec }
@@ -32,7 +31,7 @@ const dry_beams = 64
 const most_work = 5_000_000
 
 // A place on a face, and the color whose path to it is followed.
-pub data Target { part: Size, facing: Facing, point: Vec, color: Color }
+pub data Target { face: Face, point: Vec, color: Color }
 
 // `work` counts the places on the surface that have been looked at. `bend` is the most that a ray
 // turns, as a share of how far the surface tilts.
@@ -78,7 +77,7 @@ pub fn Probe.finds(edit self, share: F64, target: Target) -> Bool {
 
 fn Probe.dry_light(self, target: Target) -> F64 {
   beams = @sun.spread_beams(dry_beams)
-  beams.sum(beam => max(-beam.dot(outward(target.facing)), 0.0) / beam.z) / F64(dry_beams)
+  beams.sum(beam => max(-beam.dot(outward(target.face.facing)), 0.0) / beam.z) / F64(dry_beams)
 }
 
 // The light found so far at a place, by samples of the surface that are `spacing` apart.
@@ -132,13 +131,11 @@ fn Probe.glint(self, target: Target, from: Vec) -> F64? {
   far_corner = @pool.basin().high
   if not (0.0 < entry.x < far_corner.x and 0.0 < entry.y < far_corner.y) { return none }
   hit = @pool.first_hit(Ray { origin: entry, direction })
-  if (hit.part, hit.facing) != (target.part, target.facing) or is_less(hit.distance, distance) {
-    return none
-  }
+  if hit.face != target.face or is_less(hit.distance, distance) { return none }
 
   left = (1.0 - color.reflectance(beam, normal)) * Color.all.sum(each => each.survival(distance))
     / F64(Color.all.size)
   radiance = left * color.index.powi(2) / (pi * @radius.powi(2) * @sun.middle.z)
   solid_angle = direction.dot(normal) / (normal.z * distance.powi(2))
-  radiance * solid_angle * -direction.dot(outward(target.facing))
+  radiance * solid_angle * -direction.dot(outward(target.face.facing))
 }

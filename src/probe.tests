@@ -1,3 +1,4 @@
+import ./pool { Facing }
 import ./samples
 import ./scene { Ledge, Ripple, Scene, Sun }
 import ./study { Study }
@@ -6,7 +7,7 @@ fn finds(scene: Scene, share: F64, facing: Facing, point: Vec) -> Bool {
   study = Study.of(Scene { ..scene, grain: 1.0 })
   surface = study.water.surface(0)
   var probe = Probe(study.pool, surface, study.sunlight.disc)
-  probe.finds(share, Target { part: 0, facing, point, color: :green })
+  probe.finds(share, Target { face: Face(0, facing), point, color: :green })
 }
 
 fn finds_about(scene: Scene, light: F64, facing: Facing, point: Vec) -> Bool {
@@ -33,8 +34,8 @@ test "a probe finds the light that's traced to a floor and a wall, above and bel
   ] {
     // The light is the same all along the crests.
     densities = List.filled_by(11, at => {
-      (x, y) = study.pool.basin().on_face(facing, point + vec(0.0, 0.02 * F64(at - 5), 0.0))
-      Color.all.sum(color => exposure.sheet(0, color, facing).density_at(x, y))
+      (x, y) = study.pool.on_face(Face(0, facing), point + vec(0.0, 0.02 * F64(at - 5), 0.0))
+      Color.all.sum(color => exposure.sheet(Face(0, facing), color).density_at(x, y))
     })
 
     expect finds_about(

@@ -53,15 +53,15 @@ fn slots(day: Daylight) -> Text {
 
 fn hours_of_sun(pool: Pool, tally: Hours) -> Text {
   var rows: List<List<Text>> = [["surface", "from", "until", "hours", "largest area", "in slot"]]
-  for face in tally.faces {
-    if not face.is_listed(pool) { continue }
+  for hours in tally.faces {
+    if not hours.is_listed(pool) { continue }
     rows.push([
-      pool.parts[face.part].face_name(face.facing),
-      face.sunshine.map(lit => "{lit.from}") else "-",
-      face.sunshine.map(lit => "{lit.until}") else "-",
-      in_hours(face.most_minutes()),
-      "{(face.sunshine?.largest_area else 0.0).to_fixed(2)} m²",
-      face.sunshine.map(lit => "{lit.largest_in}") else "-",
+      pool.face_name(hours.face),
+      hours.sunshine.map(lit => "{lit.from}") else "-",
+      hours.sunshine.map(lit => "{lit.until}") else "-",
+      in_hours(hours.most_minutes()),
+      "{(hours.sunshine?.largest_area else 0.0).to_fixed(2)} m²",
+      hours.sunshine.map(lit => "{lit.largest_in}") else "-",
     ])
   }
 
@@ -142,14 +142,13 @@ fn fates(account: Account) -> Text {
 // Lists each face that light reaches.
 fn faces(pool: Pool, account: Account) -> Text {
   var rows: List<List<Text>> = [["surface", "bundles", "sunlit area", "peak"]]
-  for face in account.faces {
-    part = pool.parts[face.part]
-    if face.landed == 0 and not part.is_always_listed(face.facing) { continue }
+  for light in account.faces {
+    if light.landed == 0 and not pool.is_always_listed(light.face) { continue }
     rows.push([
-      part.face_name(face.facing),
-      face.landed.with_commas(),
-      "{(face.sunlit_area / F64(account.frames)).to_fixed(2)} m²",
-      "{face.peak.to_fixed(1)}×",
+      pool.face_name(light.face),
+      light.landed.with_commas(),
+      "{(light.sunlit_area / F64(account.frames)).to_fixed(2)} m²",
+      "{light.peak.to_fixed(1)}×",
     ])
   }
 

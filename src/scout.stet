@@ -2,7 +2,7 @@
 import ./exposure { Exposure }
 import ./gauge { Gauge }
 import ./optics { Color }
-import ./pool { Pool }
+import ./pool { Face, Pool }
 import ./scene { Scene }
 import ./space { Ray, Vec, vec }
 import ./study { Study }
@@ -20,8 +20,8 @@ const sight = 20.0
 // `middle` is a well lit place in the midst of a top's light.
 pub data Top { middle: Vec, contrast: F64 }
 
-// `tops` has each part whose top is sunlit. The basin's is its floor.
-pub type Scout { pub readonly tops: Map<Size, Top>, pool: Pool, exposure: Exposure }
+// `tops` has each top that's sunlit, and the floor if it is.
+pub type Scout { pub readonly tops: Map<Face, Top>, pool: Pool, exposure: Exposure }
 
 pub fn Scout.of(study: Study) -> Scout {
   basin = study.scene.basin
@@ -31,9 +31,9 @@ pub fn Scout.of(study: Study) -> Scout {
 
   // Ranking the tops needs no survey, so one square of the first frame will do.
   gauge = Gauge.on_sample(study, 0)
-  for part in 0..study.pool.parts.size {
-    middle = scout.middle(part) else continue
-    scout.tops[part] = Top {
+  for face in study.pool.faces().filter(each => each.facing == :up) {
+    middle = scout.middle(face) else continue
+    scout.tops[face] = Top {
       middle,
       contrast: max(gauge.pattern(middle.z).contrast(), least_contrast),
     }
@@ -43,9 +43,9 @@ pub fn Scout.of(study: Study) -> Scout {
 }
 
 // Returns none if no cell of the top is both sunlit and under open water.
-fn Scout.middle(self, part: Size) -> Vec? {
-  box = @pool.parts[part]
-  sheet = @exposure.sheet(part, :green, :up)
+fn Scout.middle(self, face: Face) -> Vec? {
+  box = @pool.parts[face.part]
+  sheet = @exposure.sheet(face, :green)
   down = if box.kind == :basin { 1.0 } else { 0.0 }
   var cells = List<(Vec, F64)>(), total = 0.0, moment = vec(0.0, 0.0, 0.0)
   for row in 0..sheet.rows {
@@ -53,7 +53,7 @@ fn Scout.middle(self, part: Size) -> Vec? {
       shares =
         vec((F64(column) + 0.5) / F64(sheet.columns), (F64(row) + 0.5) / F64(sheet.rows), down)
       place = box.low + (box.high - box.low).times(shares)
-      light = @light(part, place)
+      light = @light(face, place)
       if light == 0.0 or not @pool.is_water(place - vec(0.0, 0.0, 1e-6)) { continue }
       cells.push((place, light))
       total += light
@@ -70,16 +70,16 @@ fn Scout.middle(self, part: Size) -> Vec? {
 //
 // This is looser than the report's test for sunlit. It blends the cells around the place, and lets
 // speckle pass, since it only weighs one view against another.
-fn Scout.light(self, part: Size, place: Vec) -> F64 {
-  (x, y) = @pool.parts[part].on_face(:up, place)
-  share = @exposure.lighting(part, :up).share_at(x, y)
+fn Scout.light(self, face: Face, place: Vec) -> F64 {
+  (x, y) = @pool.on_face(face, place)
+  share = @exposure.lighting(face).share_at(x, y)
   if sunlit.is_enough(share) { share } else { 0.0 }
 }
 
 // Returns how strongly the net on a top shows along a line of sight.
 pub fn Scout.net_along(self, ray: Ray) -> F64 {
   hit = @pool.first_hit(ray)
-  top = @tops.get(hit.part) else return 0.0
-  if hit.facing != :up or hit.distance > sight { return 0.0 }
-  @light(hit.part, ray.at(hit.distance)) * top.contrast * Color.green.survival(hit.distance)
+  top = @tops.get(hit.face) else return 0.0
+  if hit.distance > sight { return 0.0 }
+  @light(hit.face, ray.at(hit.distance)) * top.contrast * Color.green.survival(hit.distance)
 }

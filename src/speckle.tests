@@ -6,7 +6,7 @@ test "a selection is spread evenly from a face's first bundle to its last" {
   (bundles, stride) = each((1, 1), (2048, 1), (2049, 2), (4097, 4), (30_000, 16))
   var selection = Selection()
   for at in 0..bundles {
-    selection.offer(Target { part: 0, facing: :up, point: vec(F64(at), 0.0, 0.0), color: :red })
+    selection.offer(Target { face: Face(0, :up), point: vec(F64(at), 0.0, 0.0), color: :red })
   }
 
   expect selection.landings.map(place => place.point.x)
@@ -23,7 +23,7 @@ test "a face that would take minutes to probe is soon left as its cells have it"
 
   surface = study.water.surface(0)
   expect not is_dim(
-    all_over(study.pool, 0, :south),
+    all_over(study.pool, Face(0, :south)),
     Probe(study.pool, surface, study.sunlight.disc),
   )
 }

@@ -7,7 +7,7 @@
 // others only spread its light over the face where it lands. With one ray, the views were grainy.
 import ./disc { Disc }
 import ./optics { Color }
-import ./pool { Facing, Hit, Pool }
+import ./pool { Face, Hit, Pool }
 import ./ripples { Surface }
 import ./scene { Scene }
 import ./space { Ray, Vec, vec }
@@ -16,7 +16,7 @@ pub type Fate = reflected | absorbed | landed(Landing)
 
 // If there's a `spread`, its places share the bundle's light equally. Otherwise it's all at
 // `point`.
-pub data Landing { part: Size, facing: Facing, point: Vec, spread: [Vec; 4]? = none }
+pub data Landing { face: Face, point: Vec, spread: [Vec; 4]? = none }
 
 // The directions of a bundle's rays in the air.
 pub type Beams = [Vec; 4]
@@ -108,7 +108,7 @@ pub type Arrival = dry(Landing) | wet(point: Vec, normal: Vec, beams: Beams)
 
 pub spec fn Arrival.is_from_above(self) -> Bool {
   match self {
-    :dry(place) => place.facing != :down
+    :dry(place) => place.face.facing != :down
     :wet(_, normal, beams) => beams[0].z > 0.0 and not (normal.z < 0.0)
   }
 }
@@ -138,7 +138,7 @@ pub fn Sunlight.arrive(self, pool: Pool, surface: Surface, spot: Spot) -> Arriva
 
 pub fn Sunlight.fate(self, pool: Pool, arrival: Arrival, spot: Spot, color: Color) -> Fate {
   // No bundle lands on an underside.
-  claim if arrival.is_from_above() and result is :landed(place) { place.facing != :down }
+  claim if arrival.is_from_above() and result is :landed(place) { place.face.facing != :down }
 
   // A bundle in the water can only land on the first thing in its way.
   claim if arrival is :wet(point, normal, beams) and result is :landed(place) {
@@ -185,16 +185,14 @@ pub fn Sunlight.fate(self, pool: Pool, arrival: Arrival, spot: Spot, color: Colo
 // should be.
 fn Landing.beside(self, pool: Pool, ray: Ray) -> Vec {
   hit = pool.first_hit(ray)
-  if hit.part == @part and hit.facing == @facing { ray.at(hit.distance) } else { @point }
+  if hit.face == @face { ray.at(hit.distance) } else { @point }
 }
 
 spec fn is_first_hit(place: Landing, pool: Pool, ray: Ray) -> Bool {
   hit = pool.first_hit(ray)
-  place.part == hit.part
-    and place.facing == hit.facing
-    and identical(place.point, ray.at(hit.distance))
+  place.face == hit.face and identical(place.point, ray.at(hit.distance))
 }
 
 fn landing(ray: Ray, hit: Hit) -> Landing {
-  Landing { part: hit.part, facing: hit.facing, point: ray.at(hit.distance) }
+  Landing { face: hit.face, point: ray.at(hit.distance) }
 }

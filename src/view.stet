@@ -6,7 +6,7 @@ import ./camera { Camera }
 import ./exposure { Exposure }
 import ./optics { Color }
 import ./picture { Light, Picture, develop }
-import ./pool { Facing, Hit, Part }
+import ./pool { Face, Facing, Part }
 import ./ripples { Frame, Surface, Water }
 import ./space { Ray, Vec, vec }
 import ./study { Study }
@@ -46,27 +46,28 @@ fn per_color(amount: fn(Color) -> F64) -> Light { vec(amount(:red), amount(:gree
 fn Sight.along(self, ray: Ray) -> Light {
   hit = @study.pool.first_hit(ray)
   point = ray.at(hit.distance)
-  seen = if hit.is_open_top() { @overhead(point, ray.direction) } else { @face(hit, point) }
+  seen = if hit.is_open_top() { @overhead(point, ray.direction) } else { @face(hit.face, point) }
   through_water(seen, ray, hit.distance)
 }
 
-fn Sight.face(self, hit: Hit, point: Vec) -> Light {
-  part = @study.pool.parts[hit.part]
-  (x, y) = part.on_face(hit.facing, point)
-  light = per_color(color => @direct(hit, color, x, y)) + soft_light(point.z) * openness(hit.facing)
+fn Sight.face(self, face: Face, point: Vec) -> Light {
+  part = @study.pool.parts[face.part]
+  (x, y) = @study.pool.on_face(face, point)
+  light =
+    per_color(color => @direct(face, color, x, y)) + soft_light(point.z) * openness(face.facing)
 
   // Too few red bundles strike the line to color it evenly, so it's lit by the green ones.
   if part.kind == :line { return line_color(point.z) * light.y }
-  light * tile_color(part, hit.facing, point)
+  light * tile_color(part, face.facing, point)
 }
 
 // Returns the light that was gathered at a place, as a multiple of that on the deck.
-fn Sight.direct(self, hit: Hit, color: Color, x: F64, y: F64) -> F64 {
-  sheet = @exposure.sheet(hit.part, color, hit.facing)
+fn Sight.direct(self, face: Face, color: Color, x: F64, y: F64) -> F64 {
+  sheet = @exposure.sheet(face, color)
   var density = sheet.density_at(x, y)
 
   // Bundles graze a wall and land far apart down it, so three rows of cells are blended there.
-  if hit.facing is not :up | :down {
+  if face.facing is not :up | :down {
     grain = @study.scene.grain
     density = (sheet.density_at(x, y - grain) + density + sheet.density_at(x, y + grain)) / 3.0
   }
@@ -110,7 +111,7 @@ fn Sight.overhead(self, point: Vec, direction: Vec) -> Light {
   cosine = direction.dot(normal).abs()
   bounce = Ray { origin: point, direction: direction - normal * (2.0 * direction.dot(normal)) }
   hit = @study.pool.first_hit(bounce)
-  seen = if hit.is_open_top() { soft_light(0.0) } else { @face(hit, bounce.at(hit.distance)) }
+  seen = if hit.is_open_top() { soft_light(0.0) } else { @face(hit.face, bounce.at(hit.distance)) }
   mirrored = through_water(seen, bounce, hit.distance)
 
   index = Color.green.index

@@ -62,9 +62,9 @@ test "a face is drawn with the direct light that reaches it, color by color" {
     (1, Facing.down, 0.3, 0.5, 1.5, 0.0),
   )
   looking(sunny(), sight => {
-    hit = Hit { part, facing, distance: 1.0 }
+    face = Face(part, facing)
     light = per_color(color => {
-      [-0.2, -0.1, 0.0, 0.1, 0.2].sum(aside => sight.direct(hit, color, x + aside, y)) / 5.0
+      [-0.2, -0.1, 0.0, 0.1, 0.2].sum(aside => sight.direct(face, color, x + aside, y)) / 5.0
     })
 
     expected = vec(0.27, 0.06, 0.025).map(rate => share * (-rate * depth / 0.76).exp())
@@ -118,7 +118,7 @@ test "the wall just below a ledge is drawn with no direct light, unless the repo
   })
 
   looking(study, sight => {
-    wall = Hit { part: 0, facing: :south, distance: 1.0 }
+    wall = Face(0, :south)
     expect sight.direct(wall, :blue, 0.15, depth + thickness) == 0.0
       or cautions.about_part(study.pool.parts[1], 0.1) == :leaks
   })

@@ -5,6 +5,7 @@ import ../exposure { Exposure }
 import ../flipbook
 import ../main { with_tool }
 import ../optics { Color }
+import ../pool { Face }
 import ../scene { Scene }
 import ../study { Study }
 import ../tables { bundles, labeled }
@@ -54,7 +55,7 @@ test "view N shows the light and the surface of frame N, in its own file and in 
     expect bundles(labeled(fates, "reflected")) == exposures.sum(exposure => exposure.reflected)
     expect bundles(labeled(fates, "absorbed")) == exposures.sum(exposure => exposure.absorbed)
     expect bundles(labeled(surfaces, "shelf, top")) == exposures.sum(exposure => {
-      Color.all.sum(color => exposure.sheet(2, color, :up).bundles)
+      Color.all.sum(color => exposure.sheet(Face(2, :up), color).bundles)
     })
   })
 }
