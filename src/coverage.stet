@@ -1,9 +1,9 @@
 // Decides where contrast is measured: on a patch that the designer typed, or else over the basin's
 // whole plan. All that follows from that choice is here.
+import ./grid { cells_in }
 import ./plan { Plan }
 import ./region { Region, Square, margin_around, margins_per_side }
 import ./scene { Scene }
-import ./sheet { cells_in }
 
 // With no patch, at least this many meters are gauged each way, and the strip's squares are as
 // wide.

@@ -83,8 +83,7 @@ fn Exposure.dark(pool: Pool, sunlight: Sunlight) -> Exposure {
 
   var sheets = List<Sheet>()
   for face in pool.faces() {
-    (width, height) = pool.on_face(face, pool.parts[face.part].high)
-    for _ in Color.all { sheets.push(Sheet(width, height, sunlight.grain)) }
+    for _ in Color.all { sheets.push(Sheet(pool.grid(face, sunlight.grain))) }
   }
 
   Exposure { deck_density: sunlight.deck_density(), sheets }

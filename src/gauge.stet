@@ -6,6 +6,7 @@ import parallel
 import random
 import ./blur { Blur }
 import ./coverage { Coverage }
+import ./grid { Grid }
 import ./lens { Lens, Stray }
 import ./region { Square, margin_around }
 import ./ripples { Frame }
@@ -86,7 +87,7 @@ pub fn Gauge.pattern(self, depth: F64) -> Pattern {
 fn Gauge.net(self, depth: F64, cell: F64) -> Sheet {
   width = F64(@side + 2 * @margin) * @grain
   corner = (@grain - cell) / 2.0
-  var net = Sheet(width, width, cell)
+  var net = Sheet(Grid(width, width, cell))
 
   // A ray that strays out of one side stands in for one that would stray in at the other.
   for ray in @rays {

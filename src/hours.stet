@@ -2,7 +2,6 @@
 import ./exposure { Exposure }
 import ./local_time { LocalTime }
 import ./pool { Face, Pool }
-import ./sheet
 import ./slots { Interval }
 import ./sunlit { Lighting }
 
@@ -26,12 +25,10 @@ pub spec fn FaceHours.is_within(self, limit: Int) -> Bool {
 pub fn Hours.new(pool: Pool, grain: F64) -> Hours {
   claim result.minutes == 0
 
-  var faces = List<FaceHours>()
-  for face in pool.faces() {
-    (width, height) = pool.on_face(face, pool.parts[face.part].high)
-    (columns, rows) = (sheet.cells_in(width, grain), sheet.cells_in(height, grain))
-    faces.push(FaceHours { face, columns, minutes: List.filled(columns * rows, 0) })
-  }
+  faces = pool.faces().map(face => {
+    grid = pool.grid(face, grain)
+    FaceHours { face, columns: grid.columns, minutes: List.filled(grid.cells(), 0) }
+  })
 
   Hours { faces }
 }

@@ -1,8 +1,8 @@
 // Measures the contrast over a basin's whole plan, by sweeping it a panel at a time.
+import ./grid { cells_in }
 import ./region { Region, Square, margin_around, margins_per_side }
 import ./ripples { Frame }
 import ./scene { Scene }
-import ./sheet
 import ./study { Study }
 import ./sweep { Sweep, Tally }
 
@@ -24,7 +24,7 @@ pub type Plan { whole: Region, side: Int, margin: Int }
 pub fn Plan.over(whole: Region, side: Int, scene: Scene) -> Plan {
   // The margin is that of a square that fits the longest ripple twice, if the plan does.
   longest = scene.ripples.map(ripple => F64(ripple.wavelength)).max() else 0.0
-  fitting = sheet.cells_in(2.0 * longest, scene.grain).clamp(side, min(whole.columns, whole.rows))
+  fitting = cells_in(2.0 * longest, scene.grain).clamp(side, min(whole.columns, whole.rows))
   Plan { whole, side, margin: margin_around(fitting) }
 }
 

@@ -1,6 +1,7 @@
 // The pool's shape, and what a ray runs into. Every part is a box: the basin is seen from inside,
 // and the others from outside.
 import vectors { Axis }
+import ./grid { Grid }
 import ./scene { Scene, Span, is_less, line_name }
 import ./space { Ray, Vec, vec }
 
@@ -85,6 +86,24 @@ pub fn Pool.faces(self) -> List<Face> {
 pub fn Pool.on_face(self, face: Face, point: Vec) -> (F64, F64) {
   offset = point - @parts[face.part].low
   (offset.component(face.facing.across), offset.component(face.facing.along))
+}
+
+// Returns the point on a face that's these shares of the way across and along it.
+pub fn Pool.point_on(self, face: Face, across: F64, along: F64) -> Vec {
+  part = @parts[face.part]
+
+  // A solid's face is at the end of its box that it looks toward, and the basin's is at the other.
+  to_face = outward(face.facing) * if part.kind == :basin { -1.0 } else { 1.0 }
+  var shares = [max(to_face.x, 0.0), max(to_face.y, 0.0), max(to_face.z, 0.0)]
+  shares[face.facing.across] = across
+  shares[face.facing.along] = along
+  part.low + (part.high - part.low).times(vec(shares[0], shares[1], shares[2]))
+}
+
+// Returns the cells in which a face gathers its light and earns its hours.
+pub fn Pool.grid(self, face: Face, grain: F64) -> Grid {
+  (width, height) = @on_face(face, @parts[face.part].high)
+  Grid(width, height, grain)
 }
 
 pub fn Pool.face_name(self, face: Face) -> Text {

@@ -25,6 +25,16 @@ test "each face is met by a ray that comes toward it" {
     == Hit { face: Face(0, facing), distance: 0.75 }
 }
 
+test "a point on any face is where a ray meets it, and as far across and along as was asked" {
+  pool = with_ledge()
+  for face in pool.faces() {
+    (point, away) = (pool.point_on(face, 0.25, 0.875), outward(face.facing))
+    expect pool.first_hit(Ray { origin: point + away * 0.5, direction: -away })
+      == Hit { face, distance: 0.5 }
+    expect pool.on_face(face, point) == if face.part == 0 { (1.0, 3.5) } else { (0.5, 1.75) }
+  }
+}
+
 test "a ray crosses only water, and stops at something solid or at the open top" (
   blocks: List<Block>,
   start: (Tenths, Tenths, Tenths),

@@ -3,8 +3,8 @@
 // Lengths are in meters and angles in degrees. x runs east and y north from the basin's southwest
 // corner, and depth runs down from the still surface. Bearings go clockwise from north.
 import json { Json }
+import ./grid { cells_in }
 import ./local_time { LocalTime }
-import ./sheet
 import ./site { Site }
 
 pub const most_frames = 1_000_000
@@ -196,7 +196,7 @@ pub fn Scene.read(source: [u8]) -> Scene {
     fail Misfit { name: "basin", problem: :too_large }
   }
 
-  if scene.gauge.patch is some(patch) and sheet.cells_in(patch, scene.grain) > most_patch_cells {
+  if scene.gauge.patch is some(patch) and cells_in(patch, scene.grain) > most_patch_cells {
     fail Misfit { name: "gauge.patch", problem: :too_wide }
   }
 

@@ -44,15 +44,13 @@ pub fn Scout.of(study: Study) -> Scout {
 
 // Returns none if no cell of the top is both sunlit and under open water.
 fn Scout.middle(self, face: Face) -> Vec? {
-  box = @pool.parts[face.part]
   sheet = @exposure.sheet(face, :green)
-  down = if box.kind == :basin { 1.0 } else { 0.0 }
   var cells = List<(Vec, F64)>(), total = 0.0, moment = vec(0.0, 0.0, 0.0)
   for row in 0..sheet.rows {
     for column in 0..sheet.columns {
-      shares =
-        vec((F64(column) + 0.5) / F64(sheet.columns), (F64(row) + 0.5) / F64(sheet.rows), down)
-      place = box.low + (box.high - box.low).times(shares)
+      (across, along) =
+        ((F64(column) + 0.5) / F64(sheet.columns), (F64(row) + 0.5) / F64(sheet.rows))
+      place = @pool.point_on(face, across, along)
       light = @light(face, place)
       if light == 0.0 or not @pool.is_water(place - vec(0.0, 0.0, 1e-6)) { continue }
       cells.push((place, light))

@@ -1,4 +1,5 @@
 // A rectangle of cells that gathers light. It counts in whole numbers, so that nothing is lost.
+import ./grid { Grid }
 
 // A landing place is rounded to this many positions between one cell's middle and the next.
 const fineness = 256
@@ -18,23 +19,17 @@ pub type Sheet {
   claim @cells.sum() == @bundles * bundle_weight
   claim every cell in @cells { cell >= 0 }
 
-// Makes a dark sheet whose cells are as near to `grain` meters each way as will fit evenly.
-pub fn Sheet.new(width: F64, height: F64, grain: F64) -> Sheet {
+pub fn Sheet.new(grid: Grid) -> Sheet {
   claim result.bundles == 0
 
-  (columns, rows) = (cells_in(width, grain), cells_in(height, grain))
   Sheet {
-    columns,
-    rows,
-    cells: List.filled(columns * rows, 0),
+    columns: grid.columns,
+    rows: grid.rows,
+    cells: List.filled(grid.cells(), 0),
     bundles: 0,
-    columns_per_meter: F64(columns) / width,
-    rows_per_meter: F64(rows) / height,
+    columns_per_meter: F64(grid.columns) / grid.width,
+    rows_per_meter: F64(grid.rows) / grid.height,
   }
-}
-
-pub fn cells_in(length: F64, grain: F64) -> Int {
-  max((length / grain).round().to_int() else panic("lengths are finite"), 1)
 }
 
 // Gathers a bundle that lands `x` and `y` meters from the sheet's first corner.

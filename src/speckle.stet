@@ -2,9 +2,9 @@
 //
 // Three bundles are enough to make a cell sunlit, and even on a dim face, some cell will get three.
 import random
-import ./pool { Face, Pool, outward }
+import ./pool { Face, Pool }
 import ./probe { Probe, Target }
-import ./space { golden_turn, vec }
+import ./space { golden_turn }
 import ./sunlit { Peak }
 
 // A probe is sure to tell this share of the deck's light from both 2.5% and 5%.
@@ -47,14 +47,9 @@ pub fn is_doubtful(peak: Peak) -> Bool {
 
 // Returns places that are spread over a face, since a thin one may have no bundle where it's lit.
 pub fn all_over(pool: Pool, face: Face) -> List<Target> {
-  box = pool.parts[face.part]
-  to_face = outward(face.facing) * if box.kind == :basin { -1.0 } else { 1.0 }
-  in_face = to_face.map(side => 1.0 - side.abs())
   List.filled_by(spread_places, at => {
     (across, along) = ((0.5 + F64(at) * golden_turn) % 1.0, (F64(at) + 0.5) / F64(spread_places))
-    spread = vec(across, if face.facing is :up | :down { along } else { across }, along)
-    shares = spread.times(in_face) + to_face.map(side => max(side, 0.0))
-    Target { face, point: box.low + (box.high - box.low).times(shares), color: :green }
+    Target { face, point: pool.point_on(face, across, along), color: :green }
   })
 }
 

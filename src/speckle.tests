@@ -1,5 +1,6 @@
 import ./samples
 import ./scene { Ripple, Scene, Sun }
+import ./space { vec }
 import ./study { Study }
 
 test "a selection is spread evenly from a face's first bundle to its last" {

@@ -7,12 +7,12 @@ import parallel
 import random
 import vectors { vec2 }
 import ./disc
+import ./grid { cells_in }
 import ./lens { Lens }
 import ./optics
 import ./region { Region }
 import ./ripples { Frame }
 import ./scene { Scene }
-import ./sheet
 import ./space { Vec, vec }
 import ./study { Study }
 
@@ -103,7 +103,7 @@ fn half_plot(scene: Scene) -> Int {
   if curves == 0.0 {
     1
   } else {
-    min(sheet.cells_in((slopes / curves).sqrt() / 8.0, scene.grain), widest_plot / 2)
+    min(cells_in((slopes / curves).sqrt() / 8.0, scene.grain), widest_plot / 2)
   }
 }
 
