@@ -1,5 +1,5 @@
 // Where the underwater views are seen from.
-import ./optics { Color }
+import ./optics
 import ./pool { Pool }
 import ./scene { Misfit, Pixels, Point, View }
 import ./scout { Scout }
@@ -26,24 +26,26 @@ pub type Camera {
   down: Vec,
 }
 
+// An end of the view that the scene leaves out is chosen.
 pub fn Camera.of(study: Study) -> Camera {
   view = study.scene.view
-  basin = study.pool.basin()
-  target = view.toward.map(point) else basin.high.times(vec(0.5, 0.5, 0.55))
-  eye = view.from.map(point) else choose_eye(study, target)
-  if not study.pool.is_water(eye) or eye.z >= study.pool.deepest_water() {
-    fail Misfit { name: "view.from", problem: :out_of_water }
+  match (view.from.map(point), view.toward.map(point)) {
+    (some(eye), some(target)) => Camera.in_water(study, eye, target)
+    (some(eye), none) => Camera.in_water(study, eye, choose_target(study, eye))
+    (none, some(target)) => Camera.in_water(study, choose_eye(study, target), target)
+    (none, none) => choose_view(study)
   }
-
-  // A camera that's in the middle of the basin itself looks the way that the sunlight goes.
-  sunlight = Color.green.refract(study.sunlight.disc.middle, vec(0.0, 0.0, 1.0))
-  is_in_middle = view.toward is none and eye == target
-  camera = Camera.aimed(view, eye, if is_in_middle { eye + sunlight } else { target })
-  if view.from is not none or view.toward is not none { return camera }
-  scout = Scout.of(study)
-  close = close_view(study, scout) else return camera
-  if camera.net(scout) >= enough_net * close.net(scout) { camera } else { close }
 }
+
+fn Camera.in_water(study: Study, eye: Vec, target: Vec) -> Camera {
+  if not has_room_at(study.pool, eye) { fail Misfit { name: "view.from", problem: :out_of_water } }
+  Camera.aimed(study.scene.view, eye, target)
+}
+
+// `is_water` is exact, so it accepts a crack that's only a rounding error, and `deepest_water`
+// doesn't. Asking both refuses a basin that's filled in but for cracks, which has no depth to
+// gauge.
+fn has_room_at(pool: Pool, eye: Vec) -> Bool { pool.is_water(eye) and eye.z < pool.deepest_water() }
 
 fn Camera.aimed(view: View, eye: Vec, target: Vec) -> Camera {
   forward = (target - eye).normalize() else fail Misfit { name: "view.toward", problem: :at_eye }
@@ -62,6 +64,24 @@ fn Camera.aimed(view: View, eye: Vec, target: Vec) -> Camera {
 }
 
 fn point(place: Point) -> Vec { vec(place[0], place[1], place[2]) }
+
+// This is a little below half way down.
+fn middle_of(pool: Pool) -> Vec { pool.basin().high.times(vec(0.5, 0.5, 0.55)) }
+
+// An eye looks at the middle of the basin, or if it's there itself, the way that the sunlight goes.
+fn choose_target(study: Study, eye: Vec) -> Vec {
+  middle = middle_of(study.pool)
+  if eye == middle { eye + optics.under_still_water(study.sunlight.disc.middle) } else { middle }
+}
+
+// Shows the whole basin, unless a close view has far more of the net.
+fn choose_view(study: Study) -> Camera {
+  middle = middle_of(study.pool)
+  whole = Camera.in_water(study, choose_eye(study, middle), middle)
+  scout = Scout.of(study)
+  close = close_view(study, scout) else return whole
+  if whole.net(scout) >= enough_net * close.net(scout) { whole } else { close }
+}
 
 // Looks all round each sunlit top, for a view that stands well back and is still full of its net.
 fn close_view(study: Study, scout: Scout) -> Camera? {
@@ -115,6 +135,8 @@ fn Camera.net(self, scout: Scout) -> F64 {
 // Looks for a place with a long, clear sight of the target, and the sun at its back, so that it
 // faces the walls that are lit.
 fn choose_eye(study: Study, target: Vec) -> Vec {
+  // An eye at the target itself would have no direction to look in. That place is moved aside, and
+  // not dropped, since in a narrow shaft it may be the only one.
   places = open_places(study.pool)
     .map(place => if place == target { beside(study.pool, place) } else { place })
   places.max_by(eye => {
