@@ -1,6 +1,9 @@
-import ./ripples { Water }
 import ./samples
 import ./scene { Gauging, Length, Ripple, Seconds, Step, Timing }
+
+fn cautions_in(scene: Scene) -> List<Caution> {
+  about_ripples(Study.of(scene)).map(note => note.caution)
+}
 
 fn cautions_for(
   wavelength: F64,
@@ -14,7 +17,7 @@ fn cautions_for(
     timing: Timing { seconds, frames },
   }
 
-  about(Water.of(scene).waves[0], scene)
+  cautions_in(scene)
 }
 
 test "each setting that doesn't suit a ripple gets its caution" {
@@ -46,7 +49,7 @@ test "a ripple is too long if it doesn't fit twice in the patch, or else across 
     gauge: Gauging { patch },
   }
 
-  expect about(Water.of(scene).waves[0], scene).has(:too_long) == (wavelength > longest)
+  expect cautions_in(scene).has(:too_long) == (wavelength > longest)
 }
 
 test "a ripple is cautioned if its focus is above the first depth that's gauged" {
@@ -63,12 +66,12 @@ test "a ripple is cautioned if its focus is above the first depth that's gauged"
     gauge: Gauging { spacing },
   }
 
-  expect about(Water.of(scene).waves[0], scene).has(:focus_missed) == is_missed
+  expect cautions_in(scene).has(:focus_missed) == is_missed
 
   // It's the same if that floor is the top of a step.
   cover = Step { name: "cover", x: [0.0, 5.0], y: [0.0, 5.0], depth: floor }
   covered = Scene { ..scene, basin: samples.still(5.0, 5.0, 9.0).basin, steps: [cover] }
-  expect about(Water.of(covered).waves[0], covered).has(:focus_missed) == is_missed
+  expect cautions_in(covered).has(:focus_missed) == is_missed
 }
 
 test "a period earns no caution for being far from nature's, and the others apply as before" {

@@ -1,5 +1,5 @@
 // Follows the sun through a day, a slot at a time.
-import ./cautions
+import ./cautions { Note }
 import ./contrast { Reading, Survey }
 import ./hours { Hours }
 import ./scene { Day, Scene, Sun, Timing }
@@ -16,7 +16,7 @@ pub data Daylight {
   findings: List<Finding>,
   hours: Hours,
   survey: Survey,
-  has_head_on_pair: Bool,
+  notes: List<Note>,
 }
 
 // Slots aren't traced side by side as frames are, since more of them mustn't take more memory.
@@ -54,7 +54,7 @@ pub fn follow(study: Study, place: Site, day: Day) -> Daylight {
     findings.push(Finding {
       slot,
       sharpest: survey.sharpest.map(at => survey.readings[at]),
-      is_rough: cautions.is_sun_too_low(moment.water, moment.scene),
+      is_rough: cautions.is_sun_too_low(moment),
     })
   }
 
@@ -63,7 +63,7 @@ pub fn follow(study: Study, place: Site, day: Day) -> Daylight {
     findings,
     hours: tally,
     survey: average.survey(),
-    has_head_on_pair: cautions.has_head_on_pair(study.scene.ripples),
+    notes: cautions.about_day(study.scene),
   }
 }
 

@@ -1,7 +1,7 @@
 // The results, in words and tables for the designer.
 import unicode
 import ./account { Account }
-import ./cautions
+import ./cautions { Note }
 import ./contrast { Survey }
 import ./daylight { Daylight }
 import ./hours { Hours }
@@ -15,7 +15,7 @@ pub fn text(study: Study, account: Account, survey: Survey) -> Text {
   [
     moment(study.scene) + ripples(study),
     fates(account),
-    faces(study.pool, account) + thin_parts(study),
+    faces(study.pool, account) + lines_of(cautions.about_parts(study)),
     contrasts("Contrast in open water", survey),
     "{verdict(survey)}\n",
   ].join("\n")
@@ -23,13 +23,13 @@ pub fn text(study: Study, account: Account, survey: Survey) -> Text {
 
 // This goes before the usual report.
 pub fn of_day(pool: Pool, day: Daylight) -> Text {
-  claim result.ends_with("\n{day_verdict(day.survey)}\n{day_note(day)}\n")
+  claim result.ends_with("\n{day_verdict(day.survey)}\n{lines_of(day.notes)}\n")
 
   [
     slots(day),
     hours_of_sun(pool, day.hours),
     contrasts("Contrast over the day", day.survey),
-    "{day_verdict(day.survey)}\n{day_note(day)}\n",
+    "{day_verdict(day.survey)}\n{lines_of(day.notes)}\n",
   ].join("\n")
 }
 
@@ -70,24 +70,7 @@ fn hours_of_sun(pool: Pool, tally: Hours) -> Text {
 
 pub fn in_hours(minutes: Int) -> Text { (F64(minutes) / 60.0).to_fixed(2) }
 
-fn day_verdict(survey: Survey) -> Text {
-  claim if survey.sharpest is some(named) {
-    result.starts_with("Over the day, sharpest at {meters(survey.readings[named].depth)},")
-  } else {
-    result.starts_with("Over the day, no depth")
-  }
-
-  at = survey.sharpest else return "Over the day, no depth is sharpest."
-  reading = survey.readings[at]
-  figure = reading.contrast().to_fixed(3)
-  found = "Over the day, sharpest at {meters(reading.depth)}, where the contrast is {figure}."
-  found + floor_remark(survey, at)
-}
-
-fn day_note(day: Daylight) -> Text {
-  if not day.has_head_on_pair { return "" }
-  "Note: two ripples meet head on, so their net comes and goes, and a day sees only the first frame.\n"
-}
+fn lines_of(notes: [Note]) -> Text { notes.map(note => "{note}\n").join("") }
 
 fn moment(scene: Scene) -> Text {
   time = scene.sun_time else return ""
@@ -111,18 +94,7 @@ fn ripples(study: Study) -> Text {
     ])
   }
 
-  var out = section(title, rows)
-  for wave in study.water.waves {
-    for caution in cautions.about(wave, study.scene) {
-      out += "Note: the {wave.ripple.wavelength} m ripple {caution.message}\n"
-    }
-  }
-
-  if cautions.is_sun_too_low(study.water, study.scene) {
-    out += "Note: the crests' shadows are too long for the gauge, so its contrast is rough. Try a larger gauge.patch.\n"
-  }
-
-  out
+  section(title, rows) + lines_of(cautions.about_ripples(study))
 }
 
 fn fates(account: Account) -> Text {
@@ -155,16 +127,6 @@ fn faces(pool: Pool, account: Account) -> Text {
   section("Where the light lands (the peak is compared with sunlight on the deck)", rows)
 }
 
-fn thin_parts(study: Study) -> Text {
-  var notes = ""
-  for part in study.pool.parts {
-    thinness = cautions.about_part(part, study.scene.grain) else continue
-    notes += "Note: \"{part.name}\" {thinness.message}\n"
-  }
-
-  notes
-}
-
 fn contrasts(title: Str, survey: Survey) -> Text {
   var rows: List<List<Text>> = [["depth", "contrast"]]
   for at, reading in survey.readings {
@@ -184,18 +146,31 @@ pub fn verdict(survey: Survey) -> Text {
     result.starts_with("No depth is sharpest")
   }
 
-  at = survey.sharpest
+  found = sharpest_in_words(survey)
     else return "No depth is sharpest: the gauge found no contrast at any of them."
-  reading = survey.readings[at]
-  found =
-    "Sharpest at {meters(reading.depth)}, where the contrast is {reading.contrast().to_fixed(3)}."
-  found + floor_remark(survey, at)
+  "Sharpest at {found}"
 }
 
-// The last reading is the floor's.
-fn floor_remark(survey: Survey, sharpest: Size) -> Text {
-  if sharpest + 1 < survey.readings.size { return "" }
-  " That's the floor, so the light may come to a focus deeper still."
+fn day_verdict(survey: Survey) -> Text {
+  claim if survey.sharpest is some(named) {
+    result.starts_with("Over the day, sharpest at {meters(survey.readings[named].depth)},")
+  } else {
+    result.starts_with("Over the day, no depth")
+  }
+
+  found = sharpest_in_words(survey) else return "Over the day, no depth is sharpest."
+  "Over the day, sharpest at {found}"
+}
+
+// Returns a verdict from its depth on, or none if no depth is sharpest.
+fn sharpest_in_words(survey: Survey) -> Text? {
+  at = try survey.sharpest
+  reading = survey.readings[at]
+  found = "{meters(reading.depth)}, where the contrast is {reading.contrast().to_fixed(3)}."
+
+  // The last reading is the floor's.
+  if at + 1 < survey.readings.size { return found }
+  found + " That's the floor, so the light may come to a focus deeper still."
 }
 
 // Gives a depth to the centimeter, or to the millimeter if it has any.
