@@ -2,7 +2,6 @@
 import parallel
 import ./coverage { Coverage }
 import ./gauge { Gauge }
-import ./plan
 import ./ripples { Frame }
 import ./scene { is_less }
 import ./study { Study }

@@ -5,21 +5,20 @@ import ./plan { Plan }
 import ./region { Region, Square, margin_around, margins_per_side }
 import ./scene { Scene }
 
-// With no patch, at least this many meters are gauged each way, and the strip's squares are as
-// wide.
+// With no patch, this is the least that's gauged each way, and the side of the strip's squares.
 const least_side = 4.0
 
 // A gauge measures a square. A plan is too large for one, and is swept with fewer rays.
 pub type Extent = square(Square) | plan(Plan)
 
-// The survey measures `extent`. `sample` is one square for a quick look at the net, which the
-// camera takes, and so does a strip with no sharpest depth. With no patch, the survey doesn't use
-// it.
+// The survey measures `extent`. `sample` is one square, for a quick look at the net. The camera's
+// scout takes it, and so does a strip with no sharpest depth. A patch is its own sample, but a
+// whole plan's is a square that the survey doesn't use, and may have another contrast.
 pub data Coverage {
   extent: Extent,
   sample: Square,
   narrower_side: F64,  // the extent's, in meters, before it's rounded to cells
-  least_margin: F64,   // how far around it rays are sure to fall, in the same way
+  least_margin: F64,   // the meters around the extent on which rays are sure to fall
 }
 
 pub fn Coverage.of(scene: Scene) -> Coverage {

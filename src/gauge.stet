@@ -10,7 +10,6 @@ import ./grid { Grid }
 import ./lens { Lens, Stray }
 import ./region { Square, margin_around }
 import ./ripples { Frame }
-import ./scene
 import ./sheet { Sheet }
 import ./space { Vec, vec }
 import ./study { Study }

@@ -18,7 +18,7 @@ const enough_glints = 400
 // A search is repeated with its samples this many times closer, so about nine times as many glint.
 const refinement = 3.0
 
-// One glint in the first search is enough by the fourth, at that rate.
+// At that rate, even one glint in the first search has become `enough_glints` by the fourth.
 const most_searches = 4
 
 // The first search has this many samples along a glint's radius, so that some fifty of them glint.

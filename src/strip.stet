@@ -6,7 +6,6 @@ import ./coverage { Coverage }
 import ./embedding
 import ./gauge { Gauge, Pattern }
 import ./picture { Picture, develop }
-import ./plan
 import ./report { meters, verdict }
 import ./ripples { Frame }
 import ./space { vec }
