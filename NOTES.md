@@ -40,16 +40,14 @@ None.
   `phase`, so a phase of 90° puts a crest there. Ripples don't bounce off walls.
 
 ### The light
-- A bundle is red, green or blue, and 16 of each color set out for each cell of the surface. Light that
-  has landed doesn't bounce on, and a bundle that strikes something above the waterline has landed.
+- A bundle is red, green or blue, and 16 of each color set out for each cell of the surface. One that
+  strikes something above the waterline has landed. Light that has landed doesn't bounce on.
 - The top of a low sun sends the pool more bundles than its bottom does. A sun of any width but 0 also
   grazes the walls that run toward it, so the report can list one with a few bundles and no sunlit area.
 - The water is very clean, and absorbs red first. The soft light in the shade, the haze and the sky
   in the views are painted in, and aren't part of any count.
 
 ### Contrast and the strip
-- Contrast is the standard deviation of the brightness over its mean, on a level sheet in open water.
-  Steps, ledges and walls are left out of it.
 - The gauge measures green light at the scene's grain. It has rays of its own, which are bent but not
   dimmed, and aren't among the counted bundles. They come from the sun's middle, and their net is blurred
   by the disc as it's seen through level water. Under a sun less than 1° high, that can read up to a
